@@ -1,0 +1,33 @@
+fn likeness_of(left: Str, right: Str) -> Int {
+  texts: List<Text> = [left, right]
+  lines = Drafts.new(texts, []).left
+  likeness(lines[0].phrases(), lines[1].phrases())
+}
+
+test "a wording ignores case, spacing and punctuation" {
+  expect wording_of("  The ÉLAN,\tof 2 cats!") == "the élan of 2 cats"
+  expect wording_of("* * *") == ""
+  expect wording_of("第3条abc。") == "第 3 条 abc"
+}
+
+test "a light edit leaves a line alike, and shuffling its words doesn't" {
+  line = "The tenant pays the rent on the first day"
+  expect likeness_of(line, "the tenant pays the rent, on the first day.") == 100
+  expect likeness_of(line, "The tenant pays the rent on the last day") == 84
+  expect likeness_of("one two three four", "four three two one") == 44
+  expect likeness_of(line, "Dogs are welcome") == 0
+}
+
+test "likeness is a percentage, and the same both ways round" (left: Text, right: Text) {
+  expect 0 <= likeness_of(left, right) <= 100
+  expect likeness_of(left, right) == likeness_of(right, left)
+  expect likeness_of(left, left) == 100
+}
+
+test "a line isn't distinctive if it has no words, or is in either file four times" {
+  few: List<Text> = ["", "\u{a0}", "---", "Agreed.", "Thrice", "Thrice", "Thrice"]
+  many: List<Text> = ["Agreed.", " agreed", "AGREED!", "Agreed.", "Thrice", "Thrice", "Thrice"]
+  expected: List<Bool> = [false, false, false, false, true, true, true]
+  expect Drafts.new(few, many).left.map(line => line.is_distinctive()) == expected
+  expect Drafts.new(many, few).right.map(line => line.is_distinctive()) == expected
+}
