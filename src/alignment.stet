@@ -1,0 +1,64 @@
+// Matches lines that are in the same order in both files.
+import diff
+import ./wording { Drafts, likeness }
+
+// Two lines in the same place count as one edited line if they're at least this alike, in percent.
+const min_likeness_in_place = 25
+
+// A line of the left file, and the line of the right file that it became.
+pub data Pair { left: Size, right: Size }
+
+// Some of each file's lines, in order.
+pub data Lines { left: [Size], right: [Size] }
+
+// Returns the `anchors`, which have to be in order, with the matches that fit between them. Blank
+// lines go last, so that they can't pull a paragraph away from its edited version.
+pub fn align(drafts: Drafts, lines: Lines, anchors: [Pair]) -> List<Pair> {
+  same = fill_gaps(lines, anchors, gap => match_same(drafts, gap, with_blanks: false))
+  edited = fill_gaps(lines, same, gap => match_edited(drafts, gap))
+  fill_gaps(lines, edited, gap => match_same(drafts, gap, with_blanks: true))
+}
+
+fn fill_gaps(lines: Lines, anchors: [Pair], match_gap: fn(Lines) -> List<Pair>) -> List<Pair> {
+  var pairs = List<Pair>(), left = 0, right = 0
+  for anchor in anchors {
+    (left_start, right_start) = (left, right)
+    while lines.left[left] < anchor.left { left += 1 }
+    while lines.right[right] < anchor.right { right += 1 }
+    if left > left_start and right > right_start {
+      gap = Lines { left: lines.left[left_start..left], right: lines.right[right_start..right] }
+      pairs.append(match_gap(gap))
+    }
+
+    pairs.push(anchor)
+    left += 1
+    right += 1
+  }
+
+  pairs + match_gap(Lines { left: lines.left[left..], right: lines.right[right..] })
+}
+
+fn match_same(drafts: Drafts, gap: Lines, with_blanks: Bool) -> List<Pair> {
+  left = gap.left.filter(at => with_blanks or not drafts.left[at].is_blank())
+  right = gap.right.filter(at => with_blanks or not drafts.right[at].is_blank())
+  changes = diff.items(left.map(at => drafts.left[at].text), right.map(at => drafts.right[at].text))
+  changes.filter_map(change => {
+    :same(i, j) = change else return none
+    Pair { left: left[i], right: right[j] }
+  })
+}
+
+fn match_edited(drafts: Drafts, gap: Lines) -> List<Pair> {
+  left = gap.left.filter(at => not drafts.left[at].is_blank())
+  right = gap.right.filter(at => not drafts.right[at].is_blank())
+  left_texts = left.map(at => drafts.left[at].text)
+  right_texts = right.map(at => drafts.right[at].text)
+  diff
+    .pair_lines(left_texts, right_texts, text => text.bytes)
+    .map(((i, j)) => Pair { left: left[i], right: right[j] })
+    .filter(pair => pair.likeness(drafts) >= min_likeness_in_place)
+}
+
+pub fn Pair.likeness(self, drafts: Drafts) -> Int {
+  likeness(drafts.left[@left].phrases(), drafts.right[@right].phrases())
+}

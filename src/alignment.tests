@@ -1,0 +1,31 @@
+fn matches(left: [Text], right: [Text], anchors: [Pair] = []) -> List<(Int, Int)> {
+  left_numbers: List<Size> = List.filled_by(left.size, at => at)
+  right_numbers: List<Size> = List.filled_by(right.size, at => at)
+  pairs =
+    align(Drafts.new(left, right), Lines { left: left_numbers, right: right_numbers }, anchors)
+  pairs.map(pair => (pair.left, pair.right))
+}
+
+test "unchanged lines match around what was removed and added" {
+  expect matches(["a", "gone", "", "b"], ["a", "", "new", "b"]) == [(0, 0), (2, 1), (3, 3)]
+  expect matches([], ["a"]).is_empty()
+}
+
+test "a new paragraph doesn't hide an edit to the next one" {
+  expect matches(
+    ["Title", "", "Rent is due monthly."],
+    ["Title", "", "No dogs.", "", "Rent is due weekly."],
+  ) == [(0, 0), (1, 1), (2, 4)]
+}
+
+test "a line that was replaced by something else isn't matched" {
+  expect matches(["a", "No dogs.", "b"], ["a", "Rent is due.", "b"]) == [(0, 0), (2, 2)]
+}
+
+test "nothing is matched across an anchor" {
+  expect matches(["a", "b", "c"], ["c", "a", "b"], [Pair { left: 2, right: 0 }]) == [(2, 0)]
+}
+
+test "a file matches itself line for line" (lines: List<Text>) {
+  expect matches(lines, lines) == List.filled_by(lines.size, at => (at, at))
+}
