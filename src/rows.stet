@@ -1,0 +1,80 @@
+// Sets the lines of the two files beside each other, before any wrapping.
+import ./alignment { Pair }
+import ./document { Side }
+
+// An unmatched row has a removed line, an added line, or one of each.
+pub type Kind = same | edited | unmatched
+
+// A side that has no line is padding.
+pub data Row { left: Size?, right: Size?, kind: Kind }
+
+pub fn Row.line(self, side: Side) -> Size? {
+  match side {
+    :left => @left
+    :right => @right
+  }
+}
+
+pub fn arrange(left_lines: [Text], right_lines: [Text], pairs: [Pair]) -> List<Row> {
+  require every pair in pairs {
+    pair.left < left_lines.size and pair.right < right_lines.size
+  }
+
+  require every at in 1..pairs.size {
+    pairs[at - 1].left < pairs[at].left and pairs[at - 1].right < pairs[at].right
+  }
+
+  claim has_each_line_in_order(result, left_lines.size, right_lines.size)
+  claim every row in result { is_truthful(row, left_lines, right_lines) }
+  claim every pair in pairs {
+    any row in result { row.left == pair.left and row.right == pair.right }
+  }
+
+  var rows = List<Row>(), left: Size = 0, right: Size = 0, matched: Size = 0
+  while left < left_lines.size or right < right_lines.size {
+    invariant left <= left_lines.size and right <= right_lines.size and matched <= pairs.size
+    invariant if matched < pairs.size {
+      left <= pairs[matched].left and right <= pairs[matched].right
+    }
+
+    invariant has_each_line_in_order(rows, left, right)
+    invariant every row in rows { is_truthful(row, left_lines, right_lines) }
+    invariant every pair in pairs[..matched] {
+      any row in rows { row.left == pair.left and row.right == pair.right }
+    }
+
+    next_pair = pairs.get(matched) else Pair { left: left_lines.size, right: right_lines.size }
+    spare_left: Size? = if left < next_pair.left { left } else { none }
+    spare_right: Size? = if right < next_pair.right { right } else { none }
+    row = if spare_left is none and spare_right is none {
+      matched += 1
+      Row {
+        left,
+        right,
+        kind: if left_lines[left] == right_lines[right] { :same } else { :edited },
+      }
+    } else {
+      Row { left: spare_left, right: spare_right, kind: :unmatched }
+    }
+
+    rows.push(row)
+    if row.left is not none { left += 1 }
+    if row.right is not none { right += 1 }
+  }
+
+  rows
+}
+
+pub spec fn has_each_line_in_order(rows: [Row], left_count: Int, right_count: Int) -> Bool {
+  rows.filter_map(row => row.left) == range_list(0, left_count)
+    and rows.filter_map(row => row.right) == range_list(0, right_count)
+}
+
+// A row is only called the same if it has the same text on both sides, and edited if it hasn't.
+pub spec fn is_truthful(row: Row, left_lines: [Text], right_lines: [Text]) -> Bool {
+  if row.kind is not :same and row.kind is not :edited { return true }
+  (some(left), some(right)) = (row.left, row.right) else return false
+  left < left_lines.size
+    and right < right_lines.size
+    and (row.kind is :same) == (left_lines[left] == right_lines[right])
+}
