@@ -1,0 +1,66 @@
+// Cuts a line into pieces that each fit one row of a pane.
+import ./glyphs { first_glyph, max_glyph_width }
+
+// The columns that a pane has for text. Any glyph fits in them.
+pub type Width = Size where it >= max_glyph_width
+
+// The bytes `start..end` of a line.
+pub data Piece { line: Size, start: Size, end: Size }
+
+// Nothing is dropped at a cut, not even a space. An empty line has one piece.
+pub fn wrap(lines: [Text], line: Size, width: Width) -> List<Piece> {
+  require line < lines.size
+  claim result.size > 0 and result[0].start == 0
+  claim every piece in result { piece.line == line }
+  claim reading(result, lines) == ['\n'] + lines[line].bytes
+
+  text = lines[line]
+  var end = row_end(text, 0, width)
+  var pieces: List<Piece> = [Piece { line, start: 0, end }]
+  while end < text.size {
+    invariant end <= text.size and (end > 0 or text.size == 0)
+    invariant pieces.size > 0 and pieces[0].start == 0
+    invariant every piece in pieces { piece.line == line }
+    invariant reading(pieces, lines) == ['\n'] + text.bytes[..end]
+
+    start = end
+    end = row_end(text, start, width)
+    pieces.push(Piece { line, start, end })
+  }
+
+  pieces
+}
+
+// A full row ends after its last space or wide character, or mid-word if it has neither.
+fn row_end(text: Str, start: Size, width: Width) -> Size {
+  require start <= text.size
+  claim start <= result <= text.size and (result > start or start == text.size)
+
+  var end = start, column: Size = 0, last_break = start
+  while end < text.size {
+    glyph = first_glyph(text[end..], column)
+    if column + glyph.width > width and end > start {
+      return if last_break > start { last_break } else { end }
+    }
+
+    if text[end].is_space() or glyph.width > 1 { last_break = end + glyph.size }
+    column += glyph.width
+    end += glyph.size
+  }
+
+  end
+}
+
+// What someone reads from these pieces, with a line break before each piece that begins a line.
+pub spec fn reading(pieces: [Piece], lines: [Text]) -> [u8] {
+  pieces.flat_map(piece => piece_reading(piece, lines))
+}
+
+spec fn piece_reading(piece: Piece, lines: [Text]) -> [u8] {
+  if piece.line >= lines.size or not piece.start <= piece.end <= lines[piece.line].size {
+    return []
+  }
+
+  bytes = lines[piece.line].bytes[piece.start..piece.end]
+  if piece.start == 0 { ['\n'] + bytes } else { bytes }
+}
