@@ -1,0 +1,110 @@
+// Wraps a comparison for panes of one width. Both panes are drawn from one list of screen rows, so
+// they can't drift apart as they scroll.
+import ./comparison { Comparison }
+import ./document { Side }
+import ./wrapping { Piece, Width, reading, wrap }
+
+// A part of the comparison's row number `row`. A side that has no piece is padding.
+pub data ScreenRow { row: Size, left: Piece?, right: Piece? }
+
+pub fn ScreenRow.piece(self, side: Side) -> Piece? {
+  match side {
+    :left => @left
+    :right => @right
+  }
+}
+
+pub type Layout {
+  pub readonly width: Width,
+  pub readonly screen_rows: List<ScreenRow>,
+  // The screen row on which each of the comparison's rows begins, and then the end of the last.
+  pub readonly tops: List<Size>,
+}
+
+pub fn Layout.new(compared: Comparison, width: Width) -> Layout {
+  // Each pane, read without its padding, is exactly its own file.
+  claim left_pane(result.screen_rows, compared) == whole(compared.left.lines)
+  claim right_pane(result.screen_rows, compared) == whole(compared.right.lines)
+
+  // Matched lines begin on the same screen row.
+  claim every at, row in compared.rows {
+    first = result.screen_rows[result.tops[at]]
+    begins(first.left, row.left) and begins(first.right, row.right)
+  }
+
+  var screen_rows = List<ScreenRow>(), tops = List<Size>()
+  for at, row in compared.rows {
+    invariant left_pane(screen_rows, compared)
+      == chosen(compared.left.lines, compared.rows[..at].filter_map(done => done.left))
+    invariant right_pane(screen_rows, compared)
+      == chosen(compared.right.lines, compared.rows[..at].filter_map(done => done.right))
+    invariant tops.size == at
+    invariant every done, top in tops {
+      top < screen_rows.size
+        and begins(screen_rows[top].left, compared.rows[done].left)
+        and begins(screen_rows[top].right, compared.rows[done].right)
+    }
+
+    left = wrap_side(compared.left.lines, row.left, width)
+    right = wrap_side(compared.right.lines, row.right, width)
+    tops.push(screen_rows.size)
+    screen_rows.append(side_by_side(at, left, right))
+  }
+
+  tops.push(screen_rows.size)
+  proof choosing_every_line(compared.left.lines, compared.left.lines.size)
+  proof choosing_every_line(compared.right.lines, compared.right.lines.size)
+  Layout { width, screen_rows, tops }
+}
+
+fn wrap_side(lines: [Text], line: Size?, width: Width) -> List<Piece> {
+  claim begins(result.first(), line)
+  claim reading(result, lines) == if line is some(at) { chosen(lines, [at]) } else { [] }
+
+  if line is some(at) { wrap(lines, at, width) } else { [] }
+}
+
+// The side with fewer pieces is padded below them.
+fn side_by_side(row: Size, left: [Piece], right: [Piece]) -> List<ScreenRow> {
+  require left.size > 0 or right.size > 0
+  claim result.first() == ScreenRow { row, left: left.first(), right: right.first() }
+  claim result.filter_map(each => each.left) == left
+  claim result.filter_map(each => each.right) == right
+
+  var screen_rows = List<ScreenRow>()
+  for at in 0..max(left.size, right.size) {
+    invariant screen_rows.filter_map(each => each.left) == left.first_items(at)
+    invariant screen_rows.filter_map(each => each.right) == right.first_items(at)
+
+    screen_rows.push(ScreenRow { row, left: left.get(at), right: right.get(at) })
+  }
+
+  screen_rows
+}
+
+spec fn left_pane(screen_rows: [ScreenRow], compared: Comparison) -> [u8] {
+  reading(screen_rows.filter_map(each => each.left), compared.left.lines)
+}
+
+spec fn right_pane(screen_rows: [ScreenRow], compared: Comparison) -> [u8] {
+  reading(screen_rows.filter_map(each => each.right), compared.right.lines)
+}
+
+// A file's text, with a line break before each line as in `reading`.
+spec fn whole(lines: [Text]) -> [u8] { lines.flat_map(line => ['\n'] + line.bytes) }
+
+// The same for just the lines that have these numbers.
+spec fn chosen(lines: [Text], numbers: [Int]) -> [u8] {
+  numbers.flat_map(at => if 0 <= at < lines.size { ['\n'] + lines[at].bytes } else { [] })
+}
+
+spec fn begins(piece: Piece?, line: Size?) -> Bool {
+  if piece is some(first) { line == first.line and first.start == 0 } else { line is none }
+}
+
+proof fn choosing_every_line(lines: [Text], count: Int) {
+  require 0 <= count <= lines.size
+  claim chosen(lines, range_list(0, count)) == whole(lines[..count])
+
+  if count > 0 { choosing_every_line(lines, count - 1) }
+}
