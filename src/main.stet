@@ -7,6 +7,7 @@ import screen_io { ScreenIo }
 import terminal
 import extra/term_ui as ui
 import ./app { App }
+import ./comparison { Comparison }
 import ./document { Document }
 import ./view
 
@@ -38,10 +39,11 @@ fn read_document(file: cli.File) -> Document { Document.new(file.text(), io.read
 
 fn main() -> u8 {
   options = cli.read<Options>("sidebyside") catch e { return cli.report(e) }
-  var app = App.new(read_document(options.original), read_document(options.revised)) catch e {
+  (left, right) = (read_document(options.original), read_document(options.revised)) catch e {
     return io.report(2, "sidebyside: {e}")
   }
 
+  var app = App.new(Comparison.new(left, right))
   ending = run_on_screen(edit app) catch e {
     return io.report(1, "sidebyside: can't use the terminal: {e}")
   }

@@ -1,25 +1,40 @@
 // What the screen shows, and what each key does.
 import extra/term_ui as ui
-import extra/tui
+import extra/tui { Event }
 import ./app { App }
-import ./document { Document }
+import ./geometry { Geometry }
+import ./panes
+
+const rows_per_wheel_step = 3
 
 // This runs several times for each key, so a key's effect belongs inside its handler.
-pub fn show(edit app: App) {
-  ui.row(height: :fill, gap: 1, () => {
-    pane(app.left.value)
-    pane(app.right.value)
+pub fn show(edit state: App) {
+  ui.with_size((columns, rows) => {
+    shape = Geometry.of_screen(columns, rows, state.compared.value)
+      else return ui.text("This window is too small. Enlarge it, or press q to quit.")
+
+    state.resize(shape.text_width, shape.height)
+    ui.on_event(event => handle(edit state, event))
+    ui.canvas((edit frame) => panes.draw(edit frame, state, shape))
+    ui.key_help()
   })
 
   if ui.is_pressed(:char('q'), help: "quit") { ui.quit() }
-  ui.key_help()
 }
 
-fn pane(file: Document) {
-  ui.canvas((edit frame) => {
-    frame.put(0, 0, file.name, tui.Style { reverse: true })
-    for row, line in file.lines.first_items(frame.rows) {
-      frame.put(0, row + 1, line, tui.Style {})
-    }
-  })
+// Returns false for an event that means nothing here.
+fn handle(edit state: App, event: Event) -> Bool {
+  match event {
+    :key(:down | :char('j'), :plain) => state.scroll_by(1)
+    :key(:up | :char('k'), :plain) => state.scroll_by(-1)
+    :key(:page_down | :char(' '), :plain) => state.scroll_by(state.height)
+    :key(:page_up | :char('b'), :plain) => state.scroll_by(-state.height)
+    :key(:home | :char('g'), :plain) => state.scroll_to(0)
+    :key(:end | :char('G'), :plain) => state.scroll_to(state.layout.screen_rows.size)
+    :mouse(mouse) if mouse.act is :scroll_down => state.scroll_by(rows_per_wheel_step)
+    :mouse(mouse) if mouse.act is :scroll_up => state.scroll_by(-rows_per_wheel_step)
+    else => return false
+  }
+
+  true
 }

@@ -1,0 +1,47 @@
+import ./helpers { Viewer, numbered }
+
+test "matched lines begin on the same row, however they wrap" {
+  var viewer = Viewer.new(
+    ["Rent is due.", "No dogs.", "End"],
+    ["Rent is due on every Monday.", "End", "PS"],
+    (41, 7),
+  )
+  expect viewer.press("") == [
+    "1 ~ Rent is due.    │1 ~ Rent is due on",
+    "                    │  ~ every Monday.",
+    "2 - No dogs.        │",
+    "3   End             │2   End",
+    "                    │3 + PS",
+  ]
+}
+
+test "the panes scroll together, and stop at either end" {
+  (keys, top) = each(
+    ("j", 1),
+    ("jjk", 1),
+    ("k", 0),
+    ("  b", 10),
+    ("G", 20),
+    ("Gj", 20),
+    ("Gg", 0),
+    ("\x1b[B\x1b[6~", 11),
+    ("\x1b[<65;5;5M", 3),
+  )
+  var viewer = Viewer.new(numbered("a", 30), numbered("a", 30), (60, 12))
+  expect viewer.press(keys)[0].count("{top + 1}   a{top + 1}") == 2
+}
+
+test "a resize keeps the same line at the top" {
+  lines = numbered("a line that wraps in a narrow pane ", 30)
+  var viewer = Viewer.new(lines, lines, (100, 12))
+  _ = viewer.press(" ")
+  viewer.session.resize((50, 8))
+  expect viewer.press("")[0].starts_with("11   a line")
+}
+
+test "a window that's too small says so, and can still be quit" {
+  var viewer = Viewer.new(["a"], ["b"], each((26, 10), (80, 2)))
+  expect viewer.frame().text().contains("too small")
+  _ = viewer.press("jq")
+  expect viewer.session.has_quit()
+}
