@@ -38,3 +38,9 @@ pub fn Viewer.press(edit self, keys: Str) -> List<Text> {
   frame = @frame()
   frame.text().lines()[1..frame.rows - 1].map(line => copy line)
 }
+
+pub fn Viewer.highlighted_words(edit self) -> List<Text> {
+  frame = @frame()
+  runs = frame.runs()[1..frame.rows - 1].flat_map(row => copy row)
+  runs.filter(run => run.style.reverse and run.style.color is :red | :green).map(run => run.text)
+}

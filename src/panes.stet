@@ -56,12 +56,16 @@ fn append_piece(edit frame: Frame, compared: Comparison, side: Side, piece: Piec
   var at = piece.start, column: Size = 0
   while at < piece.end {
     glyph = first_glyph(line[at..], column)
-    frame.append(glyph.shown(line[at..]), Style {
-      color: color(kind, side),
-      underline: glyph.form is :code,
-    })
-
+    is_altered = compared.highlights.is_altered(side, piece.line, at, at + glyph.size)
+    style = Style { ..text_style(kind, side, is_altered), underline: glyph.form is :code }
+    frame.append(glyph.shown(line[at..]), style)
     at += glyph.size
     column += glyph.width
   }
+}
+
+// An edited line is plain apart from its altered words, so that they stand out.
+fn text_style(kind: Kind, side: Side, is_altered: Bool) -> Style {
+  if is_altered { return Style { color: color(:edited, side), reverse: true } }
+  Style { color: if kind is :edited { :usual } else { color(kind, side) } }
 }

@@ -45,3 +45,12 @@ test "a window that's too small says so, and can still be quit" {
   _ = viewer.press("jq")
   expect viewer.session.has_quit()
 }
+
+test "the altered words are highlighted, on whichever row they wrap to" {
+  var viewer = Viewer.new(
+    ["Rent of 500 is due on every Monday."],
+    ["Rent of 750 is due on every Friday."],
+    (50, 8),
+  )
+  expect viewer.highlighted_words() == ["500", "750", "Monday", "Friday"]
+}

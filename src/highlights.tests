@@ -1,0 +1,23 @@
+// Returns both lines, with each altered byte replaced by `mask`.
+fn masked(left: Str, right: Str, mask: Str) -> List<Text> {
+  lines: List<Text> = [left, right]
+  found = Highlights.new(lines[..1], lines[1..], [Pair { left: 0, right: 0 }])
+  Side.all.map(side => {
+    var bytes = List<u8>()
+    for at, byte in lines[Int(side)].bytes {
+      if found.is_altered(side, 0, at, at + 1) { bytes.extend(mask) } else { bytes.push(byte) }
+    }
+
+    bytes.utf8_lossy()
+  })
+}
+
+test "whole words are picked out" {
+  expect masked("Pay 500 by Monday.", "Pay 5000 by next Monday!", "#")
+    == ["Pay ### by Monday#", "Pay #### by #####Monday#"]
+}
+
+test "what isn't highlighted is the same on both sides" (left: Text, right: Text) {
+  rest = masked(left, right, "")
+  expect rest[0] == rest[1]
+}
