@@ -38,7 +38,7 @@ fn fill_gaps(lines: Lines, anchors: [Pair], match_gap: fn(Lines) -> List<Pair>) 
   pairs + match_gap(Lines { left: lines.left[left..], right: lines.right[right..] })
 }
 
-fn match_same(drafts: Drafts, gap: Lines, with_blanks: Bool) -> List<Pair> {
+pub fn match_same(drafts: Drafts, gap: Lines, with_blanks: Bool) -> List<Pair> {
   left = gap.left.filter(at => with_blanks or not drafts.left[at].is_blank())
   right = gap.right.filter(at => with_blanks or not drafts.right[at].is_blank())
   changes = diff.items(left.map(at => drafts.left[at].text), right.map(at => drafts.right[at].text))
@@ -61,4 +61,11 @@ fn match_edited(drafts: Drafts, gap: Lines) -> List<Pair> {
 
 pub fn Pair.likeness(self, drafts: Drafts) -> Int {
   likeness(drafts.left[@left].phrases(), drafts.right[@right].phrases())
+}
+
+// Returns the lines that are `step` below these two, if both exist and have the same text.
+pub fn Pair.identical_neighbor(self, drafts: Drafts, step: Int) -> Pair? {
+  left = try drafts.left.get(@left + step)
+  right = try drafts.right.get(@right + step)
+  if left.text == right.text { Pair { left: @left + step, right: @right + step } } else { none }
 }

@@ -1,0 +1,137 @@
+// Finds what each line became, wherever in the other file that is.
+import fnv
+import ./alignment { Lines, Pair, match_same }
+import ./wording { Drafts, Line, likeness }
+
+// Lines that may be far apart have to be at least this alike, in percent.
+const min_likeness = 50
+
+// What a candidate gains for being between the same two unchanged lines, or for being an exact
+// copy.
+const in_place_bonus = 10
+const exact_bonus = 100
+
+// These keep the time linear. A line's rarest phrases vote for the lines that also have them, and
+// it's only compared with the winners.
+const max_votes = 64
+const max_candidates = 8
+
+type Pairing { partner_of_left: List<Size?>, is_right_paired: List<Bool> }
+
+// A distinctive line that has no partner yet. `place` counts the unchanged lines above it.
+type Loose { line: Size, place: Size, phrases: List<u64>, wording_hash: u64 }
+
+type Candidate { pair: Pair, score: Int, copies: Int, distance: Int }
+
+// No line is in two of the pairs, which are in the left file's order. Blank lines are left out.
+pub fn find_partners(drafts: Drafts) -> List<Pair> {
+  var pairing = Pairing {
+    partner_of_left: List.filled(drafts.left.size, none),
+    is_right_paired: List.filled(drafts.right.size, false),
+  }
+
+  left: List<Size> = List.filled_by(drafts.left.size, at => at)
+  right: List<Size> = List.filled_by(drafts.right.size, at => at)
+  for pair in match_same(drafts, Lines { left, right }, with_blanks: false) { pairing.add(pair) }
+
+  loose_left = loose_lines(drafts.left, at => pairing.partner_of_left[at] is not none)
+  loose_right = loose_lines(drafts.right, at => pairing.is_right_paired[at])
+  for candidate in best_first(drafts, loose_left, loose_right) {
+    if not pairing.is_free(candidate.pair) { continue }
+    pairing.add(candidate.pair)
+    for step in [-1, 1] { pairing.add_neighbors(drafts, candidate.pair, step) }
+  }
+
+  left.filter_map(at => Pair { left: at, right: try pairing.partner_of_left[at] })
+}
+
+fn Pairing.is_free(self, pair: Pair) -> Bool {
+  @partner_of_left[pair.left] is none and not @is_right_paired[pair.right]
+}
+
+fn Pairing.add(edit self, pair: Pair) {
+  @partner_of_left[pair.left] = pair.right
+  @is_right_paired[pair.right] = true
+}
+
+// This gives a repeated line the copy that traveled with its passage.
+fn Pairing.add_neighbors(edit self, drafts: Drafts, start: Pair, step: Int) {
+  var pair = start
+  while pair.identical_neighbor(drafts, step) is some(next) {
+    if @is_free(next) and drafts.left[next.left].is_distinctive() { @add(next) }
+    pair = next
+  }
+}
+
+fn loose_lines(lines: [Line], is_paired: fn(Size) -> Bool) -> List<Loose> {
+  var loose = List<Loose>(), place: Size = 0
+  for at, line in lines {
+    if is_paired(at) {
+      place += 1
+    } else if line.is_distinctive() {
+      wording_hash = fnv.hash_64(line.wording)
+      loose.push(Loose { line: at, place, phrases: line.phrases(), wording_hash })
+    }
+  }
+
+  loose
+}
+
+// The whole wording is a key too, so that a line of common phrases still finds its exact copy.
+fn Loose.keys(self) -> List<u64> {
+  var keys = copy @phrases
+  keys.dedup()
+  keys.push_unique(@wording_hash)
+  keys
+}
+
+fn best_first(drafts: Drafts, lefts: [Loose], rights: [Loose]) -> List<Candidate> {
+  var index = Map<u64, List<Size>>()
+  for at, right in rights {
+    for key in right.keys() { index.get_or_insert(key, []).push(at) }
+  }
+
+  var candidates = List<Candidate>()
+  for left in lefts {
+    for at in shortlist(index, left.keys()) {
+      if rate(drafts, left, rights[at]) is some(candidate) { candidates.push(candidate) }
+    }
+  }
+
+  candidates.sort_by(candidate => (-candidate.score, candidate.copies, candidate.distance))
+  candidates
+}
+
+fn shortlist(index: Map<u64, List<Size>>, keys: [u64]) -> List<Size> {
+  var holders = List<[Size]>()
+  for key in keys {
+    if index.get(key) is some(lines) { holders.push(lines[..]) }
+  }
+
+  holders.sort_by(lines => lines.size)
+  var votes = List<Size>()
+  for lines in holders {
+    if votes.size + lines.size > max_votes { break }
+    votes.extend(lines)
+  }
+
+  votes.sort()
+  var tallies = votes.chunks_by(at => at).map(run => (-run.size, run[0]))
+  tallies.sort()
+  tallies.first_items(max_candidates).map(((_, at)) => at)
+}
+
+fn rate(drafts: Drafts, left: Loose, right: Loose) -> Candidate? {
+  var score = likeness(left.phrases, right.phrases)
+  if score < min_likeness { return none }
+  before = drafts.left[left.line]
+  after = drafts.right[right.line]
+  if before.text == after.text { score += exact_bonus }
+  if left.place == right.place { score += in_place_bonus }
+  Candidate {
+    pair: Pair { left: left.line, right: right.line },
+    score,
+    copies: max(before.copies, after.copies),
+    distance: (left.place - right.place).abs(),
+  }
+}
