@@ -69,3 +69,7 @@ pub fn Pair.identical_neighbor(self, drafts: Drafts, step: Int) -> Pair? {
   right = try drafts.right.get(@right + step)
   if left.text == right.text { Pair { left: @left + step, right: @right + step } } else { none }
 }
+
+pub fn Pair.is_distinctive(self, drafts: Drafts) -> Bool {
+  drafts.left[@left].is_distinctive() and drafts.right[@right].is_distinctive()
+}
