@@ -11,6 +11,10 @@ pub data Pair { left: Size, right: Size }
 // Some of each file's lines, in order.
 pub data Lines { left: [Size], right: [Size] }
 
+pub fn line_numbers(start: Size, end: Size) -> List<Size> {
+  List.filled_by(end - start, at => start + at)
+}
+
 // Returns the `anchors`, which have to be in order, with the matches that fit between them. Blank
 // lines go last, so that they can't pull a paragraph away from its edited version.
 pub fn align(drafts: Drafts, lines: Lines, anchors: [Pair]) -> List<Pair> {

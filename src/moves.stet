@@ -1,5 +1,5 @@
 // The record of which lines moved. It keeps the rules about moves, whatever a search asks of it.
-import ./alignment { Pair }
+import ./alignment { Pair, line_numbers }
 import ./document { Side }
 import ./wording { Drafts }
 
@@ -7,6 +7,8 @@ import ./wording { Drafts }
 pub data Passage { first: Size, last: Size } where first <= last
 
 pub fn Passage.has(self, line: Int) -> Bool { @first <= line <= @last }
+
+pub fn Passage.lines(self) -> List<Size> { line_numbers(@first, @last + 1) }
 
 // One file's end of each move, by the move's number.
 pub type Ends { pub readonly passages: List<Passage>, pub readonly move_of_line: List<Size?> }

@@ -1,6 +1,6 @@
 // Finds what each line became, wherever in the other file that is.
 import fnv
-import ./alignment { Lines, Pair, match_same }
+import ./alignment { Lines, Pair, line_numbers, match_same }
 import ./wording { Drafts, Line, likeness }
 
 // Lines that may be far apart have to be at least this alike, in percent.
@@ -30,8 +30,8 @@ pub fn find_partners(drafts: Drafts) -> List<Pair> {
     is_right_paired: List.filled(drafts.right.size, false),
   }
 
-  left: List<Size> = List.filled_by(drafts.left.size, at => at)
-  right: List<Size> = List.filled_by(drafts.right.size, at => at)
+  left = line_numbers(0, drafts.left.size)
+  right = line_numbers(0, drafts.right.size)
   for pair in match_same(drafts, Lines { left, right }, with_blanks: false) { pairing.add(pair) }
 
   loose_left = loose_lines(drafts.left, at => pairing.partner_of_left[at] is not none)

@@ -1,0 +1,132 @@
+// Matches the lines of two files, in place where it can, and otherwise as parts of a move.
+import ./alignment { Lines, Pair, align, line_numbers }
+import ./backbone { split_backbone }
+import ./moves { Ends, Moves }
+import ./partners { find_partners }
+import ./wording { Drafts }
+
+// What an edited line needs to establish a move. Short lines are too often alike by chance.
+const min_seed_likeness = 60
+const min_seed_words = 5
+
+// A passage is still one move if it lost or gained this many lines at one place, apart from blanks.
+const max_unmatched_in_move = 3
+
+pub data Matching {
+  in_place: List<Pair>,
+  moves: Moves,
+  // The matched lines of all the moves.
+  moved: List<Pair>,
+}
+
+pub fn match_lines(drafts: Drafts) -> Matching {
+  claim every seed in result.moves.seeds { seed.is_distinctive(drafts) }
+
+  (level, crossing) =
+    split_backbone(find_partners(drafts), drafts.right.size, pair => weight(drafts, pair))
+
+  // Common lines often match by chance, so they're matched afresh once the moves are known.
+  anchors = level.filter(pair => pair.is_distinctive(drafts))
+  strays = crossing.filter(pair => pair.is_distinctive(drafts))
+  var found = find_moves(drafts, anchors, strays)
+  in_place =
+    align(drafts, Lines { left: unmoved(found.left), right: unmoved(found.right) }, anchors)
+  absorb_neighbors(edit found, drafts, Taken.new(drafts, in_place))
+  Matching { in_place, moved: match_within(found, drafts, strays), moves: found }
+}
+
+// An unchanged line has twice as good a claim to stay in place as an edited one.
+fn weight(drafts: Drafts, pair: Pair) -> Int {
+  (left, right) = (drafts.left[pair.left].text, drafts.right[pair.right].text)
+  if left == right { 2 * left.size } else { min(left.size, right.size) }
+}
+
+// Which lines are in some set of pairs.
+type Taken { left: List<Bool>, right: List<Bool> }
+
+fn Taken.new(drafts: Drafts, pairs: [Pair]) -> Taken {
+  var left = List.filled(drafts.left.size, false), right = List.filled(drafts.right.size, false)
+  for pair in pairs { (left[pair.left], right[pair.right]) = (true, true) }
+  Taken { left, right }
+}
+
+// Each convincing stray starts a move, which then grows over the strays that traveled with it.
+fn find_moves(drafts: Drafts, anchors: [Pair], strays: [Pair]) -> Moves {
+  claim every seed in result.seeds { seed.is_distinctive(drafts) }
+
+  taken = Taken.new(drafts, anchors + strays)
+  var found = Moves.new(drafts)
+  for at, seed in strays {
+    if not is_convincing(drafts, seed) { continue }
+    move = found.start(drafts, seed) else continue
+    for above in reverse 0..at {
+      is_joined = traveled_together(drafts, taken, strays[above], strays[above + 1])
+      if not is_joined or not found.grow(move, strays[above]) { break }
+    }
+
+    for below in at + 1..strays.size {
+      is_joined = traveled_together(drafts, taken, strays[below - 1], strays[below])
+      if not is_joined or not found.grow(move, strays[below]) { break }
+    }
+  }
+
+  found
+}
+
+fn is_convincing(drafts: Drafts, pair: Pair) -> Bool {
+  (left, right) = (drafts.left[pair.left].wording[..], drafts.right[pair.right].wording[..])
+  if left == right { return true }
+  word_count = max(left.words().count(), right.words().count())
+  word_count >= min_seed_words and pair.likeness(drafts) >= min_seed_likeness
+}
+
+// Returns true if what's between two pairs is nearly the same in both files, and belongs nowhere
+// else.
+fn traveled_together(drafts: Drafts, taken: Taken, upper: Pair, lower: Pair) -> Bool {
+  if lower.right < upper.right { return false }
+  if taken.left[upper.left + 1..lower.left].has(true) { return false }
+  if taken.right[upper.right + 1..lower.right].has(true) { return false }
+
+  left = line_numbers(upper.left + 1, lower.left).filter(at => not drafts.left[at].is_blank())
+  right = line_numbers(upper.right + 1, lower.right).filter(at => not drafts.right[at].is_blank())
+  matched = align(drafts, Lines { left, right }, [])
+  max(left.size, right.size) - matched.size <= max_unmatched_in_move
+}
+
+fn unmoved(ends: Ends) -> List<Size> {
+  line_numbers(0, ends.move_of_line.size).filter(line => ends.move_of_line[line] is none)
+}
+
+// Gives each move the blank and common lines that went with it. This comes after the matching in
+// place, so that a move doesn't take a line that never left.
+fn absorb_neighbors(edit found: Moves, drafts: Drafts, in_place: Taken) {
+  claim found.seeds == old found.seeds
+
+  for step in [1, -1] {
+    for move in 0..found.seeds.size {
+      (left, right) = (found.left.passages[move], found.right.passages[move])
+      var edge = if step > 0 {
+        Pair { left: left.last, right: right.last }
+      } else {
+        Pair { left: left.first, right: right.first }
+      }
+
+      while edge.identical_neighbor(drafts, step) is some(next) {
+        if in_place.left[next.left] or in_place.right[next.right] { break }
+        if not found.grow(move, next) { break }
+        edge = next
+      }
+    }
+  }
+}
+
+fn match_within(found: Moves, drafts: Drafts, strays: [Pair]) -> List<Pair> {
+  var pairs = List<Pair>()
+  for anchors in strays.chunks_by(pair => found.left.move_of_line[pair.left]) {
+    move = found.left.move_of_line[anchors[0].left] else continue
+    (left, right) = (found.left.passages[move].lines(), found.right.passages[move].lines())
+    pairs.append(align(drafts, Lines { left, right }, anchors))
+  }
+
+  pairs
+}

@@ -1,0 +1,70 @@
+import ./helpers { numbered }
+
+const rent: Text = "The tenant pays the rent on the first day of each month."
+const rent_edited: Text = "The tenant pays the full rent on the last day of each month."
+const pets: Text = "No animal may be kept without written consent."
+const keys: Text = "Two keys are handed over at signing."
+
+fn body() -> List<Text> { numbered("clause", 40) }
+
+// Returns the lines of each move, as "first-last>first-last".
+fn moves_of(left: [Text], right: [Text]) -> List<Text> {
+  found = match_lines(Drafts.new(left, right)).moves
+  List.filled_by(found.seeds.size, move => {
+    (from, to) = (found.left.passages[move], found.right.passages[move])
+    "{from.first}-{from.last}>{to.first}-{to.last}"
+  })
+}
+
+// Returns the moves when `before` is at the top of one file, and `after` at the end of the other.
+fn sent_to_end(before: [Text], after: [Text]) -> List<Text> {
+  moves_of(before + body(), body() + after)
+}
+
+test "a passage is one move, with its blank lines, whichever way it went" {
+  passage: List<Text> = [rent, "", pets, ""]
+  expect sent_to_end(passage, passage) == ["0-3>40-43"]
+  expect moves_of(body() + passage, passage + body()) == ["40-43>0-3"]
+}
+
+test "a passage that was lightly edited on the way is still one move" {
+  expect sent_to_end([rent], [rent_edited]) == ["0-0>40-40"]
+  expect sent_to_end([pets, rent, keys], [pets, rent_edited, keys]) == ["0-2>40-42"]
+  expect sent_to_end([pets, rent, keys], [pets, keys]) == ["0-2>40-41"]
+  expect sent_to_end(["4. Rent and fees", rent], ["9. Rent and fees", rent]) == ["0-1>40-41"]
+}
+
+test "blank and very common lines are no move alone, but can be part of one" {
+  common: List<Text> = ["", "* * *", rent, rent, " ", rent, rent]
+  expect sent_to_end(common, common).is_empty()
+  expect sent_to_end(common + [pets], common + [pets]) == ["0-7>40-47"]
+}
+
+test "lines that are only alike by chance are no move" {
+  expect sent_to_end(["Page 1 of 20"], ["Page 2 of 20"]).is_empty()
+  expect sent_to_end([rent], ["The landlord inspects the flat on the first day of spring."])
+    .is_empty()
+}
+
+test "a move doesn't take a common line that stayed where it was" {
+  expect moves_of([pets, "---"] + body() + ["---"], ["---"] + body() + [pets, "---"])
+    == ["0-0>41-41"]
+}
+
+test "neighbors that went different ways are different moves" {
+  expect sent_to_end([rent, pets], [pets, rent]) == ["0-0>41-41", "1-1>40-40"]
+}
+
+test "a passage that was pasted twice moves only once" {
+  expect sent_to_end([rent, pets], [rent, pets, rent, pets]) == ["0-1>40-41"]
+}
+
+test "two passages that swapped places aren't cut up by a line that both have" {
+  (one, other) = ([rent, "---", pets], [keys, "---", "Signed"])
+  expect moves_of(one + body() + other, other + body() + one) == ["0-2>43-45", "43-45>0-2"]
+}
+
+test "one unchanged line moves past a long edited text, and not the other way round" {
+  edited = body().map(line => "{line}!")
+  expect moves_of([pets] + body(), edited + [pets]) == ["0-0>40-40"]
+}
