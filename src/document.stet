@@ -4,6 +4,10 @@ import system
 // The original is on the left, and the version that came back is on the right.
 pub type Side = left | right
 
+pub fn Side.other(self) -> Side {
+  if self is :left { :right } else { :left }
+}
+
 pub data Document {
   name: Text,
   lines: List<Text>,

@@ -6,10 +6,12 @@ import ./comparison { Comparison }
 import ./document { Document, Side }
 import ./geometry { Geometry, heading_rows }
 import ./glyphs { first_glyph }
-import ./rows { Kind }
+import ./links { Link }
+import ./rows { Kind, Row }
 import ./wrapping { Piece }
 
 const muted = Style { dim: true }
+const move_color = Color.cyan
 
 // The marks tell the kinds apart where there's no color.
 table mark(kind: Kind, side: Side) -> Str {
@@ -31,16 +33,45 @@ pub fn draw(edit frame: Frame, state: App, shape: Geometry) {
     column = shape.pane_column(side)
     title = heading(state.compared.document(side), shape.pane_width())
     frame.put(column, 0, title, Style { reverse: true })
-    for at, screen_row in state.visible_rows() {
-      kind = state.compared.rows[screen_row.row].kind
-      if screen_row.piece(side) is some(piece) {
-        number = if piece.start == 0 { "{piece.line + 1}" } else { "" }
-        frame.put(column, heading_rows + at, number.pad_start(shape.number_width), muted)
-        frame.append(" {mark(kind, side)} ", Style { color: color(kind, side), bold: true })
-        append_piece(edit frame, state.compared.value, side, piece, kind)
-      }
+    draw_pane(edit frame, state, shape, side)
+  }
+}
+
+fn draw_pane(edit frame: Frame, state: App, shape: Geometry, side: Side) {
+  column = shape.pane_column(side)
+  var labeled_move: Size? = none
+  for at, screen_row in state.visible_rows() {
+    row = state.compared.rows[screen_row.row]
+    if screen_row.piece(side) is some(piece) {
+      number = if piece.start == 0 { "{piece.line + 1}" } else { "" }
+      frame.put(column, heading_rows + at, number.pad_start(shape.number_width), muted)
+      frame.append(if row.link is none { " " } else { "║" }, Style { color: move_color })
+      frame.append("{mark(row.kind, side)} ", Style { color: color(row.kind, side), bold: true })
+      append_piece(edit frame, state.compared.value, side, piece, row)
+    } else if row.link is some(link) and labeled_move != link.move {
+      // The label is on the passage's first visible row, so it stays in view during a long move.
+      label = unicode.truncate(
+        link_label(state.compared.value, screen_row.row, link, side),
+        shape.pane_width(),
+      )
+      frame.put(column, heading_rows + at, label, Style { color: move_color, reverse: true })
+      labeled_move = link.move
     }
   }
+}
+
+// Says where a move's other end is, which is on `side`.
+fn link_label(compared: Comparison, row: Size, link: Link, side: Side) -> Text {
+  there = compared.moves.ends(side).passages[link.move]
+  arrow = if compared.other_end(row) is some(other) and other < row { "↑" } else { "↓" }
+  verb = if side is :right { "moved to" } else { "moved from" }
+  lines = if there.first == there.last {
+    "{there.first + 1}"
+  } else {
+    "{there.first + 1}-{there.last + 1}"
+  }
+
+  " {arrow} {verb} {lines} "
 }
 
 // A long path loses its start, since the end is what tells two versions apart.
@@ -51,21 +82,22 @@ fn heading(file: Document, width: Size) -> Text {
   unicode.fit(" {name}{remarks}", width)
 }
 
-fn append_piece(edit frame: Frame, compared: Comparison, side: Side, piece: Piece, kind: Kind) {
+fn append_piece(edit frame: Frame, compared: Comparison, side: Side, piece: Piece, row: Row) {
   line = compared.document(side).lines[piece.line]
   var at = piece.start, column: Size = 0
   while at < piece.end {
     glyph = first_glyph(line[at..], column)
     is_altered = compared.highlights.is_altered(side, piece.line, at, at + glyph.size)
-    style = Style { ..text_style(kind, side, is_altered), underline: glyph.form is :code }
+    style = Style { ..text_style(row, side, is_altered), underline: glyph.form is :code }
     frame.append(glyph.shown(line[at..]), style)
     at += glyph.size
     column += glyph.width
   }
 }
 
-// An edited line is plain apart from its altered words, so that they stand out.
-fn text_style(kind: Kind, side: Side, is_altered: Bool) -> Style {
+// An edited line looks unchanged apart from its altered words, so that they stand out.
+fn text_style(row: Row, side: Side, is_altered: Bool) -> Style {
   if is_altered { return Style { color: color(:edited, side), reverse: true } }
-  Style { color: if kind is :edited { :usual } else { color(kind, side) } }
+  if row.kind is :unmatched { return Style { color: color(:unmatched, side) } }
+  Style { color: if row.link is none { :usual } else { move_color } }
 }

@@ -1,12 +1,13 @@
 // Sets the lines of the two files beside each other, before any wrapping.
 import ./alignment { Pair }
 import ./document { Side }
+import ./links { Link, Links }
 
 // An unmatched row has a removed line, an added line, or one of each.
 pub type Kind = same | edited | unmatched
 
-// A side that has no line is padding.
-pub data Row { left: Size?, right: Size?, kind: Kind }
+// A side that has no line is padding. A moved line has a link, and a row to itself.
+pub data Row { left: Size?, right: Size?, kind: Kind, link: Link? = none }
 
 pub fn Row.line(self, side: Side) -> Size? {
   match side {
@@ -15,7 +16,12 @@ pub fn Row.line(self, side: Side) -> Size? {
   }
 }
 
-pub fn arrange(left_lines: [Text], right_lines: [Text], pairs: [Pair]) -> List<Row> {
+// The side that a moved row's line is on.
+pub fn Row.moved_side(self) -> Side {
+  if @left is none { :right } else { :left }
+}
+
+pub fn arrange(left_lines: [Text], right_lines: [Text], pairs: [Pair], moved: Links) -> List<Row> {
   require every pair in pairs {
     pair.left < left_lines.size and pair.right < right_lines.size
   }
@@ -48,11 +54,11 @@ pub fn arrange(left_lines: [Text], right_lines: [Text], pairs: [Pair]) -> List<R
     spare_right: Size? = if right < next_pair.right { right } else { none }
     row = if spare_left is none and spare_right is none {
       matched += 1
-      Row {
-        left,
-        right,
-        kind: if left_lines[left] == right_lines[right] { :same } else { :edited },
-      }
+      Row { left, right, kind: kind_of_match(left_lines[left], right_lines[right]) }
+    } else if spare_left is not none and moved.left[left] is some(link) {
+      Row { left, right: none, kind: kind_of_link(left_lines[left], link, right_lines), link }
+    } else if spare_right is not none and moved.right[right] is some(link) {
+      Row { left: none, right, kind: kind_of_link(right_lines[right], link, left_lines), link }
     } else {
       Row { left: spare_left, right: spare_right, kind: :unmatched }
     }
@@ -65,15 +71,24 @@ pub fn arrange(left_lines: [Text], right_lines: [Text], pairs: [Pair]) -> List<R
   rows
 }
 
+fn kind_of_match(text: Str, partner: Str) -> Kind {
+  if text == partner { :same } else { :edited }
+}
+
+fn kind_of_link(text: Str, link: Link, other_lines: [Text]) -> Kind {
+  if link.is_partner { kind_of_match(text, other_lines[link.line]) } else { :unmatched }
+}
+
 pub spec fn has_each_line_in_order(rows: [Row], left_count: Int, right_count: Int) -> Bool {
   rows.filter_map(row => row.left) == range_list(0, left_count)
     and rows.filter_map(row => row.right) == range_list(0, right_count)
 }
 
-// A row is only called the same if it has the same text on both sides, and edited if it hasn't.
+// A line is only called the same if its partner has the same text, and edited if it hasn't.
 pub spec fn is_truthful(row: Row, left_lines: [Text], right_lines: [Text]) -> Bool {
-  if row.kind is not :same and row.kind is not :edited { return true }
-  (some(left), some(right)) = (row.left, row.right) else return false
+  if row.kind is :unmatched { return true }
+  (some(left), some(right)) =
+    (row.left else row.link?.line, row.right else row.link?.line) else return false
   left < left_lines.size
     and right < right_lines.size
     and (row.kind is :same) == (left_lines[left] == right_lines[right])

@@ -54,3 +54,31 @@ test "the altered words are highlighted, on whichever row they wrap to" {
   )
   expect viewer.highlighted_words() == ["500", "750", "Monday", "Friday"]
 }
+
+test "each end of a move names the other, and shows what was edited on the way" {
+  body = numbered("unmovable_clause_", 4)
+  var viewer = Viewer.new(
+    ["Rent is due on Monday", "Gone", "Sign"] + body,
+    body + ["Rent is due on Friday", "Sign"],
+    (60, 11),
+  )
+  expect viewer.press("") == [
+    "1║~ Rent is due on Monday    │ ↓ moved to 5-6",
+    "2║- Gone                     │",
+    "3║  Sign                     │",
+    "4   unmovable_clause_1       │1   unmovable_clause_1",
+    "5   unmovable_clause_2       │2   unmovable_clause_2",
+    "6   unmovable_clause_3       │3   unmovable_clause_3",
+    "7   unmovable_clause_4       │4   unmovable_clause_4",
+    " ↑ moved from 1-3            │5║~ Rent is due on Friday",
+    "                             │6║  Sign",
+  ]
+  expect viewer.highlighted_words() == ["Monday", "Friday"]
+  expect viewer.state.compared.other_end(1) == 7
+}
+
+test "a long move's link stays in view" {
+  (passage, body) = (numbered("a", 20), numbered("b", 30))
+  var viewer = Viewer.new(passage + body, body + passage, (60, 7))
+  expect viewer.press("  ")[0].contains("↓ moved to 31-50")
+}
