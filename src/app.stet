@@ -3,14 +3,26 @@ import ./comparison { Comparison }
 import ./layout { Layout, ScreenRow }
 import ./wrapping { Width }
 
+pub type Height = Size where it >= 1
+
+// Why the last key did nothing.
+pub table Notice  | message: Str {
+  no_change_below | "No more changes below"
+  no_change_above | "No more changes above"
+}
+
 // The state is copied for each key, so whatever is large is frozen.
 pub type App {
   pub readonly compared: Frozen<Comparison>,
   pub readonly layout: Frozen<Layout>,
   // The panes show `height` screen rows, starting at `top`.
-  pub readonly height: Size,
+  pub readonly height: Height,
   pub readonly top: Size = 0,
+  // The number of the change that was last jumped to, for as long as it's on the screen.
+  pub readonly selected: Size? = none,
+  pub readonly notice: Notice? = none,
 }
+  claim @layout.tops.size == @compared.rows.size + 1
 
 // The panes have a nominal size until the first `resize`.
 pub fn App.new(take compared: Comparison) -> App {
@@ -18,7 +30,8 @@ pub fn App.new(take compared: Comparison) -> App {
 }
 
 // Keeps the same line at the top.
-pub fn App.resize(edit self, width: Width, height: Size) {
+pub fn App.resize(edit self, width: Width, height: Height) {
+  if width == @layout.width and height == @height { return }
   var top = @top
   if width != @layout.width {
     rewrapped = Layout.new(@compared.value, width)
@@ -40,4 +53,52 @@ pub fn App.scroll_by(edit self, rows: Int) { @scroll_to(@top + rows) }
 // Stops at either end of the text.
 pub fn App.scroll_to(edit self, top: Int) {
   @top = top.clamp(0, max(@layout.screen_rows.size - @height, 0))
+  @notice = none
+  if @selected is some(change) and not @changes_above() <= change < @changes_begun() {
+    @selected = none
+  }
+}
+
+// Counts the changes that end above the screen.
+fn App.changes_above(self) -> Size {
+  @compared.changes.partition_point(change => @layout.tops[change.end] <= @top)
+}
+
+// Counts the changes that begin on the screen or above it.
+fn App.changes_begun(self) -> Size {
+  @compared.changes.partition_point(change => @layout.tops[change.start] < @bottom())
+}
+
+// If no change is selected, those on the screen come first.
+pub fn App.next_change(edit self) {
+  // From the top of the text, this visits each change in turn.
+  claim if old @selected is none and old @top == 0 and @compared.changes.size > 0 { @is_showing(0) }
+  claim if old @selected is some(last) and last + 1 < @compared.changes.size {
+    @is_showing(last + 1)
+  }
+
+  next = if @selected is some(change) { change + 1 } else { @changes_above() }
+  if next < @compared.changes.size { @jump_to(next) } else { @notice = :no_change_below }
+}
+
+pub fn App.previous_change(edit self) {
+  claim if old @selected is some(last) and last > 0 { @is_showing(last - 1) }
+
+  previous = (@selected else @changes_begun()) - 1
+  if previous >= 0 { @jump_to(previous) } else { @notice = :no_change_above }
+}
+
+// The change goes a quarter of the way down, so that what leads up to it can be read.
+fn App.jump_to(edit self, change: Size) {
+  @scroll_to(@layout.tops[@compared.changes[change].start] - @height / 4)
+  @selected = change
+}
+
+pub fn App.is_selected(self, row: Size) -> Bool {
+  change = @compared.changes[@selected else return false]
+  change.start <= row < change.end
+}
+
+spec fn App.is_showing(self, change: Int) -> Bool {
+  @selected == change and @top <= @layout.tops[@compared.changes[change].start] < @top + @height
 }

@@ -1,4 +1,5 @@
 // Everything that's known about how two documents differ, whatever the size of the screen.
+import ./changes { Change, find_changes }
 import ./document { Document, Side }
 import ./highlights { Highlights }
 import ./links { Links }
@@ -11,6 +12,7 @@ pub type Comparison {
   pub readonly left: Document,
   pub readonly right: Document,
   pub readonly rows: List<Row>,
+  pub readonly changes: List<Change>,
   pub readonly highlights: Highlights,
   pub readonly moves: Moves,
   row_of_left_line: List<Size>,
@@ -18,6 +20,7 @@ pub type Comparison {
 }
   claim has_each_line_in_order(@rows, @left.lines.size, @right.lines.size)
   claim every row in @rows { is_truthful(row, @left.lines, @right.lines) }
+  claim every change in @changes { change.end <= @rows.size }
 
 pub fn Comparison.new(take left: Document, take right: Document) -> Comparison {
   claim result.left == left and result.right == right
@@ -26,6 +29,7 @@ pub fn Comparison.new(take left: Document, take right: Document) -> Comparison {
   arranged = arrange(left.lines, right.lines, matched.in_place, Links.new(matched))
   Comparison {
     highlights: Highlights.new(left.lines, right.lines, matched.in_place + matched.moved),
+    changes: find_changes(arranged),
     moves: matched.moves,
     row_of_left_line: rows_with_lines(arranged, :left),
     row_of_right_line: rows_with_lines(arranged, :right),

@@ -1,4 +1,5 @@
 // Where each part of the screen goes.
+import ./app { Height }
 import ./comparison { Comparison }
 import ./document { Side }
 import ./wrapping { Width }
@@ -11,15 +12,14 @@ const status_rows = 1
 const mark_columns = 3
 const divider_columns = 1
 
-pub data Geometry { number_width: Size, text_width: Width, height: Size }
+pub data Geometry { number_width: Size, text_width: Width, height: Height }
 
 // Returns none if the screen is too small to show both panes.
 pub fn Geometry.of_screen(columns: Size, rows: Size, compared: Comparison) -> Geometry? {
   number_width = "{max(compared.left.lines.size, compared.right.lines.size)}".size
   pane_width = (columns - divider_columns) / 2
   text_width = try Width.of(pane_width - number_width - mark_columns)
-  height = rows - heading_rows - status_rows
-  if height < 1 { return none }
+  height = try Height.of(rows - heading_rows - status_rows)
   Geometry { number_width, text_width, height }
 }
 

@@ -44,3 +44,10 @@ pub fn Viewer.highlighted_words(edit self) -> List<Text> {
   runs = frame.runs()[1..frame.rows - 1].flat_map(row => copy row)
   runs.filter(run => run.style.reverse and run.style.color is :red | :green).map(run => run.text)
 }
+
+// Types the keys, and returns the message on the status line.
+pub fn Viewer.status_after(edit self, keys: Str) -> Text {
+  @session.send_keys(keys)
+  frame = @frame()
+  frame.text().lines()[frame.rows - 1].cut_text("  ").0.trim()
+}

@@ -20,8 +20,11 @@ pub type Layout {
   // The screen row on which each of the comparison's rows begins, and then the end of the last.
   pub readonly tops: List<Size>,
 }
+  claim every row in 1..@tops.size { @tops[row - 1] < @tops[row] <= @screen_rows.size }
 
 pub fn Layout.new(compared: Comparison, width: Width) -> Layout {
+  claim result.tops.size == compared.rows.size + 1
+
   // Each pane, read without its padding, is exactly its own file.
   claim left_pane(result.screen_rows, compared) == whole(compared.left.lines)
   claim right_pane(result.screen_rows, compared) == whole(compared.right.lines)

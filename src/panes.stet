@@ -11,6 +11,7 @@ import ./rows { Kind, Row }
 import ./wrapping { Piece }
 
 const muted = Style { dim: true }
+const selected = Style { color: :yellow, bold: true }
 const move_color = Color.cyan
 
 // The marks tell the kinds apart where there's no color.
@@ -42,9 +43,15 @@ fn draw_pane(edit frame: Frame, state: App, shape: Geometry, side: Side) {
   var labeled_move: Size? = none
   for at, screen_row in state.visible_rows() {
     row = state.compared.rows[screen_row.row]
+    is_selected = state.is_selected(screen_row.row)
+    if is_selected {
+      frame.put(shape.pane_width(), heading_rows + at, "█", selected)
+    }
+
     if screen_row.piece(side) is some(piece) {
       number = if piece.start == 0 { "{piece.line + 1}" } else { "" }
-      frame.put(column, heading_rows + at, number.pad_start(shape.number_width), muted)
+      number_style = if is_selected { selected } else { muted }
+      frame.put(column, heading_rows + at, number.pad_start(shape.number_width), number_style)
       frame.append(if row.link is none { " " } else { "║" }, Style { color: move_color })
       frame.append("{mark(row.kind, side)} ", Style { color: color(row.kind, side), bold: true })
       append_piece(edit frame, state.compared.value, side, piece, row)

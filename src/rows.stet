@@ -16,6 +16,8 @@ pub fn Row.line(self, side: Side) -> Size? {
   }
 }
 
+pub fn Row.is_changed(self) -> Bool { @kind is not :same or @link is not none }
+
 // The side that a moved row's line is on.
 pub fn Row.moved_side(self) -> Side {
   if @left is none { :right } else { :left }

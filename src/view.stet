@@ -4,6 +4,7 @@ import extra/tui { Event }
 import ./app { App }
 import ./geometry { Geometry }
 import ./panes
+import ./status
 
 const rows_per_wheel_step = 3
 
@@ -15,16 +16,20 @@ pub fn show(edit state: App) {
 
     state.resize(shape.text_width, shape.height)
     ui.on_event(event => handle(edit state, event))
-    ui.canvas((edit frame) => panes.draw(edit frame, state, shape))
-    ui.key_help()
+    ui.canvas((edit frame) => {
+      panes.draw(edit frame, state, shape)
+      status.draw(edit frame, state)
+    })
   })
 
-  if ui.is_pressed(:char('q'), help: "quit") { ui.quit() }
+  if ui.is_pressed(:char('q')) { ui.quit() }
 }
 
 // Returns false for an event that means nothing here.
 fn handle(edit state: App, event: Event) -> Bool {
   match event {
+    :key(:char('n'), :plain) => state.next_change()
+    :key(:char('p') | :char('N'), :plain) => state.previous_change()
     :key(:down | :char('j'), :plain) => state.scroll_by(1)
     :key(:up | :char('k'), :plain) => state.scroll_by(-1)
     :key(:page_down | :char(' '), :plain) => state.scroll_by(state.height)

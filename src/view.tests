@@ -82,3 +82,36 @@ test "a long move's link stays in view" {
   var viewer = Viewer.new(passage + body, body + passage, (60, 7))
   expect viewer.press("  ")[0].contains("↓ moved to 31-50")
 }
+
+// Lines 1, 31, 34 and 100 are edited.
+fn viewer_with_four_edits() -> Viewer {
+  var revised = numbered("a", 100)
+  for line in [0, 30, 33, 99] { revised[line].add("!") }
+  Viewer.new(numbered("a", 100), revised, (80, 14))
+}
+
+test "n and p stop at each change, and say when there are no more" {
+  var viewer = viewer_with_four_edits()
+  expect viewer.status_after("") == "4 changes, 0 moves"
+  for line in [1, 31, 34, 100] {
+    marked = viewer.press("n").filter(row => row.contains("█"))
+    expect marked.size == 1 and marked[0].contains("a{line}!")
+  }
+
+  expect viewer.status_after("n") == "No more changes below"
+  expect viewer.status_after("p") == "Change 3 of 4"
+  expect viewer.status_after("ppp") == "No more changes above"
+}
+
+test "after scrolling away, n and p go on from what's on the screen" {
+  (keys, change) = each(("n   n", 4), ("n   p", 3), ("Gp", 4), ("nnngn", 1), ("nnjn", 3))
+  var viewer = viewer_with_four_edits()
+  expect viewer.status_after(keys) == "Change {change} of 4"
+}
+
+test "files with the same lines have no change to go to" {
+  lines = numbered("a", each(0, 3))
+  var viewer = Viewer.new(lines, lines, (80, 10))
+  expect viewer.status_after("") == "No lines differ"
+  expect viewer.status_after("n") == "No more changes below"
+}

@@ -1,0 +1,41 @@
+// Groups the changed rows into the places at which the next-change key stops.
+import ./rows { Row }
+
+// The rows `start..end`.
+pub data Change { start: Size, end: Size } where start < end
+
+pub fn find_changes(all_rows: [Row]) -> List<Change> {
+  claim every change in result { change.end <= all_rows.size }
+  claim every at in 1..result.size { result[at - 1].end <= result[at].start }
+  claim every at, row in all_rows {
+    (row.kind is not :same or row.link is not none)
+      == any change in result { change.start <= at < change.end }
+  }
+
+  var found = List<Change>(), start: Size = 0
+  while start < all_rows.size {
+    invariant start <= all_rows.size
+    invariant every change in found { change.end <= start }
+    invariant every at in 0..start {
+      all_rows[at].is_changed() == any change in found { change.start <= at < change.end }
+    }
+
+    var end: Size = start + 1
+    if all_rows[start].is_changed() {
+      while end < all_rows.size and continues(all_rows[end - 1], all_rows[end]) { end += 1 }
+      found.push(Change { start, end })
+    }
+
+    start = end
+  }
+
+  found
+}
+
+// Each end of a move is a stop of its own. So is each edit inside it, which is easily overlooked.
+fn continues(above: Row, row: Row) -> Bool {
+  if not row.is_changed() or above.link?.move != row.link?.move { return false }
+  if row.link is none { return true }
+  starts_edit = above.kind is :same and row.kind is not :same
+  above.moved_side() == row.moved_side() and not starts_edit
+}
