@@ -9,6 +9,7 @@ pub type Height = Size where it >= 1
 pub table Notice  | message: Str {
   no_change_below | "No more changes below"
   no_change_above | "No more changes above"
+  no_move         | "No move is on the screen"
 }
 
 // The state is copied for each key, so whatever is large is frozen.
@@ -93,6 +94,25 @@ fn App.jump_to(edit self, change: Size) {
   @scroll_to(@layout.tops[@compared.changes[change].start] - @height / 4)
   @selected = change
 }
+
+// Follows the selected change's link, or else the first link on the screen.
+pub fn App.follow_link(edit self) {
+  shown = @visible_rows()
+  chosen = shown.find_where(each => @is_moved(each.row) and @is_selected(each.row))
+    else shown.find_where(each => @is_moved(each.row))
+  if chosen is some(offset) { @follow_link_at(offset) } else { @notice = :no_move }
+}
+
+// Follows the link that's `offset` rows down the panes, if there is one. Its other end comes to the
+// same place on the screen, so that the two can be compared by flipping between them.
+pub fn App.follow_link_at(edit self, offset: Size) {
+  from = @visible_rows().get(offset) else return
+  target = @compared.other_end(from.row) else return
+  @scroll_to(@layout.tops[target] - offset)
+  @selected = @compared.changes.partition_point(change => change.end <= target)
+}
+
+fn App.is_moved(self, row: Size) -> Bool { @compared.rows[row].link is not none }
 
 pub fn App.is_selected(self, row: Size) -> Bool {
   change = @compared.changes[@selected else return false]

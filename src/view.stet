@@ -1,8 +1,8 @@
 // What the screen shows, and what each key does.
 import extra/term_ui as ui
-import extra/tui { Event }
+import extra/tui { Event, MouseEvent }
 import ./app { App }
-import ./geometry { Geometry }
+import ./geometry { Geometry, heading_rows }
 import ./panes
 import ./status
 
@@ -30,6 +30,7 @@ fn handle(edit state: App, event: Event) -> Bool {
   match event {
     :key(:char('n'), :plain) => state.next_change()
     :key(:char('p') | :char('N'), :plain) => state.previous_change()
+    :key(:enter | :char('m'), :plain) => state.follow_link()
     :key(:down | :char('j'), :plain) => state.scroll_by(1)
     :key(:up | :char('k'), :plain) => state.scroll_by(-1)
     :key(:page_down | :char(' '), :plain) => state.scroll_by(state.height)
@@ -38,8 +39,15 @@ fn handle(edit state: App, event: Event) -> Bool {
     :key(:end | :char('G'), :plain) => state.scroll_to(state.layout.screen_rows.size)
     :mouse(mouse) if mouse.act is :scroll_down => state.scroll_by(rows_per_wheel_step)
     :mouse(mouse) if mouse.act is :scroll_up => state.scroll_by(-rows_per_wheel_step)
+    :mouse(mouse) if mouse.act is :press(:left) => click(edit state, mouse)
     else => return false
   }
 
   true
+}
+
+fn click(edit state: App, mouse: MouseEvent) {
+  offset = mouse.row - heading_rows
+  if not 0 <= offset < state.height { return }
+  state.follow_link_at(offset)
 }

@@ -115,3 +115,30 @@ test "files with the same lines have no change to go to" {
   expect viewer.status_after("") == "No lines differ"
   expect viewer.status_after("n") == "No more changes below"
 }
+
+// Three lines went from after line 30 to after line 90.
+fn viewer_with_a_move() -> Viewer {
+  (start, middle, end) = (numbered("a", 30), numbered("b", 60), numbered("c", 30))
+  passage = numbered("moved", 3)
+  Viewer.new(start + passage + middle + end, start + middle + passage + end, (80, 14))
+}
+
+// The column and the row count from 0.
+fn click_at(column: Int, row: Int) -> Text { "\x1b[<0;{column + 1};{row + 1}M" }
+
+test "Enter goes to a move's other end, and back again" {
+  var viewer = viewer_with_a_move()
+  expect viewer.status_after("\r") == "No move is on the screen"
+  here = viewer.press("n")
+  expect here[3].starts_with(" 31║  moved1")
+  expect viewer.press("\r")[3].contains("█ 91║  moved1")
+  expect viewer.status_after("") == "Change 2 of 2"
+  expect viewer.press("\r") == here
+}
+
+test "a link that was scrolled to can be followed too, by its key or a click" {
+  on_third_line = click_at(5, 9)
+  (keys, row, line) = each(("m", 6, "91║  moved1"), (on_third_line[..], 8, "93║  moved3"))
+  var viewer = viewer_with_a_move()
+  expect viewer.press("  {keys}")[row].contains(line)
+}
