@@ -1,6 +1,7 @@
 // The viewer's state, and what the user can do to it. This module knows nothing about the terminal.
 import ./comparison { Comparison }
 import ./layout { Layout, ScreenRow }
+import ./overview { Cell, cell_of, first_screen_row_of, summarize }
 import ./wrapping { Width }
 
 pub type Height = Size where it >= 1
@@ -16,6 +17,7 @@ pub table Notice  | message: Str {
 pub type App {
   pub readonly compared: Frozen<Comparison>,
   pub readonly layout: Frozen<Layout>,
+  pub readonly overview: List<Cell>,
   // The panes show `height` screen rows, starting at `top`.
   pub readonly height: Height,
   pub readonly top: Size = 0,
@@ -27,7 +29,10 @@ pub type App {
 
 // The panes have a nominal size until the first `resize`.
 pub fn App.new(take compared: Comparison) -> App {
-  App { layout: Frozen.of(Layout.new(compared, 80)), compared: Frozen.of(compared), height: 24 }
+  (width, height) = (80, 24)
+  wrapped = Layout.new(compared, width)
+  cells = summarize(compared.rows, wrapped.screen_rows, height)
+  App { compared: Frozen.of(compared), layout: Frozen.of(wrapped), overview: cells, height }
 }
 
 // Keeps the same line at the top.
@@ -41,6 +46,7 @@ pub fn App.resize(edit self, width: Width, height: Height) {
   }
 
   @height = height
+  @overview = summarize(@compared.rows, @layout.screen_rows, height)
   @scroll_to(top)
 }
 
@@ -93,6 +99,19 @@ pub fn App.previous_change(edit self) {
 fn App.jump_to(edit self, change: Size) {
   @scroll_to(@layout.tops[@compared.changes[change].start] - @height / 4)
   @selected = change
+}
+
+// Goes to the first change that begins in this cell of the overview, or else to the cell's start.
+pub fn App.go_to_cell(edit self, cell: Size) {
+  start = first_screen_row_of(cell, @layout.screen_rows.size, @height)
+  end = first_screen_row_of(cell + 1, @layout.screen_rows.size, @height)
+  first = @compared.changes.find_where(change => start <= @layout.tops[change.start] < end)
+  if first is some(change) { @jump_to(change) } else { @scroll_to(start) }
+}
+
+pub fn App.is_cell_in_view(self, cell: Size) -> Bool {
+  total = @layout.screen_rows.size
+  total > 0 and cell_of(@top, total, @height) <= cell <= cell_of(@bottom() - 1, total, @height)
 }
 
 // Follows the selected change's link, or else the first link on the screen.

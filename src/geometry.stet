@@ -11,13 +11,14 @@ const status_rows = 1
 // A line's number is followed by its mark, with a space on either side.
 const mark_columns = 3
 const divider_columns = 1
+const strip_columns = 4
 
 pub data Geometry { number_width: Size, text_width: Width, height: Height }
 
 // Returns none if the screen is too small to show both panes.
 pub fn Geometry.of_screen(columns: Size, rows: Size, compared: Comparison) -> Geometry? {
   number_width = "{max(compared.left.lines.size, compared.right.lines.size)}".size
-  pane_width = (columns - divider_columns) / 2
+  pane_width = (columns - divider_columns - strip_columns) / 2
   text_width = try Width.of(pane_width - number_width - mark_columns)
   height = try Height.of(rows - heading_rows - status_rows)
   Geometry { number_width, text_width, height }
@@ -31,3 +32,5 @@ pub fn Geometry.pane_column(self, side: Side) -> Size {
     :right => @pane_width() + divider_columns
   }
 }
+
+pub fn Geometry.strip_column(self) -> Size { @pane_column(:right) + @pane_width() }

@@ -4,6 +4,7 @@ import extra/tui { Frame }
 import ./app { App }
 import ./comparison { Comparison }
 import ./document { Document }
+import ./geometry { Geometry }
 import ./view
 
 pub fn compare(left: [Text], right: [Text]) -> Comparison {
@@ -19,6 +20,9 @@ pub fn numbered(prefix: Str, count: Size) -> List<Text> {
   List.filled_by(count, at => "{prefix}{at + 1}")
 }
 
+// The column and the row count from 0.
+pub fn click_at(column: Int, row: Int) -> Text { "\x1b[<0;{column + 1};{row + 1}M" }
+
 // Runs the view with no terminal.
 pub data Viewer { state: App, session: ui.Session }
 
@@ -32,16 +36,32 @@ pub fn Viewer.frame(edit self) -> Frame {
   @session.render((edit provider) => with ui.View = edit provider { view.show(edit @state) })
 }
 
-// Types the keys, and returns the rows between the headings and the status line.
+// Types the keys, and returns the rows of the panes.
 pub fn Viewer.press(edit self, keys: Str) -> List<Text> {
   @session.send_keys(keys)
+  @columns(0, @shape().strip_column())
+}
+
+pub fn Viewer.shape(edit self) -> Geometry {
   frame = @frame()
-  frame.text().lines()[1..frame.rows - 1].map(line => copy line)
+  Geometry.of_screen(frame.columns, frame.rows, @state.compared.value) else panic("it's too small")
+}
+
+// Returns these columns of each row between the headings and the status line.
+pub fn Viewer.columns(edit self, start: Size, end: Size) -> List<Text> {
+  frame = @frame()
+  frame.text().lines()[1..frame.rows - 1].map(line => {
+    var part = Frame.new((end - start, 1))
+    part.put(-start, 0, line, tui.Style {})
+    copy part.text().trim_suffix("\n")
+  })
 }
 
 pub fn Viewer.highlighted_words(edit self) -> List<Text> {
   frame = @frame()
-  runs = frame.runs()[1..frame.rows - 1].flat_map(row => copy row)
+  var panes = Frame.new((@shape().strip_column(), frame.rows))
+  panes.put_frame(0, 0, frame)
+  runs = panes.runs()[1..frame.rows - 1].flat_map(row => copy row)
   runs.filter(run => run.style.reverse and run.style.color is :red | :green).map(run => run.text)
 }
 

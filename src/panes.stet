@@ -12,7 +12,7 @@ import ./wrapping { Piece }
 
 const muted = Style { dim: true }
 const selected = Style { color: :yellow, bold: true }
-const move_color = Color.cyan
+pub const move_color = Color.cyan
 
 // The marks tell the kinds apart where there's no color.
 table mark(kind: Kind, side: Side) -> Str {
@@ -22,7 +22,7 @@ table mark(kind: Kind, side: Side) -> Str {
   :unmatched | :right => "+"
 }
 
-table color(kind: Kind, side: Side) -> Color {
+pub table color(kind: Kind, side: Side) -> Color {
   :same                 | _      => :usual
   :edited or :unmatched | :left  => :red
   :edited or :unmatched | :right => :green

@@ -5,6 +5,7 @@ import ./app { App }
 import ./geometry { Geometry, heading_rows }
 import ./panes
 import ./status
+import ./strip
 
 const rows_per_wheel_step = 3
 
@@ -15,9 +16,10 @@ pub fn show(edit state: App) {
       else return ui.text("This window is too small. Enlarge it, or press q to quit.")
 
     state.resize(shape.text_width, shape.height)
-    ui.on_event(event => handle(edit state, event))
+    ui.on_event(event => handle(edit state, shape, event))
     ui.canvas((edit frame) => {
       panes.draw(edit frame, state, shape)
+      strip.draw(edit frame, state, shape)
       status.draw(edit frame, state)
     })
   })
@@ -26,7 +28,7 @@ pub fn show(edit state: App) {
 }
 
 // Returns false for an event that means nothing here.
-fn handle(edit state: App, event: Event) -> Bool {
+fn handle(edit state: App, shape: Geometry, event: Event) -> Bool {
   match event {
     :key(:char('n'), :plain) => state.next_change()
     :key(:char('p') | :char('N'), :plain) => state.previous_change()
@@ -39,15 +41,19 @@ fn handle(edit state: App, event: Event) -> Bool {
     :key(:end | :char('G'), :plain) => state.scroll_to(state.layout.screen_rows.size)
     :mouse(mouse) if mouse.act is :scroll_down => state.scroll_by(rows_per_wheel_step)
     :mouse(mouse) if mouse.act is :scroll_up => state.scroll_by(-rows_per_wheel_step)
-    :mouse(mouse) if mouse.act is :press(:left) => click(edit state, mouse)
+    :mouse(mouse) if mouse.act is :press(:left) => click(edit state, shape, mouse)
     else => return false
   }
 
   true
 }
 
-fn click(edit state: App, mouse: MouseEvent) {
+fn click(edit state: App, shape: Geometry, mouse: MouseEvent) {
   offset = mouse.row - heading_rows
   if not 0 <= offset < state.height { return }
-  state.follow_link_at(offset)
+  if mouse.column >= shape.strip_column() {
+    state.go_to_cell(offset)
+  } else {
+    state.follow_link_at(offset)
+  }
 }

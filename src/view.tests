@@ -1,10 +1,10 @@
-import ./helpers { Viewer, numbered }
+import ./helpers { Viewer, click_at, numbered }
 
 test "matched lines begin on the same row, however they wrap" {
   var viewer = Viewer.new(
     ["Rent is due.", "No dogs.", "End"],
     ["Rent is due on every Monday.", "End", "PS"],
-    (41, 7),
+    (45, 7),
   )
   expect viewer.press("") == [
     "1 ~ Rent is due.    │1 ~ Rent is due on",
@@ -40,9 +40,10 @@ test "a resize keeps the same line at the top" {
 }
 
 test "a window that's too small says so, and can still be quit" {
-  var viewer = Viewer.new(["a"], ["b"], each((26, 10), (80, 2)))
+  var viewer = Viewer.new(["a"], ["b"], each((32, 10), (80, 2)))
   expect viewer.frame().text().contains("too small")
-  _ = viewer.press("jq")
+  viewer.session.send_keys("jq")
+  _ = viewer.frame()
   expect viewer.session.has_quit()
 }
 
@@ -60,7 +61,7 @@ test "each end of a move names the other, and shows what was edited on the way" 
   var viewer = Viewer.new(
     ["Rent is due on Monday", "Gone", "Sign"] + body,
     body + ["Rent is due on Friday", "Sign"],
-    (60, 11),
+    (64, 11),
   )
   expect viewer.press("") == [
     "1║~ Rent is due on Monday    │ ↓ moved to 5-6",
@@ -122,9 +123,6 @@ fn viewer_with_a_move() -> Viewer {
   passage = numbered("moved", 3)
   Viewer.new(start + passage + middle + end, start + middle + passage + end, (80, 14))
 }
-
-// The column and the row count from 0.
-fn click_at(column: Int, row: Int) -> Text { "\x1b[<0;{column + 1};{row + 1}M" }
 
 test "Enter goes to a move's other end, and back again" {
   var viewer = viewer_with_a_move()

@@ -1,0 +1,50 @@
+// The whole comparison, squeezed into one cell for each row of the panes.
+import ./layout { ScreenRow }
+import ./rows { Row }
+
+// Each of these has its own column in the strip, so that one kind of change never hides another.
+pub data Cell {
+  is_left_changed: Bool = false,
+  is_right_changed: Bool = false,
+  has_move: Bool = false,
+}
+
+pub fn summarize(all_rows: [Row], screen_rows: [ScreenRow], height: Size) -> List<Cell> {
+  require height > 0
+  claim result.size == height
+
+  // However long the text is, no change is too small to be marked.
+  claim every at, screen_row in screen_rows {
+    marks(result[cell_of(at, screen_rows.size, height)], all_rows[screen_row.row])
+  }
+
+  var cells = List.filled(height, Cell {})
+  for at, screen_row in screen_rows {
+    invariant every done in 0..at {
+      marks(cells[cell_of(done, screen_rows.size, height)], all_rows[screen_rows[done].row])
+    }
+
+    row = all_rows[screen_row.row]
+    edit cell = cells[cell_of(at, screen_rows.size, height)]
+    if row.kind is not :same and row.left is not none { cell.is_left_changed = true }
+    if row.kind is not :same and row.right is not none { cell.is_right_changed = true }
+    if row.link is not none { cell.has_move = true }
+  }
+
+  cells
+}
+
+// A text that fits on the screen isn't stretched, so each mark is level with its line.
+pub fn cell_of(screen_row: Size, total: Size, height: Size) -> Size {
+  screen_row * height / max(total, height)
+}
+
+pub fn first_screen_row_of(cell: Size, total: Size, height: Size) -> Size {
+  (cell * max(total, height)).ceil_div(height)
+}
+
+spec fn marks(cell: Cell, row: Row) -> Bool {
+  (row.link is none or cell.has_move)
+    and (row.kind is :same or row.left is none or cell.is_left_changed)
+    and (row.kind is :same or row.right is none or cell.is_right_changed)
+}
