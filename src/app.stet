@@ -24,6 +24,7 @@ pub type App {
   // The number of the change that was last jumped to, for as long as it's on the screen.
   pub readonly selected: Size? = none,
   pub readonly notice: Notice? = none,
+  pub is_help_open: Bool = false,
 }
   claim @layout.tops.size == @compared.rows.size + 1
 

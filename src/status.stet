@@ -3,7 +3,7 @@ import extra/tui { Frame, Style, display_width }
 import ./app { App }
 
 // From the most useful to the least, since a narrow screen drops the last ones.
-const hints = ["n/p next/previous", "Enter follow move", "q quit"]
+const hints = ["? help", "n/p change", "Enter follow move", "q quit"]
 
 pub fn draw(edit frame: Frame, state: App) {
   row = frame.rows - 1

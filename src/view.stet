@@ -3,6 +3,7 @@ import extra/term_ui as ui
 import extra/tui { Event, MouseEvent }
 import ./app { App }
 import ./geometry { Geometry, heading_rows }
+import ./help
 import ./panes
 import ./status
 import ./strip
@@ -25,6 +26,7 @@ pub fn show(edit state: App) {
   })
 
   if ui.is_pressed(:char('q')) { ui.quit() }
+  if state.is_help_open { state.is_help_open = help.show() }
 }
 
 // Returns false for an event that means nothing here.
@@ -39,6 +41,7 @@ fn handle(edit state: App, shape: Geometry, event: Event) -> Bool {
     :key(:page_up | :char('b'), :plain) => state.scroll_by(-state.height)
     :key(:home | :char('g'), :plain) => state.scroll_to(0)
     :key(:end | :char('G'), :plain) => state.scroll_to(state.layout.screen_rows.size)
+    :key(:char('?'), :plain) => state.is_help_open = true
     :mouse(mouse) if mouse.act is :scroll_down => state.scroll_by(rows_per_wheel_step)
     :mouse(mouse) if mouse.act is :scroll_up => state.scroll_by(-rows_per_wheel_step)
     :mouse(mouse) if mouse.act is :press(:left) => click(edit state, shape, mouse)

@@ -140,3 +140,10 @@ test "a link that was scrolled to can be followed too, by its key or a click" {
   var viewer = viewer_with_a_move()
   expect viewer.press("  {keys}")[row].contains(line)
 }
+
+test "the help takes the keys until it's closed" {
+  var viewer = viewer_with_four_edits()
+  _ = viewer.press("?n")
+  expect viewer.frame().text().contains("next and previous change")
+  expect viewer.status_after("qn") == "Change 1 of 4" and not viewer.session.has_quit()
+}
