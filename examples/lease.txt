@@ -1,0 +1,45 @@
+TENANCY AGREEMENT
+
+This agreement is made between Harriet Vane (the landlord) and Tom Okafor (the tenant) for the upper flat at 14 Alder Road.
+
+Term
+
+The tenancy begins on 1 March and runs for twelve months. After that it continues from month to month until either party ends it.
+
+Rent
+
+The rent is 950 a month, and is due on the first day of each month. The landlord may not raise it during the first twelve months.
+
+Deposit
+
+The tenant pays a deposit of one month's rent on signing. The landlord returns it within fourteen days of the end of the tenancy, less the cost of any damage beyond fair wear and tear.
+
+Any deduction must be explained in writing and supported by receipts.
+
+Repairs
+
+The landlord keeps the roof, the walls, the plumbing and the heating in good order, and attends to urgent faults within two days of hearing of them.
+
+The tenant replaces light bulbs and fuses, keeps the drains clear, and reports any leak or damp as soon as it is noticed.
+
+Access
+
+The landlord may enter the flat to inspect it or to make repairs, after giving at least two days' notice in writing.
+
+Garden
+
+The tenant may use the garden and the shed, and shares the mowing with the lower flat.
+
+Pets
+
+One cat may be kept. Any other animal needs the landlord's written consent.
+
+Ending the tenancy
+
+After the first twelve months, either party may end the tenancy by giving one month's notice. The tenant leaves the flat clean and returns all keys on the last day.
+
+Signatures
+
+Landlord: ____________________
+
+Tenant: ____________________
