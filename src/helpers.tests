@@ -71,3 +71,46 @@ pub fn Viewer.status_after(edit self, keys: Str) -> Text {
   frame = @frame()
   frame.text().lines()[frame.rows - 1].cut_text("  ").0.trim()
 }
+
+// One step in making a pair of drafts. Each number is taken modulo what it chooses from.
+pub type Revision =
+  | insert(at: u8, line: u8)
+  | remove(at: u8)
+  | reword(at: u8)
+  | move(from: u8, count: u8, to: u8)
+
+// Returns a text of blank, common, repeated and unique lines, and the same text after `revisions`.
+pub fn drafts_from(choices: [u8], revisions: [Revision]) -> (List<Text>, List<Text>) {
+  original = List.filled_by(choices.size, at => sample_line(choices[at], at))
+  var revised = copy original
+  for revision in revisions {
+    size = revised.size
+    match revision {
+      :insert(at, line) => revised.insert(at % (size + 1), sample_line(line, at))
+      _ if size == 0 => {}
+      :remove(at) => _ = revised.remove(at % size)
+      :reword(at) => revised[at % size].add(" too")
+      :move(from, count, to) => {
+        start = from % size
+        end = min(start + 1 + count % 6, size)
+        rest = revised[..start] + revised[end..]
+        place = to % (rest.size + 1)
+        revised = rest[..place] + revised[start..end] + rest[place..]
+      }
+    }
+  }
+
+  (original, revised)
+}
+
+fn sample_line(choice: u8, id: Int) -> Text {
+  match (choice + id) % 8 {
+    0 => ""
+    1 => "Agreed."
+    2 => "  * * *"
+    3 => "See part {id % 3}"
+    4 => "第{id}条 春眠不觉晓 cafe\u{301} 👩\u{200d}🔬"
+    5 => "an_unbroken_word_that_is_wider_than_a_narrow_pane_{id}"
+    else => numbered("w{id}x", 1 + choice % 9).join(" ")
+  }
+}

@@ -1,4 +1,4 @@
-import ./helpers { numbered }
+import ./helpers { Revision, drafts_from, numbered }
 
 const rent: Text = "The tenant pays the rent on the first day of each month."
 const rent_edited: Text = "The tenant pays the full rent on the last day of each month."
@@ -67,4 +67,24 @@ test "two passages that swapped places aren't cut up by a line that both have" {
 test "one unchanged line moves past a long edited text, and not the other way round" {
   edited = body().map(line => "{line}!")
   expect moves_of([pets] + body(), edited + [pets]) == ["0-0>40-40"]
+}
+
+test "every move has a rare line with words at each end, and no line is matched twice" (
+  choices: [u8; 30],
+  revisions: List<Revision>,
+) {
+  (left, right) = drafts_from(choices, revisions)
+  matched = match_lines(Drafts.new(left, right))
+  for (lines, ends) in [(left, matched.moves.left), (right, matched.moves.right)] {
+    for passage in ends.passages {
+      expect lines[passage.first..passage.last + 1].any(line => {
+        copies = max(left.count(other => other == line), right.count(other => other == line))
+        copies < 4 and line.bytes.any(byte => byte.is_letter())
+      })
+    }
+  }
+
+  pairs = matched.in_place + matched.moved
+  expect Set.of(pairs.map(pair => pair.left)).size == pairs.size
+  expect Set.of(pairs.map(pair => pair.right)).size == pairs.size
 }
