@@ -6,7 +6,7 @@ import ./links { Links }
 import ./matching { match_lines }
 import ./moves { Moves }
 import ./rows { Row, arrange, has_each_line_in_order, is_truthful }
-import ./wording { Drafts }
+import ./wording { Drafts, is_rare }
 
 pub type Comparison {
   pub readonly left: Document,
@@ -21,6 +21,13 @@ pub type Comparison {
   claim has_each_line_in_order(@rows, @left.lines.size, @right.lines.size)
   claim every row in @rows { is_truthful(row, @left.lines, @right.lines) }
   claim every change in @changes { change.end <= @rows.size }
+  // Blank or very common lines never establish a move alone.
+  claim every seed in @moves.seeds {
+    seed.left < @left.lines.size
+      and seed.right < @right.lines.size
+      and is_rare(@left.lines[seed.left], @left.lines, @right.lines)
+      and is_rare(@right.lines[seed.right], @left.lines, @right.lines)
+  }
 
 pub fn Comparison.new(take left: Document, take right: Document) -> Comparison {
   claim result.left == left and result.right == right

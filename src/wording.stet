@@ -3,7 +3,7 @@ import fnv
 import unicode
 
 // A wording that's on this many lines of either file is very common.
-pub const very_common_count = 4
+const very_common_count = 4
 
 pub data Line {
   text: Str,
@@ -24,36 +24,97 @@ pub fn Line.is_distinctive(self) -> Bool {
 pub data Drafts { left: List<Line>, right: List<Line> }
 
 pub fn Drafts.new(left: [Text], right: [Text]) -> Drafts {
+  claim result.left.size == left.size and result.right.size == right.size
+  claim every at, line in result.left {
+    if line.is_distinctive() { is_rare(left[at], left, right) }
+  }
+
+  claim every at, line in result.right {
+    if line.is_distinctive() { is_rare(right[at], left, right) }
+  }
+
   left_wordings = left.map(text => wording_of(text))
   right_wordings = right.map(text => wording_of(text))
-  var copies = tally(left_wordings)
-  for wording, count in tally(right_wordings) {
-    edit most = copies.get_or_insert(wording, 0)
-    most = max(most, count)
+  in_left = tally(left_wordings)
+  in_right = tally(right_wordings)
+  prove every at in 0..left.size {
+    covers_copies(left[at], left_wordings[at], left, in_left)
+      and covers_copies(left[at], left_wordings[at], right, in_right)
+  } by {
+    copies_share_a_wording(left, left_wordings, left[at], left_wordings[at])
+    copies_share_a_wording(right, right_wordings, left[at], left_wordings[at])
+  }
+
+  prove every at in 0..right.size {
+    covers_copies(right[at], right_wordings[at], left, in_left)
+      and covers_copies(right[at], right_wordings[at], right, in_right)
+  } by {
+    copies_share_a_wording(left, left_wordings, right[at], right_wordings[at])
+    copies_share_a_wording(right, right_wordings, right[at], right_wordings[at])
   }
 
   Drafts {
-    left: describe(left, left_wordings, copies),
-    right: describe(right, right_wordings, copies),
+    left: describe(left, left_wordings, in_left, in_right),
+    right: describe(right, right_wordings, in_left, in_right),
   }
 }
 
+// The line isn't blank, and neither file has it more than three times.
+pub spec fn is_rare(text: Str, left: [Text], right: [Text]) -> Bool {
+  not unicode.trim(text).is_empty()
+    and left.count(line => line == text) <= 3
+    and right.count(line => line == text) <= 3
+}
+
 fn tally(wordings: [Text]) -> Map<Text, Int> {
+  claim every wording: Text {
+    (result.get(wording) else 0) == wordings.count(each => each == wording)
+  }
+
   var counts = Map<Text, Int>()
   for wording in wordings { counts.increment(wording) }
   counts
 }
 
-fn describe(texts: [Text], take wordings: List<Text>, copies: Map<Text, Int>) -> List<Line> {
+fn describe(
+  texts: [Text],
+  wordings: [Text],
+  in_left: Map<Text, Int>,
+  in_right: Map<Text, Int>,
+) -> List<Line> {
   from texts
+  claim result.size == texts.size
+  claim every at, line in result {
+    line.text == texts[at]
+      and line.copies == max(in_left.get(wordings[at]) else 0, in_right.get(wordings[at]) else 0)
+  }
 
   var lines = List<Line>()
-  for at, wording in take wordings {
-    count = copies.get(wording) else panic("every wording was counted")
-    lines.push(Line { text: texts[at], wording, copies: count })
+  for at, text in texts {
+    wording = wordings[at]
+    copies = max(in_left.get(wording) else 0, in_right.get(wording) else 0)
+    lines.push(Line { text, wording, copies })
   }
 
   lines
+}
+
+spec fn covers_copies(text: Str, wording: Str, lines: [Text], counts: Map<Text, Int>) -> Bool {
+  lines.count(line => line == text) <= (counts.get(wording) else 0)
+}
+
+proof fn copies_share_a_wording(lines: [Text], wordings: [Text], text: Str, wording: Str) {
+  require wordings.size == lines.size
+  require every at, line in lines {
+    if line == text { wordings[at] == wording }
+  }
+
+  claim lines.count(line => line == text) <= wordings.count(each => each == wording)
+
+  last = lines.size - 1
+  if last >= 0 {
+    copies_share_a_wording(lines[..last], wordings[..last], text, wording)
+  }
 }
 
 // Chinese and Japanese have no spaces, so each wide letter counts as a word.
