@@ -1,7 +1,7 @@
 // The viewer's state, and what the user can do to it. This module knows nothing about the terminal.
 import ./comparison { Comparison }
 import ./layout { Layout, ScreenRow }
-import ./overview { Cell, cell_of, first_screen_row_of, summarize }
+import ./overview { Cell, cell_of, first_screen_row_of, marks_every_change, summarize }
 import ./wrapping { Width }
 
 pub type Height = Size where it >= 1
@@ -27,6 +27,8 @@ pub type App {
   pub is_help_open: Bool = false,
 }
   claim @layout.tops.size == @compared.rows.size + 1
+  claim @overview.size == @height
+  claim marks_every_change(@overview, @compared.rows, @layout.screen_rows)
 
 // The panes have a nominal size until the first `resize`.
 pub fn App.new(take compared: Comparison) -> App {

@@ -7,10 +7,7 @@ pub data Change { start: Size, end: Size } where start < end
 pub fn find_changes(all_rows: [Row]) -> List<Change> {
   claim every change in result { change.end <= all_rows.size }
   claim every at in 1..result.size { result[at - 1].end <= result[at].start }
-  claim every at, row in all_rows {
-    (row.kind is not :same or row.link is not none)
-      == any change in result { change.start <= at < change.end }
-  }
+  claim cover_changed_rows(result, all_rows)
 
   var found = List<Change>(), start: Size = 0
   while start < all_rows.size {
@@ -38,4 +35,11 @@ fn continues(above: Row, row: Row) -> Bool {
   if row.link is none { return true }
   starts_edit = above.kind is :same and row.kind is not :same
   above.moved_side() == row.moved_side() and not starts_edit
+}
+
+pub spec fn cover_changed_rows(found: [Change], all_rows: [Row]) -> Bool {
+  every at, row in all_rows {
+    (row.kind is not :same or row.link is not none)
+      == any change in found { change.start <= at < change.end }
+  }
 }

@@ -1,5 +1,5 @@
 // Everything that's known about how two documents differ, whatever the size of the screen.
-import ./changes { Change, find_changes }
+import ./changes { Change, cover_changed_rows, find_changes }
 import ./document { Document, Side }
 import ./highlights { Highlights }
 import ./links { Links }
@@ -21,6 +21,7 @@ pub type Comparison {
   claim has_each_line_in_order(@rows, @left.lines.size, @right.lines.size)
   claim every row in @rows { is_truthful(row, @left.lines, @right.lines) }
   claim every change in @changes { change.end <= @rows.size }
+  claim cover_changed_rows(@changes, @rows)
   // Blank or very common lines never establish a move alone.
   claim every seed in @moves.seeds {
     seed.left < @left.lines.size

@@ -11,12 +11,7 @@ pub data Cell {
 
 pub fn summarize(all_rows: [Row], screen_rows: [ScreenRow], height: Size) -> List<Cell> {
   require height > 0
-  claim result.size == height
-
-  // However long the text is, no change is too small to be marked.
-  claim every at, screen_row in screen_rows {
-    marks(result[cell_of(at, screen_rows.size, height)], all_rows[screen_row.row])
-  }
+  claim result.size == height and marks_every_change(result, all_rows, screen_rows)
 
   var cells = List.filled(height, Cell {})
   for at, screen_row in screen_rows {
@@ -41,6 +36,15 @@ pub fn cell_of(screen_row: Size, total: Size, height: Size) -> Size {
 
 pub fn first_screen_row_of(cell: Size, total: Size, height: Size) -> Size {
   (cell * max(total, height)).ceil_div(height)
+}
+
+// However long the text is, no change is too small to be marked.
+pub spec fn marks_every_change(cells: [Cell], all_rows: [Row], screen_rows: [ScreenRow]) -> Bool {
+  every at, screen_row in screen_rows {
+    cells.get(at * cells.size / max(screen_rows.size, cells.size)) is some(cell)
+      and all_rows.get(screen_row.row) is some(row)
+      and marks(cell, row)
+  }
 }
 
 spec fn marks(cell: Cell, row: Row) -> Bool {
