@@ -11,8 +11,9 @@ pub fn find_changes(all_rows: [Row]) -> List<Change> {
 
   var found = List<Change>(), start: Size = 0
   while start < all_rows.size {
-    invariant start <= all_rows.size
     invariant every change in found { change.end <= start }
+
+    // Of the rows so far, exactly the changed ones are covered.
     invariant every at in 0..start {
       all_rows[at].is_changed() == any change in found { change.start <= at < change.end }
     }

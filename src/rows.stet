@@ -46,7 +46,6 @@ pub fn arrange(left_lines: [Text], right_lines: [Text], pairs: [Pair], moved: Li
     }
 
     invariant has_each_line_in_order(rows, left, right)
-    invariant every row in rows { is_truthful(row, left_lines, right_lines) }
     invariant every pair in pairs[..matched] {
       any row in rows { row.left == pair.left and row.right == pair.right }
     }

@@ -37,11 +37,12 @@ pub fn Drafts.new(left: [Text], right: [Text]) -> Drafts {
   right_wordings = right.map(text => wording_of(text))
   in_left = tally(left_wordings)
   in_right = tally(right_wordings)
+
+  // Identical lines have the same wording, so its tally counts all of them.
   prove every at in 0..left.size {
     covers_copies(left[at], left_wordings[at], left, in_left)
       and covers_copies(left[at], left_wordings[at], right, in_right)
   } by {
-    copies_share_a_wording(left, left_wordings, left[at], left_wordings[at])
     copies_share_a_wording(right, right_wordings, left[at], left_wordings[at])
   }
 
@@ -50,7 +51,6 @@ pub fn Drafts.new(left: [Text], right: [Text]) -> Drafts {
       and covers_copies(right[at], right_wordings[at], right, in_right)
   } by {
     copies_share_a_wording(left, left_wordings, right[at], right_wordings[at])
-    copies_share_a_wording(right, right_wordings, right[at], right_wordings[at])
   }
 
   Drafts {

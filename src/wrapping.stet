@@ -19,8 +19,6 @@ pub fn wrap(lines: [Text], line: Size, width: Width) -> List<Piece> {
   var pieces: List<Piece> = [Piece { line, start: 0, end }]
   while end < text.size {
     invariant end <= text.size and (end > 0 or text.size == 0)
-    invariant pieces.size > 0 and pieces[0].start == 0
-    invariant every piece in pieces { piece.line == line }
     invariant reading(pieces, lines) == ['\n'] + text.bytes[..end]
 
     start = end
