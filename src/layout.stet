@@ -32,7 +32,7 @@ pub fn Layout.new(compared: Comparison, width: Width) -> Layout {
   // Matched lines begin on the same screen row.
   claim every at, row in compared.rows {
     first = result.screen_rows[result.tops[at]]
-    begins(first.left, row.left) and begins(first.right, row.right)
+    first.row == at and begins(first.left, row.left) and begins(first.right, row.right)
   }
 
   var screen_rows = List<ScreenRow>(), tops = List<Size>()
@@ -44,6 +44,7 @@ pub fn Layout.new(compared: Comparison, width: Width) -> Layout {
     invariant tops.size == at
     invariant every done, top in tops {
       top < screen_rows.size
+        and screen_rows[top].row == done
         and begins(screen_rows[top].left, compared.rows[done].left)
         and begins(screen_rows[top].right, compared.rows[done].right)
     }
