@@ -6,6 +6,8 @@
 - "Exactly its own file" can't include what a terminal doesn't draw. Line endings and a byte-order
   mark are named in the pane's heading, and aren't counted as changes, so that a document which came
   back with CR LF doesn't differ on every line.
+- The spec matches lines, so if a paragraph's line breaks were redone, a word that only passed to the
+  next line is shown as altered. Should line breaks inside a paragraph be ignored?
 
 ## Rules that must always hold
 1. Each pane, read without its padding, is exactly its own file.
@@ -15,3 +17,19 @@
 5. A line that's shown as unchanged really is unchanged.
 6. I can't miss a change: each one is on the overview strip, and the next-change key stops at each.
 7. A move's link takes me to its other end, and from there back again.
+
+## Other rules
+- Any difference inside a line is a change, even of case, spacing or punctuation.
+- An edited line establishes a move only if one version has five words or more, and the two share
+  60% of their words and pairs of words. A line with no letter or digit never does.
+- A passage is still one move if it lost or gained up to three lines at one place, apart from blanks.
+- When passages swap places, the one with more unchanged text usually stays level, and the other moves.
+- Lines in the same place that share under 25% are shown as removed and added, with no words picked out.
+- Each end of a move is a stop for the next-change key, and so is each edit inside a move. The key
+  doesn't wrap around. Once the selected change is off the screen, it goes on from what's in view.
+- Enter follows the selected change's link, or else the first link on the screen.
+- Files are read as UTF-8. Any other byte is shown as `<E9>`, and a control or zero-width character
+  that stands alone as `<U+200B>`. Tabs stop at every fourth column.
+- A window that leaves a pane fewer than ten columns of text shows a message instead.
+- The exit code is 0 after q, whether or not the files differ, 130 after Ctrl-C, 1 with no terminal,
+  and 2 for wrong arguments or a file that can't be read.
