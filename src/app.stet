@@ -38,7 +38,7 @@ pub fn App.new(take compared: Comparison) -> App {
   App { compared: Frozen.of(compared), layout: Frozen.of(wrapped), overview: cells, height }
 }
 
-// Keeps the same line at the top.
+// Keeps the same line at the top, unless that would push the selected change off the screen.
 pub fn App.resize(edit self, width: Width, height: Height) {
   if width == @layout.width and height == @height { return }
   var top = @top
@@ -50,7 +50,9 @@ pub fn App.resize(edit self, width: Width, height: Height) {
 
   @height = height
   @overview = summarize(@compared.rows, @layout.screen_rows, height)
+  was_selected = @selected
   @scroll_to(top)
+  if @selected is none and was_selected is some(change) { @jump_to(change) }
 }
 
 // The screen row after the last one that's shown.

@@ -147,3 +147,10 @@ test "the help takes the keys until it's closed" {
   expect viewer.frame().text().contains("next and previous change")
   expect viewer.status_after("qn") == "Change 1 of 4" and not viewer.session.has_quit()
 }
+
+test "the selected change stays in view when the window shrinks" {
+  var viewer = viewer_with_four_edits()
+  _ = viewer.press("nnnn")
+  viewer.session.resize((60, 5))
+  expect viewer.press("")[2].contains("█100 ~ a100!")
+}
