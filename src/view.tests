@@ -117,6 +117,106 @@ test "files with the same lines have no change to go to" {
   expect viewer.status_after("n") == "No more changes below"
 }
 
+fn paragraph(word_count: Size) -> Text { numbered("word", word_count).join(" ") }
+
+fn clauses(count: Size) -> List<Text> {
+  List.filled_by(count, at => "clause number {at + 1} of the body text")
+}
+
+fn items(verb: Str) -> List<Text> { List.filled_by(60, at => "Item {at + 1} {verb} due.") }
+
+test "n shows an altered word that's far down a paragraph" {
+  revised = paragraph(200).replace("word180", "never")
+  var viewer = Viewer.new(["Title", paragraph(200), "End"], ["Title", revised, "End"], (80, 24))
+  expect viewer.status_after("n") == "Change 1 of 1"
+  expect viewer.highlighted_words() == ["word180", "never"]
+  expect viewer.status_after("n") == "No more changes below"
+}
+
+test "n and p show each altered word of a paragraph before they leave it" {
+  revised = paragraph(400)
+    .replace("word3 ", "first ")
+    .replace("word200", "second")
+    .replace("word390", "third")
+  var viewer = Viewer.new(["Title", paragraph(400), "End"], ["Title", revised, "End"], (80, 24))
+  for word in ["first", "second", "third"] {
+    expect viewer.status_after("n") == "Change 1 of 1" and viewer.highlighted_words().has(word)
+  }
+
+  expect viewer.status_after("n") == "No more changes below"
+  for word in ["second", "first"] {
+    expect viewer.status_after("p") == "Change 1 of 1" and viewer.highlighted_words().has(word)
+  }
+
+  expect viewer.status_after("p") == "No more changes above"
+}
+
+// Presses the key until there are no more changes, and returns all that it brought onto the screen.
+fn shown_by_repeating(edit viewer: Viewer, key: Str) -> Text {
+  var shown = ""
+  for _ in 0..100 {
+    if viewer.status_after(key).starts_with("No more changes") { return shown }
+    shown.add(viewer.press("").join("\n"))
+  }
+
+  panic("the key never said that there are no more")
+}
+
+test "n and p show every one of many edited lines in a row" {
+  (start, key) = each(("", "n"), ("G", "p"))
+  var viewer = Viewer.new(items("is"), items("is not"), (80, 24))
+  expect viewer.status_after(start) == "1 change, 0 moves"
+  shown = shown_by_repeating(edit viewer, key)
+  expect items("is not").filter(line => not shown.contains(line)) == []
+}
+
+test "n shows every one of many added lines" {
+  var viewer = Viewer.new(["Title", "End"], ["Title"] + clauses(50) + ["End"], (80, 24))
+  shown = shown_by_repeating(edit viewer, "n")
+  expect clauses(50).filter(line => not shown.contains(line[..20])) == []
+}
+
+test "n stops just once at each end of a long passage that moved unchanged" {
+  var viewer = Viewer.new(items("is") + clauses(100), clauses(100) + items("is"), (80, 24))
+  expect viewer.status_after("n") == "Change 1 of 2"
+  expect viewer.press("")[0].starts_with("  1║  Item 1 is due.")
+  expect viewer.status_after("n") == "Change 2 of 2"
+  expect viewer.press("")[5].contains("█101║  Item 1 is due.")
+  expect viewer.status_after("n") == "No more changes below"
+}
+
+fn viewer_with_a_moved_paragraph() -> Viewer {
+  revised = paragraph(200).replace("word180", "never")
+  Viewer.new([paragraph(200)] + clauses(100), clauses(100) + [revised], (80, 24))
+}
+
+test "n shows the altered word at each end of a moved paragraph, with the link" {
+  var viewer = viewer_with_a_moved_paragraph()
+  for (number, word, label) in [(1, "word180", "moved to 101"), (2, "never", "moved from 1")] {
+    expect viewer.status_after("n") == "Change {number} of 2"
+    expect viewer.highlighted_words() == [word] and viewer.press("")[0].contains(label)
+  }
+}
+
+const lease: Str = embed "../examples/lease.txt"
+const returned_lease: Str = embed "../examples/lease-returned.txt"
+
+test "n stops just once at each change to the example lease" {
+  var viewer = Viewer.new(
+    lease.lines().map(line => copy line),
+    returned_lease.lines().map(line => copy line),
+    (120, 45),
+  )
+  var tops = List<Int>()
+  for number in 1..=8 {
+    expect viewer.status_after("n") == "Change {number} of 8"
+    tops.push(viewer.state.top)
+  }
+
+  expect tops == [4, 8, 10, 30, 34, 35, 35, 35]
+  expect viewer.status_after("n") == "No more changes below"
+}
+
 // Three lines went from after line 30 to after line 90.
 fn viewer_with_a_move() -> Viewer {
   (start, middle, end) = (numbered("a", 30), numbered("b", 60), numbered("c", 30))
