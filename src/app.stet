@@ -71,6 +71,12 @@ pub fn App.scroll_to(edit self, top: Int) {
   }
 }
 
+// The screen row on which a change begins.
+fn App.start_of(self, change: Size) -> Size { @layout.tops[@compared.changes[change].start] }
+
+// The screen row after a change's last.
+fn App.end_of(self, change: Size) -> Size { @layout.tops[@compared.changes[change].end] }
+
 // Counts the changes that end above the screen.
 fn App.changes_above(self) -> Size {
   @compared.changes.partition_point(change => @layout.tops[change.end] <= @top)
@@ -89,12 +95,38 @@ pub fn App.next_change(edit self) {
     @is_showing(last + 1)
   }
 
+  // It never passes altered text that it hasn't shown.
+  claim if old @selected is some(last) {
+    if @selected == last and @notice is none {
+      @is_unaltered(old @bottom(), @top)
+    } else {
+      @is_unaltered(old @bottom(), @end_of(last))
+    }
+  }
+
+  claim if @selected != old @selected and @selected is some(next) {
+    @is_unaltered(@start_of(next), @top)
+  }
+
   next = if @selected is some(change) { change + 1 } else { @changes_above() }
   if next < @compared.changes.size { @jump_to(next) } else { @notice = :no_change_below }
 }
 
 pub fn App.previous_change(edit self) {
   claim if old @selected is some(last) and last > 0 { @is_showing(last - 1) }
+
+  // It never passes altered text that it hasn't shown.
+  claim if old @selected is some(last) {
+    if @selected == last and @notice is none {
+      @is_unaltered(@bottom(), old @top)
+    } else {
+      @is_unaltered(@start_of(last), old @top)
+    }
+  }
+
+  claim if @selected != old @selected and @selected is some(previous) {
+    @is_unaltered(@bottom(), @end_of(previous))
+  }
 
   previous = (@selected else @changes_begun()) - 1
   if previous >= 0 { @jump_to(previous) } else { @notice = :no_change_above }
@@ -145,4 +177,11 @@ pub fn App.is_selected(self, row: Size) -> Bool {
 
 spec fn App.is_showing(self, change: Int) -> Bool {
   @selected == change and @top <= @layout.tops[@compared.changes[change].start] < @top + @height
+}
+
+// None of the screen rows `start..end` has altered text.
+spec fn App.is_unaltered(self, start: Int, end: Int) -> Bool {
+  every at, screen_row in @layout.screen_rows {
+    if start <= at < end { not screen_row.has_altered_text(@compared.value) }
+  }
 }

@@ -1,4 +1,4 @@
-import ./helpers { Revision, compare, drafts_from }
+import ./helpers { Revision, Viewer, compare, drafts_from }
 
 type SmallWidth = Width where it <= 40
 type SmallHeight = Height where it <= 12
@@ -24,4 +24,84 @@ test "from every stop in a move, the link goes to that move's other end and back
       expect there.link?.move == here.link?.move and there.moved_side() == side
     }
   }
+}
+
+type Columns = Int where 35 <= it <= 60
+type Repeats = Size where 1 <= it <= 3
+type Direction = down | up
+
+// Repeating a line's text makes a paragraph of it, with any edit in several places.
+fn paragraphs(lines: [Text], repeats: Repeats) -> List<Text> {
+  lines.map(line => List.filled(repeats, copy line).join(" "))
+}
+
+// Returns the state in panes of this height, and the screen rows that have altered text. Those are
+// read off a window that's tall enough for the whole text.
+fn open_drafts(
+  original: [Text],
+  revised: [Text],
+  columns: Columns,
+  height: Height,
+) -> (App, List<Int>) {
+  var viewer = Viewer.new(original, revised, (columns, 3))
+  viewer.session.resize((columns, viewer.state.layout.screen_rows.size + 3))
+  looks_altered = viewer.rows_look_altered()
+  viewer.session.resize((columns, height + 2))
+  _ = viewer.frame()
+  (viewer.state, List.filled_by(looks_altered.size, at => at).filter(at => looks_altered[at]))
+}
+
+fn App.shows(self, screen_row: Int) -> Bool { @top <= screen_row < @top + @height }
+
+fn App.in_selection(self, screen_rows: [Int]) -> List<Int> {
+  screen_rows.filter(at => @is_selected(@layout.screen_rows[at].row))
+}
+
+// The altered text that comes first in this direction is on the screen. The view starts a quarter
+// of the panes above the change, unless that would hide it.
+fn expect_arrival(state: App, direction: Direction, altered: [Int]) {
+  own = state.in_selection(altered)
+  nearest = if direction is :down { own.first() } else { own.last() }
+  change = state.compared.changes[state.selected else panic("no change is selected")]
+  var from_start = copy state
+  from_start.scroll_to(state.layout.tops[change.start] - state.height / 4)
+  if nearest is some(at) and not from_start.shows(at) {
+    expect state.shows(at)
+  } else {
+    expect state.top == from_start.top
+  }
+}
+
+test "n from the top, or p from the end, selects every change and shows all altered text" (
+  choices: [u8; 12],
+  revisions: List<Revision>,
+  repeats: Repeats,
+  columns: Columns,
+  height: SmallHeight,
+  direction: Direction,
+) {
+  (original, revised) = drafts_from(choices, revisions)
+  (opened, altered) =
+    open_drafts(paragraphs(original, repeats), paragraphs(revised, repeats), columns, height)
+  var state = opened, unseen = copy altered, visited = List<Int>()
+  row_count = state.layout.screen_rows.size
+  if direction is :up { state.scroll_to(row_count) }
+  for _ in 0..=row_count {
+    was_selected = state.selected
+    if direction is :down { state.next_change() } else { state.previous_change() }
+    if state.notice is not none { break }
+    unseen.retain(at => not state.shows(at))
+    if state.selected != was_selected {
+      visited.push(state.selected else panic("no change is selected"))
+      expect_arrival(state, direction, altered)
+    } else {
+      // It only stays on a change to show altered text.
+      expect state.in_selection(altered).any(at => state.shows(at))
+    }
+  }
+
+  expect state.notice == if direction is :down { :no_change_below } else { :no_change_above }
+  expect unseen == []
+  if direction is :up { visited.reverse() }
+  expect visited == List.filled_by(state.compared.changes.size, at => at)
 }

@@ -1,6 +1,6 @@
 // What the tests of several modules share.
 import extra/term_ui as ui
-import extra/tui { Frame }
+import extra/tui { Frame, Run }
 import ./app { App }
 import ./comparison { Comparison }
 import ./document { Document }
@@ -57,12 +57,21 @@ pub fn Viewer.columns(edit self, start: Size, end: Size) -> List<Text> {
   })
 }
 
-pub fn Viewer.highlighted_words(edit self) -> List<Text> {
+// Returns what's red or green on each row of the panes.
+fn Viewer.colored_runs(edit self) -> List<List<Run>> {
   frame = @frame()
   var panes = Frame.new((@shape().strip_column(), frame.rows))
   panes.put_frame(0, 0, frame)
-  runs = panes.runs()[1..frame.rows - 1].flat_map(row => copy row)
-  runs.filter(run => run.style.reverse and run.style.color is :red | :green).map(run => run.text)
+  panes.runs()[1..frame.rows - 1].map(row => row.filter(run => run.style.color is :red | :green))
+}
+
+pub fn Viewer.highlighted_words(edit self) -> List<Text> {
+  @colored_runs().flat_map(row => row.filter(run => run.style.reverse)).map(run => run.text)
+}
+
+// Says whether each row of the panes is drawn with a highlight, or marked as removed or added.
+pub fn Viewer.rows_look_altered(edit self) -> List<Bool> {
+  @colored_runs().map(row => row.any(run => run.style.reverse or run.text.trim() is "-" | "+"))
 }
 
 // Types the keys, and returns the message on the status line.

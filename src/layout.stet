@@ -14,6 +14,18 @@ pub fn ScreenRow.piece(self, side: Side) -> Piece? {
   }
 }
 
+// Altered text is a highlighted word in either pane, or any part of a removed or added line.
+pub fn ScreenRow.has_altered_text(self, compared: Comparison) -> Bool {
+  match compared.rows[@row].kind {
+    :same => false
+    :edited => Side.all.any(side => {
+      @piece(side) is some(piece)
+        and compared.highlights.is_altered(side, piece.line, piece.start, piece.end)
+    })
+    :unmatched => true
+  }
+}
+
 pub type Layout {
   pub readonly width: Width,
   pub readonly screen_rows: List<ScreenRow>,
