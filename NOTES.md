@@ -15,8 +15,11 @@
 3. A line belongs to at most one move.
 4. Blank or very common lines never establish a move alone.
 5. A line that's shown as unchanged really is unchanged.
-6. I can't miss a change: each one is on the overview strip, and the next-change key stops at each.
-7. A move's link takes me to its other end, and from there back again.
+6. I can't miss a change: each one is on the overview strip. If I press n from the top until it says
+   that there are no more, every change has been selected and all altered text has been on the screen,
+   at any window size that shows the panes. So too for p from the end.
+7. Each n or p takes me on, so I always reach that message.
+8. A move's link takes me to its other end, and from there back again.
 
 ## Other rules
 - Any difference inside a line is a change, even of case, spacing or punctuation.
@@ -27,6 +30,12 @@
 - Lines in the same place that share under 25% are shown as removed and added, with no words picked out.
 - Each end of a move is a stop for the next-change key, and so is each edit inside a move. The key
   doesn't wrap around. Once the selected change is off the screen, it goes on from what's in view.
+- The number of changes, and the number of each, don't depend on the window.
+- n and p put a change's start a quarter of the way down the panes. If that would hide its first
+  altered text (for p, its last), they go to that text instead. n puts altered text a quarter of the
+  way down, and p a quarter of the way up. A click on the strip always goes to the change's start.
+- Altered text is shown a row at a time. A highlighted space counts, and so does each part of a word
+  that's cut across rows.
 - Enter follows the selected change's link, or else the first link on the screen.
 - Files are read as UTF-8. Any other byte is shown as `<E9>`, and a control or zero-width character
   that stands alone as `<U+200B>`. Tabs stop at every fourth column.

@@ -87,54 +87,127 @@ fn App.changes_begun(self) -> Size {
   @compared.changes.partition_point(change => @layout.tops[change.start] < @bottom())
 }
 
-// If no change is selected, those on the screen come first.
+// Shows the selected change's next altered text, or else goes to the next change. If no change is
+// selected, those on the screen come first.
 pub fn App.next_change(edit self) {
   // From the top of the text, this visits each change in turn.
-  claim if old @selected is none and old @top == 0 and @compared.changes.size > 0 { @is_showing(0) }
-  claim if old @selected is some(last) and last + 1 < @compared.changes.size {
-    @is_showing(last + 1)
+  claim if old @selected is none and old @top == 0 and @compared.changes.size > 0 {
+    @notice is none and @is_showing(0)
   }
 
-  // It never passes altered text that it hasn't shown.
+  // It moves on, and never passes altered text that it hasn't shown.
   claim if old @selected is some(last) {
-    if @selected == last and @notice is none {
-      @is_unaltered(old @bottom(), @top)
+    if @is_unaltered(old @bottom(), @end_of(last)) {
+      if last + 1 < @compared.changes.size {
+        @notice is none and @is_showing(last + 1)
+      } else {
+        @notice == :no_change_below
+      }
     } else {
-      @is_unaltered(old @bottom(), @end_of(last))
+      @notice is none
+        and @selected == last
+        and @top > old @top
+        and @is_unaltered(old @bottom(), @top)
+        and not @is_unaltered(old @bottom(), @bottom())
     }
   }
 
+  // It arrives at a change with the first of its altered text on the screen.
   claim if @selected != old @selected and @selected is some(next) {
     @is_unaltered(@start_of(next), @top)
+      and (@shows_altered_text_of(next) or @is_unaltered(@start_of(next), @end_of(next)))
+  }
+
+  if @selected is some(change) and @first_altered(@bottom(), @end_of(change)) is some(below) {
+    return @show_near_top(change, below)
   }
 
   next = if @selected is some(change) { change + 1 } else { @changes_above() }
-  if next < @compared.changes.size { @jump_to(next) } else { @notice = :no_change_below }
+  if next >= @compared.changes.size {
+    @notice = :no_change_below
+    return
+  }
+
+  @jump_to(next)
+  if @first_altered(@start_of(next), @end_of(next)) is some(first) and first >= @bottom() {
+    @show_near_top(next, first)
+  }
 }
 
+// Does the same as `next_change`, upward.
 pub fn App.previous_change(edit self) {
-  claim if old @selected is some(last) and last > 0 { @is_showing(last - 1) }
+  // From the end of the text, this visits each change in turn.
+  claim if old @selected is none
+      and old @bottom() == @layout.screen_rows.size
+      and @compared.changes.size > 0 {
+    @notice is none and @is_showing(@compared.changes.size - 1)
+  }
 
-  // It never passes altered text that it hasn't shown.
+  // It moves on, and never passes altered text that it hasn't shown.
   claim if old @selected is some(last) {
-    if @selected == last and @notice is none {
-      @is_unaltered(@bottom(), old @top)
+    if @is_unaltered(@start_of(last), old @top) {
+      if last > 0 { @notice is none and @is_showing(last - 1) } else { @notice == :no_change_above }
     } else {
-      @is_unaltered(@start_of(last), old @top)
+      @notice is none
+        and @selected == last
+        and @top < old @top
+        and @is_unaltered(@bottom(), old @top)
+        and not @is_unaltered(@top, old @top)
     }
   }
 
+  // It arrives at a change with the last of its altered text on the screen.
   claim if @selected != old @selected and @selected is some(previous) {
     @is_unaltered(@bottom(), @end_of(previous))
+      and (@shows_altered_text_of(previous)
+        or @is_unaltered(@start_of(previous), @end_of(previous)))
+  }
+
+  if @selected is some(change) and @last_altered(@start_of(change), @top) is some(above) {
+    return @show_near_bottom(change, above)
   }
 
   previous = (@selected else @changes_begun()) - 1
-  if previous >= 0 { @jump_to(previous) } else { @notice = :no_change_above }
+  if previous < 0 {
+    @notice = :no_change_above
+    return
+  }
+
+  @jump_to(previous)
+  if @last_altered(@bottom(), @end_of(previous)) is some(below) {
+    @show_near_bottom(previous, below)
+  }
 }
 
-// The change goes a quarter of the way down, so that what leads up to it can be read.
-fn App.jump_to(edit self, change: Size) {
-  @scroll_to(@layout.tops[@compared.changes[change].start] - @height / 4)
+// Returns the first of the screen rows `start..end` that has altered text.
+fn App.first_altered(self, start: Size, end: Size) -> Size? {
+  for at in start..end {
+    if @layout.screen_rows[at].has_altered_text(@compared.value) { return at }
+  }
+
+  none
+}
+
+fn App.last_altered(self, start: Size, end: Size) -> Size? {
+  for at in reverse start..end {
+    if @layout.screen_rows[at].has_altered_text(@compared.value) { return at }
+  }
+
+  none
+}
+
+fn App.jump_to(edit self, change: Size) { @show_near_top(change, @start_of(change)) }
+
+// Selects a change, and puts one of its screen rows a quarter of the way down, so that what leads
+// up to it can be read.
+fn App.show_near_top(edit self, change: Size, screen_row: Size) {
+  @scroll_to(screen_row - @height / 4)
+  @selected = change
+}
+
+// The same, a quarter of the way up, which leaves room for what's still to be read above it.
+fn App.show_near_bottom(edit self, change: Size, screen_row: Size) {
+  @scroll_to(screen_row + 1 + @height / 4 - @height)
   @selected = change
 }
 
@@ -175,8 +248,13 @@ pub fn App.is_selected(self, row: Size) -> Bool {
   change.start <= row < change.end
 }
 
-spec fn App.is_showing(self, change: Int) -> Bool {
-  @selected == change and @top <= @layout.tops[@compared.changes[change].start] < @top + @height
+// The change is selected, and some of it is on the screen.
+spec fn App.is_showing(self, change: Size) -> Bool {
+  @selected == change and @start_of(change) < @bottom() and @top < @end_of(change)
+}
+
+spec fn App.shows_altered_text_of(self, change: Size) -> Bool {
+  not @is_unaltered(max(@top, @start_of(change)), min(@bottom(), @end_of(change)))
 }
 
 // None of the screen rows `start..end` has altered text.

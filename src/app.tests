@@ -1,7 +1,12 @@
+import ./changes { Change }
 import ./helpers { Revision, Viewer, compare, drafts_from }
 
 type SmallWidth = Width where it <= 40
 type SmallHeight = Height where it <= 12
+
+fn App.selected_change(self) -> Change {
+  @compared.changes[@selected else panic("no change is selected")]
+}
 
 test "from every stop in a move, the link goes to that move's other end and back" (
   choices: [u8; 30],
@@ -12,9 +17,10 @@ test "from every stop in a move, the link goes to that move's other end and back
   (original, revised) = drafts_from(choices, revisions)
   var state = App.new(compare(original, revised))
   state.resize(width, height)
-  for change in copy state.compared.changes {
+  loop {
     state.next_change()
-    here = state.compared.rows[change.start]
+    if state.notice is not none { break }
+    here = state.compared.rows[state.selected_change().start]
     if here.link is none { continue }
     var explorer = copy state
     for side in [here.moved_side().other(), here.moved_side()] {
@@ -62,9 +68,8 @@ fn App.in_selection(self, screen_rows: [Int]) -> List<Int> {
 fn expect_arrival(state: App, direction: Direction, altered: [Int]) {
   own = state.in_selection(altered)
   nearest = if direction is :down { own.first() } else { own.last() }
-  change = state.compared.changes[state.selected else panic("no change is selected")]
   var from_start = copy state
-  from_start.scroll_to(state.layout.tops[change.start] - state.height / 4)
+  from_start.scroll_to(state.layout.tops[state.selected_change().start] - state.height / 4)
   if nearest is some(at) and not from_start.shows(at) {
     expect state.shows(at)
   } else {
