@@ -234,6 +234,28 @@ test "Enter goes to a move's other end, and back again" {
   expect viewer.press("\r") == here
 }
 
+test "a second Enter comes back to a line that a move lost" {
+  passage: List<Text> = [
+    "Rent is due on the first day of every month.",
+    "No animal may be kept without written consent.",
+    "Two keys are handed over at signing.",
+  ]
+  var viewer = Viewer.new(passage + clauses(30), clauses(30) + [passage[0], passage[2]], (80, 24))
+  expect viewer.status_after("nn") == "Change 2 of 3"
+  here = viewer.frame().text()
+  expect viewer.status_after("\r") == "Change 3 of 3"
+  expect viewer.status_after("\r") == "Change 2 of 3"
+  expect viewer.frame().text() == here
+}
+
+test "a second Enter comes back to the middle of a paragraph" {
+  var viewer = viewer_with_a_moved_paragraph()
+  here = viewer.press("n")
+  expect viewer.status_after("\r") == "Change 2 of 2"
+  expect viewer.press("\r") == here and viewer.status_after("") == "Change 1 of 2"
+  expect viewer.status_after("n") == "Change 2 of 2" and viewer.highlighted_words() == ["never"]
+}
+
 test "a link that was scrolled to can be followed too, by its key or a click" {
   on_third_line = click_at(5, 9)
   (keys, row, line) = each(("m", 6, "91║  moved1"), (on_third_line[..], 8, "93║  moved3"))
