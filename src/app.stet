@@ -232,6 +232,17 @@ pub fn App.follow_link(edit self) {
   if chosen is some(offset) { @follow_link_at(offset) } else { @notice = :no_move }
 }
 
+// Wherever the user is, a second Enter brings back the same rows and the same selection. This is
+// only here to be proved, since a claim can't make calls that edit the state.
+pub fn second_enter_comes_back(before: App) -> Bool {
+  claim result
+
+  var after = copy before
+  after.follow_link()
+  after.follow_link()
+  after.top == before.top and after.selected == before.selected
+}
+
 // Follows the link that's `offset` rows down the panes, if there is one. Its other end comes to the
 // same place on the screen, so that the two can be compared by flipping between them.
 pub fn App.follow_link_at(edit self, offset: Size) {

@@ -1,4 +1,5 @@
 import ./changes { Change }
+import ./document { Side }
 import ./helpers { Revision, Viewer, compare, drafts_from }
 
 type SmallWidth = Width where it <= 40
@@ -109,4 +110,50 @@ test "n from the top, or p from the end, selects every change and shows all alte
   expect unseen == []
   if direction is :up { visited.reverse() }
   expect visited == List.filled_by(state.compared.changes.size, at => at)
+}
+
+type Step = next | previous | enter | click(u8) | scroll(i8) | resize(SmallWidth, SmallHeight)
+
+fn App.place_shown(self) -> (List<ScreenRow>, Size?) { (copy @visible_rows(), @selected) }
+
+// The move and the side of each moved row on the screen.
+fn App.ends_shown(self) -> List<(Size, Side)> {
+  @visible_rows().filter_map(each => {
+    row = @compared.rows[each.row]
+    row.link.map(link => (link.move, row.moved_side()))
+  })
+}
+
+test "whatever came before, Enter goes to a move's other end, and a second one comes back" (
+  choices: [u8; 20],
+  revisions: List<Revision>,
+  steps: List<Step>,
+) {
+  (original, revised) = drafts_from(choices, [Revision.move(0, 3, 12)] + revisions)
+  var state = App.new(compare(original, revised))
+  state.resize(12, 6)
+  for step in steps {
+    before = state.place_shown()
+    match step {
+      :next => state.next_change()
+      :previous => state.previous_change()
+      :enter => state.follow_link()
+      :click(offset) => state.follow_link_at(offset % state.height)
+      :scroll(rows) => state.scroll_by(rows)
+      :resize(width, height) => state.resize(width, height)
+    }
+
+    var explorer = copy state
+    explorer.follow_link()
+    if step is :enter | :click(_) and state.place_shown() != before {
+      expect explorer.place_shown() == before
+    }
+
+    ends = state.ends_shown()
+    expect ends.is_empty()
+      or ends.any(((move, side)) => explorer.ends_shown().has((move, side.other())))
+
+    explorer.follow_link()
+    expect explorer.place_shown() == state.place_shown()
+  }
 }
