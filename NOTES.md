@@ -19,7 +19,7 @@
    that there are no more, every change has been selected and all altered text has been on the screen,
    at any window size that shows the panes. So too for p from the end.
 7. Each n or p takes me on, so I always reach that message.
-8. A move's link takes me to its other end, and from there back again.
+8. A move's link takes me to its other end, and from there back to where I was.
 
 ## Other rules
 - Any difference inside a line is a change, even of case, spacing or punctuation.
@@ -36,7 +36,9 @@
   way down, and p a quarter of the way up. A click on the strip always goes to the change's start.
 - Altered text is shown a row at a time. A highlighted space counts, and so does each part of a word
   that's cut across rows.
-- Enter follows the selected change's link, or else the first link on the screen.
+- After Enter or a click has followed a link, Enter brings back the same rows and the same selection,
+  even if that was none. A scroll, a jump or a resize forgets that place. Enter then follows the
+  selected change's link, or else the first link on the screen. A click follows the link that's clicked.
 - Files are read as UTF-8. Any other byte is shown as `<E9>`, and a control or zero-width character
   that stands alone as `<U+200B>`. Tabs stop at every fourth column.
 - A window that leaves a pane fewer than ten columns of text shows a message instead.

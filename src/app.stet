@@ -13,6 +13,9 @@ pub table Notice  | message: Str {
   no_move         | "No move is on the screen"
 }
 
+// What's on the screen, in one layout.
+data Place { top: Size, selected: Size? }
+
 // The state is copied for each key, so whatever is large is frozen.
 pub type App {
   pub readonly compared: Frozen<Comparison>,
@@ -24,6 +27,8 @@ pub type App {
   // The number of the change that was last jumped to, for as long as it's on the screen.
   pub readonly selected: Size? = none,
   pub readonly notice: Notice? = none,
+  // Where the last link was followed from, until the panes are scrolled or resized.
+  way_back: Place? = none,
   pub is_help_open: Bool = false,
 }
   claim @layout.tops.size == @compared.rows.size + 1
@@ -66,6 +71,7 @@ pub fn App.scroll_by(edit self, rows: Int) { @scroll_to(@top + rows) }
 pub fn App.scroll_to(edit self, top: Int) {
   @top = top.clamp(0, max(@layout.screen_rows.size - @height, 0))
   @notice = none
+  @way_back = none
   if @selected is some(change) and not @changes_above() <= change < @changes_begun() {
     @selected = none
   }
@@ -224,12 +230,39 @@ pub fn App.is_cell_in_view(self, cell: Size) -> Bool {
   total > 0 and cell_of(@top, total, @height) <= cell <= cell_of(@bottom() - 1, total, @height)
 }
 
-// Follows the selected change's link, or else the first link on the screen.
+// Goes back along the link that led here. If none did, it follows the selected change's link, or
+// else the first link on the screen.
 pub fn App.follow_link(edit self) {
+  if @way_back is some(back) {
+    @way_back = @place()
+    (@top, @selected, @notice) = (back.top, back.selected, none)
+    return
+  }
+
   shown = @visible_rows()
   chosen = shown.find_where(each => @is_moved(each.row) and @is_selected(each.row))
     else shown.find_where(each => @is_moved(each.row))
   if chosen is some(offset) { @follow_link_at(offset) } else { @notice = :no_move }
+}
+
+// Follows the link that's `offset` rows down the panes, if there is one. Its other end comes to the
+// same place on the screen, so that the two can be compared by flipping between them.
+pub fn App.follow_link_at(edit self, offset: Size) {
+  from = @visible_rows().get(offset) else return
+  target = @compared.other_end(from.row) else return
+  here = @place()
+  @scroll_to(@layout.tops[target] - offset)
+  @selected = @compared.changes.partition_point(change => change.end <= target)
+  @way_back = here
+}
+
+fn App.place(self) -> Place { Place { top: @top, selected: @selected } }
+
+fn App.is_moved(self, row: Size) -> Bool { @compared.rows[row].link is not none }
+
+pub fn App.is_selected(self, row: Size) -> Bool {
+  change = @compared.changes[@selected else return false]
+  change.start <= row < change.end
 }
 
 // Wherever the user is, a second Enter brings back the same rows and the same selection. This is
@@ -241,22 +274,6 @@ pub fn second_enter_comes_back(before: App) -> Bool {
   after.follow_link()
   after.follow_link()
   after.top == before.top and after.selected == before.selected
-}
-
-// Follows the link that's `offset` rows down the panes, if there is one. Its other end comes to the
-// same place on the screen, so that the two can be compared by flipping between them.
-pub fn App.follow_link_at(edit self, offset: Size) {
-  from = @visible_rows().get(offset) else return
-  target = @compared.other_end(from.row) else return
-  @scroll_to(@layout.tops[target] - offset)
-  @selected = @compared.changes.partition_point(change => change.end <= target)
-}
-
-fn App.is_moved(self, row: Size) -> Bool { @compared.rows[row].link is not none }
-
-pub fn App.is_selected(self, row: Size) -> Bool {
-  change = @compared.changes[@selected else return false]
-  change.start <= row < change.end
 }
 
 // The change is selected, and some of it is on the screen.

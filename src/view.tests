@@ -256,6 +256,14 @@ test "a second Enter comes back to the middle of a paragraph" {
   expect viewer.status_after("n") == "Change 2 of 2" and viewer.highlighted_words() == ["never"]
 }
 
+test "after a scroll or a resize, Enter follows the link that's on the screen" {
+  var viewer = viewer_with_a_moved_paragraph()
+  _ = viewer.press("n\r")
+  if each(true, false) { _ = viewer.press("kj") } else { viewer.session.resize((90, 24)) }
+  _ = viewer.frame()
+  expect viewer.press("\r")[0].starts_with("  1║~ word1 word2")
+}
+
 test "a link that was scrolled to can be followed too, by its key or a click" {
   on_third_line = click_at(5, 9)
   (keys, row, line) = each(("m", 6, "91║  moved1"), (on_third_line[..], 8, "93║  moved3"))
