@@ -1,13 +1,9 @@
 # Notes
 
 ## Open questions
-- The spec doesn't say how common "very common" is. Here it's four or more times in either file,
-  ignoring case, spacing and punctuation.
-- "Exactly its own file" can't include what a terminal doesn't draw. Line endings and a byte-order
-  mark are named in the pane's heading, and aren't counted as changes, so that a document which came
-  back with CR LF doesn't differ on every line.
-- The spec matches lines, so if a paragraph's line breaks were redone, a word that only passed to the
-  next line is shown as altered. Should line breaks inside a paragraph be ignored?
+- A resize goes back to the start of the line at the top, or of the selected change if that would
+  leave the screen. Like scrolling up by hand, that can carry me past altered text that p hadn't
+  shown yet. Should a resize keep my place inside a long paragraph?
 
 ## Rules that must always hold
 1. Each pane, read without its padding, is exactly its own file.
@@ -23,6 +19,9 @@
 
 ## Other rules
 - Any difference inside a line is a change, even of case, spacing or punctuation.
+- Line breaks inside a paragraph count, so a word that only passed to the next line is shown as altered.
+- Line endings and a byte-order mark are named in the pane's heading, and aren't changes.
+- A line is very common if either file has it four or more times, ignoring case, spacing and punctuation.
 - An edited line establishes a move only if one version has five words or more, and the two share
   60% of their words and pairs of words. A line with no letter or digit never does.
 - A passage is still one move if it lost or gained up to three lines at one place, apart from blanks.
