@@ -67,4 +67,5 @@ check("reversed", text, text[::-1], f" {LINES - 1:,} moves")
 check("unrelated", text, [sentence() for _ in range(third)], " 1 change, 0 moves")
 check("only common lines", *(rng.choices(["", "yes", "no"], k=LINES) for _ in range(2)), " 0 moves")
 check("one long line", [" ".join(text)], [" ".join(edited)], " 1 change, 0 moves")
+check("one long line, edited at its end", [" ".join(text)], [" ".join(text) + " too"], " 1 change")
 check("one endless grapheme", ["e" + "\u0301" * LINES], ["e"], " 1 change, 0 moves")
