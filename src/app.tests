@@ -33,7 +33,6 @@ test "from every stop in a move, the link goes to that move's other end and back
   }
 }
 
-type Columns = Int where 35 <= it <= 60
 type Repeats = Size where 1 <= it <= 3
 type Direction = down | up
 
@@ -42,15 +41,19 @@ fn paragraphs(lines: [Text], repeats: Repeats) -> List<Text> {
   lines.map(line => List.filled(repeats, copy line).join(" "))
 }
 
-// Returns the state in panes of this height, and the screen rows that have altered text. Those are
+// Returns the state in panes of this size, and the screen rows that have altered text. Those are
 // read off a window that's tall enough for the whole text.
 fn open_drafts(
   original: [Text],
   revised: [Text],
-  columns: Columns,
+  width: Width,
   height: Height,
 ) -> (App, List<Int>) {
-  var viewer = Viewer.new(original, revised, (columns, 3))
+  // The margins take more of the window as the line numbers get longer.
+  var viewer = Viewer.new(original, revised, (80, 3))
+  columns = 80 + 2 * (width - viewer.shape().text_width)
+  viewer.session.resize((columns, 3))
+  expect viewer.shape().text_width == width
   viewer.session.resize((columns, viewer.state.layout.screen_rows.size + 3))
   looks_altered = viewer.rows_look_altered()
   viewer.session.resize((columns, height + 2))
@@ -82,13 +85,13 @@ test "n from the top, or p from the end, selects every change and shows all alte
   choices: [u8; 12],
   revisions: List<Revision>,
   repeats: Repeats,
-  columns: Columns,
+  width: SmallWidth,
   height: SmallHeight,
   direction: Direction,
 ) {
   (original, revised) = drafts_from(choices, revisions)
   (opened, altered) =
-    open_drafts(paragraphs(original, repeats), paragraphs(revised, repeats), columns, height)
+    open_drafts(paragraphs(original, repeats), paragraphs(revised, repeats), width, height)
   var state = opened, unseen = copy altered, visited = List<Int>()
   row_count = state.layout.screen_rows.size
   if direction is :up { state.scroll_to(row_count) }
