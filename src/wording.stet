@@ -2,14 +2,14 @@
 import fnv
 import unicode
 
-// A wording that's on this many lines of either file is very common.
+// A line that either file has this many times is very common.
 const very_common_count = 4
 
 pub data Line {
   text: Str,
   // Its words in lower case, with one space between them.
   wording: Text,
-  // How many lines have this wording, in the file that has more of them.
+  // How many lines have the same letters and digits, in the file that has more of them.
   copies: Int,
 }
 
@@ -25,60 +25,72 @@ pub data Drafts { left: List<Line>, right: List<Line> }
 
 pub fn Drafts.new(left: [Text], right: [Text]) -> Drafts {
   claim result.left.size == left.size and result.right.size == right.size
-  claim every at, line in result.left {
-    if line.is_distinctive() { is_rare(left[at], left, right) }
-  }
+  claim every at, line in result.left { line.is_distinctive() == is_rare(left[at], left, right) }
 
-  claim every at, line in result.right {
-    if line.is_distinctive() { is_rare(right[at], left, right) }
-  }
+  claim every at, line in result.right { line.is_distinctive() == is_rare(right[at], left, right) }
 
   left_wordings = left.map(text => wording_of(text))
   right_wordings = right.map(text => wording_of(text))
-  in_left = tally(left_wordings)
-  in_right = tally(right_wordings)
-
-  // Identical lines have the same wording, so its tally counts all of them.
+  left_letters = left_wordings.map(wording => letters_of(wording))
+  right_letters = right_wordings.map(wording => letters_of(wording))
+  in_left = tally(left_letters)
+  in_right = tally(right_letters)
   prove every at in 0..left.size {
-    covers_copies(left[at], left_wordings[at], left, in_left)
-      and covers_copies(left[at], left_wordings[at], right, in_right)
+    copies_in(left, left[at]) == (in_left.get(left_letters[at]) else 0)
+      and copies_in(right, left[at]) == (in_right.get(left_letters[at]) else 0)
   } by {
-    copies_share_a_wording(right, right_wordings, left[at], left_wordings[at])
+    counting_letters(left, left_letters, left[at], left_letters[at])
+    counting_letters(right, right_letters, left[at], left_letters[at])
   }
 
   prove every at in 0..right.size {
-    covers_copies(right[at], right_wordings[at], left, in_left)
-      and covers_copies(right[at], right_wordings[at], right, in_right)
+    copies_in(left, right[at]) == (in_left.get(right_letters[at]) else 0)
+      and copies_in(right, right[at]) == (in_right.get(right_letters[at]) else 0)
   } by {
-    copies_share_a_wording(left, left_wordings, right[at], right_wordings[at])
+    counting_letters(left, left_letters, right[at], right_letters[at])
+    counting_letters(right, right_letters, right[at], right_letters[at])
   }
 
   Drafts {
-    left: describe(left, left_wordings, in_left, in_right),
-    right: describe(right, right_wordings, in_left, in_right),
+    left: describe(left, left_wordings, left_letters, in_left, in_right),
+    right: describe(right, right_wordings, right_letters, in_left, in_right),
   }
 }
 
-// The line isn't blank, and neither file has it more than three times.
+// The line has a word, and neither file has it more than three times, ignoring case, spacing and
+// punctuation.
 pub spec fn is_rare(text: Str, left: [Text], right: [Text]) -> Bool {
   not unicode.trim(text).is_empty()
-    and left.count(line => line == text) <= 3
-    and right.count(line => line == text) <= 3
+    and not wording_of(text).is_empty()
+    and copies_in(left, text) <= 3
+    and copies_in(right, text) <= 3
 }
 
-fn tally(wordings: [Text]) -> Map<Text, Int> {
-  claim every wording: Text {
-    (result.get(wording) else 0) == wordings.count(each => each == wording)
-  }
+spec fn copies_in(lines: [Text], text: Str) -> Int {
+  lines.count(line => letters_of(wording_of(line)) == letters_of(wording_of(text)))
+}
+
+proof fn counting_letters(lines: [Text], letters: [Text], text: Str, key: Str) {
+  require letters.size == lines.size and key == letters_of(wording_of(text))
+  require every at, line in lines { letters[at] == letters_of(wording_of(line)) }
+  claim copies_in(lines, text) == letters.count(each => each == key)
+
+  last = lines.size - 1
+  if last >= 0 { counting_letters(lines[..last], letters[..last], text, key) }
+}
+
+fn tally(keys: [Text]) -> Map<Text, Int> {
+  claim every key: Text { (result.get(key) else 0) == keys.count(each => each == key) }
 
   var counts = Map<Text, Int>()
-  for wording in wordings { counts.increment(wording) }
+  for key in keys { counts.increment(key) }
   counts
 }
 
 fn describe(
   texts: [Text],
   wordings: [Text],
+  letters: [Text],
   in_left: Map<Text, Int>,
   in_right: Map<Text, Int>,
 ) -> List<Line> {
@@ -86,36 +98,22 @@ fn describe(
   claim result.size == texts.size
   claim every at, line in result {
     line.text == texts[at]
-      and line.copies == max(in_left.get(wordings[at]) else 0, in_right.get(wordings[at]) else 0)
+      and line.wording == wordings[at]
+      and line.copies == max(in_left.get(letters[at]) else 0, in_right.get(letters[at]) else 0)
   }
 
   var lines = List<Line>()
   for at, text in texts {
-    wording = wordings[at]
-    copies = max(in_left.get(wording) else 0, in_right.get(wording) else 0)
-    lines.push(Line { text, wording, copies })
+    copies = max(in_left.get(letters[at]) else 0, in_right.get(letters[at]) else 0)
+    lines.push(Line { text, wording: wordings[at], copies })
   }
 
   lines
 }
 
-spec fn covers_copies(text: Str, wording: Str, lines: [Text], counts: Map<Text, Int>) -> Bool {
-  lines.count(line => line == text) <= (counts.get(wording) else 0)
-}
-
-proof fn copies_share_a_wording(lines: [Text], wordings: [Text], text: Str, wording: Str) {
-  require wordings.size == lines.size
-  require every at, line in lines {
-    if line == text { wordings[at] == wording }
-  }
-
-  claim lines.count(line => line == text) <= wordings.count(each => each == wording)
-
-  last = lines.size - 1
-  if last >= 0 {
-    copies_share_a_wording(lines[..last], wordings[..last], text, wording)
-  }
-}
+// What copies of a line share, even if one has "e-mail" and another "email". Lower case alone would
+// keep ß apart from SS, and ς from Σ.
+fn letters_of(wording: Str) -> Text { unicode.upper(wording.replace(" ", "")) }
 
 // Chinese and Japanese have no spaces, so each wide letter counts as a word.
 fn wording_of(text: Str) -> Text {

@@ -31,3 +31,29 @@ test "a line isn't distinctive if it has no words, or is in either file four tim
   expect Drafts.new(few, many).left.map(line => line.is_distinctive()) == expected
   expect Drafts.new(many, few).right.map(line => line.is_distinctive()) == expected
 }
+
+fn letters_in(text: Str) -> Text { letters_of(wording_of(text)) }
+
+test "a line's letters are the same wherever a space or a punctuation mark is put" (
+  before: Text,
+  after: Text,
+) {
+  for mark in [" ", "\t", "\u{a0}", "\u{3000}", ".", "-", "'", "’", "/", "_", "¿", "。"] {
+    expect letters_in("{before}{mark}{after}") == letters_in("{before}{after}")
+  }
+}
+
+test "every letter that has another case is the same in that case" {
+  for code in unicode.case_pairs() {
+    char = Char.of(u32(code)) else panic("it isn't a character")
+    if not unicode.is_letter(char) { continue }
+    for other in [unicode.lower_char(char), unicode.upper_char(char), unicode.title_char(char)] {
+      expect letters_in("{other}") == letters_in("{char}")
+    }
+  }
+}
+
+test "lines with other letters or digits aren't copies" {
+  lines: List<Text> = ["Page 1", "Page 2", "Page 12", "Page 21", "Pages", "Pagé", "第1页", "第1章"]
+  expect Drafts.new(lines, lines).left.all(line => line.copies == 1)
+}
