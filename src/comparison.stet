@@ -2,9 +2,9 @@
 import ./changes { Change, cover_changed_rows, find_changes }
 import ./document { Document, Side }
 import ./highlights { Highlights }
-import ./links { Links }
+import ./links { Link, Links }
 import ./matching { match_lines }
-import ./moves { Moves }
+import ./moves { Ends, Moves }
 import ./rows { Row, arrange, has_each_line_in_order, is_truthful }
 import ./wording { Drafts, is_rare }
 
@@ -22,6 +22,16 @@ pub type Comparison {
   claim every row in @rows { is_truthful(row, @left.lines, @right.lines) }
   claim every change in @changes { change.end <= @rows.size }
   claim cover_changed_rows(@changes, @rows)
+  // A row shows the one move that the record has for its line, if there is one.
+  claim every row in @rows { agrees_with_moves(row, @moves) }
+  claim every row in @rows {
+    if row.link is some(link) {
+      row_of_line = if row.left is none { @row_of_left_line[..] } else { @row_of_right_line[..] }
+      link.line < row_of_line.size
+        and row_of_line[link.line] < @rows.size
+        and leads_to(row, @rows[row_of_line[link.line]])
+    }
+  }
   // Blank or very common lines never establish a move alone.
   claim every seed in @moves.seeds {
     seed.left < @left.lines.size
@@ -34,7 +44,8 @@ pub fn Comparison.new(take left: Document, take right: Document) -> Comparison {
   claim result.left == left and result.right == right
 
   matched = match_lines(Drafts.new(left.lines, right.lines))
-  arranged = arrange(left.lines, right.lines, matched.in_place, Links.new(matched))
+  arranged =
+    arrange(left.lines, right.lines, matched.in_place, Links.new(matched.moves, matched.moved))
   Comparison {
     highlights: Highlights.new(left.lines, right.lines, matched.in_place + matched.moved),
     changes: find_changes(arranged),
@@ -48,8 +59,20 @@ pub fn Comparison.new(take left: Document, take right: Document) -> Comparison {
 }
 
 fn rows_with_lines(arranged: [Row], side: Side) -> List<Size> {
+  claim result.size == arranged.filter_map(row => row.line(side)).size
+  claim every nth, at in result {
+    at < arranged.size
+      and arranged[at].line(side) == arranged.filter_map(row => row.line(side))[nth]
+  }
+
   var found = List<Size>()
   for at, row in arranged {
+    invariant found.size == arranged[..at].filter_map(done => done.line(side)).size
+    invariant every nth, done in found {
+      done < at
+        and arranged[done].line(side) == arranged[..at].filter_map(each => each.line(side))[nth]
+    }
+
     if row.line(side) is not none { found.push(at) }
   }
 
@@ -58,6 +81,9 @@ fn rows_with_lines(arranged: [Row], side: Side) -> List<Size> {
 
 // Returns the row that this one links to, or none if it isn't part of a move.
 pub fn Comparison.other_end(self, row: Size) -> Size? {
+  claim (result is none) == (@rows[row].link is none)
+  claim if result is some(there) { there < @rows.size and leads_to(@rows[row], @rows[there]) }
+
   link = try @rows[row].link
   match @rows[row].moved_side() {
     :left => @row_of_right_line[link.line]
@@ -70,4 +96,28 @@ pub fn Comparison.document(self, side: Side) -> read Document {
     :left => @left
     :right => @right
   }
+}
+
+spec fn agrees_with_moves(row: Row, moves: Moves) -> Bool {
+  is_in_move(row.left, row.link, moves.left) and is_in_move(row.right, row.link, moves.right)
+}
+
+spec fn is_in_move(line: Size?, link: Link?, ends: Ends) -> Bool {
+  if line is some(at) {
+    at < ends.move_of_line.size and ends.move_of_line[at] == link?.move
+  } else {
+    true
+  }
+}
+
+// The rows are at opposite ends of one move, and the second has the line that the first links to.
+// If that's its partner, it links back.
+pub spec fn leads_to(from: Row, to: Row) -> Bool {
+  (some(link), some(back)) = (from.link, to.link) else return false
+  side = from.moved_side()
+  back.move == link.move
+    and from.line(side.other()) is none
+    and to.line(side) is none
+    and to.line(side.other()) == link.line
+    and (not link.is_partner or (back.is_partner and from.line(side) == back.line))
 }

@@ -32,8 +32,15 @@ pub fn arrange(left_lines: [Text], right_lines: [Text], pairs: [Pair], moved: Li
     pairs[at - 1].left < pairs[at].left and pairs[at - 1].right < pairs[at].right
   }
 
+  // A line that's matched in place is in no move.
+  require moved.left.size == left_lines.size and moved.right.size == right_lines.size
+  require every pair in pairs {
+    moved.left[pair.left] is none and moved.right[pair.right] is none
+  }
+
   claim has_each_line_in_order(result, left_lines.size, right_lines.size)
   claim every row in result { is_truthful(row, left_lines, right_lines) }
+  claim every row in result { has_its_lines_link(row, moved) }
   claim every pair in pairs {
     any row in result { row.left == pair.left and row.right == pair.right }
   }
@@ -46,6 +53,7 @@ pub fn arrange(left_lines: [Text], right_lines: [Text], pairs: [Pair], moved: Li
     }
 
     invariant has_each_line_in_order(rows, left, right)
+    invariant every row in rows { has_its_lines_link(row, moved) }
     invariant every pair in pairs[..matched] {
       any row in rows { row.left == pair.left and row.right == pair.right }
     }
@@ -93,4 +101,17 @@ pub spec fn is_truthful(row: Row, left_lines: [Text], right_lines: [Text]) -> Bo
   left < left_lines.size
     and right < right_lines.size
     and (row.kind is :same) == (left_lines[left] == right_lines[right])
+}
+
+pub spec fn has_its_lines_link(row: Row, moved: Links) -> Bool {
+  match (row.left, row.right) {
+    (some(left), none) => left < moved.left.size and row.link == moved.left[left]
+    (none, some(right)) => right < moved.right.size and row.link == moved.right[right]
+    (some(left), some(right)) => row.link is none
+      and left < moved.left.size
+      and moved.left[left] is none
+      and right < moved.right.size
+      and moved.right[right] is none
+    (none, none) => false
+  }
 }
