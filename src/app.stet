@@ -32,6 +32,9 @@ pub type App {
   pub is_help_open: Bool = false,
 }
   claim @layout.tops.size == @compared.rows.size + 1
+  claim @layout.has_both_files(@compared.value)
+  claim @layout.is_level(@compared.value)
+  claim @layout.keeps_rows_apart(@compared.value)
   claim @overview.size == @height
   claim marks_every_change(@overview, @compared.rows, @layout.screen_rows)
 

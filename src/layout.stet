@@ -2,6 +2,7 @@
 // they can't drift apart as they scroll.
 import ./comparison { Comparison }
 import ./document { Side }
+import ./rows { Row }
 import ./wrapping { Piece, Width, reading, wrap }
 
 // A part of the comparison's row number `row`. A side that has no piece is padding.
@@ -34,18 +35,38 @@ pub type Layout {
 }
   claim every row in 1..@tops.size { @tops[row - 1] < @tops[row] <= @screen_rows.size }
 
-pub fn Layout.new(compared: Comparison, width: Width) -> Layout {
-  claim result.tops.size == compared.rows.size + 1
+// Each pane, read without its padding, is exactly its own file.
+pub spec fn Layout.has_both_files(self, compared: Comparison) -> Bool {
+  opaque
+  left_pane(@screen_rows, compared) == whole(compared.left.lines)
+    and right_pane(@screen_rows, compared) == whole(compared.right.lines)
+}
 
-  // Each pane, read without its padding, is exactly its own file.
-  claim left_pane(result.screen_rows, compared) == whole(compared.left.lines)
-  claim right_pane(result.screen_rows, compared) == whole(compared.right.lines)
-
-  // Matched lines begin on the same screen row.
-  claim every at, row in compared.rows {
-    first = result.screen_rows[result.tops[at]]
-    first.row == at and begins(first.left, row.left) and begins(first.right, row.right)
+// Matched lines begin on the same screen row.
+pub spec fn Layout.is_level(self, compared: Comparison) -> Bool {
+  opaque
+  @tops.size == compared.rows.size + 1 and every at, row in compared.rows {
+    @screen_rows.get(@tops[at]) is some(first)
+      and first.row == at
+      and begins(first.left, row.left)
+      and begins(first.right, row.right)
   }
+}
+
+// Each screen row is among those of the row that it names, and shows only that row's lines.
+pub spec fn Layout.keeps_rows_apart(self, compared: Comparison) -> Bool {
+  opaque
+  @tops.size == compared.rows.size + 1 and every at, each in @screen_rows {
+    each.row < compared.rows.size
+      and @tops[each.row] <= at < @tops[each.row + 1]
+      and is_part_of(each, compared.rows[each.row])
+  }
+}
+
+pub fn Layout.new(compared: Comparison, width: Width) -> Layout {
+  claim result.has_both_files(compared)
+  claim result.is_level(compared)
+  claim result.keeps_rows_apart(compared)
 
   var screen_rows = List<ScreenRow>(), tops = List<Size>()
   for at, row in compared.rows {
@@ -59,6 +80,13 @@ pub fn Layout.new(compared: Comparison, width: Width) -> Layout {
         and screen_rows[top].row == done
         and begins(screen_rows[top].left, compared.rows[done].left)
         and begins(screen_rows[top].right, compared.rows[done].right)
+    }
+
+    invariant every position, each in screen_rows {
+      each.row < at
+        and tops[each.row] <= position
+        and (each.row + 1 == at or position < tops[each.row + 1])
+        and is_part_of(each, compared.rows[each.row])
     }
 
     left = wrap_side(compared.left.lines, row.left, width)
@@ -75,6 +103,7 @@ pub fn Layout.new(compared: Comparison, width: Width) -> Layout {
 
 fn wrap_side(lines: [Text], line: Size?, width: Width) -> List<Piece> {
   claim begins(result.first(), line)
+  claim every piece in result { line == piece.line }
   claim reading(result, lines) == if line is some(at) { chosen(lines, [at]) } else { [] }
 
   if line is some(at) { wrap(lines, at, width) } else { [] }
@@ -84,6 +113,10 @@ fn wrap_side(lines: [Text], line: Size?, width: Width) -> List<Piece> {
 fn side_by_side(row: Size, left: [Piece], right: [Piece]) -> List<ScreenRow> {
   require left.size > 0 or right.size > 0
   claim result.first() == ScreenRow { row, left: left.first(), right: right.first() }
+  claim every at, each in result {
+    each == ScreenRow { row, left: left.get(at), right: right.get(at) }
+  }
+
   claim result.filter_map(each => each.left) == left
   claim result.filter_map(each => each.right) == right
 
@@ -116,6 +149,11 @@ spec fn chosen(lines: [Text], numbers: [Int]) -> [u8] {
 
 spec fn begins(piece: Piece?, line: Size?) -> Bool {
   if piece is some(first) { line == first.line and first.start == 0 } else { line is none }
+}
+
+spec fn is_part_of(screen_row: ScreenRow, row: Row) -> Bool {
+  (screen_row.left is none or screen_row.left?.line == row.left)
+    and (screen_row.right is none or screen_row.right?.line == row.right)
 }
 
 proof fn choosing_every_line(lines: [Text], count: Int) {
