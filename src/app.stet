@@ -236,6 +236,17 @@ pub fn App.is_cell_in_view(self, cell: Size) -> Bool {
 // Goes back along the link that led here. If none did, it follows the selected change's link, or
 // else the first link on the screen.
 pub fn App.follow_link(edit self) {
+  claim if old @way_back is some(back) {
+    @place() == back
+  } else if old @shows_link() {
+    any at in old @top..old @bottom() {
+      row = @layout.screen_rows[at].row
+      @shows_other_end_of(row) and (old self).is_first_choice(row)
+    }
+  } else {
+    @notice == :no_move and @place() == old @place()
+  }
+
   if @way_back is some(back) {
     @way_back = @place()
     (@top, @selected, @notice) = (back.top, back.selected, none)
@@ -251,11 +262,20 @@ pub fn App.follow_link(edit self) {
 // Follows the link that's `offset` rows down the panes, if there is one. Its other end comes to the
 // same place on the screen, so that the two can be compared by flipping between them.
 pub fn App.follow_link_at(edit self, offset: Size) {
+  claim if offset < @height
+      and @layout.screen_rows.get(old @top + offset) is some(clicked)
+      and @compared.rows[clicked.row].link is not none {
+    @shows_other_end_of(clicked.row) and @way_back == old @place()
+  } else {
+    @place() == old @place() and @way_back == old @way_back
+  }
+
   from = @visible_rows().get(offset) else return
   target = @compared.other_end(from.row) else return
   here = @place()
+  prove @layout.tops[target] < @layout.tops[target + 1] <= @layout.screen_rows.size
   @scroll_to(@layout.tops[target] - offset)
-  @selected = @compared.changes.partition_point(change => change.end <= target)
+  @selected = @compared.change_at(target)
   @way_back = here
 }
 
@@ -277,6 +297,31 @@ pub fn second_enter_comes_back(before: App) -> Bool {
   after.follow_link()
   after.follow_link()
   after.top == before.top and after.selected == before.selected
+}
+
+// The row that this one links to begins on the screen, and its change is selected.
+spec fn App.shows_other_end_of(self, row: Size) -> Bool {
+  @compared.other_end(row) is some(there)
+    and @top <= @layout.tops[there] < @bottom()
+    and @selects(there)
+}
+
+spec fn App.selects(self, row: Size) -> Bool {
+  @selected is some(number)
+    and @compared.changes.get(number) is some(change)
+    and change.start <= row < change.end
+}
+
+spec fn App.shows_link(self) -> Bool {
+  any at in @top..@bottom() { @is_moved(@layout.screen_rows[at].row) }
+}
+
+// The row is selected, unless no link on the screen is.
+spec fn App.is_first_choice(self, row: Size) -> Bool {
+  @selects(row) or every at in @top..@bottom() {
+    other = @layout.screen_rows[at].row
+    not (@is_moved(other) and @selects(other))
+  }
 }
 
 // The change is selected, and some of it is on the screen.

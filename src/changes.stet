@@ -6,12 +6,13 @@ pub data Change { start: Size, end: Size } where start < end
 
 pub fn find_changes(all_rows: [Row]) -> List<Change> {
   claim every change in result { change.end <= all_rows.size }
-  claim every at in 1..result.size { result[at - 1].end <= result[at].start }
+  claim are_in_order(result)
   claim cover_changed_rows(result, all_rows)
 
   var found = List<Change>(), start: Size = 0
   while start < all_rows.size {
     invariant every change in found { change.end <= start }
+    invariant are_in_order(found)
 
     // Of the rows so far, exactly the changed ones are covered.
     invariant every at in 0..start {
@@ -42,5 +43,12 @@ pub spec fn cover_changed_rows(found: [Change], all_rows: [Row]) -> Bool {
   every at, row in all_rows {
     (row.kind is not :same or row.link is not none)
       == any change in found { change.start <= at < change.end }
+  }
+}
+
+pub spec fn are_in_order(found: [Change]) -> Bool {
+  opaque
+  every at, lower in found {
+    every above in 0..at { found[above].end <= lower.start }
   }
 }

@@ -1,5 +1,5 @@
 // Everything that's known about how two documents differ, whatever the size of the screen.
-import ./changes { Change, cover_changed_rows, find_changes }
+import ./changes { Change, are_in_order, cover_changed_rows, find_changes }
 import ./document { Document, Side }
 import ./highlights { Highlights }
 import ./links { Link, Links }
@@ -21,6 +21,7 @@ pub type Comparison {
   claim has_each_line_in_order(@rows, @left.lines.size, @right.lines.size)
   claim every row in @rows { is_truthful(row, @left.lines, @right.lines) }
   claim every change in @changes { change.end <= @rows.size }
+  claim are_in_order(@changes)
   claim cover_changed_rows(@changes, @rows)
   // A row shows the one move that the record has for its line, if there is one.
   claim every row in @rows { agrees_with_moves(row, @moves) }
@@ -89,6 +90,15 @@ pub fn Comparison.other_end(self, row: Size) -> Size? {
     :left => @row_of_right_line[link.line]
     :right => @row_of_left_line[link.line]
   }
+}
+
+// Returns the number of the change that a changed row is part of.
+pub fn Comparison.change_at(self, row: Size) -> Size {
+  claim if row < @rows.size and @rows[row].is_changed() {
+    @changes.get(result) is some(change) and change.start <= row < change.end
+  }
+
+  @changes.partition_point(change => change.end <= row)
 }
 
 pub fn Comparison.document(self, side: Side) -> read Document {
