@@ -5,7 +5,7 @@ import ./highlights { Highlights }
 import ./links { Link, Links }
 import ./matching { match_lines }
 import ./moves { Ends, Moves }
-import ./rows { Row, arrange, has_each_line_in_order, is_truthful }
+import ./rows { Row, arrange, has_each_line_in_order, has_replacements_level, is_truthful }
 import ./wording { Drafts, is_rare }
 
 pub type Comparison {
@@ -20,6 +20,7 @@ pub type Comparison {
 }
   claim has_each_line_in_order(@rows, @left.lines.size, @right.lines.size)
   claim every row in @rows { is_truthful(row, @left.lines, @right.lines) }
+  claim has_replacements_level(@rows)
   claim every change in @changes { change.end <= @rows.size }
   claim are_in_order(@changes)
   claim cover_changed_rows(@changes, @rows)

@@ -1,4 +1,4 @@
-import ./helpers { compare }
+import ./helpers { Revision, compare, drafts_from, is_rare_sample }
 
 test "matched lines share a row, and so do a line and its replacement" {
   compared = compare(
@@ -22,4 +22,37 @@ test "a change of case, spacing or punctuation is an edit" {
 test "a file may be empty" {
   expect compare([], []).rows.is_empty()
   expect compare([""], []).rows == [Row { left: 0, right: none, kind: :unmatched }]
+}
+
+test "a file has no changes from itself" (choices: [u8; 30], others: List<Text>) {
+  lines = drafts_from(choices, []).0 + others
+  expect compare(lines, lines).changes == []
+}
+
+// Returns the text of each line on this side of these rows that isn't called the same.
+fn Comparison.differing_lines(self, side: Side, some_rows: [Row]) -> List<Text> {
+  some_rows
+    .filter(row => row.kind is not :same)
+    .filter_map(row => copy @document(side).lines[try row.line(side)])
+}
+
+test "a line that's still there isn't called removed and added, or edited" (
+  choices: [u8; 30],
+  revisions: List<Revision>,
+) {
+  (original, revised) = drafts_from(choices, revisions)
+  compared = compare(original, revised)
+
+  // A rare line is found wherever it went.
+  gained = compared.differing_lines(:right, compared.rows)
+  for line in compared.differing_lines(:left, compared.rows) {
+    expect not (gained.has(line) and is_rare_sample(line, original, revised))
+  }
+
+  // Any other is found if it's still between the same two matched lines.
+  in_place = compared.rows.filter(row => row.link is none)
+  for gap in in_place.split_where(row => row.kind is not :unmatched) {
+    added = compared.differing_lines(:right, gap)
+    expect compared.differing_lines(:left, gap).filter(line => added.has(line)) == []
+  }
 }

@@ -81,11 +81,25 @@ pub fn Viewer.status_after(edit self, keys: Str) -> Text {
   frame.text().lines()[frame.rows - 1].cut_text("  ").0.trim()
 }
 
+// An edit that leaves a line's words as they were.
+pub type Retouch = shout | indent | double_a_space | pad | exclaim
+
+fn Retouch.applied_to(self, line: Str) -> Text {
+  match self {
+    :shout => line.upper_ascii()
+    :indent => "\t{line}"
+    :double_a_space => if line.cut(' ') is (first, some(rest)) { "{first}  {rest}" } else { line }
+    :pad => "{line} "
+    :exclaim => "{line}!"
+  }
+}
+
 // One step in making a pair of drafts. Each number is taken modulo what it chooses from.
 pub type Revision =
   | insert(at: u8, line: u8)
   | remove(at: u8)
   | reword(at: u8)
+  | retouch(at: u8, how: Retouch)
   | move(from: u8, count: u8, to: u8)
 
 // Returns a text of blank, common, repeated and unique lines, and the same text after `revisions`.
@@ -99,6 +113,7 @@ pub fn drafts_from(choices: [u8], revisions: [Revision]) -> (List<Text>, List<Te
       _ if size == 0 => {}
       :remove(at) => _ = revised.remove(at % size)
       :reword(at) => revised[at % size].add(" too")
+      :retouch(at, how) => revised[at % size] = how.applied_to(revised[at % size])
       :move(from, count, to) => {
         start = from % size
         end = min(start + 1 + count % 6, size)
@@ -122,4 +137,16 @@ fn sample_line(choice: u8, id: Int) -> Text {
     5 => "an_unbroken_word_that_is_wider_than_a_narrow_pane_{id}"
     else => numbered("w{id}x", 1 + choice % 9).join(" ")
   }
+}
+
+// The line has a word, and neither file has it four times. This only knows the sample lines' cases.
+pub fn is_rare_sample(line: Str, left: [Text], right: [Text]) -> Bool {
+  letters = bare(line)
+  not letters.is_empty()
+    and left.count(other => bare(other) == letters) < 4
+    and right.count(other => bare(other) == letters) < 4
+}
+
+fn bare(line: Str) -> List<u8> {
+  line.lower_ascii().bytes.filter(byte => byte.is_letter() or byte.is_digit())
 }

@@ -1,5 +1,5 @@
 import unicode
-import ./helpers { Revision, drafts_from, numbered }
+import ./helpers { Revision, drafts_from, is_rare_sample, numbered }
 
 const rent: Text = "The tenant pays the rent on the first day of each month."
 const rent_edited: Text = "The tenant pays the full rent on the last day of each month."
@@ -78,10 +78,7 @@ test "every move has a rare line with words at each end, and no line is matched 
   matched = match_lines(Drafts.new(left, right))
   for (lines, ends) in [(left, matched.moves.left), (right, matched.moves.right)] {
     for passage in ends.passages {
-      expect lines[passage.first..passage.last + 1].any(line => {
-        copies = max(left.count(other => other == line), right.count(other => other == line))
-        copies < 4 and line.bytes.any(byte => byte.is_letter())
-      })
+      expect passage.lines().any(at => is_rare_sample(lines[at], left, right))
     }
   }
 

@@ -40,7 +40,8 @@ test "as drawn, each pane is its file, and matched lines are level" (
   var viewer = Viewer.new(original, revised, (columns, 200))
   (left, right) = (read_pane(edit viewer, :left), read_pane(edit viewer, :right))
   expect left.map(line => line.text) == original.map(line => line.replace(" ", ""))
-  expect right.map(line => line.text) == revised.map(line => line.replace(" ", ""))
+  expect right.map(line => line.text)
+    == revised.map(line => line.replace(" ", "").replace("\t", ""))
 
   (left_in_place, right_in_place) =
     (left.filter(line => not line.is_moved), right.filter(line => not line.is_moved))

@@ -40,6 +40,7 @@ pub fn arrange(left_lines: [Text], right_lines: [Text], pairs: [Pair], moved: Li
 
   claim has_each_line_in_order(result, left_lines.size, right_lines.size)
   claim every row in result { is_truthful(row, left_lines, right_lines) }
+  claim has_replacements_level(result)
   claim every row in result { has_its_lines_link(row, moved) }
   claim every pair in pairs {
     any row in result { row.left == pair.left and row.right == pair.right }
@@ -53,6 +54,13 @@ pub fn arrange(left_lines: [Text], right_lines: [Text], pairs: [Pair], moved: Li
     }
 
     invariant has_each_line_in_order(rows, left, right)
+    invariant every row in rows { is_truthful(row, left_lines, right_lines) }
+    invariant has_replacements_level(rows)
+    invariant if rows.last() is some(last) and last.link is none {
+      (last.left is not none or left == (pairs.get(matched)?.left else left_lines.size))
+        and (last.right is not none or right == (pairs.get(matched)?.right else right_lines.size))
+    }
+
     invariant every row in rows { has_its_lines_link(row, moved) }
     invariant every pair in pairs[..matched] {
       any row in rows { row.left == pair.left and row.right == pair.right }
@@ -68,6 +76,11 @@ pub fn arrange(left_lines: [Text], right_lines: [Text], pairs: [Pair], moved: Li
       Row { left, right: none, kind: kind_of_link(left_lines[left], link, right_lines), link }
     } else if spare_right is not none and moved.right[right] is some(link) {
       Row { left: none, right, kind: kind_of_link(right_lines[right], link, left_lines), link }
+    } else if spare_left is not none
+        and spare_right is not none
+        and left_lines[left] == right_lines[right] {
+      // The search may miss a match when there are very many changes.
+      Row { left, right, kind: :same }
     } else {
       Row { left: spare_left, right: spare_right, kind: :unmatched }
     }
@@ -93,14 +106,32 @@ pub spec fn has_each_line_in_order(rows: [Row], left_count: Int, right_count: In
     and rows.filter_map(row => row.right) == range_list(0, right_count)
 }
 
-// A line is only called the same if its partner has the same text, and edited if it hasn't.
+// A line is called the same if its partner has the same text, and edited if it hasn't. It's only
+// called removed or added if it has no partner, and the line beside it is different.
 pub spec fn is_truthful(row: Row, left_lines: [Text], right_lines: [Text]) -> Bool {
-  if row.kind is :unmatched { return true }
+  if row.link is some(link) {
+    if link.is_partner == (row.kind is :unmatched) { return false }
+    if not link.is_partner { return true }
+  }
+
   (some(left), some(right)) =
-    (row.left else row.link?.line, row.right else row.link?.line) else return false
+    (row.left else row.link?.line, row.right else row.link?.line) else return row.kind is :unmatched
   left < left_lines.size
     and right < right_lines.size
     and (row.kind is :same) == (left_lines[left] == right_lines[right])
+}
+
+// Removed lines are set beside the lines that were added in their place, for as long as there are
+// both. So `is_truthful` can't be met by putting one file below the other.
+pub spec fn has_replacements_level(rows: [Row]) -> Bool {
+  opaque
+  every at in 1..rows.size {
+    (above, row) = (rows[at - 1], rows[at])
+    if above.link is none and row.link is none and row.kind is :unmatched {
+      (above.left is not none or row.left is none)
+        and (above.right is not none or row.right is none)
+    }
+  }
 }
 
 pub spec fn has_its_lines_link(row: Row, moved: Links) -> Bool {
