@@ -1,7 +1,9 @@
 // The viewer's state, and what the user can do to it. This module knows nothing about the terminal.
 import ./comparison { Comparison }
 import ./layout { Layout, ScreenRow }
-import ./overview { Cell, cell_of, first_screen_row_of, marks_every_change, summarize }
+import ./overview {
+  Cell, cell_of, first_screen_row_of, marks_every_change, marks_only_changes, summarize,
+}
 import ./wrapping { Width }
 
 pub type Height = Size where it >= 1
@@ -37,6 +39,7 @@ pub type App {
   claim @layout.keeps_rows_apart(@compared.value)
   claim @overview.size == @height
   claim marks_every_change(@overview, @compared.rows, @layout.screen_rows)
+  claim marks_only_changes(@overview, @compared.rows, @layout.screen_rows)
 
 // The panes have a nominal size until the first `resize`.
 pub fn App.new(take compared: Comparison) -> App {

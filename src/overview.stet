@@ -12,12 +12,16 @@ pub data Cell {
 pub fn summarize(all_rows: [Row], screen_rows: [ScreenRow], height: Size) -> List<Cell> {
   require height > 0
   claim result.size == height and marks_every_change(result, all_rows, screen_rows)
+  claim marks_only_changes(result, all_rows, screen_rows)
 
   var cells = List.filled(height, Cell {})
   for at, screen_row in screen_rows {
     invariant every done in 0..at {
       marks(cells[cell_of(done, screen_rows.size, height)], all_rows[screen_rows[done].row])
     }
+
+    invariant cells.size == height
+      and every number, each in cells { has_reasons(each, number, height, all_rows, screen_rows) }
 
     row = all_rows[screen_row.row]
     edit cell = cells[cell_of(at, screen_rows.size, height)]
@@ -51,4 +55,44 @@ spec fn marks(cell: Cell, row: Row) -> Bool {
   (row.link is none or cell.has_move)
     and (row.kind is :same or row.left is none or cell.is_left_changed)
     and (row.kind is :same or row.right is none or cell.is_right_changed)
+}
+
+// Each mark stands for a change of its own kind, in its own part of the text.
+pub spec fn marks_only_changes(cells: [Cell], all_rows: [Row], screen_rows: [ScreenRow]) -> Bool {
+  opaque
+  every number, cell in cells { has_reasons(cell, number, cells.size, all_rows, screen_rows) }
+}
+
+spec fn has_reasons(
+  cell: Cell,
+  number: Int,
+  height: Int,
+  all_rows: [Row],
+  screen_rows: [ScreenRow],
+) -> Bool {
+  every lane: Lane {
+    not is_marked(cell, lane) or any at, screen_row in screen_rows {
+      at * height / max(screen_rows.size, height) == number
+        and all_rows.get(screen_row.row) is some(row)
+        and belongs_in(row, lane)
+    }
+  }
+}
+
+type Lane = left | right | moves
+
+spec fn is_marked(cell: Cell, lane: Lane) -> Bool {
+  match lane {
+    :left => cell.is_left_changed
+    :right => cell.is_right_changed
+    :moves => cell.has_move
+  }
+}
+
+spec fn belongs_in(row: Row, lane: Lane) -> Bool {
+  match lane {
+    :left => row.kind is not :same and row.left is not none
+    :right => row.kind is not :same and row.right is not none
+    :moves => row.link is not none
+  }
 }
