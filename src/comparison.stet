@@ -24,6 +24,12 @@ pub type Comparison {
   claim every change in @changes { change.end <= @rows.size }
   claim are_in_order(@changes)
   claim cover_changed_rows(@changes, @rows)
+  // Whatever differs between an edited line and its partner is highlighted.
+  claim every row in @rows {
+    if row.kind is :edited {
+      row.edited_pair() is some(pair) and @highlights.explains(pair, @left.lines, @right.lines)
+    }
+  }
   // A row shows the one move that the record has for its line, if there is one.
   claim every row in @rows { agrees_with_moves(row, @moves) }
   claim every row in @rows {
@@ -48,8 +54,9 @@ pub fn Comparison.new(take left: Document, take right: Document) -> Comparison {
   matched = match_lines(Drafts.new(left.lines, right.lines))
   arranged =
     arrange(left.lines, right.lines, matched.in_place, Links.new(matched.moves, matched.moved))
+  edited = arranged.filter_map(row => row.edited_pair())
   Comparison {
-    highlights: Highlights.new(left.lines, right.lines, matched.in_place + matched.moved),
+    highlights: Highlights.new(left.lines, right.lines, edited),
     changes: find_changes(arranged),
     moves: matched.moves,
     row_of_left_line: rows_with_lines(arranged, :left),
@@ -91,6 +98,11 @@ pub fn Comparison.other_end(self, row: Size) -> Size? {
     :left => @row_of_right_line[link.line]
     :right => @row_of_left_line[link.line]
   }
+}
+
+// Returns true if any of the bytes `start..end` of the row's line on this side is highlighted.
+pub fn Comparison.is_highlighted(self, row: Row, side: Side, start: Size, end: Size) -> Bool {
+  row.edited_pair() is some(pair) and @highlights.is_altered(pair, side, start, end)
 }
 
 // Returns the number of the change that a changed row is part of.

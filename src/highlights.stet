@@ -4,36 +4,140 @@ import ./alignment { Pair }
 import ./document { Side }
 
 // The bytes `start..end` of a line.
-data Span { start: Size, end: Size }
+data Span { start: Size, end: Size } where start < end
 
-// The altered parts of each edited line, in order.
-pub type Highlights { spans: Map<(Side, Size), List<Span>> }
+// The altered parts of a line, and of the line that it became.
+type Edit { left: List<Span>, right: List<Span> }
+  claim are_in_order(@left) and are_in_order(@right)
+
+pub type Highlights { edits: Map<Pair, Edit> }
 
 pub fn Highlights.new(left_lines: [Text], right_lines: [Text], pairs: [Pair]) -> Highlights {
-  var spans = Map<(Side, Size), List<Span>>()
-  for pair in pairs {
-    if left_lines[pair.left] == right_lines[pair.right] { continue }
-    segments = diff.words(left_lines[pair.left], right_lines[pair.right])
-    spans[(:left, pair.left)] = spans_of(segments, :removed)
-    spans[(:right, pair.right)] = spans_of(segments, :added)
+  claim every pair in pairs { result.explains(pair, left_lines, right_lines) }
+
+  var edits = Map<Pair, Edit>()
+  for at, pair in pairs {
+    invariant every done in pairs[..at] { edits.has(done) }
+    invariant every done, found in edits {
+      done.left < left_lines.size
+        and done.right < right_lines.size
+        and found.explains(left_lines[done.left].bytes, right_lines[done.right].bytes)
+    }
+
+    if not edits.has(pair) {
+      edits[pair] = Edit.new(left_lines[pair.left], right_lines[pair.right])
+    }
   }
 
-  Highlights { spans }
+  Highlights { edits }
 }
 
-fn spans_of(segments: [diff.Segment], kind: diff.ChangeKind) -> List<Span> {
-  var spans = List<Span>(), start: Size = 0
-  for segment in segments {
-    end = start + segment.text.size
-    if segment.kind == kind { spans.push(Span { start, end }) }
-    if segment.kind == kind or segment.kind is :same { start = end }
+// `diff.words` isn't proved, so what it calls the same is compared here.
+fn Edit.new(before: Str, after: Str) -> Edit {
+  claim result.explains(before.bytes, after.bytes)
+
+  var left = List<Span>(), right = List<Span>(), left_at: Size = 0, right_at: Size = 0
+  for segment in diff.words(before, after) {
+    invariant are_in_order(left) and every span in left { span.end <= left_at }
+    invariant are_in_order(right) and every span in right { span.end <= right_at }
+    invariant unmarked(before.bytes, left, left_at) == unmarked(after.bytes, right, right_at)
+
+    size = segment.text.size
+    if size == 0 { continue }
+    match segment.kind {
+      :removed => {
+        span = Span { start: left_at, end: left_at + size }
+        proof marking_adds_nothing(before.bytes, left, span, span.end)
+        left.push(span)
+        left_at += size
+      }
+      :added => {
+        span = Span { start: right_at, end: right_at + size }
+        proof marking_adds_nothing(after.bytes, right, span, span.end)
+        right.push(span)
+        right_at += size
+      }
+      :same | :collapsed => {
+        if before.bytes[left_at..left_at + size] != after.bytes[right_at..right_at + size] {
+          panic("altered text wasn't picked out")
+        }
+
+        proof passing_unmarked_text(before.bytes, left, left_at, left_at + size)
+        proof passing_unmarked_text(after.bytes, right, right_at, right_at + size)
+        left_at += size
+        right_at += size
+      }
+    }
   }
 
-  spans
+  if left_at != before.size or right_at != after.size { panic("a line's end wasn't compared") }
+  Edit { left, right }
 }
 
-// Returns true if any of the bytes `start..end` of this line was altered.
-pub fn Highlights.is_altered(self, side: Side, line: Size, start: Size, end: Size) -> Bool {
-  spans = @spans.get((side, line)) else return false
-  spans.get(spans.partition_point(span => span.end <= start)) is some(next) and next.start < end
+fn Edit.spans(self, side: Side) -> [Span] {
+  match side {
+    :left => @left
+    :right => @right
+  }
+}
+
+// Returns true if any of the bytes `start..end` was altered, in the pair's line on this side.
+pub fn Highlights.is_altered(self, pair: Pair, side: Side, start: Size, end: Size) -> Bool {
+  claim if start < end {
+    result == any at in start..end { @marks(pair, side, at) }
+  }
+
+  spans = (@edits.get(pair) else return false).spans(side)
+  next = spans.get(spans.partition_point(span => span.end <= start)) else return false
+  prove @marks(pair, side, max(start, next.start))
+  next.start < end
+}
+
+// This byte of the pair's line is highlighted.
+pub spec fn Highlights.marks(self, pair: Pair, side: Side, at: Int) -> Bool {
+  @edits.get(pair) is some(found) and covers(found.spans(side), at)
+}
+
+// With their highlighted bytes taken out, the two lines are the same.
+pub spec fn Highlights.explains(self, pair: Pair, left_lines: [Text], right_lines: [Text]) -> Bool {
+  pair.left < left_lines.size
+    and pair.right < right_lines.size
+    and @edits.get(pair) is some(found)
+    and found.explains(left_lines[pair.left].bytes, right_lines[pair.right].bytes)
+}
+
+spec fn Edit.explains(self, before: [u8], after: [u8]) -> Bool {
+  unmarked(before, @left, before.size) == unmarked(after, @right, after.size)
+}
+
+// The bytes of `text[..end]` that are in none of the spans.
+spec fn unmarked(text: [u8], spans: [Span], end: Int) -> [u8] {
+  if end <= 0 { return [] }
+  last = if end > text.size or covers(spans, end - 1) { [] } else { [text[end - 1]] }
+  unmarked(text, spans, end - 1) + last
+}
+
+spec fn covers(spans: [Span], at: Int) -> Bool {
+  any span in spans { span.start <= at < span.end }
+}
+
+spec fn are_in_order(spans: [Span]) -> Bool {
+  every at, span in spans {
+    every earlier in 0..at { spans[earlier].end <= span.start }
+  }
+}
+
+proof fn marking_adds_nothing(text: [u8], spans: [Span], span: Span, end: Int) {
+  require 0 <= end <= span.end
+  claim unmarked(text, spans + [span], end) == unmarked(text, spans, min(end, span.start))
+
+  if end > 0 { marking_adds_nothing(text, spans, span, end - 1) }
+}
+
+proof fn passing_unmarked_text(text: [u8], spans: [Span], start: Int, end: Int) {
+  require 0 <= start <= end <= text.size
+  require every at in start..end { not covers(spans, at) }
+  claim unmarked(text, spans, end) == unmarked(text, spans, start) + text[start..end]
+
+  if end > start { passing_unmarked_text(text, spans, start, end - 1) }
 }

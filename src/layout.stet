@@ -17,11 +17,11 @@ pub fn ScreenRow.piece(self, side: Side) -> Piece? {
 
 // Altered text is a highlighted word in either pane, or any part of a removed or added line.
 pub fn ScreenRow.has_altered_text(self, compared: Comparison) -> Bool {
-  match compared.rows[@row].kind {
+  row = compared.rows[@row]
+  match row.kind {
     :same => false
     :edited => Side.all.any(side => {
-      @piece(side) is some(piece)
-        and compared.highlights.is_altered(side, piece.line, piece.start, piece.end)
+      @piece(side) is some(piece) and compared.is_highlighted(row, side, piece.start, piece.end)
     })
     :unmatched => true
   }

@@ -94,7 +94,7 @@ fn append_piece(edit frame: Frame, compared: Comparison, side: Side, piece: Piec
   var at = piece.start, column: Size = 0
   while at < piece.end {
     glyph = first_glyph(line[at..], column)
-    is_altered = compared.highlights.is_altered(side, piece.line, at, at + glyph.size)
+    is_altered = compared.is_highlighted(row, side, at, at + glyph.size)
     style = Style { ..text_style(row, side, is_altered), underline: glyph.form is :code }
     frame.append(glyph.shown(line[at..]), style)
     at += glyph.size

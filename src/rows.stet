@@ -23,6 +23,12 @@ pub fn Row.moved_side(self) -> Side {
   if @left is none { :right } else { :left }
 }
 
+// Returns an edited row's line and its partner, which is on another row if it moved.
+pub fn Row.edited_pair(self) -> Pair? {
+  if @kind is not :edited { return none }
+  Pair { left: try (@left else @link?.line), right: try (@right else @link?.line) }
+}
+
 pub fn arrange(left_lines: [Text], right_lines: [Text], pairs: [Pair], moved: Links) -> List<Row> {
   require every pair in pairs {
     pair.left < left_lines.size and pair.right < right_lines.size
