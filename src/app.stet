@@ -37,6 +37,7 @@ pub type App {
   claim @layout.has_both_files(@compared.value)
   claim @layout.is_level(@compared.value)
   claim @layout.keeps_rows_apart(@compared.value)
+  claim @layout.continues_each_line(@compared.value)
   claim @overview.size == @height
   claim marks_every_change(@overview, @compared.rows, @layout.screen_rows)
   claim marks_only_changes(@overview, @compared.rows, @layout.screen_rows)

@@ -127,6 +127,26 @@ spec fn are_in_order(spans: [Span]) -> Bool {
   }
 }
 
+pub proof fn an_edit_has_a_highlight(
+  found: Highlights,
+  pair: Pair,
+  left_lines: [Text],
+  right_lines: [Text],
+) {
+  require found.explains(pair, left_lines, right_lines)
+  require left_lines[pair.left] != right_lines[pair.right]
+  claim (any at in 0..left_lines[pair.left].size { found.marks(pair, :left, at) })
+    or (any at in 0..right_lines[pair.right].size { found.marks(pair, :right, at) })
+
+  (before, after) = (left_lines[pair.left].bytes, right_lines[pair.right].bytes)
+  spans = found.edits[pair]
+  if (every at in 0..before.size { not found.marks(pair, :left, at) })
+      and (every at in 0..after.size { not found.marks(pair, :right, at) }) {
+    passing_unmarked_text(before, spans.left, 0, before.size)
+    passing_unmarked_text(after, spans.right, 0, after.size)
+  }
+}
+
 proof fn marking_adds_nothing(text: [u8], spans: [Span], span: Span, end: Int) {
   require 0 <= end <= span.end
   claim unmarked(text, spans + [span], end) == unmarked(text, spans, min(end, span.start))

@@ -3,7 +3,7 @@
 import ./comparison { Comparison }
 import ./document { Side }
 import ./rows { Row }
-import ./wrapping { Piece, Width, reading, wrap }
+import ./wrapping { Piece, Width, are_unbroken, reading, wrap }
 
 // A part of the comparison's row number `row`. A side that has no piece is padding.
 pub data ScreenRow { row: Size, left: Piece?, right: Piece? }
@@ -63,10 +63,18 @@ pub spec fn Layout.keeps_rows_apart(self, compared: Comparison) -> Bool {
   }
 }
 
+// A line that doesn't end on one screen row goes on from there on the next.
+pub spec fn Layout.continues_each_line(self, compared: Comparison) -> Bool {
+  opaque
+  are_continued(@screen_rows, :left, compared.left.lines)
+    and are_continued(@screen_rows, :right, compared.right.lines)
+}
+
 pub fn Layout.new(compared: Comparison, width: Width) -> Layout {
   claim result.has_both_files(compared)
   claim result.is_level(compared)
   claim result.keeps_rows_apart(compared)
+  claim result.continues_each_line(compared)
 
   var screen_rows = List<ScreenRow>(), tops = List<Size>()
   for at, row in compared.rows {
@@ -74,6 +82,8 @@ pub fn Layout.new(compared: Comparison, width: Width) -> Layout {
       == chosen(compared.left.lines, compared.rows[..at].filter_map(done => done.left))
     invariant right_pane(screen_rows, compared)
       == chosen(compared.right.lines, compared.rows[..at].filter_map(done => done.right))
+    invariant are_continued(screen_rows, :left, compared.left.lines)
+    invariant are_continued(screen_rows, :right, compared.right.lines)
     invariant tops.size == at
     invariant every done, top in tops {
       top < screen_rows.size
@@ -104,6 +114,7 @@ pub fn Layout.new(compared: Comparison, width: Width) -> Layout {
 fn wrap_side(lines: [Text], line: Size?, width: Width) -> List<Piece> {
   claim begins(result.first(), line)
   claim every piece in result { line == piece.line }
+  claim if line is some(at) { at < lines.size and are_unbroken(result, lines[at].size) }
   claim reading(result, lines) == if line is some(at) { chosen(lines, [at]) } else { [] }
 
   if line is some(at) { wrap(lines, at, width) } else { [] }
@@ -151,6 +162,18 @@ spec fn begins(piece: Piece?, line: Size?) -> Bool {
   if piece is some(first) { line == first.line and first.start == 0 } else { line is none }
 }
 
+spec fn are_continued(screen_rows: [ScreenRow], side: Side, lines: [Text]) -> Bool {
+  every at, each in screen_rows {
+    if each.piece(side) is some(piece)
+        and piece.line < lines.size
+        and piece.end < lines[piece.line].size {
+      screen_rows.get(at + 1) is some(next)
+        and next.row == each.row
+        and next.piece(side)?.start == piece.end
+    }
+  }
+}
+
 spec fn is_part_of(screen_row: ScreenRow, row: Row) -> Bool {
   (screen_row.left is none or screen_row.left?.line == row.left)
     and (screen_row.right is none or screen_row.right?.line == row.right)
@@ -161,4 +184,34 @@ proof fn choosing_every_line(lines: [Text], count: Int) {
   claim chosen(lines, range_list(0, count)) == whole(lines[..count])
 
   if count > 0 { choosing_every_line(lines, count - 1) }
+}
+
+pub spec fn ScreenRow.has_byte(self, side: Side, byte: Int) -> Bool {
+  @piece(side) is some(piece) and piece.start <= byte < piece.end
+}
+
+// Searches down from screen row `at`, which has this byte or an earlier one of the same line.
+pub proof fn each_byte_is_laid_out(
+  laid_out: Layout,
+  compared: Comparison,
+  row: Size,
+  side: Side,
+  byte: Size,
+  at: Int,
+) {
+  require laid_out.keeps_rows_apart(compared) and laid_out.continues_each_line(compared)
+  require row < compared.rows.size
+  require compared.rows[row].line(side) is some(line)
+    and line < compared.document(side).lines.size
+    and byte < compared.document(side).lines[line].size
+  require laid_out.screen_rows.get(at) is some(first)
+    and first.row == row
+    and first.piece(side) is some(piece)
+    and piece.start <= byte
+  claim any each in laid_out.screen_rows { each.row == row and each.has_byte(side, byte) }
+  decreases laid_out.screen_rows.size - at
+
+  if not laid_out.screen_rows[at].has_byte(side, byte) {
+    each_byte_is_laid_out(laid_out, compared, row, side, byte, at + 1)
+  }
 }

@@ -12,6 +12,7 @@ pub fn wrap(lines: [Text], line: Size, width: Width) -> List<Piece> {
   require line < lines.size
   claim result.size > 0 and result[0].start == 0
   claim every piece in result { piece.line == line }
+  claim are_unbroken(result, lines[line].size)
   claim reading(result, lines) == ['\n'] + lines[line].bytes
 
   text = lines[line]
@@ -19,6 +20,7 @@ pub fn wrap(lines: [Text], line: Size, width: Width) -> List<Piece> {
   var pieces: List<Piece> = [Piece { line, start: 0, end }]
   while end < text.size {
     invariant end <= text.size and (end > 0 or text.size == 0)
+    invariant are_unbroken(pieces, end)
     invariant reading(pieces, lines) == ['\n'] + text.bytes[..end]
 
     start = end
@@ -47,6 +49,11 @@ fn row_end(text: Str, start: Size, width: Width) -> Size {
   }
 
   end
+}
+
+// Each piece starts where the one before it ended, and the last one ends at `end`.
+pub spec fn are_unbroken(pieces: [Piece], end: Int) -> Bool {
+  every at, piece in pieces { piece.end == (pieces.get(at + 1)?.start else end) }
 }
 
 // What someone reads from these pieces, with a line break before each piece that begins a line.
