@@ -1,4 +1,5 @@
 import ./helpers { Revision, Viewer, drafts_from }
+import ./screens { read_page }
 
 test "a heading names the file, and what its lines don't show" {
   expect heading(Document.new("a.txt", "one\n"), 10) == " a.txt    "
@@ -7,48 +8,39 @@ test "a heading names the file, and what its lines don't show" {
 
 type Columns = Int where 35 <= it <= 90
 
-// A line as it's read off the screen, and the row on which it begins.
-type SeenLine { row: Size, text: Text, mark: Char, is_moved: Bool }
-
-// A space at the end of a row looks like padding, so spaces are left out.
-fn read_pane(edit viewer: Viewer, side: Side) -> List<SeenLine> {
-  shape = viewer.shape()
-  start = shape.pane_column(side)
-  var seen = List<SeenLine>()
-  for row, drawn in viewer.columns(start, start + shape.pane_width()) {
-    if drawn.contains("moved") or drawn.is_blank() { continue }
-    margin_width = shape.pane_width() - shape.text_width
-    margin = unicode.first_graphemes(drawn, margin_width)
-    marks = margin.pad_end(margin_width).char_list()[shape.number_width - 1..]
-    if marks[0].is_digit() {
-      expect margin.trim().starts_with("{seen.size + 1}")
-      seen.push(SeenLine { row, text: "", mark: marks[2], is_moved: marks[1] == '║' })
-    }
-
-    seen[seen.size - 1].text.add(drawn[margin.size..].replace(" ", ""))
-  }
-
-  seen
-}
-
 test "as drawn, each pane is its file, and matched lines are level" (
   choices: [u8; 16],
   revisions: [Revision; 4],
   columns: Columns,
 ) {
   (original, revised) = drafts_from(choices, revisions)
-  var viewer = Viewer.new(original, revised, (columns, 200))
-  (left, right) = (read_pane(edit viewer, :left), read_pane(edit viewer, :right))
-  expect left.map(line => line.text) == original.map(line => line.replace(" ", ""))
-  expect right.map(line => line.text)
-    == revised.map(line => line.replace(" ", "").replace("\t", ""))
+  page = read_page(original, revised, columns)
+  page.expect_matches_level()
 
-  (left_in_place, right_in_place) =
-    (left.filter(line => not line.is_moved), right.filter(line => not line.is_moved))
-  expect left_in_place.filter(line => line.mark == ' ')
-    == right_in_place.filter(line => line.mark == ' ')
-  expect left_in_place.filter(line => line.mark == '~').map(line => line.row)
-    == right_in_place.filter(line => line.mark == '~').map(line => line.row)
+  // A line that isn't marked as edited has no highlight.
+  for (seen, lines) in [(page.left[..], original[..]), (page.right[..], revised[..])] {
+    for at, line in seen { expect line.mark == "~" or line.plain == lines[at] }
+  }
+}
+
+type Scrap = Size where it < 10
+type Scraps = List<Scrap> where it.size <= 24
+
+fn joined(scraps: [Scrap]) -> Text {
+  texts = [" ", "     ", "\t", "a", "rent", "unbreakable", "春眠", "e\u{301}", "\x1b", "\u{200b}"]
+  scraps.map(scrap => texts[scrap]).join("")
+}
+
+test "every space, tab and hidden character is drawn, wherever a line wraps" (
+  start: Scraps,
+  removed: Scraps,
+  added: Scraps,
+  end: Scraps,
+  columns: Columns,
+) {
+  original: List<Text> = [joined(start + removed + end), joined(end)]
+  revised: List<Text> = [joined(start + added + end), joined(end)]
+  read_page(original, revised, columns).expect_matches_level()
 }
 
 test "spaces, tabs and hidden characters are drawn, and a change to them is highlighted" {
