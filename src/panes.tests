@@ -1,5 +1,5 @@
-import ./helpers { Revision, Viewer, drafts_from }
-import ./screens { read_page }
+import ./helpers { Revision, Viewer, click_at, drafts_from }
+import ./screens { Page, drawn_rows, read_page }
 
 test "a heading names the file, and what its lines don't show" {
   expect heading(Document.new("a.txt", "one\n"), 10) == " a.txt    "
@@ -41,6 +41,84 @@ test "every space, tab and hidden character is drawn, wherever a line wraps" (
   original: List<Text> = [joined(start + removed + end), joined(end)]
   revised: List<Text> = [joined(start + added + end), joined(end)]
   read_page(original, revised, columns).expect_matches_level()
+}
+
+type Rows = Int where 3 <= it <= 14
+type Steps = List<Step> where it.size <= 12
+
+type Step =
+  | down
+  | up
+  | page_down
+  | page_up
+  | start
+  | end
+  | wheel_down
+  | wheel_up
+  | next
+  | previous
+  | enter
+  | click(column: u8, row: u8)
+  | resize(Columns, Rows)
+
+// Returns what to type, and how many rows that scrolls if it isn't a jump.
+fn Step.input(self, columns: Int, height: Int) -> (Text, Int?) {
+  match self {
+    :down => ("j", 1)
+    :up => ("k", -1)
+    :page_down => (" ", height)
+    :page_up => ("b", -height)
+    :start => ("g", -10_000)
+    :end => ("G", 10_000)
+    :wheel_down => ("\x1b[<65;5;2M", 3)
+    :wheel_up => ("\x1b[<64;5;2M", -3)
+    :next => ("n", none)
+    :previous => ("p", none)
+    :enter => ("\r", none)
+    :click(column, row) => (click_at(columns - 1 - column % columns, 1 + row % height), none)
+    :resize(_, _) => ("", none)
+  }
+}
+
+// A move's label is on its first row that's in view.
+fn Page.expect_shown_from(self, top: Size, edit viewer: Viewer) {
+  for offset, row in drawn_rows(edit viewer) {
+    at = top + offset
+    expected = @rows.get(at) else {
+      expect top == 0 and row.left.is_padding() and row.right.is_padding() and row.label is none
+      continue
+    }
+
+    expect row.left == expected.left and row.right == expected.right
+    expect row.label == if offset == 0 { @label_over(at) } else { expected.label }
+  }
+}
+
+test "after any scrolls, jumps and resizes, both panes show the same rows of the whole text" (
+  choices: [u8; 12],
+  revisions: [Revision; 3],
+  steps: Steps,
+) {
+  (original, revised) = drafts_from(choices, [Revision.move(0, 3, 8)] + revisions)
+  var columns = 50, height = 4, page = read_page(original, revised, columns)
+  var viewer = Viewer.new(original, revised, (columns, height + 2))
+  for step in steps {
+    top = viewer.state.top
+    (keys, distance) = step.input(columns, height)
+    viewer.session.send_keys(keys)
+    if step is :resize(new_columns, rows) {
+      (columns, height) = (new_columns, rows - 2)
+      viewer.session.resize((columns, rows))
+      page = read_page(original, revised, columns)
+    }
+
+    _ = viewer.frame()
+    if distance is some(rows) {
+      expect viewer.state.top == (top + rows).clamp(0, max(page.rows.size - height, 0))
+    }
+
+    page.expect_shown_from(viewer.state.top, edit viewer)
+  }
 }
 
 test "spaces, tabs and hidden characters are drawn, and a change to them is highlighted" {

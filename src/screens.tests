@@ -10,6 +10,10 @@ pub data Cell { text: Text, is_reversed: Bool }
 // One pane's part of a row. Padding has no number, mark or text.
 pub data PaneRow { number: Int?, is_moved: Bool, mark: Text, cells: List<Cell> }
 
+pub fn PaneRow.is_padding(self) -> Bool {
+  @number is none and not @is_moved and @mark == "" and @cells == blanks(@cells.size)
+}
+
 pub data DrawnRow { left: PaneRow, right: PaneRow, label: Text?, is_selected: Bool, strip: Text }
 
 pub fn DrawnRow.pane(self, side: Side) -> read PaneRow {
@@ -81,7 +85,7 @@ fn read_pane(rows: [DrawnRow], side: Side, lines: [Text]) -> List<SeenLine> {
   while at < rows.size {
     first = rows[at].pane(side)
     if first.number is none {
-      expect first.cells == blanks(first.cells.size) and first.mark == "" and not first.is_moved
+      expect first.is_padding()
       at += 1
       continue
     }
@@ -126,6 +130,12 @@ fn read_row(cells: [Cell], text: Str, edit plain: Text) -> Text {
 
   expect cells[column..] == blanks(cells.size - column)
   text[size..]
+}
+
+// Returns the label of the move that this row is part of, if there is one.
+pub fn Page.label_over(self, row: Size) -> Text? {
+  if not @rows[row].left.is_moved and not @rows[row].right.is_moved { return none }
+  @rows[..row + 1].filter_map(each => each.label).last()
 }
 
 // Lines that are matched in place begin on the same row, and differ only in their highlights.
