@@ -1,5 +1,5 @@
-import ./helpers { Revision, Viewer, click_at, drafts_from }
-import ./screens { Page, drawn_rows, read_page }
+import ./helpers { Revision, Viewer, click_at, drafts_from, is_rare_sample }
+import ./screens { Page, SeenLine, drawn_rows, read_page }
 
 test "a heading names the file, and what its lines don't show" {
   expect heading(Document.new("a.txt", "one\n"), 10) == " a.txt    "
@@ -118,6 +118,65 @@ test "after any scrolls, jumps and resizes, both panes show the same rows of the
     }
 
     page.expect_shown_from(viewer.state.top, edit viewer)
+  }
+}
+
+// One end of a move, as it's drawn. `lines` counts from 0.
+data SeenEnd { label: Text, lines: List<Size> }
+
+fn Page.ends_on(self, side: Side) -> List<SeenEnd> {
+  var ends = List<SeenEnd>()
+  for at, line in @lines(side) {
+    if not line.is_moved { continue }
+    if @rows[line.start].label is some(label) { ends.push(SeenEnd { label, lines: [] }) }
+    ends[ends.size - 1].lines.push(at)
+  }
+
+  ends
+}
+
+// How a label names these lines.
+fn SeenEnd.name(self) -> Text {
+  (first, count) = (@lines[0] + 1, @lines.size)
+  if count == 1 { "{first}" } else { "{first}-{first + count - 1}" }
+}
+
+// The lines at this end that weren't removed or added on the way.
+fn SeenEnd.matched(self, seen: [SeenLine]) -> List<Size> {
+  @lines.filter(at => seen[at].mark is "" | "~")
+}
+
+test "as drawn, a move's ends name each other, and a click on a line goes to its partner" (
+  choices: [u8; 16],
+  moved: (u8, u8, u8),
+  revisions: [Revision; 4],
+) {
+  (original, revised) = drafts_from(choices, [Revision.move(moved.0, moved.1, moved.2)] + revisions)
+  page = read_page(original, revised, 60)
+  (sources, targets) = (page.ends_on(:left), page.ends_on(:right))
+  expect sources.size == targets.size
+  var viewer = Viewer.new(original, revised, (60, 3))
+  for from in sources {
+    to = targets.first_where(end => end.label.ends_with(" moved from {from.name()}"))
+      else panic("no label names {from.name()}")
+    went_down = page.left[from.lines[0]].start < page.right[to.lines[0]].start
+    (there, back) = if went_down { ("↓", "↑") } else { ("↑", "↓") }
+    expect from.label == "{there} moved to {to.name()}" and to.label.starts_with(back)
+    expect from.lines.any(at => is_rare_sample(original[at], original, revised))
+    expect to.lines.any(at => is_rare_sample(revised[at], original, revised))
+
+    (lefts, rights) = (from.matched(page.left), to.matched(page.right))
+    expect lefts.size == rights.size
+    for nth, line in lefts {
+      (left, right) = (page.left[line], page.right[rights[nth]])
+      expect left.mark == right.mark and left.plain == right.plain
+      viewer.state.scroll_to(left.start)
+      for partner in [right, left] {
+        viewer.session.send_keys(click_at(0, 1))
+        shown = drawn_rows(edit viewer)[0]
+        expect viewer.state.top == partner.start and shown.is_selected
+      }
+    }
   }
 }
 

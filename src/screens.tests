@@ -132,6 +132,10 @@ fn read_row(cells: [Cell], text: Str, edit plain: Text) -> Text {
   text[size..]
 }
 
+pub fn Page.lines(self, side: Side) -> [SeenLine] {
+  if side is :left { @left } else { @right }
+}
+
 // Returns the label of the move that this row is part of, if there is one.
 pub fn Page.label_over(self, row: Size) -> Text? {
   if not @rows[row].left.is_moved and not @rows[row].right.is_moved { return none }
