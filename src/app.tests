@@ -1,6 +1,7 @@
 import ./changes { Change }
 import ./document { Side }
-import ./helpers { Revision, Viewer, compare, drafts_from }
+import ./helpers { Revision, Viewer, compare, drafts_from, numbered }
+import ./screens { PaneRow, drawn_rows, read_page }
 
 type SmallWidth = Width where it <= 40
 type SmallHeight = Height where it <= 12
@@ -113,6 +114,92 @@ test "n from the top, or p from the end, selects every change and shows all alte
   expect unseen == []
   if direction is :up { visited.reverse() }
   expect visited == List.filled_by(state.compared.changes.size, at => at)
+}
+
+type SmallEdit = replace | insert | delete | capitalize | comma | space
+type SmallEdits = List<(SmallEdit, u8, u8)> where 1 <= it.size <= 4
+
+fn SmallEdit.applied_to(self, word: Str) -> Text {
+  match self {
+    :replace => "x{word}"
+    :insert => "{word} n{word}"
+    :delete => ""
+    :capitalize => word.upper_ascii()
+    :comma => "{word},"
+    :space => "{word} "
+  }
+}
+
+// Returns paragraphs in which no word is repeated or is wider than a pane, and the same after some
+// words were edited and one paragraph was moved.
+fn lightly_edited(sizes: [u8; 5], edits: SmallEdits, moved: (u8, u8)) -> (List<Text>, List<Text>) {
+  words =
+    List.filled_by(5, at => numbered(["a", "b", "c", "d", "e"][at], 1 + (sizes[at] + 30) % 60))
+  var edited = copy words
+  for (how, line, place) in edits {
+    own = words[line % 5]
+    at = own.size - 1 - place % own.size
+    edited[line % 5][at] = how.applied_to(own[at])
+  }
+
+  var revised = edited.map(line => line.filter(word => word != "").join(" "))
+  paragraph = revised.remove(moved.0 % 5)
+  revised.insert(moved.1 % 5, paragraph)
+  (words.map(line => line.join(" ")), revised)
+}
+
+fn PaneRow.looks_altered(self) -> Bool {
+  @mark is "-" | "+" or @cells.any(cell => cell.is_reversed)
+}
+
+// The words on this row that have a highlight, or all of them if its line was removed or added.
+fn PaneRow.altered_words(self) -> List<Text> {
+  @cells
+    .split_where(cell => cell.text == " ")
+    .filter(word => @mark is "-" | "+" or word.any(cell => cell.is_reversed))
+    .map(word => word.map(cell => cell.text[..]).join(""))
+}
+
+// Which words differ is read from the files, so an edit that got no highlight would be missed.
+test "n or p picks out every small edit to long paragraphs, whether or not they moved" (
+  sizes: [u8; 5],
+  edits: SmallEdits,
+  moved: (u8, u8),
+  width: SmallWidth,
+  height: SmallHeight,
+  direction: Direction,
+) {
+  (original, revised) = lightly_edited(sizes, edits, moved)
+  words = [original.join(" "), revised.join(" ")].map(text => text.words().map(word => copy word))
+  var unseen_words = [0, 1].map(at => {
+    // A word that only gained a comma is still there.
+    words[at].filter(word => not words[1 - at].has(word) and not words[1 - at].has("{word},"))
+  })
+
+  // An edit to the spaces leaves no new word, but its row has to be shown too.
+  columns = 2 * width + 13
+  page = read_page(original, revised, columns)
+  page.expect_matches_level()
+  var unseen_rows = List
+    .filled_by(page.rows.size, at => at)
+    .filter(at => page.rows[at].left.looks_altered() or page.rows[at].right.looks_altered())
+
+  var viewer = Viewer.new(original, revised, (columns, height + 2))
+  (start, key) = if direction is :down { ("g", "n") } else { ("G", "p") }
+  viewer.session.send_keys(start)
+  for _ in 0..page.rows.size {
+    if viewer.status_after(key).starts_with("No more changes") { break }
+    unseen_rows.retain(at => not viewer.state.shows(at))
+    for row in drawn_rows(edit viewer) {
+      for side in Side.all {
+        picked_out = row.pane(side).altered_words()
+        unseen_words[Int(side)].retain(word => not picked_out.has(word))
+      }
+    }
+  }
+
+  expect viewer.status_after(key).starts_with("No more changes")
+  expect unseen_words[0] == [] and unseen_words[1] == [] and unseen_rows == []
 }
 
 type Step = next | previous | enter | click(u8) | scroll(i8) | resize(SmallWidth, SmallHeight)
