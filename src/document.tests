@@ -14,3 +14,21 @@ test "no byte of a line is lost, even if it isn't UTF-8" (bytes: List<u8>) {
   line = concat(["<", bytes.filter(byte => byte != '\n'), ">"])
   expect system.encode_file_name(Document.new("a", line).lines[0]) == line
 }
+
+type Ending = lf | cr_lf
+
+test "a file's lines are what's between its line endings, after any byte-order mark" (
+  parts: List<(Text, Ending)>,
+  has_mark: Bool,
+  is_ended: Bool,
+) {
+  lines = parts.map(((text, _)) => if text.is_empty() { "" } else { "<{text.replace("\n", "")}>" })
+  var file = if has_mark { "\u{feff}" } else { "" }
+  for at, line in lines {
+    file.add("{line}{if parts[at].1 is :lf { "\n" } else { "\r\n" }}")
+  }
+
+  last: List<Text> = if is_ended { [] } else { ["end"] }
+  found = Document.new("a", "{file}{last.join("")}").lines
+  expect found == (lines + last).map(line => system.decode_file_name(line.bytes))
+}
