@@ -1,3 +1,4 @@
+import random
 import ./helpers { Revision, compare, drafts_from, is_rare_sample }
 
 test "matched lines share a row, and so do a line and its replacement" {
@@ -55,4 +56,35 @@ test "a line that's still there isn't called removed and added, or edited" (
     added = compared.differing_lines(:right, gap)
     expect compared.differing_lines(:left, gap).filter(line => added.has(line)) == []
   }
+}
+
+// A text in which most lines have copies or near copies, so that moves compete for them.
+fn lookalikes(edit rng: random.Rng, count: Size, variety: Int) -> List<Text> {
+  List.filled_by(count, _ => match rng.below(8) {
+    0 => ""
+    1 => "Part {rng.below(variety)}"
+    2 => "PART {rng.below(variety)}!"
+    3 => "Part {rng.below(variety)} of {rng.below(3)}"
+    else => "Rent {rng.below(variety)} is due on day {rng.below(2)} of the month"
+  })
+}
+
+// Comparison.new panics if the search gives a line two partners, or puts it in two places.
+test "lines that look alike are each matched at most once, and in one move" (seed: u64) {
+  var rng = random.new(seed)
+  variety = 2 + rng.below(20)
+  var passages = List.filled_by(8, _ => lookalikes(edit rng, 1 + rng.below(6), variety))
+  original = passages.flat_map(lines => copy lines)
+  rng.shuffle(edit passages)
+  var revised = List<Text>()
+  for lines in passages {
+    revised.extend(lines[rng.below(2)..])
+    if rng.below(2) == 0 { revised.append(lookalikes(edit rng, rng.below(4), variety)) }
+  }
+
+  compared = compare(original, revised)
+  gained = compared.differing_lines(:right, compared.rows)
+  expect compared.differing_lines(:left, compared.rows)
+      .filter(line => gained.has(line) and is_rare_sample(line, original, revised))
+    == []
 }
