@@ -70,7 +70,7 @@ spec fn copies_in(lines: [Text], text: Str) -> Int {
   lines.count(line => letters_of(wording_of(line)) == letters_of(wording_of(text)))
 }
 
-proof fn counting_letters(lines: [Text], letters: [Text], text: Str, key: Str) {
+proof fn counting_letters(lines: [Text], letters: [List<u8>], text: Str, key: [u8]) {
   require letters.size == lines.size and key == letters_of(wording_of(text))
   require every at, line in lines { letters[at] == letters_of(wording_of(line)) }
   claim copies_in(lines, text) == letters.count(each => each == key)
@@ -79,10 +79,10 @@ proof fn counting_letters(lines: [Text], letters: [Text], text: Str, key: Str) {
   if last >= 0 { counting_letters(lines[..last], letters[..last], text, key) }
 }
 
-fn tally(keys: [Text]) -> Map<Text, Int> {
-  claim every key: Text { (result.get(key) else 0) == keys.count(each => each == key) }
+fn tally(keys: [List<u8>]) -> Map<List<u8>, Int> {
+  claim every key: List<u8> { (result.get(key) else 0) == keys.count(each => each == key) }
 
-  var counts = Map<Text, Int>()
+  var counts = Map<List<u8>, Int>()
   for key in keys { counts.increment(key) }
   counts
 }
@@ -90,9 +90,9 @@ fn tally(keys: [Text]) -> Map<Text, Int> {
 fn describe(
   texts: [Text],
   wordings: [Text],
-  letters: [Text],
-  in_left: Map<Text, Int>,
-  in_right: Map<Text, Int>,
+  letters: [List<u8>],
+  in_left: Map<List<u8>, Int>,
+  in_right: Map<List<u8>, Int>,
 ) -> List<Line> {
   from texts
   claim result.size == texts.size
@@ -113,7 +113,16 @@ fn describe(
 
 // What copies of a line share, even if one has "e-mail" and another "email". Lower case alone would
 // keep ß apart from SS, and ς from Σ.
-fn letters_of(wording: Str) -> Text { unicode.upper(wording.replace(" ", "")) }
+fn letters_of(wording: Str) -> List<u8> {
+  if wording.is_ascii() { return without_spaces(wording) }
+  without_spaces(unicode.lower_simple(unicode.upper(wording)))
+}
+
+fn without_spaces(text: Str) -> List<u8> {
+  var bytes = copy text.bytes
+  bytes.retain(byte => byte != ' ')
+  bytes
+}
 
 // Chinese and Japanese have no spaces, so each wide letter counts as a word.
 fn wording_of(text: Str) -> Text {

@@ -32,7 +32,7 @@ test "a line isn't distinctive if it has no words, or is in either file four tim
   expect Drafts.new(many, few).right.map(line => line.is_distinctive()) == expected
 }
 
-fn letters_in(text: Str) -> Text { letters_of(wording_of(text)) }
+fn letters_in(text: Str) -> List<u8> { letters_of(wording_of(text)) }
 
 test "a line's letters are the same wherever a space or a punctuation mark is put" (
   before: Text,
