@@ -277,6 +277,8 @@ pub fn App.follow_link_at(edit self, offset: Size) {
   from = @visible_rows().get(offset) else return
   target = @compared.other_end(from.row) else return
   here = @place()
+
+  // The other end has a screen row, so stopping at the end of the text can't hide it.
   prove @layout.tops[target] < @layout.tops[target + 1] <= @layout.screen_rows.size
   @scroll_to(@layout.tops[target] - offset)
   @selected = @compared.change_at(target)

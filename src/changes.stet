@@ -12,7 +12,6 @@ pub fn find_changes(all_rows: [Row]) -> List<Change> {
   var found = List<Change>(), start: Size = 0
   while start < all_rows.size {
     invariant every change in found { change.end <= start }
-    invariant are_in_order(found)
 
     // Of the rows so far, exactly the changed ones are covered.
     invariant every at in 0..start {

@@ -77,10 +77,6 @@ fn rows_with_lines(arranged: [Row], side: Side) -> List<Size> {
   var found = List<Size>()
   for at, row in arranged {
     invariant found.size == arranged[..at].filter_map(done => done.line(side)).size
-    invariant every nth, done in found {
-      done < at
-        and arranged[done].line(side) == arranged[..at].filter_map(each => each.line(side))[nth]
-    }
 
     if row.line(side) is not none { found.push(at) }
   }

@@ -19,6 +19,7 @@ pub fn Links.new(moves: Moves, pairs: [Pair]) -> Links {
   var left: List<Link?> = List.filled(moves.left.move_of_line.size, none)
   var right: List<Link?> = List.filled(moves.right.move_of_line.size, none)
   for pair in pairs {
+    // Only partners have links so far. The checks below keep one from overwriting another.
     invariant stay_in_their_moves(left, moves.left, moves.right)
     invariant stay_in_their_moves(right, moves.right, moves.left)
     invariant partners_link_back(left, right) and partners_link_back(right, left)
@@ -46,7 +47,6 @@ fn link_lines_without_partners(edit links: List<Link?>, here: Ends, there: Ends)
 
   for line, owner in here.move_of_line {
     invariant stay_in_their_moves(links, here, there) and has_same_partners(links, old links)
-    invariant every done in 0..line { links[done]?.move == here.move_of_line[done] }
 
     move = owner else continue
     if links[line] is not none { continue }

@@ -20,9 +20,6 @@ pub fn summarize(all_rows: [Row], screen_rows: [ScreenRow], height: Size) -> Lis
       marks(cells[cell_of(done, screen_rows.size, height)], all_rows[screen_rows[done].row])
     }
 
-    invariant cells.size == height
-      and every number, each in cells { has_reasons(each, number, height, all_rows, screen_rows) }
-
     row = all_rows[screen_row.row]
     edit cell = cells[cell_of(at, screen_rows.size, height)]
     if row.kind is not :same and row.left is not none { cell.is_left_changed = true }

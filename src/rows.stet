@@ -60,14 +60,11 @@ pub fn arrange(left_lines: [Text], right_lines: [Text], pairs: [Pair], moved: Li
     }
 
     invariant has_each_line_in_order(rows, left, right)
-    invariant every row in rows { is_truthful(row, left_lines, right_lines) }
-    invariant has_replacements_level(rows)
     invariant if rows.last() is some(last) and last.link is none {
       (last.left is not none or left == (pairs.get(matched)?.left else left_lines.size))
         and (last.right is not none or right == (pairs.get(matched)?.right else right_lines.size))
     }
 
-    invariant every row in rows { has_its_lines_link(row, moved) }
     invariant every pair in pairs[..matched] {
       any row in rows { row.left == pair.left and row.right == pair.right }
     }
