@@ -4,6 +4,9 @@
 - A resize goes back to the start of the line at the top, or of the selected change if that would
   leave the screen. Like scrolling up by hand, that can carry me past altered text that p hadn't
   shown yet. Should a resize keep my place inside a long paragraph?
+- g keeps the selected change if it's on the first screen, and n then goes on from it. The changes
+  above it are in full view, but that walk doesn't select them, as rule 6 would have it. So too for
+  G and p. Should g and G always clear the selection?
 
 ## Rules that must always hold
 1. Each pane, read without its padding, is exactly its own file.
@@ -22,6 +25,9 @@
 - Line breaks inside a paragraph count, so a word that only passed to the next line is shown as altered.
 - Line endings and a byte-order mark are named in the pane's heading, and aren't changes.
 - A line is very common if either file has it four or more times, ignoring case, spacing and punctuation.
+  Only its letters and digits count, so "N/A" is a copy of "na", and "1.10" of "11.0".
+- Where two versions differ by many hundreds of lines, and have hardly a line that isn't very common,
+  some lines that both have may be shown as removed and added.
 - An edited line establishes a move only if one version has five words or more, and the two share
   60% of their words and pairs of words. A line with no letter or digit never does.
 - A passage is still one move if it lost or gained up to three lines at one place, apart from blanks.
