@@ -1,6 +1,5 @@
 // Matches lines that are in the same order in both files.
 import diff
-import ./document { Side }
 import ./wording { Drafts, likeness }
 
 // Two lines in the same place count as one edited line if they're at least this alike, in percent.
@@ -77,11 +76,4 @@ pub fn Pair.identical_neighbor(self, drafts: Drafts, step: Int) -> Pair? {
 
 pub fn Pair.is_distinctive(self, drafts: Drafts) -> Bool {
   drafts.left[@left].is_distinctive() and drafts.right[@right].is_distinctive()
-}
-
-pub fn Pair.line(self, side: Side) -> Size {
-  match side {
-    :left => @left
-    :right => @right
-  }
 }
