@@ -170,6 +170,13 @@ test "n and p show every one of many edited lines in a row" {
   expect items("is not").filter(line => not shown.contains(line)) == []
 }
 
+test "after scrolling into the middle of a long change, n and p go on from there" {
+  (key, item) = each(("n", 34), ("p", 22))
+  var viewer = Viewer.new(items("is"), items("is not"), (80, 13))
+  expect viewer.press("  ")[0].contains("Item 23 is due.")
+  expect viewer.press(key).any(row => row.contains("Item {item} is due."))
+}
+
 test "n shows every one of many added lines" {
   var viewer = Viewer.new(["Title", "End"], ["Title"] + clauses(50) + ["End"], (80, 24))
   shown = shown_by_repeating(edit viewer, "n")
