@@ -103,6 +103,11 @@ fn App.changes_begun(self) -> Size {
 // Shows the selected change's next altered text, or else goes to the next change. If no change is
 // selected, those on the screen come first.
 pub fn App.next_change(edit self) {
+  // Wherever the user has scrolled to, it doesn't go back further than to show a change's lead-in.
+  claim if old @selected is none {
+    @top >= old @top - @height / 4 or @bottom() == @layout.screen_rows.size
+  }
+
   // From the top of the text, this visits each change in turn.
   claim if old @selected is none and old @top == 0 and @compared.changes.size > 0 {
     @notice is none and @is_showing(0)
@@ -149,6 +154,9 @@ pub fn App.next_change(edit self) {
 
 // Does the same as `next_change`, upward.
 pub fn App.previous_change(edit self) {
+  // Wherever the user has scrolled to, it doesn't leave that screen by going down.
+  claim if old @selected is none { @top < old @top + @height }
+
   // From the end of the text, this visits each change in turn.
   claim if old @selected is none
       and old @bottom() == @layout.screen_rows.size

@@ -116,6 +116,36 @@ test "n from the top, or p from the end, selects every change and shows all alte
   expect visited == List.filled_by(state.compared.changes.size, at => at)
 }
 
+test "from wherever I scroll to, n and p keep their direction and show the altered text that way" (
+  choices: [u8; 12],
+  revisions: List<Revision>,
+  repeats: Repeats,
+  width: SmallWidth,
+  height: SmallHeight,
+  direction: Direction,
+  start: u8,
+) {
+  (original, revised) = drafts_from(choices, revisions)
+  (opened, altered) =
+    open_drafts(paragraphs(original, repeats), paragraphs(revised, repeats), width, height)
+  var state = opened
+  row_count = state.layout.screen_rows.size
+  state.scroll_to(start % row_count)
+  var unseen = altered.filter(at => {
+    if direction is :down { at >= state.bottom() } else { at < state.top }
+  })
+
+  for _ in 0..=row_count {
+    (top, bottom) = (state.top, state.bottom())
+    if direction is :down { state.next_change() } else { state.previous_change() }
+    expect if direction is :down { state.bottom() > top } else { state.top < bottom }
+    if state.notice is not none { break }
+    unseen.retain(at => not state.shows(at))
+  }
+
+  expect state.notice is not none and unseen == []
+}
+
 type SmallEdit = replace | insert | delete | capitalize | comma | space
 type SmallEdits = List<(SmallEdit, u8, u8)> where 1 <= it.size <= 4
 
