@@ -35,6 +35,7 @@
 - Lines in the same place that share under 25% are shown as removed and added, with no words picked out.
 - Each end of a move is a stop for the next-change key, and so is each edit inside a move. The key
   doesn't wrap around. Once the selected change is off the screen, it goes on from what's in view.
+  n never goes back into a change that began above the screen, nor p into one that ends below it.
 - The number of changes, and the number of each, don't depend on the window.
 - n and p put a change's start a quarter of the way down the panes. If that would hide its first
   altered text (for p, its last), they go to that text instead. n puts altered text a quarter of the

@@ -38,6 +38,8 @@ pub type App {
   claim @layout.is_level(@compared.value)
   claim @layout.keeps_rows_apart(@compared.value)
   claim @layout.continues_each_line(@compared.value)
+  claim if @selected is some(change) { change < @compared.changes.size }
+  claim if @way_back?.selected is some(change) { change < @compared.changes.size }
   claim @overview.size == @height
   claim marks_every_change(@overview, @compared.rows, @layout.screen_rows)
   claim marks_only_changes(@overview, @compared.rows, @layout.screen_rows)
@@ -79,7 +81,7 @@ pub fn App.scroll_to(edit self, top: Int) {
   @top = top.clamp(0, max(@layout.screen_rows.size - @height, 0))
   @notice = none
   @way_back = none
-  if @selected is some(change) and not @changes_above() <= change < @changes_begun() {
+  if @selected is some(change) and not @changes_ended(@top) <= change < @changes_begun(@bottom()) {
     @selected = none
   }
 }
@@ -90,18 +92,18 @@ fn App.start_of(self, change: Size) -> Size { @layout.tops[@compared.changes[cha
 // The screen row after a change's last.
 fn App.end_of(self, change: Size) -> Size { @layout.tops[@compared.changes[change].end] }
 
-// Counts the changes that end above the screen.
-fn App.changes_above(self) -> Size {
-  @compared.changes.partition_point(change => @layout.tops[change.end] <= @top)
+// Counts the changes that end above this screen row.
+fn App.changes_ended(self, edge: Size) -> Size {
+  @compared.changes.partition_point(change => @layout.tops[change.end] <= edge)
 }
 
-// Counts the changes that begin on the screen or above it.
-fn App.changes_begun(self) -> Size {
-  @compared.changes.partition_point(change => @layout.tops[change.start] < @bottom())
+// Counts the changes that begin above this screen row.
+fn App.changes_begun(self, edge: Size) -> Size {
+  @compared.changes.partition_point(change => @layout.tops[change.start] < edge)
 }
 
 // Shows the selected change's next altered text, or else goes to the next change. If no change is
-// selected, those on the screen come first.
+// selected, it goes on from the last one that began above the screen.
 pub fn App.next_change(edit self) {
   // Wherever the user has scrolled to, it doesn't go back further than to show a change's lead-in.
   claim if old @selected is none {
@@ -130,17 +132,20 @@ pub fn App.next_change(edit self) {
     }
   }
 
-  // It arrives at a change with the first of its altered text on the screen.
+  // It arrives at a change with the first of its altered text on the screen, apart from any that
+  // the user has scrolled through by hand.
   claim if @selected != old @selected and @selected is some(next) {
-    @is_unaltered(@start_of(next), @top)
+    is_midway = old @selected is none and @start_of(next) < old @top
+    @is_unaltered(if is_midway { old @bottom() } else { @start_of(next) }, @top)
       and (@shows_altered_text_of(next) or @is_unaltered(@start_of(next), @end_of(next)))
   }
 
-  if @selected is some(change) and @first_altered(@bottom(), @end_of(change)) is some(below) {
-    return @show_near_top(change, below)
+  current: Int = if @selected is some(change) { change } else { @changes_begun(@top) - 1 }
+  if current >= 0 and @first_altered(@bottom(), @end_of(current)) is some(below) {
+    return @show_near_top(current, below)
   }
 
-  next = if @selected is some(change) { change + 1 } else { @changes_above() }
+  next = current + 1
   if next >= @compared.changes.size {
     @notice = :no_change_below
     return
@@ -177,18 +182,21 @@ pub fn App.previous_change(edit self) {
     }
   }
 
-  // It arrives at a change with the last of its altered text on the screen.
+  // It arrives at a change with the last of its altered text on the screen, apart from any that
+  // the user has scrolled through by hand.
   claim if @selected != old @selected and @selected is some(previous) {
-    @is_unaltered(@bottom(), @end_of(previous))
+    is_midway = old @selected is none and @end_of(previous) > old @bottom()
+    @is_unaltered(@bottom(), if is_midway { old @top } else { @end_of(previous) })
       and (@shows_altered_text_of(previous)
         or @is_unaltered(@start_of(previous), @end_of(previous)))
   }
 
-  if @selected is some(change) and @last_altered(@start_of(change), @top) is some(above) {
-    return @show_near_bottom(change, above)
+  current = @selected else @changes_ended(@bottom())
+  if current < @compared.changes.size and @last_altered(@start_of(current), @top) is some(above) {
+    return @show_near_bottom(current, above)
   }
 
-  previous = (@selected else @changes_begun()) - 1
+  previous = current - 1
   if previous < 0 {
     @notice = :no_change_above
     return
@@ -222,12 +230,16 @@ fn App.jump_to(edit self, change: Size) { @show_near_top(change, @start_of(chang
 // Selects a change, and puts one of its screen rows a quarter of the way down, so that what leads
 // up to it can be read.
 fn App.show_near_top(edit self, change: Size, screen_row: Size) {
+  require change < @compared.changes.size
+
   @scroll_to(screen_row - @height / 4)
   @selected = change
 }
 
 // The same, a quarter of the way up, which leaves room for what's still to be read above it.
 fn App.show_near_bottom(edit self, change: Size, screen_row: Size) {
+  require change < @compared.changes.size
+
   @scroll_to(screen_row + 1 + @height / 4 - @height)
   @selected = change
 }
