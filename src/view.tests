@@ -110,6 +110,12 @@ test "after scrolling away, n and p go on from what's on the screen" {
   expect viewer.status_after(keys) == "Change {change} of 4"
 }
 
+test "g and G start afresh, even if the selected change stays on the screen" {
+  (keys, change) = each(("nngn", 1), ("nGp", 2))
+  var viewer = Viewer.new(["a", "b", "c"], ["a!", "b", "c!"], (80, 10))
+  expect viewer.status_after(keys) == "Change {change} of 2"
+}
+
 test "files with the same lines have no change to go to" {
   lines = numbered("a", each(0, 3))
   var viewer = Viewer.new(lines, lines, (80, 10))
