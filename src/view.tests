@@ -1,4 +1,4 @@
-import ./helpers { Viewer, click_at, numbered }
+import ./helpers { Revision, Viewer, click_at, drafts_from, numbered }
 
 test "matched lines begin on the same row, however they wrap" {
   var viewer = Viewer.new(
@@ -114,6 +114,32 @@ test "g and G start afresh, even if the selected change stays on the screen" {
   (keys, change) = each(("nngn", 1), ("nGp", 2))
   var viewer = Viewer.new(["a", "b", "c"], ["a!", "b", "c!"], (80, 10))
   expect viewer.status_after(keys) == "Change {change} of 2"
+}
+
+type KeyChoice = Size where it < 9
+type KeyChoices = List<KeyChoice> where it.size <= 8
+type Rows = Int where 3 <= it <= 30
+
+test "whatever came before, n after g selects every change in turn, and so does p after G" (
+  choices: [u8; 12],
+  revisions: [Revision; 3],
+  earlier: KeyChoices,
+  rows: Rows,
+  goes_down: Bool,
+) {
+  (original, revised) = drafts_from(choices, revisions)
+  var viewer = Viewer.new(original, revised, (80, rows))
+  for at in earlier { viewer.session.send_keys("npmjk bgG"[at..at + 1]) }
+  (start, key) = if goes_down { ("g", "n") } else { ("G", "p") }
+  viewer.session.send_keys(start)
+  var messages = List<Text>()
+  while not viewer.status_after(key).starts_with("No more changes") {
+    messages.push_unique(viewer.status_after(""))
+  }
+
+  if not goes_down { messages.reverse() }
+  count = viewer.state.compared.changes.size
+  expect messages == List.filled_by(count, at => "Change {at + 1} of {count}")
 }
 
 test "files with the same lines have no change to go to" {
