@@ -4,9 +4,6 @@
 - A resize goes back to the start of the line at the top, or of the selected change if that would
   leave the screen. Like scrolling up by hand, that can carry me past altered text that p hadn't
   shown yet. Should a resize keep my place inside a long paragraph?
-- g keeps the selected change if it's on the first screen, and n then goes on from it. The changes
-  above it are in full view, but that walk doesn't select them, as rule 6 would have it. So too for
-  G and p. Should g and G always clear the selection?
 
 ## Rules that must always hold
 1. Each pane, read without its padding, is exactly its own file.
@@ -36,6 +33,7 @@
 - Each end of a move is a stop for the next-change key, and so is each edit inside a move. The key
   doesn't wrap around. Once the selected change is off the screen, it goes on from what's in view.
   n never goes back into a change that began above the screen, nor p into one that ends below it.
+- g and G clear the selection. Any other scroll keeps it for as long as that change is on the screen.
 - The number of changes, and the number of each, don't depend on the window.
 - n and p put a change's start a quarter of the way down the panes. If that would hide its first
   altered text (for p, its last), they go to that text instead. n puts altered text a quarter of the

@@ -76,6 +76,21 @@ pub fn App.visible_rows(self) -> [ScreenRow] { @layout.screen_rows[@top..@bottom
 
 pub fn App.scroll_by(edit self, rows: Int) { @scroll_to(@top + rows) }
 
+// This and `go_to_end` drop the selection, so that n or p then visits every change.
+pub fn App.go_to_start(edit self) {
+  claim @selected is none and @top == 0
+
+  @selected = none
+  @scroll_to(0)
+}
+
+pub fn App.go_to_end(edit self) {
+  claim @selected is none and @bottom() == @layout.screen_rows.size
+
+  @selected = none
+  @scroll_to(@layout.screen_rows.size)
+}
+
 // Stops at either end of the text.
 pub fn App.scroll_to(edit self, top: Int) {
   @top = top.clamp(0, max(@layout.screen_rows.size - @height, 0))
