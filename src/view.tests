@@ -183,6 +183,16 @@ test "n and p show each altered word of a paragraph before they leave it" {
   expect viewer.status_after("p") == "No more changes above"
 }
 
+test "a resize keeps my place in a long paragraph, so that p misses nothing" {
+  revised = paragraph(400).replace("word200", "second").replace("word390", "third")
+  var viewer = Viewer.new([paragraph(400)], [revised], (80, 8))
+  _ = viewer.press("Gp")
+  viewer.session.resize((82, 8))
+  expect viewer.highlighted_words() == ["word390", "third"]
+  _ = viewer.press("p")
+  expect viewer.highlighted_words() == ["word200", "second"]
+}
+
 // Presses the key until there are no more changes, and returns all that it brought onto the screen.
 fn shown_by_repeating(edit viewer: Viewer, key: Str) -> Text {
   var shown = ""
