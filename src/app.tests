@@ -232,6 +232,50 @@ test "n or p picks out every small edit to long paragraphs, whether or not they 
   expect unseen_words[0] == [] and unseen_words[1] == [] and unseen_rows == []
 }
 
+type PaneSizes = List<(SmallWidth, SmallHeight)> where 1 <= it.size <= 6
+
+// The side, line and position of each altered byte on these screen rows.
+fn App.altered_bytes(self, screen_rows: [ScreenRow]) -> Set<(Side, Size, Int)> {
+  var found = Set<(Side, Size, Int)>()
+  for screen_row in screen_rows {
+    row = @compared.rows[screen_row.row]
+    for side in Side.all {
+      piece = screen_row.piece(side) else continue
+      for at in piece.start..piece.end {
+        if row.kind is :unmatched or @compared.is_highlighted(row, side, at, at + 1) {
+          found.add((side, piece.line, at))
+        }
+      }
+    }
+  }
+
+  found
+}
+
+test "n or p shows all altered text, however the window is resized on the way" (
+  sizes: [u8; 5],
+  edits: SmallEdits,
+  moved: (u8, u8),
+  pane_sizes: PaneSizes,
+  direction: Direction,
+) {
+  (original, revised) = lightly_edited(sizes, edits, moved)
+  var state = App.new(compare(paragraphs(original, 2), paragraphs(revised, 2)))
+  var unseen = state.altered_bytes(state.layout.screen_rows)
+  state.resize(pane_sizes[0].0, pane_sizes[0].1)
+  if direction is :up { state.go_to_end() }
+  for press in 1..1000 {
+    if direction is :down { state.next_change() } else { state.previous_change() }
+    if state.notice is not none { break }
+    unseen = unseen.difference(state.altered_bytes(state.visible_rows()))
+    (width, height) = pane_sizes.get(press) else continue
+    state.resize(width, height)
+    unseen = unseen.difference(state.altered_bytes(state.visible_rows()))
+  }
+
+  expect state.notice is not none and unseen.keys() == []
+}
+
 type Step = next | previous | enter | click(u8) | scroll(i8) | resize(SmallWidth, SmallHeight)
 
 fn App.place_shown(self) -> (List<ScreenRow>, Size?) { (copy @visible_rows(), @selected) }
