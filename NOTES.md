@@ -1,9 +1,7 @@
 # Notes
 
 ## Open questions
-- A resize goes back to the start of the line at the top, or of the selected change if that would
-  leave the screen. Like scrolling up by hand, that can carry me past altered text that p hadn't
-  shown yet. Should a resize keep my place inside a long paragraph?
+None.
 
 ## Rules that must always hold
 1. Each pane, read without its padding, is exactly its own file.
@@ -34,6 +32,8 @@
   doesn't wrap around. Once the selected change is off the screen, it goes on from what's in view.
   n never goes back into a change that began above the screen, nor p into one that ends below it.
 - g and G clear the selection. Any other scroll keeps it for as long as that change is on the screen.
+- A resize keeps the same words on the top row. If that would push the selected change off the screen,
+  it goes to that change's start.
 - The number of changes, and the number of each, don't depend on the window.
 - n and p put a change's start a quarter of the way down the panes. If that would hide its first
   altered text (for p, its last), they go to that text instead. n puts altered text a quarter of the

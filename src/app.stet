@@ -31,6 +31,8 @@ pub type App {
   pub readonly notice: Notice? = none,
   // Where the last link was followed from, until the panes are scrolled or resized.
   way_back: Place? = none,
+  // p has stopped inside a change, so what it has still to show is above.
+  is_reading_upward: Bool = false,
   pub is_help_open: Bool = false,
 }
   claim @layout.tops.size == @compared.rows.size + 1
@@ -52,13 +54,19 @@ pub fn App.new(take compared: Comparison) -> App {
   App { compared: Frozen.of(compared), layout: Frozen.of(wrapped), overview: cells, height }
 }
 
-// Keeps the same line at the top, unless that would push the selected change off the screen.
+// Keeps the same words at the top, unless that would push the selected change off the screen.
 pub fn App.resize(edit self, width: Width, height: Height) {
   if width == @layout.width and height == @height { return }
   var top = @top
   if width != @layout.width {
     rewrapped = Layout.new(@compared.value, width)
-    if @layout.screen_rows.get(top) is some(first) { top = rewrapped.tops[first.row] }
+    if @layout.screen_rows.get(top) is some(first) {
+      // If the panes disagree, it's better to show some text twice than to pass over any.
+      places = rewrapped.find_again(first)
+      top = (if @is_reading_upward { places.max() } else { places.min() })
+        else panic("a screen row is never all padding")
+    }
+
     @layout = Frozen.of(rewrapped)
   }
 
@@ -249,6 +257,7 @@ fn App.show_near_top(edit self, change: Size, screen_row: Size) {
 
   @scroll_to(screen_row - @height / 4)
   @selected = change
+  @is_reading_upward = false
 }
 
 // The same, a quarter of the way up, which leaves room for what's still to be read above it.
@@ -257,6 +266,7 @@ fn App.show_near_bottom(edit self, change: Size, screen_row: Size) {
 
   @scroll_to(screen_row + 1 + @height / 4 - @height)
   @selected = change
+  @is_reading_upward = true
 }
 
 // Goes to the first change that begins in this cell of the overview, or else to the cell's start.

@@ -111,6 +111,21 @@ pub fn Layout.new(compared: Comparison, width: Width) -> Layout {
   Layout { width, screen_rows, tops }
 }
 
+// Takes a screen row of another layout, and returns the one that has the start of its text here.
+// The panes may wrap differently, so there's an answer for each that isn't padding.
+pub fn Layout.find_again(self, screen_row: ScreenRow) -> List<Size> {
+  top = @tops[screen_row.row]
+  own = @screen_rows[top..@tops[screen_row.row + 1]]
+  var found = List<Size>()
+  for side in Side.all {
+    sought = screen_row.piece(side) else continue
+    begun = own.count(each => each.piece(side) is some(piece) and piece.start <= sought.start)
+    found.push(top + begun - 1)
+  }
+
+  found
+}
+
 fn wrap_side(lines: [Text], line: Size?, width: Width) -> List<Piece> {
   claim begins(result.first(), line)
   claim every piece in result { line == piece.line }
