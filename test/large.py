@@ -69,3 +69,4 @@ check("only common lines", *(rng.choices(["", "yes", "no"], k=LINES) for _ in ra
 check("one long line", [" ".join(text)], [" ".join(edited)], " 1 change, 0 moves")
 check("one long line, edited at its end", [" ".join(text)], [" ".join(text) + " too"], " 1 change")
 check("one endless grapheme", ["e" + "\u0301" * LINES], ["e"], " 1 change, 0 moves")
+check("every line break lost", text, [" ".join(text)], " 1 change, 0 moves")
