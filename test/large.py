@@ -5,6 +5,7 @@ The optional argument is the number of lines. The deadline is generous, and is t
 that grows with the square of the size.
 """
 import fcntl
+import itertools
 import os
 import pty
 import random
@@ -24,6 +25,10 @@ vocabulary = ["".join(rng.choices("etaoinshrdlu", k=rng.randint(2, 8))) for _ in
 
 def sentence(word_count=12):
     return " ".join(rng.choices(vocabulary, k=word_count))
+
+
+def joined(lines, count):
+    return [" ".join(lines[at : at + count]) for at in range(0, len(lines), count)]
 
 
 def wait_for(keyboard, text, deadline):
@@ -70,3 +75,8 @@ check("one long line", [" ".join(text)], [" ".join(edited)], " 1 change, 0 moves
 check("one long line, edited at its end", [" ".join(text)], [" ".join(text) + " too"], " 1 change")
 check("one endless grapheme", ["e" + "\u0301" * LINES], ["e"], " 1 change, 0 moves")
 check("every line break lost", text, [" ".join(text)], " 1 change, 0 moves")
+
+# Lines of very different lengths share their phrases here, whichever file has the longer ones.
+for old_count, new_count in itertools.permutations([1, 100, LINES // 2], 2):
+    name = f"{old_count} sentences to a line, against {new_count}"
+    check(name, joined(text, old_count), joined(text, new_count), " 1 change, 0 moves")
