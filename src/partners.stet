@@ -1,7 +1,7 @@
 // Finds what each line became, wherever in the other file that is.
 import fnv
 import ./alignment { Lines, Pair, line_numbers, match_same }
-import ./wording { Drafts, Line, likeness }
+import ./wording { Drafts, Line, likeness_of_at_least }
 
 // Lines that may be far apart have to be at least this alike, in percent.
 const min_likeness = 50
@@ -122,8 +122,7 @@ fn shortlist(index: Map<u64, List<Size>>, keys: [u64]) -> List<Size> {
 }
 
 fn rate(drafts: Drafts, left: Loose, right: Loose) -> Candidate? {
-  var score = likeness(left.phrases, right.phrases)
-  if score < min_likeness { return none }
+  var score = try likeness_of_at_least(min_likeness, left.phrases, right.phrases)
   before = drafts.left[left.line]
   after = drafts.right[right.line]
   if before.text == after.text { score += exact_bonus }

@@ -173,3 +173,12 @@ pub fn likeness(left_phrases: [u64], right_phrases: [u64]) -> Int {
 
   200 * in_both / (left_phrases.size + right_phrases.size)
 }
+
+// Returns none if the likeness is below `least`. The sizes alone settle that if one line is far
+// longer, so the time depends only on the shorter.
+pub fn likeness_of_at_least(least: Int, left_phrases: [u64], right_phrases: [u64]) -> Int? {
+  (left, right) = (left_phrases.size, right_phrases.size)
+  if 200 * min(left, right) < least * (left + right) { return none }
+  found = likeness(left_phrases, right_phrases)
+  if found >= least { found } else { none }
+}

@@ -24,6 +24,14 @@ test "likeness is a percentage, and the same both ways round" (left: Text, right
   expect likeness_of(left, left) == 100
 }
 
+test "no lines that are alike enough are ruled out by their sizes" (in_both: u8, extra: u8) {
+  longer = List.filled_by(1 + Int(in_both) + extra, at => u64(at))
+  shorter = longer[..1 + Int(in_both)]
+  exact = likeness(shorter, longer)
+  expect likeness_of_at_least(exact, shorter, longer) == exact
+  expect likeness_of_at_least(exact + 1, shorter, longer) is none
+}
+
 test "a line isn't distinctive if it has no words, or is in either file four times" {
   few: List<Text> = ["", "\u{a0}", "---", "Agreed.", "Thrice", "Thrice", "Thrice"]
   many: List<Text> = ["Agreed.", " agreed", "AGREED!", "Agreed.", "Thrice", "Thrice", "Thrice"]
