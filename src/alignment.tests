@@ -18,6 +18,13 @@ test "a new paragraph doesn't hide an edit to the next one" {
   ) == [(0, 0), (1, 1), (2, 4)]
 }
 
+test "short edited lines are matched between a removed line and an added one" {
+  expect matches(
+    ["No dogs.", "Rent: 500", "Deposit: 900"],
+    ["Rent: 600", "Deposit: 950", "Be quiet."],
+  ) == [(1, 0), (2, 1)]
+}
+
 test "a line that was replaced by something else isn't matched" {
   expect matches(["a", "No dogs.", "b"], ["a", "Rent is due.", "b"]) == [(0, 0), (2, 2)]
 }
