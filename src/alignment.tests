@@ -36,3 +36,22 @@ test "nothing is matched across an anchor" {
 test "a file matches itself line for line" (lines: List<Text>) {
   expect matches(lines, lines) == List.filled_by(lines.size, at => (at, at))
 }
+
+type Fate = edited | removed | added
+type RunLength = Size where 1 <= it <= 60
+type Runs = List<(Fate, RunLength)> where it.size <= 6
+
+// No two lines share a word, apart from the two versions of an edited one.
+test "each edited line is matched, whatever was removed and added around it" (runs: Runs) {
+  var left = List<Text>(), right = List<Text>(), edits = List<(Int, Int)>()
+  for (fate, length) in runs {
+    for _ in 0..length {
+      id = left.size + right.size
+      if fate is :edited { edits.push((left.size, right.size)) }
+      if fate is not :added { left.push("item{id}: old{id}") }
+      if fate is not :removed { right.push("item{id}: new{id}") }
+    }
+  }
+
+  expect matches(left, right) == edits
+}
