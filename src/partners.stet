@@ -1,6 +1,7 @@
 // Finds what each line became, wherever in the other file that is.
 import fnv
 import ./alignment { Lines, Pair, line_numbers, match_same }
+import ./phrase_index { PhraseIndex }
 import ./wording { Drafts, Line, likeness_of_at_least }
 
 // Lines that may be far apart have to be at least this alike, in percent.
@@ -10,11 +11,6 @@ const min_likeness = 50
 // copy.
 const in_place_bonus = 10
 const exact_bonus = 100
-
-// These keep the time linear. A line's rarest phrases vote for the lines that also have them, and
-// it's only compared with the winners.
-const max_votes = 64
-const max_candidates = 8
 
 type Pairing { partner_of_left: List<Size?>, is_right_paired: List<Bool> }
 
@@ -86,39 +82,18 @@ fn Loose.keys(self) -> List<u64> {
 }
 
 fn best_first(drafts: Drafts, lefts: [Loose], rights: [Loose]) -> List<Candidate> {
-  var index = Map<u64, List<Size>>()
-  for at, right in rights {
-    for key in right.keys() { index.get_or_insert(key, []).push(at) }
-  }
+  var index = PhraseIndex.new()
+  for at, right in rights { index.add(at, right.keys()) }
 
   var candidates = List<Candidate>()
   for left in lefts {
-    for at in shortlist(index, left.keys()) {
+    for at in index.shortlist(left.keys()) {
       if rate(drafts, left, rights[at]) is some(candidate) { candidates.push(candidate) }
     }
   }
 
   candidates.sort_by(candidate => (-candidate.score, candidate.copies, candidate.distance))
   candidates
-}
-
-fn shortlist(index: Map<u64, List<Size>>, keys: [u64]) -> List<Size> {
-  var holders = List<[Size]>()
-  for key in keys {
-    if index.get(key) is some(lines) { holders.push(lines[..]) }
-  }
-
-  holders.sort_by(lines => lines.size)
-  var votes = List<Size>()
-  for lines in holders {
-    if votes.size + lines.size > max_votes { break }
-    votes.extend(lines)
-  }
-
-  votes.sort()
-  var tallies = votes.chunks_by(at => at).map(run => (-run.size, run[0]))
-  tallies.sort()
-  tallies.first_items(max_candidates).map(((_, at)) => at)
 }
 
 fn rate(drafts: Drafts, left: Loose, right: Loose) -> Candidate? {
