@@ -1,6 +1,8 @@
 // Matches lines that are in the same order in both files.
 import diff
-import ./wording { Drafts, likeness }
+import ./backbone { split_backbone }
+import ./phrase_index { PhraseIndex }
+import ./wording { Drafts, likeness, likeness_of_at_least }
 
 // Two lines in the same place count as one edited line if they're at least this alike, in percent.
 const min_likeness_in_place = 25
@@ -52,15 +54,44 @@ pub fn match_same(drafts: Drafts, gap: Lines, with_blanks: Bool) -> List<Pair> {
   })
 }
 
+// Of the pairs that are alike enough, returns those in order that are the most alike in all.
 fn match_edited(drafts: Drafts, gap: Lines) -> List<Pair> {
   left = gap.left.filter(at => not drafts.left[at].is_blank())
   right = gap.right.filter(at => not drafts.right[at].is_blank())
+  if left.is_empty() or right.is_empty() { return [] }
+
+  right_phrases = right.map(at => drafts.right[at].phrases())
+  var index = PhraseIndex.new()
+  for j, phrases in right_phrases { index.add(j, without_repeats(phrases)) }
+
+  // A line that has no rare phrase can only be matched by its position.
+  var opposite: List<Size?> = List.filled(left.size, none)
   left_texts = left.map(at => drafts.left[at].text)
   right_texts = right.map(at => drafts.right[at].text)
-  diff
-    .pair_lines(left_texts, right_texts, text => text.bytes)
-    .map(((i, j)) => Pair { left: left[i], right: right[j] })
-    .filter(pair => pair.likeness(drafts) >= min_likeness_in_place)
+  for (i, j) in diff.pair_lines(left_texts, right_texts, text => text.bytes) { opposite[i] = j }
+
+  var weights = Map<Pair, Int>()
+  for i, at in left {
+    phrases = drafts.left[at].phrases()
+    var candidates = index.shortlist(without_repeats(phrases))
+    if opposite[i] is some(j) { candidates.push_unique(j) }
+    candidates.sort()
+    for j in reverse candidates {
+      score = likeness_of_at_least(min_likeness_in_place, phrases, right_phrases[j]) else continue
+
+      // All lines without words are alike, which says little.
+      weight = if drafts.left[at].wording.is_empty() { 1 } else { score }
+      weights[Pair { left: i, right: j }] = weight
+    }
+  }
+
+  (chosen, _) = split_backbone(weights.keys(), right.size, pair => weights[pair])
+  chosen.map(pair => Pair { left: left[pair.left], right: right[pair.right] })
+}
+
+fn without_repeats(take phrases: List<u64>) -> List<u64> {
+  phrases.dedup()
+  phrases
 }
 
 pub fn Pair.likeness(self, drafts: Drafts) -> Int {

@@ -10,7 +10,8 @@ fn heavier(a: Chain, b: Chain) -> Chain {
 }
 
 // The pairs have to be in the left file's order, and their weights positive. Returns the heaviest
-// set of them that's in the right file's order too, and then the others.
+// set of them that's in the right file's order too, and then the others. A left line may have
+// several pairs, with the last right line first, and then at most one of them is in that set.
 pub fn split_backbone(
   pairs: [Pair],
   right_count: Size,
