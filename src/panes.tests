@@ -185,3 +185,13 @@ test "spaces, tabs and hidden characters are drawn, and a change to them is high
   expect viewer.press("") == ["1 ~   a b  c            │1 ~   a b  c<U+001B>"]
   expect viewer.highlighted_words() == ["<U+001B>"]
 }
+
+test "a sign that's joined to the digit after it is drawn" {
+  var viewer = Viewer.new(["Verse 1"], ["Verse \u{6dd}1"], (53, 3))
+  expect viewer.press("") == ["1 ~ Verse 1             │1 ~ Verse <U+06DD>1"]
+}
+
+test "the last of many accents on a letter is drawn" {
+  var viewer = Viewer.new([], ["e{"\u{301}".repeat(15)}\u{302}"], (53, 3))
+  expect viewer.press("")[0].ends_with("<U+0302>")
+}
