@@ -25,3 +25,36 @@ test "a glyph is drawn exactly as wide as it was measured" (first: Char, rest: T
   expect 1 <= glyph.width <= max_glyph_width
   expect tui.display_width(glyph.shown(text)) == glyph.width
 }
+
+// These join the character before or after them.
+const joining = [
+  "\u{301}",
+  "\u{93f}",
+  "\u{600}",
+  "\u{200d}",
+  "\u{1161}",
+  "\u{e0041}",
+  "🏿",
+  "👩\u{200d}",
+]
+
+type Joining = Size where it < 8
+type RunLength = Size where it <= 20
+type Clusters = List<(Char, Joining, RunLength)> where it.size <= 5
+
+test "all that's shown of a line reaches the frame, however its characters join" (
+  clusters: Clusters,
+) {
+  line = clusters.map(((char, at, count)) => "{char}{joining[at].repeat(count)}").join("") + "."
+  var frame = tui.Frame.new((max_glyph_width * line.char_count(), 1))
+  var shown = "", at: Size = 0, column: Size = 0
+  while at < line.size {
+    glyph = first_glyph(line[at..], column)
+    frame.append(glyph.shown(line[at..]), tui.Style {})
+    shown.add(glyph.shown(line[at..]))
+    at += glyph.size
+    column += glyph.width
+  }
+
+  expect frame.text() == shown
+}
