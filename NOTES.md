@@ -44,7 +44,8 @@ None.
   even if that was none. A scroll, a jump or a resize forgets that place. Enter then follows the
   selected change's link, or else the first link on the screen. A click follows the link that's clicked.
 - Files are read as UTF-8. Any other byte is shown as `<E9>`, and a control or zero-width character
-  that stands alone as `<U+200B>`. Tabs stop at every fourth column.
+  that isn't joined to the one before it as `<U+200B>`. So are a letter's marks, if it has more than
+  fifteen. Tabs stop at every fourth column.
 - A window that leaves a pane fewer than ten columns of text shows a message instead.
 - The exit code is 0 after q, whether or not the files differ, 130 after Ctrl-C, 1 with no terminal,
   and 2 for wrong arguments or a file that can't be read.

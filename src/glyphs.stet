@@ -8,6 +8,9 @@ const tab_width = 4
 // This is longer than any real grapheme, and keeps an endless one from being scanned many times.
 const max_grapheme_bytes = 64
 
+// A cell of a `tui.Frame` holds no more than this, so a longer grapheme becomes several glyphs.
+const max_glyph_chars = 16
+
 // `system.decode_file_name` stands for a byte that isn't UTF-8 by adding it to this.
 const stray_byte_base = 0x10_fe00
 
@@ -36,8 +39,10 @@ pub fn first_glyph(text: Str, column: Size) -> Glyph {
 }
 
 fn plain_glyph(text: Str) -> Glyph? {
+  // A frame leaves out a character of no width, unless it follows another in the same glyph.
+  if unicode.char_width(first_char(text)) == 0 { return none }
   width = unicode.display_width(text)
-  if width == 0 or width > max_glyph_width { return none }
+  if text.char_count() > max_glyph_chars or width > max_glyph_width { return none }
   if text.chars.any(char => char.is_unsafe_to_print()) { return none }
   Glyph { size: text.size, width, form: :plain }
 }

@@ -192,6 +192,6 @@ test "a sign that's joined to the digit after it is drawn" {
 }
 
 test "the last of many accents on a letter is drawn" {
-  var viewer = Viewer.new([], ["e{"\u{301}".repeat(15)}\u{302}"], (53, 3))
-  expect viewer.press("")[0].ends_with("<U+0302>")
+  var viewer = Viewer.new([], ["e{"\u{301}".repeat(15)}\u{302}"], (280, 3))
+  expect viewer.press("")[0].ends_with(" e{"<U+0301>".repeat(15)}<U+0302>")
 }
