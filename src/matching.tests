@@ -101,6 +101,13 @@ test "a line is very common however its copies are spaced, punctuated or capital
   expect sent_to_end(copies[..3], copies[..3]) == ["0-2>40-42"]
 }
 
+test "a vowel sign or an accent is part of its word" {
+  // These are Hindi for "day" and "gift".
+  expect sent_to_end(["दिन"], ["दान"]) == []
+  copies: List<Text> = ["Signé", "Signé", "Signe\u{301}", "Signe\u{301}"]
+  expect sent_to_end(copies, copies) == []
+}
+
 type Saying = Size where it < 4
 type Disguise = as_typed | shouted | spaced_out | run_together | quoted
 type Sayings = List<(Saying, Disguise)> where it.size <= 16
