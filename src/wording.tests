@@ -65,3 +65,23 @@ test "lines with other letters or digits aren't copies" {
   lines: List<Text> = ["Page 1", "Page 2", "Page 12", "Page 21", "Pages", "Pagé", "第1页", "第1章"]
   expect Drafts.new(lines, lines).left.all(line => line.copies == 1)
 }
+
+test "every letter that has parts is one word with the same letters, however it's typed" {
+  for code in 0..0x3100 {
+    char = Char.of(u32(code)) else panic("it isn't a character")
+    if not unicode.is_letter(char) { continue }
+    (whole, in_parts) = ("a{char}b", unicode.nfd("a{char}b"))
+    if whole == in_parts { continue }
+    expect letters_in(in_parts) == letters_in(whole)
+    expect wording_of(in_parts) == wording_of(whole)
+  }
+}
+
+test "every vowel sign from Hebrew to Khmer makes a word a different one" {
+  for code in 0x590..0x1800 {
+    char = Char.of(u32(code)) else panic("it isn't a character")
+    if unicode.category(char).label is not "Mn" | "Mc" { continue }
+    if unicode.is_default_ignorable(char) { continue }
+    expect letters_in("द{char}न") != letters_in("दन")
+  }
+}
