@@ -21,6 +21,7 @@ None.
 - Line endings and a byte-order mark are named in the pane's heading, and aren't changes.
 - A line is very common if either file has it four or more times, ignoring case, spacing and punctuation.
   Only its letters and digits count, so "N/A" is a copy of "na", and "1.10" of "11.0".
+  An accent or a vowel sign is part of its letter, however it was typed.
 - Where two versions differ by many hundreds of lines, and have hardly a line that isn't very common,
   some lines that both have may be shown as removed and added.
 - An edited line establishes a move only if one version has five words or more, and the two share

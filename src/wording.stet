@@ -115,7 +115,8 @@ fn describe(
 // keep ß apart from SS, and ς from Σ.
 fn letters_of(wording: Str) -> List<u8> {
   if wording.is_ascii() { return without_spaces(wording) }
-  without_spaces(unicode.lower_simple(unicode.upper(wording)))
+  in_parts = unicode.nfd(wording.replace(" ", ""))
+  unicode.lower_simple(unicode.upper(in_parts)).into_bytes()
 }
 
 fn without_spaces(text: Str) -> List<u8> {
@@ -127,7 +128,15 @@ fn without_spaces(text: Str) -> List<u8> {
 // Chinese and Japanese have no spaces, so each wide letter counts as a word.
 fn wording_of(text: Str) -> Text {
   var wording = "", is_in_word = false
-  for char in text.chars {
+  for char in unicode.nfc(text).chars {
+    if is_mark(char) and not wording.is_empty() {
+      wording.push_char(char)
+
+      // These have no spaces either, and a mark is the nearest thing to the end of a word.
+      if unicode.script(char) is :thai | :lao | :khmer | :myanmar { is_in_word = false }
+      continue
+    }
+
     if not unicode.is_letter(char) and not unicode.is_digit(char) {
       is_in_word = false
       continue
@@ -140,6 +149,13 @@ fn wording_of(text: Str) -> Text {
   }
 
   wording
+}
+
+// An accent or a vowel sign, which belongs to the letter before it.
+fn is_mark(char: Char) -> Bool {
+  char >= '\u{300}'
+    and unicode.category(char) is :nonspacing_mark | :spacing_mark
+    and not unicode.is_default_ignorable(char)
 }
 
 // Returns a hash of each word, and of each two words in a row, in sorted order. The two ends of the

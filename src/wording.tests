@@ -7,6 +7,8 @@ fn likeness_of(left: Str, right: Str) -> Int {
 test "a wording ignores case, spacing and punctuation" {
   expect wording_of("  The ÉLAN,\tof 2 cats!") == "the élan of 2 cats"
   expect wording_of("* * *") == ""
+  expect wording_of("किराया देना।") == "किराया देना"
+  expect wording_of("ค่าเช่า") == "ค่ าเช่ า"
   expect wording_of("第3条abc。") == "第 3 条 abc"
 }
 
