@@ -6,6 +6,11 @@ test "a heading names the file, and what its lines don't show" {
   expect heading(Document.new("drafts/march/a.txt", "one\r\n"), 20) == " …march/a.txt [CRLF]"
 }
 
+test "a heading fills just its own pane, whatever is in the file's name" {
+  name = each("a\tb.txt", "a\nb.txt", "a\x1b[31m.txt", "a\u{202e}b.txt")
+  expect tui.display_width(heading(Document.new(name, "one\n"), 20)) == 20
+}
+
 type Columns = Int where 35 <= it <= 90
 
 test "as drawn, each pane is its file, and matched lines are level" (
