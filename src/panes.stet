@@ -1,4 +1,5 @@
 // Draws the two panes, with their headings and margins.
+import printf
 import unicode
 import extra/tui { Color, Frame, Style }
 import ./app { App }
@@ -85,7 +86,8 @@ fn link_label(compared: Comparison, row: Size, link: Link, side: Side) -> Text {
 fn heading(file: Document, width: Size) -> Text {
   labels = file.remarks.map(remark => remark.label).join(", ")
   remarks = if labels.is_empty() { "" } else { " [{labels}]" }
-  name = unicode.truncate_start(file.name, max(width - remarks.size - 1, width / 3))
+  path = printf.replace_control_chars(file.name)
+  name = unicode.truncate_start(path, max(width - remarks.size - 1, width / 3))
   unicode.fit(" {name}{remarks}", width)
 }
 
