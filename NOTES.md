@@ -1,7 +1,20 @@
 # Notes
 
 ## Open questions
-None.
+- Lines are compared, and not paragraphs. So a hard-wrapped paragraph that moved, gained a few words
+  and was wrapped again may get no link, since none of its lines is much like an old one. Should
+  paragraphs be compared too?
+- Where two versions differ by many hundreds of lines, and have hardly a line that isn't very common,
+  many lines that both have may be shown as removed and added. A search that's sure to find them
+  takes time that grows with the square of the size. Is that worth it?
+- A short edited line at the edge of a moved passage, such as "4. Pets" that became "9. Pets", is
+  shown as removed and added, outside the move. Should the move take it along?
+- Enter, far down a moved paragraph, goes to the start of its other version. Should it go to the
+  same words?
+- An invisible character that's joined to a letter, such as U+200D, isn't spelled out, since emoji and
+  some scripts need them. The line is marked as changed, but may look the same. Should they be?
+- A heading that's too narrow for its remarks cuts them off, as at 80 columns with "BOM, mixed line
+  endings, no final newline". Should the status line say when the files' remarks differ?
 
 ## Rules that must always hold
 1. Each pane, read without its padding, is exactly its own file.
@@ -22,13 +35,13 @@ None.
 - A line is very common if either file has it four or more times, ignoring case, spacing and punctuation.
   Only its letters and digits count, so "N/A" is a copy of "na", and "1.10" of "11.0".
   An accent or a vowel sign is part of its letter, however it was typed.
-- Where two versions differ by many hundreds of lines, and have hardly a line that isn't very common,
-  some lines that both have may be shown as removed and added.
 - An edited line establishes a move only if one version has five words or more, and the two share
-  60% of their words and pairs of words. A line with no letter or digit never does.
+  60% of their words and pairs of words, or else if the two have the same words in the same order.
+  A line with no letter or digit never does.
 - A passage is still one move if it lost or gained up to three lines at one place, apart from blanks.
 - When passages swap places, the one with more unchanged text usually stays level, and the other moves.
 - Lines in the same place that share under 25% are shown as removed and added, with no words picked out.
+  So may an edited line be, if many others near it have all of its words.
 - Each end of a move is a stop for the next-change key, and so is each edit inside a move. The key
   doesn't wrap around. Once the selected change is off the screen, it goes on from what's in view.
   n never goes back into a change that began above the screen, nor p into one that ends below it.
