@@ -20,6 +20,28 @@ pub fn numbered(prefix: Str, count: Size) -> List<Text> {
   List.filled_by(count, at => "{prefix}{at + 1}")
 }
 
+// Names each move, and then each line that was edited, removed or added. Lines count from 1, and an
+// edit has `~` if it's in place and `>` if it's in a move.
+pub fn report(left: [Text], right: [Text]) -> List<Text> {
+  compared = compare(left, right)
+  var entries = List<Text>()
+  for move, from in compared.moves.left.passages {
+    to = compared.moves.right.passages[move]
+    entries.push("moved {from.first + 1}-{from.last + 1} to {to.first + 1}-{to.last + 1}")
+  }
+
+  for row in compared.rows {
+    if row.edited_pair() is some(pair) and row.left is not none {
+      entries.push("{left[pair.left]} {if row.link is none { "~" } else { ">" }} {right[pair.right]}")
+    } else if row.kind is :unmatched {
+      if row.left is some(at) { entries.push("- {left[at]}") }
+      if row.right is some(at) { entries.push("+ {right[at]}") }
+    }
+  }
+
+  entries
+}
+
 // The column and the row count from 0.
 pub fn click_at(column: Int, row: Int) -> Text { "\x1b[<0;{column + 1};{row + 1}M" }
 

@@ -1,5 +1,5 @@
 import unicode
-import ./helpers { Revision, drafts_from, is_rare_sample, numbered }
+import ./helpers { Revision, Viewer, drafts_from, is_rare_sample, numbered, report }
 
 const rent: Text = "The tenant pays the rent on the first day of each month."
 const rent_edited: Text = "The tenant pays the full rent on the last day of each month."
@@ -147,4 +147,45 @@ test "lines are a move just if one of them is rare, in whatever disguise the oth
   }
 
   if passage.any(each => rare.has(each.0)) { expect found.seeds.size > 0 }
+}
+
+const animals: Text = "No animal may be kept without consent."
+
+const repairs: List<Text> = [
+  "The landlord keeps the roof in repair.",
+  "The tenant reports damage in a week.",
+]
+
+test "a renumbered heading goes with its clause, and the next one is matched in its place" {
+  word = each("", "Clause ")
+  original: List<Text> = ["{word}1. Pets", animals, "{word}2. Repairs"] + repairs
+  revised: List<Text> = ["{word}1. Repairs"] + repairs + ["{word}2. Pets", animals]
+  expect report(original, revised)
+    == ["moved 1-2 to 4-5", "{word}1. Pets > {word}2. Pets", "{word}2. Repairs ~ {word}1. Repairs"]
+  var viewer = Viewer.new(original, revised, (120, 24))
+  expect viewer.highlighted_words() == ["1", "2", "1", "2"]
+}
+
+test "the blank lines between a heading and its clause go too" {
+  expect report(
+    ["1. Pets", "", animals, "", "2. Repairs", ""] + repairs + [""],
+    ["1. Repairs", ""] + repairs + ["", "2. Pets", "", animals, ""],
+  ) == ["moved 1-4 to 6-9", "1. Pets > 2. Pets", "2. Repairs ~ 1. Repairs"]
+}
+
+test "a move takes along the line below it, if that's alike at both ends" {
+  original: List<Text> = [animals, "Fee: 50"] + repairs
+  revised = repairs + [animals, "Fee: 75"]
+  expect report(original, revised) == ["moved 1-2 to 3-4", "Fee: 50 > Fee: 75"]
+  var viewer = Viewer.new(original, revised, (120, 24))
+  expect viewer.highlighted_words() == ["50", "75"]
+  expect report(original, repairs + [animals, "Schedule B"])
+    == ["moved 1-1 to 3-3", "- Fee: 50", "+ Schedule B"]
+}
+
+test "a line stays in place if it's unchanged there, or only renumbered" {
+  original: List<Text> = ["Page 1", animals] + repairs + ["Page 2"]
+  expect report(original, ["Page 3"] + repairs + ["Page 4", animals])
+    == ["moved 2-2 to 5-5", "Page 1 ~ Page 3", "Page 2 ~ Page 4"]
+  expect report(original, ["Page 1"] + repairs + ["Page 2", animals]) == ["moved 2-2 to 5-5"]
 }
