@@ -1,3 +1,4 @@
+import random
 import unicode
 import ./helpers { Revision, Viewer, drafts_from, is_rare_sample, numbered, report }
 
@@ -188,4 +189,51 @@ test "a line stays in place if it's unchanged there, or only renumbered" {
   expect report(original, ["Page 3"] + repairs + ["Page 4", animals])
     == ["moved 2-2 to 5-5", "Page 1 ~ Page 3", "Page 2 ~ Page 4"]
   expect report(original, ["Page 1"] + repairs + ["Page 2", animals]) == ["moved 2-2 to 5-5"]
+}
+
+type SectionCount = Size where 2 <= it <= 12
+type BlankCount = Size where it <= 2
+type HeadingStyle = bare | clause
+
+// Returns a contract with these sections, numbered in this order.
+fn contract(sections: [Int], style: HeadingStyle, blanks: BlankCount) -> List<Text> {
+  var lines = List<Text>()
+  for at, id in sections {
+    lines.push("{if style is :clause { "Clause " } else { "" }}{at + 1}. {title_of(id)}")
+    lines.grow_by(blanks, "")
+    for nth in 0..=id % 3 { lines.push(numbered("s{id}line{nth}word", 6).join(" ")) }
+    lines.grow_by(blanks, "")
+  }
+
+  lines
+}
+
+fn title_of(id: Int) -> Text { "Topic{"abcdefghijkl"[id..id + 1]}" }
+
+test "however sections are reordered and renumbered, each heading is matched with its own" (
+  count: SectionCount,
+  seed: u64,
+  style: HeadingStyle,
+  blanks: BlankCount,
+) {
+  before = List.filled_by(count, id => id)
+  var after = copy before, rng = random.new(seed)
+  for _ in 0..=rng.below(3) {
+    id = after.remove(rng.below(count))
+    after.insert(rng.below(count), id)
+  }
+
+  (left, right) = (contract(before, style, blanks), contract(after, style, blanks))
+  matched = match_lines(Drafts.new(left, right))
+  for id in before {
+    heading = Pair {
+      left: left.find_where(line => line.ends_with(title_of(id))) else panic("it has a heading"),
+      right: right.find_where(line => line.ends_with(title_of(id))) else panic("it has a heading"),
+    }
+
+    text = heading.left + 1 + blanks
+    move_of_line = matched.moves.left.move_of_line
+    expect (matched.in_place + matched.moved).has(heading)
+    expect move_of_line[heading.left] == move_of_line[text]
+  }
 }
