@@ -7,8 +7,11 @@
 - Where two versions differ by many hundreds of lines, and have hardly a line that isn't very common,
   many lines that both have may be shown as removed and added. A search that's sure to find them
   takes time that grows with the square of the size. Is that worth it?
-- A short edited line at the edge of a moved passage, such as "4. Pets" that became "9. Pets", is
-  shown as removed and added, outside the move. Should the move take it along?
+- Two long headings that are nearly the same can still be mixed up, as sections 2 and 3 of the Apache
+  licence are if they swap places. "3. Grant of Patent License…" is enough like "3. Grant of Copyright
+  License…" to establish a move of its own. Should a renumbered version beside a clause outrank that?
+- A heading is left behind if its underline, such as "-----", is unchanged in place, since rule 9
+  keeps the underline there. Should a line with no words count as blank for that rule?
 - Enter, far down a moved paragraph, goes to the start of its other version. Should it go to the
   same words?
 - An invisible character that's joined to a letter, such as U+200D, isn't spelled out, since emoji and
@@ -27,6 +30,8 @@
    at any window size that shows the panes. So too for p from the end.
 7. Each n or p takes me on, so I always reach that message.
 8. A move's link takes me to its other end, and from there back to where I was.
+9. Taking a line along never creates a move, and never takes a line that's unchanged in place, unless
+   it's blank.
 
 ## Other rules
 - Any difference inside a line is a change, even of case, spacing or punctuation.
@@ -39,6 +44,13 @@
   60% of their words and pairs of words, or else if the two have the same words in the same order.
   A line with no letter or digit never does.
 - A passage is still one move if it lost or gained up to three lines at one place, apart from blanks.
+- A move takes along the nearest line above it that isn't blank, with the blank lines between, if
+  those lines at its two ends share 25%. The same holds below it, and so on outward.
+- A line that's matched in place is only taken along if its version at the move's other end differs
+  in nothing but digits, and the one in place differs in more. Its former partner is matched afresh,
+  and the other lines that aren't blank keep theirs.
+- If two moves could take a line, a version that differs only in digits wins, and then the lower move,
+  whose heading it may be.
 - When passages swap places, the one with more unchanged text usually stays level, and the other moves.
 - Lines in the same place that share under 25% are shown as removed and added, with no words picked out.
   So may an edited line be, if many others near it have all of its words.

@@ -98,6 +98,10 @@ pub fn Pair.likeness(self, drafts: Drafts) -> Int {
   likeness(drafts.left[@left].phrases(), drafts.right[@right].phrases())
 }
 
+pub fn Pair.could_be_an_edit(self, drafts: Drafts) -> Bool {
+  @likeness(drafts) >= min_likeness_in_place
+}
+
 // Returns the lines that are `step` below these two, if both exist and have the same text.
 pub fn Pair.identical_neighbor(self, drafts: Drafts, step: Int) -> Pair? {
   left = try drafts.left.get(@left + step)

@@ -32,7 +32,9 @@ pub fn report(left: [Text], right: [Text]) -> List<Text> {
 
   for row in compared.rows {
     if row.edited_pair() is some(pair) and row.left is not none {
-      entries.push("{left[pair.left]} {if row.link is none { "~" } else { ">" }} {right[pair.right]}")
+      entries.push(
+        "{left[pair.left]} {if row.link is none { "~" } else { ">" }} {right[pair.right]}"
+      )
     } else if row.kind is :unmatched {
       if row.left is some(at) { entries.push("- {left[at]}") }
       if row.right is some(at) { entries.push("+ {right[at]}") }

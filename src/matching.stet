@@ -1,7 +1,8 @@
 // Matches the lines of two files, in place where it can, and otherwise as parts of a move.
 import ./alignment { Lines, Pair, align, line_numbers }
 import ./backbone { split_backbone }
-import ./moves { Ends, Moves }
+import ./moves { Edge, Ends, Moves }
+import ./neighbors { Reach, differs_only_in_digits, renumbered_neighbors, take_along }
 import ./partners { find_partners }
 import ./wording { Drafts }
 
@@ -27,12 +28,22 @@ pub fn match_lines(drafts: Drafts) -> Matching {
 
   // Common lines often match by chance, so they're matched afresh once the moves are known.
   anchors = level.filter(pair => pair.is_distinctive(drafts))
-  strays = crossing.filter(pair => pair.is_distinctive(drafts))
+  strays = without_lookalikes(drafts, anchors, crossing.filter(pair => pair.is_distinctive(drafts)))
   var found = find_moves(drafts, anchors, strays)
-  in_place =
-    align(drafts, Lines { left: unmoved(found.left), right: unmoved(found.right) }, anchors)
+  var in_place = match_unmoved(found, drafts, anchors)
   absorb_neighbors(edit found, drafts, Taken.new(drafts, in_place))
-  Matching { in_place, moved: match_within(found, drafts, strays), moves: found }
+  var traveled = strays.filter(pair => found.left.move_of_line[pair.left] is not none)
+
+  // Renumbered lines go first. What they free can then be matched in place, before a move that has
+  // only a loose likeness to it can take it.
+  for reach in Reach.all {
+    traveled.append(take_along(edit found, drafts, in_place, reach))
+    in_place = match_afresh(found, drafts, in_place)
+  }
+
+  absorb_neighbors(edit found, drafts, Taken.new(drafts, in_place))
+  traveled.sort_by(pair => pair.left)
+  Matching { in_place, moved: match_within(found, drafts, traveled), moves: found }
 }
 
 // An unchanged line has twice as good a claim to stay in place as an edited one.
@@ -48,6 +59,19 @@ fn Taken.new(drafts: Drafts, pairs: [Pair]) -> Taken {
   var left = List.filled(drafts.left.size, false), right = List.filled(drafts.right.size, false)
   for pair in pairs { (left[pair.left], right[pair.right]) = (true, true) }
   Taken { left, right }
+}
+
+// "Clause 3. Pets" is as much like "Clause 3. Keys" as it is like "Clause 1. Pets". So a stray that
+// can't establish a move gives way, if one of its lines has a renumbered version beside another
+// pair.
+fn without_lookalikes(drafts: Drafts, anchors: [Pair], strays: [Pair]) -> List<Pair> {
+  if strays.is_empty() { return [] }
+  renumbered = Taken.new(drafts, renumbered_neighbors(drafts, anchors + strays))
+  strays.filter(pair => {
+    not (renumbered.left[pair.left] or renumbered.right[pair.right])
+      or differs_only_in_digits(drafts, pair)
+      or is_convincing(drafts, pair)
+  })
 }
 
 // Each convincing stray starts a move, which then grows over the strays that traveled with it.
@@ -93,6 +117,20 @@ fn traveled_together(drafts: Drafts, taken: Taken, upper: Pair, lower: Pair) -> 
   max(left.size, right.size) - matched.size <= max_unmatched_in_move
 }
 
+fn match_unmoved(found: Moves, drafts: Drafts, anchors: [Pair]) -> List<Pair> {
+  align(drafts, Lines { left: unmoved(found.left), right: unmoved(found.right) }, anchors)
+}
+
+// Drops the pairs that have lost a line to a move, and matches the lines that they leave behind.
+fn match_afresh(found: Moves, drafts: Drafts, in_place: [Pair]) -> List<Pair> {
+  kept = in_place.filter(pair => {
+    found.left.move_of_line[pair.left] is none and found.right.move_of_line[pair.right] is none
+  })
+
+  if kept.size == in_place.size { return kept }
+  match_unmoved(found, drafts, kept.filter(pair => not drafts.left[pair.left].is_blank()))
+}
+
 fn unmoved(ends: Ends) -> List<Size> {
   line_numbers(0, ends.move_of_line.size).filter(line => ends.move_of_line[line] is none)
 }
@@ -104,26 +142,18 @@ fn absorb_neighbors(edit found: Moves, drafts: Drafts, in_place: Taken) {
 
   for step in [1, -1] {
     for move in 0..found.seeds.size {
-      (left, right) = (found.left.passages[move], found.right.passages[move])
-      var edge = if step > 0 {
-        Pair { left: left.last, right: right.last }
-      } else {
-        Pair { left: left.first, right: right.first }
-      }
-
-      while edge.identical_neighbor(drafts, step) is some(next) {
+      while found.outermost(Edge { move, step }).identical_neighbor(drafts, step) is some(next) {
         if in_place.left[next.left] or in_place.right[next.right] { break }
         if not found.grow(move, next) { break }
-        edge = next
       }
     }
   }
 }
 
-fn match_within(found: Moves, drafts: Drafts, strays: [Pair]) -> List<Pair> {
+fn match_within(found: Moves, drafts: Drafts, traveled: [Pair]) -> List<Pair> {
   var pairs = List<Pair>()
-  for anchors in strays.chunks_by(pair => found.left.move_of_line[pair.left]) {
-    move = found.left.move_of_line[anchors[0].left] else continue
+  for anchors in traveled.chunks_by(pair => found.left.move_of_line[pair.left]) {
+    move = found.left.move_of_line[anchors[0].left] else panic("a line that traveled is in no move")
     (left, right) = (found.left.passages[move].lines(), found.right.passages[move].lines())
     pairs.append(align(drafts, Lines { left, right }, anchors))
   }

@@ -78,6 +78,19 @@ pub fn Moves.ends(self, side: Side) -> read Ends {
   }
 }
 
+// A move's upper edge if `step` is -1, and its lower one if it's 1.
+pub data Edge { move: Size, step: Int }
+
+// Returns the move's line at this edge, in each file.
+pub fn Moves.outermost(self, edge: Edge) -> Pair {
+  (left, right) = (@left.passages[edge.move], @right.passages[edge.move])
+  if edge.step > 0 {
+    Pair { left: left.last, right: right.last }
+  } else {
+    Pair { left: left.first, right: right.first }
+  }
+}
+
 // Starts a move of one line, and returns its number. Returns none unless both lines are distinctive
 // and in no move yet.
 pub fn Moves.start(edit self, drafts: Drafts, seed: Pair) -> Size? {

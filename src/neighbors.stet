@@ -1,0 +1,120 @@
+// Lets each move take along the lines around it that went with it, such as a renumbered heading,
+// though they'd be too short or too changed to establish a move.
+import unicode
+import ./alignment { Pair }
+import ./moves { Edge, Ends, Moves }
+import ./wording { Drafts, Line }
+
+// Which lines a move may take.
+pub type Reach = renumbered | alike
+
+// Grows each move outward for as long as the nearest lines that aren't blank can go with it, and
+// returns those. This may take one line of a pair that's `in_place`, and then frees the other.
+pub fn take_along(edit found: Moves, drafts: Drafts, in_place: [Pair], reach: Reach) -> List<Pair> {
+  claim found.seeds == old found.seeds
+
+  // It never takes a line that's unchanged in place, unless that's blank.
+  claim every pair in in_place {
+    (left, right) = (drafts.left[pair.left], drafts.right[pair.right])
+    if left.text == right.text and not left.is_blank() {
+      found.left.move_of_line[pair.left] == (old found).left.move_of_line[pair.left]
+        and found.right.move_of_line[pair.right] == (old found).right.move_of_line[pair.right]
+    }
+  }
+
+  if found.seeds.is_empty() { return [] }
+  (left, right) = find_holds(drafts, in_place)
+  var taken = List<Pair>(), waiting = Waiting { edges: Deque() }
+  for move in 0..found.seeds.size {
+    for step in [-1, 1] { waiting.add(Edge { move, step }) }
+  }
+
+  while waiting.edges.pop_front() is some(edge) {
+    next = nearest_pair(drafts, found.outermost(edge), edge.step) else continue
+    if not is_unmoved(next.left, found.left) or not is_unmoved(next.right, found.right) { continue }
+    if left.is_firm[next.left] or right.is_firm[next.right] { continue }
+    is_held = is_unmoved(left.partner[next.left], found.right)
+      or is_unmoved(right.partner[next.right], found.left)
+    if (is_held or reach is :renumbered) and not differs_only_in_digits(drafts, next) { continue }
+    if not next.could_be_an_edit(drafts) or not found.grow(edge.move, next) { continue }
+    taken.push(next)
+    waiting.add(edge)
+    if left.partner[next.left] is some(freed) {
+      waiting.add_around(freed, drafts.right, found.right)
+    }
+
+    if right.partner[next.right] is some(freed) {
+      waiting.add_around(freed, drafts.left, found.left)
+    }
+  }
+
+  taken
+}
+
+// Returns the nearest lines above and below each of the pairs, where those differ only in digits.
+pub fn renumbered_neighbors(drafts: Drafts, pairs: [Pair]) -> List<Pair> {
+  [-1, 1]
+    .flat_map(step => pairs.filter_map(pair => nearest_pair(drafts, pair, step)))
+    .filter(next => differs_only_in_digits(drafts, next))
+}
+
+// What keeps each of one file's lines in place. A line is firm if its partner there differs only in
+// digits, or not at all.
+data Holds { partner: List<Size?>, is_firm: List<Bool> }
+
+fn Holds.new(line_count: Size) -> Holds {
+  Holds { partner: List.filled(line_count, none), is_firm: List.filled(line_count, false) }
+}
+
+fn find_holds(drafts: Drafts, in_place: [Pair]) -> (Holds, Holds) {
+  var left = Holds.new(drafts.left.size), right = Holds.new(drafts.right.size)
+  for pair in in_place {
+    (left.partner[pair.left], right.partner[pair.right]) = (pair.right, pair.left)
+    if differs_only_in_digits(drafts, pair) {
+      (left.is_firm[pair.left], right.is_firm[pair.right]) = (true, true)
+    }
+  }
+
+  (left, right)
+}
+
+fn is_unmoved(line: Size?, ends: Ends) -> Bool {
+  line is some(at) and ends.move_of_line[at] is none
+}
+
+pub fn differs_only_in_digits(drafts: Drafts, pair: Pair) -> Bool {
+  (left, right) = (drafts.left[pair.left].text, drafts.right[pair.right].text)
+  left == right or without_digits(left) == without_digits(right)
+}
+
+fn without_digits(text: Str) -> List<Char> { text.chars.filter(char => not unicode.is_digit(char)) }
+
+fn nearest_pair(drafts: Drafts, start: Pair, step: Int) -> Pair? {
+  Pair {
+    left: try nearest_text(drafts.left, start.left, step),
+    right: try nearest_text(drafts.right, start.right, step),
+  }
+}
+
+// Returns the nearest line that isn't blank, above `start` if `step` is -1 and below it if it's 1.
+fn nearest_text(lines: [Line], start: Size, step: Int) -> Size? {
+  var at: Int = start + step
+  while (try lines.get(at)).is_blank() { at += step }
+  at
+}
+
+// The edges at which a move may be able to grow.
+type Waiting { edges: Deque<Edge> }
+
+// Upper edges go first, since a line between two moves is most often the lower one's heading.
+fn Waiting.add(edit self, edge: Edge) {
+  if edge.step < 0 { @edges.push_front(edge) } else { @edges.push_back(edge) }
+}
+
+// Adds the edges that face this line.
+fn Waiting.add_around(edit self, line: Size, lines: [Line], ends: Ends) {
+  for step in [-1, 1] {
+    neighbor = nearest_text(lines, line, -step) else continue
+    if ends.move_of_line[neighbor] is some(move) { @add(Edge { move, step }) }
+  }
+}

@@ -1,0 +1,102 @@
+import ./helpers { numbered, report }
+
+const pets: Text = "No animal may be kept without consent."
+const keys: Text = "Two keys are handed over at signing."
+
+fn body() -> List<Text> { numbered("a_clause_that_stays_", 20) }
+
+test "a move goes on outward, over blank lines, until two lines aren't alike" {
+  expect report(
+    ["Part 1", "Preamble", "Rent: 500", "", "", "Fee: 50", pets, "Due in May", "Page 1"] + body(),
+    body() + ["Part 2", "Schedule", "Rent: 600", "", "Fee: 75", pets, "Due in June", "", "Page 9"],
+  )
+    == [
+      "moved 3-9 to 23-29",
+      "- Part 1",
+      "- Preamble",
+      "Rent: 500 > Rent: 600",
+      "- ",
+      "Fee: 50 > Fee: 75",
+      "Due in May > Due in June",
+      "Page 1 > Page 9",
+      "+ Part 2",
+      "+ Schedule",
+      "+ ",
+    ]
+}
+
+test "a line is taken along if it's 25% alike, and not if it's 22%" {
+  (before, move) =
+    each(("Rent is due", "moved 1-2 to 21-22"), ("Rent is now due", "moved 2-2 to 22-22"))
+  expect report([before, pets] + body(), body() + ["Rent was never paid", pets])[0] == move
+}
+
+test "a line leaves its place only for a version that differs in nothing but digits" {
+  (version, goes) = each(
+    ("10. Pets", true),
+    ("٢. Pets", true),
+    (". Pets", true),
+    ("2. PETS", false),
+    ("2) Pets", false),
+    ("2. No pets", false),
+  )
+  original: List<Text> = ["1. Pets", pets] + body()
+  revised: List<Text> = ["1. Keys"] + body() + [version, pets]
+  expect report(original, revised).has("1. Pets ~ 1. Keys") == not goes
+  expect report(revised, original).has("1. Keys ~ 1. Pets") == not goes
+}
+
+test "a line that's unchanged in place stays, and so does the heading above it" {
+  expect report(
+    ["1. Pets", "-----", pets] + body(),
+    ["1. Keys", "-----"] + body() + ["2. Pets", "-----", pets],
+  ) == ["moved 3-3 to 25-25", "1. Pets ~ 1. Keys", "+ 2. Pets", "+ -----"]
+}
+
+test "a line between two moves goes with the one that it's the heading of" {
+  expect report(
+    [pets, "Clause 2. Keys", keys] + body(),
+    body() + ["Clause 5. Keys and locks", keys, "* * *", pets, "Clause 7. Garden"],
+  )[..3]
+    == ["moved 1-1 to 24-24", "moved 2-3 to 21-22", "Clause 2. Keys > Clause 5. Keys and locks"]
+}
+
+test "a new heading below a move doesn't take the next clause's heading" {
+  expect report(
+    ["Clause 1. Pets", pets, "Clause 2. Rent"] + body(),
+    ["Clause 1. Rent"] + body() + ["Clause 2. Pets", pets, "Clause 3. Keys"],
+  )
+    == [
+      "moved 1-2 to 22-23",
+      "Clause 1. Pets > Clause 2. Pets",
+      "Clause 2. Rent ~ Clause 1. Rent",
+      "+ Clause 3. Keys",
+    ]
+}
+
+test "a clause that kept its number doesn't take the next heading with it" {
+  expect report(
+    ["Clause 1. Pets", pets, "Clause 2. Keys", keys, "Clause 3. Rent"] + body(),
+    ["Clause 1. Rent"] + body() + ["Clause 2. Keys", keys, "Clause 3. Pets", pets],
+  )
+    == [
+      "moved 1-2 to 24-25",
+      "moved 3-4 to 22-23",
+      "Clause 1. Pets > Clause 3. Pets",
+      "Clause 3. Rent ~ Clause 1. Rent",
+    ]
+}
+
+test "a line that one move frees can go with another" {
+  expect report(
+    [pets, "Due in May", "Fee: 50"] + body() + ["Fee: none", keys],
+    ["Fee: waived", keys] + body() + [pets, "Due in June", "Fee: 75"],
+  )
+    == [
+      "moved 1-3 to 23-25",
+      "moved 24-25 to 1-2",
+      "Due in May > Due in June",
+      "Fee: 50 > Fee: 75",
+      "Fee: none > Fee: waived",
+    ]
+}
