@@ -333,3 +333,22 @@ test "the selected change stays in view when the window shrinks" {
   viewer.session.resize((60, 5))
   expect viewer.press("")[2].contains("█100 ~ a100!")
 }
+
+fn lease_body() -> List<Text> {
+  List.filled_by(100, at => "clause {at + 1} of this lease stays in its place")
+}
+
+test "a link far down a moved paragraph leads to what the altered word became" {
+  line = numbered("w", 300).join(" ")
+  var viewer =
+    Viewer.new([line] + lease_body(), lease_body() + [line.replace("w280", "CHANGED")], (80, 24))
+  row = viewer.press("n").find_where(text => text.contains("w280")) else panic("n didn't show it")
+  here = viewer.frame().text()
+  expect viewer.highlighted_words() == ["w280"]
+  for keys in ["\r", click_at(10, row + 1)[..]] {
+    expect viewer.status_after(keys) == "Change 2 of 2"
+    expect viewer.highlighted_words() == ["CHANGED"]
+    _ = viewer.press("\r")
+    expect viewer.frame().text() == here
+  }
+}
