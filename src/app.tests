@@ -1,6 +1,6 @@
 import ./changes { Change }
 import ./document { Side }
-import ./helpers { Revision, Viewer, compare, drafts_from, numbered }
+import ./helpers { Revision, Viewer, click_at, compare, drafts_from, numbered }
 import ./screens { PaneRow, drawn_rows, read_page }
 
 type SmallWidth = Width where it <= 40
@@ -320,4 +320,81 @@ test "whatever came before, Enter goes to a move's other end, and a second one c
     explorer.follow_link()
     expect explorer.place_shown() == state.place_shown()
   }
+}
+
+type RunLength = Size where it <= 8
+type Rewrites = List<(RunLength, RunLength)> where it.size <= 4
+
+// Returns two versions of a paragraph in which some runs of words were replaced, removed or added.
+// The map says where each word should lead: to itself, to the start of what replaced it, or else to
+// either of the words that it would be between.
+fn rewritten(rewrites: Rewrites) -> (List<Text>, Map<Text, List<Text>>) {
+  var versions: List<List<Text>> = [[], []], leads = Map<Text, List<Text>>()
+  for at, (removed, added) in rewrites + [(0, 0)] {
+    kept = numbered("k{at}_", 20)
+    runs = [numbered("old{at}_", removed), numbered("new{at}_", added)]
+    for word in kept { leads[word] = [word] }
+    for side, run in runs {
+      versions[side].append(kept + run)
+      for word in run {
+        leads[word] = if runs[1 - side].first() is some(first) {
+          [first]
+        } else {
+          [kept[19], "k{at + 1}_1"]
+        }
+      }
+    }
+  }
+
+  (versions.map(words => words.join(" ")), leads)
+}
+
+fn PaneRow.words(self) -> List<Text> {
+  @cells.map(cell => cell.text[..]).join("").words().map(word => copy word)
+}
+
+test "from any row of a moved paragraph, its link brings the same words to the same height" (
+  rewrites: Rewrites,
+  side: Side,
+  scrolled: u8,
+  clicked: u8?,
+  width: SmallWidth,
+  height: SmallHeight,
+) {
+  (versions, leads) = rewritten(rewrites)
+  body = numbered("unmovable_clause_", 30)
+  var viewer = Viewer.new([versions[0]] + body, body + [versions[1]], (2 * width + 15, height + 2))
+  tops = copy viewer.state.layout.tops
+  row = if side is :left { 0 } else { body.size + 1 }
+  viewer.state.scroll_to(
+    tops[row] - height + 1 + scrolled % (tops[row + 1] - tops[row] + height - 1)
+  )
+  before = drawn_rows(edit viewer).map(each => each.pane(side))
+  moved = List.filled_by(height, at => at).filter(at => before[at].is_moved)
+  (offset, keys) = if clicked is some(choice) {
+    (moved[choice % moved.size], click_at(0, 1 + moved[choice % moved.size]))
+  } else {
+    (moved.first_where(at => before[at].looks_altered()) else moved[0], "\r")
+  }
+
+  // If only the space at its end is highlighted, the row leads to where that would be.
+  from = before[offset]
+  words = if from.looks_altered() {
+    from.altered_words() + from.words().last_items(1)
+  } else {
+    from.words()
+  }
+
+  here = viewer.frame().text()
+  viewer.session.send_keys(keys)
+  after = drawn_rows(edit viewer).map(each => each.pane(side.other()).words())
+  found =
+    List.filled_by(height, at => at).filter(at => after[at].any(each => leads[words[0]].has(each)))
+  is_at_start = viewer.state.top == 0
+  is_at_end = viewer.state.bottom() == viewer.state.layout.screen_rows.size
+  expect found.any(
+    at => at == offset or (at < offset and is_at_start) or (at > offset and is_at_end)
+  )
+  _ = viewer.press("\r")
+  expect viewer.frame().text() == here
 }
