@@ -12,8 +12,6 @@
   License…" to establish a move of its own. Should a renumbered version beside a clause outrank that?
 - A heading is left behind if its underline, such as "-----", is unchanged in place, since rule 9
   keeps the underline there. Should a line with no words count as blank for that rule?
-- Enter, far down a moved paragraph, goes to the start of its other version. Should it go to the
-  same words?
 - An invisible character that's joined to a letter, such as U+200D, isn't spelled out, since emoji and
   some scripts need them. The line is marked as changed, but may look the same. Should they be?
 - A heading that's too narrow for its remarks cuts them off, as at 80 columns with "BOM, mixed line
@@ -29,7 +27,8 @@
    that there are no more, every change has been selected and all altered text has been on the screen,
    at any window size that shows the panes. So too for p from the end.
 7. Each n or p takes me on, so I always reach that message.
-8. A move's link takes me to its other end, and from there back to where I was.
+8. A link brings the same words at the move's other end onto the screen, and Enter then brings me back
+   to where I was.
 9. Taking a line along never creates a move, and never takes a line that's unchanged in place, unless
    it's blank.
 
@@ -69,6 +68,12 @@
 - After Enter or a click has followed a link, Enter brings back the same rows and the same selection,
   even if that was none. A scroll, a jump or a resize forgets that place. Enter then follows the
   selected change's link, or else the first link on the screen. A click follows the link that's clicked.
+- A click starts from the clicked row. Enter starts from the line's first row of altered text on the
+  screen, or else its first row there. The row with the same words comes to the same height, as far
+  as the text's ends allow. Those are the row's first highlighted words, or else its first words.
+- Words that were replaced lead to the start of what replaced them, and words that the other end lacks
+  to where they'd be. A line with no partner leads to the start of a line: the partner of the nearest
+  matched line above it, or else the other end's first.
 - Files are read as UTF-8. Any other byte is shown as `<E9>`, and a control or zero-width character
   that isn't joined to the one before it as `<U+200B>`. So are a letter's marks, if it has more than
   fifteen. Tabs stop at every fourth column.

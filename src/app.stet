@@ -1,6 +1,6 @@
 // The viewer's state, and what the user can do to it. This module knows nothing about the terminal.
 import ./comparison { Comparison }
-import ./layout { Layout, ScreenRow }
+import ./layout { Layout, ScreenRow, the_last_piece_begun_holds }
 import ./overview {
   Cell, cell_of, first_screen_row_of, marks_every_change, marks_only_changes, summarize,
 }
@@ -289,8 +289,10 @@ pub fn App.follow_link(edit self) {
     @place() == back
   } else if old @shows_link() {
     any at in old @top..old @bottom() {
-      row = @layout.screen_rows[at].row
-      @shows_other_end_of(row) and (old self).is_first_choice(row)
+      from = @layout.screen_rows[at]
+      @shows_other_end_of(from, at - old @top)
+        and (old self).is_first_choice(from.row)
+        and (old self).is_starting_point(at)
     }
   } else {
     @notice == :no_move and @place() == old @place()
@@ -305,16 +307,26 @@ pub fn App.follow_link(edit self) {
   shown = @visible_rows()
   chosen = shown.find_where(each => @is_moved(each.row) and @is_selected(each.row))
     else shown.find_where(each => @is_moved(each.row))
-  if chosen is some(offset) { @follow_link_at(offset) } else { @notice = :no_move }
+  first = chosen else {
+    @notice = :no_move
+    return
+  }
+
+  row = shown[first].row
+  altered = shown.find_where(each => each.row == row and each.has_altered_text(@compared.value))
+  offset = altered else first
+  prove @layout.screen_rows[@top + offset].row == row and @is_first_choice(row)
+  prove @is_starting_point(@top + offset)
+  @follow_link_at(offset)
 }
 
-// Follows the link that's `offset` rows down the panes, if there is one. Its other end comes to the
-// same place on the screen, so that the two can be compared by flipping between them.
+// Follows the link that's `offset` rows down the panes, if there is one. The same words at its
+// other end come to the same height, so that the two can be compared by flipping between them.
 pub fn App.follow_link_at(edit self, offset: Size) {
   claim if offset < @height
       and @layout.screen_rows.get(old @top + offset) is some(clicked)
       and @compared.rows[clicked.row].link is not none {
-    @shows_other_end_of(clicked.row) and @way_back == old @place()
+    @shows_other_end_of(clicked, offset) and @way_back == old @place()
   } else {
     @place() == old @place() and @way_back == old @way_back
   }
@@ -322,12 +334,26 @@ pub fn App.follow_link_at(edit self, offset: Size) {
   from = @visible_rows().get(offset) else return
   target = @compared.other_end(from.row) else return
   here = @place()
-
-  // The other end has a screen row, so stopping at the end of the text can't hide it.
-  prove @layout.tops[target] < @layout.tops[target + 1] <= @layout.screen_rows.size
-  @scroll_to(@layout.tops[target] - offset)
+  landing = @landing(from, target)
+  @scroll_to(landing - offset)
+  prove @top <= landing < @bottom() and @has_same_words(from, target, landing)
   @selected = @compared.change_at(target)
   @way_back = here
+}
+
+// Returns the screen row of `target` that has the same words as `from`, or else its first.
+fn App.landing(self, from: ScreenRow, target: Size) -> Size {
+  proved require from.row < @compared.rows.size and @compared.other_end(from.row) == target
+  claim @layout.tops[target] <= result < @layout.tops[target + 1]
+  claim @has_same_words(from, target, result)
+
+  row = @compared.rows[from.row]
+  if row.kind is :unmatched { return @layout.tops[target] }
+  piece = from.piece(row.moved_side()) else panic("a screen row is never all padding")
+  (side, byte) = (row.moved_side().other(), @compared.linked_byte(row, piece))
+  found = @layout.find_byte(target, side, byte)
+  proof the_last_piece_begun_holds(@layout.value, @compared.value, target, side, byte, found)
+  found
 }
 
 fn App.place(self) -> Place { Place { top: @top, selected: @selected } }
@@ -350,11 +376,41 @@ pub fn second_enter_comes_back(before: App) -> Bool {
   after.top == before.top and after.selected == before.selected
 }
 
-// The row that this one links to begins on the screen, and its change is selected.
-spec fn App.shows_other_end_of(self, row: Size) -> Bool {
-  @compared.other_end(row) is some(there)
-    and @top <= @layout.tops[there] < @bottom()
-    and @selects(there)
+// The change that `from` links to is selected, and the same words there are on the screen. They're
+// `offset` rows down the panes, as far as the ends of the text allow.
+spec fn App.shows_other_end_of(self, from: ScreenRow, offset: Int) -> Bool {
+  @compared.other_end(from.row) is some(there) and @selects(there) and any at in @top..@bottom() {
+    @has_same_words(from, there, at)
+      and (at >= @top + offset or @top == 0)
+      and (at <= @top + offset or @bottom() == @layout.screen_rows.size)
+  }
+}
+
+// Screen row `at` is the part of row `there` that `from` leads to. A line with no partner leads to
+// the start.
+spec fn App.has_same_words(self, from: ScreenRow, there: Size, at: Int) -> Bool {
+  row = @compared.rows[from.row]
+  if row.kind is :unmatched { return at == @layout.tops[there] }
+  side = row.moved_side()
+  @layout.tops[there] <= at < @layout.tops[there + 1]
+    and from.piece(side) is some(source)
+    and @layout.screen_rows[at].piece(side.other()) is some(piece)
+    and piece.holds(@compared.linked_byte(row, source), @compared.document(side.other()).lines)
+}
+
+// Of its line's rows on the screen, this is the first with altered text, or else the first.
+spec fn App.is_starting_point(self, at: Int) -> Bool {
+  chosen = @layout.screen_rows[at]
+  every other in @top..@bottom() {
+    rival = @layout.screen_rows[other]
+    if rival.row == chosen.row {
+      if rival.has_altered_text(@compared.value) {
+        chosen.has_altered_text(@compared.value) and at <= other
+      } else {
+        chosen.has_altered_text(@compared.value) or at <= other
+      }
+    }
+  }
 }
 
 spec fn App.selects(self, row: Size) -> Bool {

@@ -7,6 +7,7 @@ import ./matching { match_lines }
 import ./moves { Ends, Moves }
 import ./rows { Row, arrange, has_each_line_in_order, has_replacements_level, is_truthful }
 import ./wording { Drafts, is_rare }
+import ./wrapping { Piece }
 
 pub type Comparison {
   pub readonly left: Document,
@@ -94,6 +95,33 @@ pub fn Comparison.other_end(self, row: Size) -> Size? {
     :left => @row_of_right_line[link.line]
     :right => @row_of_left_line[link.line]
   }
+}
+
+// Takes a piece of a moved row's line, and returns the byte of its partner that it leads to. That's
+// the counterpart of its first highlighted byte, or of its start if it has no highlight.
+pub fn Comparison.linked_byte(self, row: Row, piece: Piece) -> Size {
+  claim if row.edited_pair() is some(pair) {
+    side = row.moved_side()
+    (every at in piece.start..piece.end { not @highlights.marks(pair, side, at) })
+        and @highlights.corresponds(pair, side, piece.start, result)
+      or any first in piece.start..piece.end {
+        @highlights.marks(pair, side, first)
+          and (every at in piece.start..first { not @highlights.marks(pair, side, at) })
+          and @highlights.corresponds(pair, side, first, result)
+      }
+  } else {
+    result == piece.start
+  }
+
+  pair = row.edited_pair() else return piece.start
+  side = row.moved_side()
+  for at in piece.start..piece.end {
+    if @highlights.is_altered(pair, side, at, at + 1) {
+      return @highlights.counterpart(pair, side, at)
+    }
+  }
+
+  @highlights.counterpart(pair, side, piece.start)
 }
 
 // Returns true if any of the bytes `start..end` of the row's line on this side is highlighted.

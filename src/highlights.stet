@@ -93,6 +93,81 @@ pub fn Highlights.is_altered(self, pair: Pair, side: Side, start: Size, end: Siz
   next.start < end
 }
 
+// Takes a byte of the pair's line on this side, and returns the same byte in the other line. For an
+// altered one, it returns the start of what replaced it, or else where it would be.
+pub fn Highlights.counterpart(self, pair: Pair, side: Side, at: Size) -> Size {
+  claim @corresponds(pair, side, at, result)
+
+  found = @edits.get(pair) else panic("an edited line has no highlights")
+  kept = count_kept(found.spans(side), at)
+  is_altered = @is_altered(pair, side, at, at + 1)
+  find_kept(found.spans(side.other()), kept, skips_spans: not is_altered)
+}
+
+// Returns the place that has `kept` bytes before it that are in none of the spans. If spans begin
+// there, `skips_spans` says whether to return their end instead.
+fn find_kept(spans: [Span], kept: Size, skips_spans: Bool) -> Size {
+  proved require are_in_order(spans)
+  claim kept_before(spans, result) == kept
+  claim not covers(spans, if skips_spans { result } else { result - 1 })
+
+  var place = kept
+  spec var done = 0
+  for nth, span in spans {
+    invariant 0 <= done <= place and kept_before(spans, done) + place - done == kept
+    invariant every at, each in spans {
+      if at < nth { each.end <= done } else { done <= each.start }
+    }
+
+    invariant skips_spans or done < place or place == 0
+
+    if span.start > place or (span.start == place and not skips_spans) { break }
+    proof counting_a_stretch(spans, done, span.start)
+    proof counting_a_stretch(spans, span.start, span.end)
+    place += span.end - span.start
+    spec done = span.end
+  }
+
+  proof counting_a_stretch(spans, done, place)
+  place
+}
+
+// Counts the bytes before `end` that are in none of the spans.
+fn count_kept(spans: [Span], end: Size) -> Size {
+  proved require are_in_order(spans)
+  claim result == kept_before(spans, end)
+
+  var kept: Size = 0, done: Size = 0
+  for nth, span in spans {
+    invariant done <= end and kept == kept_before(spans, done)
+    invariant done == end or every at, each in spans {
+      if at < nth { each.end <= done } else { done <= each.start }
+    }
+
+    if span.start >= end { break }
+    proof counting_a_stretch(spans, done, span.start)
+    proof counting_a_stretch(spans, span.start, min(span.end, end))
+    kept += span.start - done
+    done = min(span.end, end)
+  }
+
+  proof counting_a_stretch(spans, done, end)
+  kept + (end - done)
+}
+
+// The two bytes have as much unaltered text before them. If the first is unaltered, so is the
+// second, and otherwise the second comes straight after that text.
+pub spec fn Highlights.corresponds(self, pair: Pair, side: Side, at: Int, there: Int) -> Bool {
+  @edits.get(pair) is some(found)
+    and kept_before(found.spans(side), at) == kept_before(found.spans(side.other()), there)
+    and not @marks(pair, side.other(), if @marks(pair, side, at) { there - 1 } else { there })
+}
+
+spec fn kept_before(spans: [Span], end: Int) -> Int {
+  if end <= 0 { return 0 }
+  kept_before(spans, end - 1) + if covers(spans, end - 1) { 0 } else { 1 }
+}
+
 // This byte of the pair's line is highlighted.
 pub spec fn Highlights.marks(self, pair: Pair, side: Side, at: Int) -> Bool {
   @edits.get(pair) is some(found) and covers(found.spans(side), at)
@@ -160,4 +235,17 @@ proof fn passing_unmarked_text(text: [u8], spans: [Span], start: Int, end: Int) 
   claim unmarked(text, spans, end) == unmarked(text, spans, start) + text[start..end]
 
   if end > start { passing_unmarked_text(text, spans, start, end - 1) }
+}
+
+proof fn counting_a_stretch(spans: [Span], start: Int, end: Int) {
+  require 0 <= start <= end
+  claim if every at in start..end { covers(spans, at) } {
+    kept_before(spans, end) == kept_before(spans, start)
+  }
+
+  claim if every at in start..end { not covers(spans, at) } {
+    kept_before(spans, end) == kept_before(spans, start) + end - start
+  }
+
+  if end > start { counting_a_stretch(spans, start, end - 1) }
 }

@@ -114,16 +114,20 @@ pub fn Layout.new(compared: Comparison, width: Width) -> Layout {
 // Takes a screen row of another layout, and returns the one that has the start of its text here.
 // The panes may wrap differently, so there's an answer for each that isn't padding.
 pub fn Layout.find_again(self, screen_row: ScreenRow) -> List<Size> {
-  top = @tops[screen_row.row]
-  own = @screen_rows[top..@tops[screen_row.row + 1]]
-  var found = List<Size>()
-  for side in Side.all {
-    sought = screen_row.piece(side) else continue
-    begun = own.count(each => each.piece(side) is some(piece) and piece.start <= sought.start)
-    found.push(top + begun - 1)
+  Side.all.filter_map(side => @find_byte(screen_row.row, side, try screen_row.piece(side)?.start))
+}
+
+// Returns the screen row that has this byte of a row's line, or its last if the line ends first.
+pub fn Layout.find_byte(self, row: Size, side: Side, byte: Size) -> Size {
+  claim @tops[row] <= result < @tops[row + 1]
+  claim @screen_rows[result].piece(side) is some(piece) and piece.start <= byte
+  claim every below in result + 1..@tops[row + 1] {
+    if @screen_rows[below].piece(side) is some(piece) { byte < piece.start }
   }
 
-  found
+  own = @screen_rows[@tops[row]..@tops[row + 1]]
+  found = own.find_last_where(each => each.piece(side) is some(piece) and piece.start <= byte)
+  @tops[row] + (found else panic("the row has no line on that side"))
 }
 
 fn wrap_side(lines: [Text], line: Size?, width: Width) -> List<Piece> {
@@ -229,4 +233,26 @@ pub proof fn each_byte_is_laid_out(
   if not laid_out.screen_rows[at].has_byte(side, byte) {
     each_byte_is_laid_out(laid_out, compared, row, side, byte, at + 1)
   }
+}
+
+// If no later piece of the line begins at or before this byte, the one on screen row `at` holds it.
+pub proof fn the_last_piece_begun_holds(
+  laid_out: Layout,
+  compared: Comparison,
+  row: Size,
+  side: Side,
+  byte: Size,
+  at: Size,
+) {
+  require laid_out.keeps_rows_apart(compared) and laid_out.continues_each_line(compared)
+  require row + 1 < laid_out.tops.size and laid_out.tops[row] <= at < laid_out.tops[row + 1]
+  require laid_out.screen_rows[at].piece(side) is some(piece) and piece.start <= byte
+  require every below in at + 1..laid_out.tops[row + 1] {
+    if laid_out.screen_rows[below].piece(side) is some(piece) { byte < piece.start }
+  }
+
+  claim laid_out.screen_rows[at].piece(side) is some(piece)
+    and piece.holds(byte, compared.document(side).lines)
+
+  prove laid_out.screen_rows[at].row == row
 }

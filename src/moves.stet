@@ -78,8 +78,11 @@ pub fn Moves.ends(self, side: Side) -> read Ends {
   }
 }
 
-// A move's upper edge if `step` is -1, and its lower one if it's 1.
-pub data Edge { move: Size, step: Int }
+// A line up, or a line down.
+pub type Step = Int where it == -1 or it == 1
+
+// The top or the bottom of a move, by the step that leads out of it.
+pub data Edge { move: Size, step: Step }
 
 // Returns the move's line at this edge, in each file.
 pub fn Moves.outermost(self, edge: Edge) -> Pair {
@@ -113,9 +116,22 @@ pub fn Moves.grow(edit self, move: Size, pair: Pair) -> Bool {
   require move < @seeds.size
   require pair.left < @left.move_of_line.size and pair.right < @right.move_of_line.size
   claim @seeds == old @seeds
+  claim @left.grew_at_most_to(old @left, move, pair.left)
+  claim @right.grew_at_most_to(old @right, move, pair.right)
 
   if not @left.can_grow(move, pair.left) or not @right.can_grow(move, pair.right) { return false }
   @left.grow(move, pair.left)
   @right.grow(move, pair.right)
   true
+}
+
+// No line has changed hands, apart from those between the move and `limit`.
+pub spec fn Ends.grew_at_most_to(self, before: Ends, move: Size, limit: Size) -> Bool {
+  before.passages.get(move) is some(passage)
+    and @move_of_line.size == before.move_of_line.size
+    and every line, owner in @move_of_line {
+      owner == before.move_of_line[line]
+        or limit <= line < passage.first
+        or passage.last < line <= limit
+    }
 }

@@ -2,7 +2,7 @@
 // though they'd be too short or too changed to establish a move.
 import unicode
 import ./alignment { Pair }
-import ./moves { Edge, Ends, Moves }
+import ./moves { Edge, Ends, Moves, Step }
 import ./wording { Drafts, Line }
 
 // Which lines a move may take.
@@ -15,10 +15,10 @@ pub fn take_along(edit found: Moves, drafts: Drafts, in_place: [Pair], reach: Re
 
   // It never takes a line that's unchanged in place, unless that's blank.
   claim every pair in in_place {
-    (left, right) = (drafts.left[pair.left], drafts.right[pair.right])
-    if left.text == right.text and not left.is_blank() {
-      found.left.move_of_line[pair.left] == (old found).left.move_of_line[pair.left]
-        and found.right.move_of_line[pair.right] == (old found).right.move_of_line[pair.right]
+    if is_unchanged_text(drafts, pair) {
+      found.left.move_of_line.get(pair.left) == (old found).left.move_of_line.get(pair.left)
+        and found.right.move_of_line.get(pair.right)
+          == (old found).right.move_of_line.get(pair.right)
     }
   }
 
@@ -30,6 +30,9 @@ pub fn take_along(edit found: Moves, drafts: Drafts, in_place: [Pair], reach: Re
   }
 
   while waiting.edges.pop_front() is some(edge) {
+    invariant keeps_firm_text(found.left, (old found).left, left, drafts.left)
+    invariant keeps_firm_text(found.right, (old found).right, right, drafts.right)
+
     next = nearest_pair(drafts, found.outermost(edge), edge.step) else continue
     if not is_unmoved(next.left, found.left) or not is_unmoved(next.right, found.right) { continue }
     if left.is_firm[next.left] or right.is_firm[next.right] { continue }
@@ -51,6 +54,12 @@ pub fn take_along(edit found: Moves, drafts: Drafts, in_place: [Pair], reach: Re
   taken
 }
 
+spec fn is_unchanged_text(drafts: Drafts, pair: Pair) -> Bool {
+  drafts.left.get(pair.left) is some(left)
+    and drafts.right.get(pair.right)?.text == left.text
+    and not left.is_blank()
+}
+
 // Returns the nearest lines above and below each of the pairs, where those differ only in digits.
 pub fn renumbered_neighbors(drafts: Drafts, pairs: [Pair]) -> List<Pair> {
   [-1, 1]
@@ -66,7 +75,22 @@ fn Holds.new(line_count: Size) -> Holds {
   Holds { partner: List.filled(line_count, none), is_firm: List.filled(line_count, false) }
 }
 
+// No move has gained a line that's firm, unless it's blank.
+spec fn keeps_firm_text(ends: Ends, before: Ends, holds: Holds, lines: [Line]) -> Bool {
+  every at, line in lines {
+    if holds.is_firm.get(at) == true and not line.is_blank() {
+      ends.move_of_line.get(at) == before.move_of_line.get(at)
+    }
+  }
+}
+
 fn find_holds(drafts: Drafts, in_place: [Pair]) -> (Holds, Holds) {
+  claim every pair in in_place {
+    if is_unchanged_text(drafts, pair) {
+      result.0.is_firm.get(pair.left) == true and result.1.is_firm.get(pair.right) == true
+    }
+  }
+
   var left = Holds.new(drafts.left.size), right = Holds.new(drafts.right.size)
   for pair in in_place {
     (left.partner[pair.left], right.partner[pair.right]) = (pair.right, pair.left)
@@ -89,15 +113,21 @@ pub fn differs_only_in_digits(drafts: Drafts, pair: Pair) -> Bool {
 
 fn without_digits(text: Str) -> List<Char> { text.chars.filter(char => not unicode.is_digit(char)) }
 
-fn nearest_pair(drafts: Drafts, start: Pair, step: Int) -> Pair? {
+fn nearest_pair(drafts: Drafts, start: Pair, step: Step) -> Pair? {
   Pair {
     left: try nearest_text(drafts.left, start.left, step),
     right: try nearest_text(drafts.right, start.right, step),
   }
 }
 
-// Returns the nearest line that isn't blank, above `start` if `step` is -1 and below it if it's 1.
-fn nearest_text(lines: [Line], start: Size, step: Int) -> Size? {
+// Returns the nearest line in that direction that isn't blank.
+fn nearest_text(lines: [Line], start: Size, step: Step) -> Size? {
+  claim if result is some(found) {
+    (found < start) == (step < 0) and every at, line in lines {
+      if start < at < found or found < at < start { line.is_blank() }
+    }
+  }
+
   var at: Int = start + step
   while (try lines.get(at)).is_blank() { at += step }
   at

@@ -179,7 +179,10 @@ test "as drawn, a move's ends name each other, and a click on a line goes to its
       for partner in [right, left] {
         viewer.session.send_keys(click_at(0, 1))
         shown = drawn_rows(edit viewer)[0]
-        expect viewer.state.top == partner.start and shown.is_selected
+
+        // An edit may have pushed the same words onto a later row.
+        last = if partner.mark == "~" { partner.end - 1 } else { partner.start }
+        expect partner.start <= viewer.state.top <= last and shown.is_selected
       }
     }
   }

@@ -308,9 +308,9 @@ test "a second Enter comes back to the middle of a paragraph" {
 test "after a scroll or a resize, Enter follows the link that's on the screen" {
   var viewer = viewer_with_a_moved_paragraph()
   _ = viewer.press("n\r")
-  if each(true, false) { _ = viewer.press("kj") } else { viewer.session.resize((90, 24)) }
-  _ = viewer.frame()
-  expect viewer.press("\r")[0].starts_with("  1║~ word1 word2")
+  if each(true, false) { _ = viewer.press("kkj") } else { viewer.session.resize((90, 24)) }
+  row = viewer.press("").find_where(text => text.contains("never")) else panic("it isn't shown")
+  expect viewer.press("\r")[row].contains("word180")
 }
 
 test "a link that was scrolled to can be followed too, by its key or a click" {

@@ -51,6 +51,11 @@ fn row_end(text: Str, start: Size, width: Width) -> Size {
   end
 }
 
+// The piece has this byte of its line, or else it's the last piece and the line ends first.
+pub spec fn Piece.holds(self, byte: Int, lines: [Text]) -> Bool {
+  @start <= byte and (byte < @end or @line >= lines.size or @end >= lines[@line].size)
+}
+
 // Each piece starts where the one before it ended, and the last one ends at `end`.
 pub spec fn are_unbroken(pieces: [Piece], end: Int) -> Bool {
   every at, piece in pieces { piece.end == (pieces.get(at + 1)?.start else end) }
