@@ -1,5 +1,5 @@
 import random
-import ./helpers { Revision, compare, drafts_from, is_rare_sample }
+import ./helpers { Revision, Viewer, compare, drafts_from, is_rare_sample }
 
 test "matched lines share a row, and so do a line and its replacement" {
   compared = compare(
@@ -87,4 +87,21 @@ test "lines that look alike are each matched at most once, and in one move" (see
   expect compared.differing_lines(:left, compared.rows)
       .filter(line => gained.has(line) and is_rare_sample(line, original, revised))
     == []
+}
+
+// The digits of the numbers `first..=last`, one on each line.
+fn digits(first: Int, last: Int) -> List<Text> {
+  List.filled_by(last - first + 1, at => "{first + at}").join("").chars.map(digit => "{digit}")
+}
+
+test "a long block that's put into a repetitive list, or taken out, is one change" {
+  (list, at) = (digits(1, 400), each(0, 500))
+  longer = list[..at] + digits(500, 799) + list[at..]
+  (original, revised, removed, added) =
+    each((list[..], longer[..], 0, 900), (longer[..], list[..], 900, 0))
+  var viewer = Viewer.new(original, revised, (80, 24))
+  expect viewer.status_after("") == "1 change, 0 moves"
+  compared = viewer.state.compared.value
+  expect compared.differing_lines(:left, compared.rows).size == removed
+  expect compared.differing_lines(:right, compared.rows).size == added
 }
