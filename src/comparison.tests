@@ -105,3 +105,24 @@ test "a long block that's put into a repetitive list, or taken out, is one chang
   expect compared.differing_lines(:left, compared.rows).size == removed
   expect compared.differing_lines(:right, compared.rows).size == added
 }
+
+type LineCount = Size where it <= 700
+type Variety = Int where 1 <= it <= 30
+
+test "any one block that's put in or taken out is one change, and the rest is unchanged" (
+  seed: u64,
+  counts: (LineCount, LineCount, LineCount),
+  variety: Variety,
+  side: Side,
+) {
+  var rng = random.new(seed)
+  above = lookalikes(edit rng, counts.0, variety)
+  block = lookalikes(edit rng, counts.1 + 1, variety)
+  below = lookalikes(edit rng, counts.2, variety)
+  (shorter, longer) = (above + below, above + block + below)
+  compared = if side is :left { compare(longer, shorter) } else { compare(shorter, longer) }
+  expect compared.changes.map(change => change.end - change.start) == [block.size]
+  expect compared.differing_lines(side, compared.rows).size == block.size
+  expect compared.differing_lines(side.other(), compared.rows) == []
+  expect compared.moves.seeds == []
+}
