@@ -4,9 +4,6 @@
 - Lines are compared, and not paragraphs. So a hard-wrapped paragraph that moved, gained a few words
   and was wrapped again may get no link, since none of its lines is much like an old one. Should
   paragraphs be compared too?
-- Where two versions differ by many hundreds of lines, and have hardly a line that isn't very common,
-  many lines that both have may be shown as removed and added. A search that's sure to find them
-  takes time that grows with the square of the size. Is that worth it?
 - Two long headings that are nearly the same can still be mixed up, as sections 2 and 3 of the Apache
   licence are if they swap places. "3. Grant of Patent License…" is enough like "3. Grant of Copyright
   License…" to establish a move of its own. Should a renumbered version beside a clause outrank that?
@@ -31,6 +28,7 @@
    to where I was.
 9. Taking a line along never creates a move, and never takes a line that's unchanged in place, unless
    it's blank.
+10. One block put in or taken out is one change, and every other line is shown as unchanged.
 
 ## Other rules
 - Any difference inside a line is a change, even of case, spacing or punctuation.
@@ -50,6 +48,7 @@
   and the other lines that aren't blank keep theirs.
 - If two moves could take a line, a version that differs only in digits wins, and then the lower move,
   whose heading it may be.
+- If one block that was put in or taken out could be in several places, it's shown in the lowest.
 - When passages swap places, the one with more unchanged text usually stays level, and the other moves.
 - Lines in the same place that share under 25% are shown as removed and added, with no words picked out.
   So may an edited line be, if many others near it have all of its words.

@@ -1,6 +1,7 @@
 // Matches the lines of two files, in place where it can, and otherwise as parts of a move.
 import ./alignment { Lines, Pair, align, line_numbers }
 import ./backbone { split_backbone }
+import ./block { match_around_block }
 import ./moves { Edge, Ends, Moves }
 import ./neighbors { Reach, differs_only_in_digits, renumbered_neighbors, take_along }
 import ./partners { find_partners }
@@ -22,6 +23,10 @@ pub data Matching {
 
 pub fn match_lines(drafts: Drafts) -> Matching {
   claim every seed in result.moves.seeds { seed.is_distinctive(drafts) }
+
+  if match_around_block(drafts) is some(pairs) {
+    return Matching { in_place: pairs, moves: Moves.new(drafts), moved: [] }
+  }
 
   (level, crossing) =
     split_backbone(find_partners(drafts), drafts.right.size, pair => weight(drafts, pair))

@@ -71,6 +71,8 @@ check("every line edited", text, edited, " 1 change, 0 moves")
 check("reversed", text, text[::-1], f" {LINES - 1:,} moves")
 check("unrelated", text, [sentence() for _ in range(third)], " 1 change, 0 moves")
 check("only common lines", *(rng.choices(["", "yes", "no"], k=LINES) for _ in range(2)), " 0 moves")
+digits = rng.choices("0123456789", k=LINES)
+check("one block among common lines", digits[:third] + digits[2 * third :], digits, " 1 change, 0 moves")
 check("one long line", [" ".join(text)], [" ".join(edited)], " 1 change, 0 moves")
 check("one long line, edited at its end", [" ".join(text)], [" ".join(text) + " too"], " 1 change")
 check("one endless grapheme", ["e" + "\u0301" * LINES], ["e"], " 1 change, 0 moves")
