@@ -1,3 +1,5 @@
+import ./helpers { report, reworded }
+
 fn matches(left: [Text], right: [Text], anchors: [Pair] = []) -> List<(Int, Int)> {
   left_numbers: List<Size> = List.filled_by(left.size, at => at)
   right_numbers: List<Size> = List.filled_by(right.size, at => at)
@@ -27,6 +29,14 @@ test "short edited lines are matched between a removed line and an added one" {
 
 test "a line that was replaced by something else isn't matched" {
   expect matches(["a", "No dogs.", "b"], ["a", "Rent is due.", "b"]) == [(0, 0), (2, 2)]
+}
+
+test "lines in the same place are an edit at 25%, and not below" {
+  expect report(["Rent is due"], ["Rent was never paid"]) == ["Rent is due ~ Rent was never paid"]
+  expect report(["Rent is now due"], ["Rent was never paid"])
+    == ["- Rent is now due", "+ Rent was never paid"]
+  (before, after) = reworded(12, 3)  // They share 6 of 25.
+  expect matches([before], [after]) == []
 }
 
 test "nothing is matched across an anchor" {

@@ -20,6 +20,20 @@ pub fn numbered(prefix: Str, count: Size) -> List<Text> {
   List.filled_by(count, at => "{prefix}{at + 1}")
 }
 
+pub fn lease_body() -> List<Text> {
+  List.filled_by(100, at => "clause {at + 1} of this lease stays in its place")
+}
+
+// Returns a line of `size` words, and a version that keeps only the first `kept` of them. The two
+// share `2 * kept` of their `2 * size + 1` words and pairs of words.
+pub fn reworded(size: Size, kept: Size) -> (Text, Text) {
+  start = numbered("kept", kept)
+  (
+    (start + numbered("old", size - kept)).join(" "),
+    (start + numbered("new", size - kept)).join(" "),
+  )
+}
+
 // Names each move, and then each line that was edited, removed or added. Lines count from 1, and an
 // edit has `~` if it's in place and `>` if it's in a move.
 pub fn report(left: [Text], right: [Text]) -> List<Text> {

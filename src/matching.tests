@@ -1,6 +1,8 @@
 import random
 import unicode
-import ./helpers { Revision, Viewer, drafts_from, is_rare_sample, numbered, report }
+import ./helpers {
+  Revision, Viewer, drafts_from, is_rare_sample, lease_body, numbered, report, reworded,
+}
 
 const rent: Text = "The tenant pays the rent on the first day of each month."
 const rent_edited: Text = "The tenant pays the full rent on the last day of each month."
@@ -34,6 +36,43 @@ test "a passage that was lightly edited on the way is still one move" {
   expect sent_to_end([pets, rent, keys], [pets, rent_edited, keys]) == ["0-2>40-42"]
   expect sent_to_end([pets, rent, keys], [pets, keys]) == ["0-2>40-41"]
   expect sent_to_end(["4. Rent and fees", rent], ["9. Rent and fees", rent]) == ["0-1>40-41"]
+}
+
+fn expect_moved(before: Text, after: Text, is_moved: Bool) {
+  for (from, to) in [(before[..], after[..]), (after[..], before[..])] {
+    expected: List<Text> = if is_moved {
+      ["moved 1-1 to 101-101", "{from} > {to}"]
+    } else {
+      ["- {from}", "+ {to}"]
+    }
+
+    expect report([from] + lease_body(), lease_body() + [to]) == expected
+  }
+}
+
+test "an edited line establishes a move if either version has five words" {
+  expect_moved("Tenants must pay rent monthly", "Tenants must pay rent weekly", true)
+  expect_moved("Tenants must pay rent monthly", "Tenants must pay rent", true)
+  expect_moved("Tenants pay rent monthly", "Tenants pay rent weekly", false)
+}
+
+test "an edited line establishes a move at 60%, and not at 59%" {
+  expect_moved("The tenant pays rent on each Monday", "The lodger pays rent on every Monday", true)
+  (before, after) = reworded(13, 8)  // They share 16 of 27.
+  expect_moved(before, after, false)
+}
+
+test "a passage that lost or gained three lines is one move, and with four it's two" {
+  (first, last) = ("Rent is due monthly.", "Notice is two months.")
+  short: List<Text> = [first, last]
+  three: List<Text> = [first, "alpha", "beta", "gamma", last]
+  four: List<Text> = [first, "alpha", "beta", "gamma", "delta", last]
+  expect report(three + lease_body(), lease_body() + short)
+    == ["moved 1-5 to 101-102", "- alpha", "- beta", "- gamma"]
+  expect report(four + lease_body(), lease_body() + short)
+    == ["moved 1-1 to 101-101", "moved 6-6 to 102-102", "- alpha", "- beta", "- gamma", "- delta"]
+  expect sent_to_end(short, three) == ["0-1>40-44"]
+  expect sent_to_end(short, four) == ["0-0>40-40", "1-1>45-45"]
 }
 
 test "blank and very common lines are no move alone, but can be part of one" {

@@ -1,4 +1,4 @@
-import ./helpers { Revision, Viewer, click_at, drafts_from, numbered }
+import ./helpers { Revision, Viewer, click_at, drafts_from, lease_body, numbered }
 
 test "matched lines begin on the same row, however they wrap" {
   var viewer = Viewer.new(
@@ -332,10 +332,6 @@ test "the selected change stays in view when the window shrinks" {
   _ = viewer.press("nnnn")
   viewer.session.resize((60, 5))
   expect viewer.press("")[2].contains("█100 ~ a100!")
-}
-
-fn lease_body() -> List<Text> {
-  List.filled_by(100, at => "clause {at + 1} of this lease stays in its place")
 }
 
 test "a link far down a moved paragraph leads to what the altered word became" {
