@@ -46,8 +46,8 @@
 - A line that's matched in place is only taken along if its version at the move's other end differs
   in nothing but digits, and the one in place differs in more. Its former partner is matched afresh,
   and the other lines that aren't blank keep theirs.
-- If two moves could take a line, a version that differs only in digits wins, and then the lower move,
-  whose heading it may be.
+- If two moves could take a line, an identical version wins, and then one that differs only in digits.
+  A tie goes to the lower move, whose heading it may be, unless both versions are identical to it.
 - If one block that was put in or taken out could be in several places, it's shown in the lowest.
 - When passages swap places, the one with more unchanged text usually stays level, and the other moves.
 - Lines in the same place that share under 25% are shown as removed and added, with no words picked out.

@@ -89,14 +89,39 @@ test "a clause that kept its number doesn't take the next heading with it" {
 
 test "a line that one move frees can go with another" {
   expect report(
-    [pets, "Due in May", "Fee: 50"] + body() + ["Fee: none", keys],
-    ["Fee: waived", keys] + body() + [pets, "Due in June", "Fee: 75"],
+    [pets, "Due soon", "Fee: 50"] + body() + ["Fee: none", keys],
+    ["Fee: waived", keys] + body() + [pets, "Due later", "Fee: 75"],
   )
     == [
       "moved 1-3 to 23-25",
       "moved 24-25 to 1-2",
-      "Due in May > Due in June",
+      "Due soon > Due later",
       "Fee: 50 > Fee: 75",
       "Fee: none > Fee: waived",
     ]
+}
+
+test "the blank lines beyond a heading go too, if both ends have them" {
+  expect report(["", "1. Pets", pets] + body(), body() + ["", "2. Pets", pets])
+    == ["moved 1-3 to 21-23", "1. Pets > 2. Pets"]
+}
+
+test "a line that's identical beside two moves goes with the upper one" {
+  expect report([pets, "---", keys] + body(), body() + ["---", keys, pets, "---"])
+    == ["moved 1-2 to 23-24", "moved 3-3 to 22-22", "+ ---"]
+}
+
+test "renumbered lines stay in a passage that lost the line above them" {
+  expect report(
+    [pets, "Gone", "4. Rent and fees", "5. Keys and locks"] + body(),
+    body() + [pets, "8. Rent and fees", "9. Keys and locks"],
+  )[0] == "moved 1-4 to 21-23"
+}
+
+test "a line that establishes a move isn't taken along by another" {
+  heading: Text = "1. Pets are kept at the risk of the tenant"
+  expect report(
+    [heading, pets] + body(),
+    body() + [heading.replace("1.", "2."), pets, "{heading} alone"],
+  )[..2] == ["moved 1-1 to 23-23", "moved 2-2 to 22-22"]
 }

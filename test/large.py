@@ -31,6 +31,10 @@ def joined(lines, count):
     return [" ".join(lines[at : at + count]) for at in range(0, len(lines), count)]
 
 
+def numbered(sections):
+    return [line for at, (title, body) in enumerate(sections) for line in [f"Clause {at}. {title}", body]]
+
+
 def wait_for(keyboard, text, deadline):
     drawn = b""
     while text.encode() not in drawn:
@@ -69,6 +73,9 @@ check("unchanged", text, text, "No lines differ")
 check("a third moved and edited", text, text[third:] + edited[:third], " 2 changes, 1 move")
 check("every line edited", text, edited, " 1 change, 0 moves")
 check("reversed", text, text[::-1], f" {LINES - 1:,} moves")
+sections = [(f"Title{at}", line) for at, line in enumerate(text[: LINES // 2])]
+check("sections reversed and renumbered", numbered(sections), numbered(sections[::-1]), f" {LINES // 2 - 1:,} moves")
+check("a long line moved and edited", [" ".join(text[:third])] + text[third:], text[third:] + [" ".join(edited[:third])], " 1 move")
 check("unrelated", text, [sentence() for _ in range(third)], " 1 change, 0 moves")
 check("only common lines", *(rng.choices(["", "yes", "no"], k=LINES) for _ in range(2)), " 0 moves")
 digits = rng.choices("0123456789", k=LINES)
