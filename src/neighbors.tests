@@ -125,3 +125,16 @@ test "a line that establishes a move isn't taken along by another" {
     body() + [heading.replace("1.", "2."), pets, "{heading} alone"],
   )[..2] == ["moved 1-1 to 23-23", "moved 2-2 to 22-22"]
 }
+
+test "a heading that gives way doesn't join two moves over a line that's unchanged in place" {
+  expect report(
+    [pets, "---", "Clause 2. Keys", keys] + body(),
+    ["---"] + body()[..10] + ["Clause 2. Rent"] + body()[10..] + [pets, "Clause 7. Keys", keys],
+  )
+    == [
+      "moved 1-1 to 23-23",
+      "moved 3-4 to 24-25",
+      "Clause 2. Keys > Clause 7. Keys",
+      "+ Clause 2. Rent",
+    ]
+}
