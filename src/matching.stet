@@ -33,11 +33,11 @@ pub fn match_lines(drafts: Drafts) -> Matching {
 
   // Common lines often match by chance, so they're matched afresh once the moves are known.
   anchors = level.filter(pair => pair.is_distinctive(drafts))
-  strays = without_lookalikes(drafts, anchors, crossing.filter(pair => pair.is_distinctive(drafts)))
+  strays = crossing.filter(pair => pair.is_distinctive(drafts))
   var found = find_moves(drafts, anchors, strays)
+  var traveled = strays.filter(pair => found.left.move_of_line[pair.left] is not none)
   var in_place = match_unmoved(found, drafts, anchors)
   absorb_neighbors(edit found, drafts, Taken.new(drafts, in_place))
-  var traveled = strays.filter(pair => found.left.move_of_line[pair.left] is not none)
 
   // Renumbered lines go first. What they free can then be matched in place, before a move that has
   // only a loose likeness to it can take it.
@@ -66,40 +66,41 @@ fn Taken.new(drafts: Drafts, pairs: [Pair]) -> Taken {
   Taken { left, right }
 }
 
-// "Clause 3. Pets" is as much like "Clause 3. Keys" as it is like "Clause 1. Pets". So a stray that
-// can't establish a move gives way, if one of its lines has a renumbered version beside another
-// pair.
-fn without_lookalikes(drafts: Drafts, anchors: [Pair], strays: [Pair]) -> List<Pair> {
-  if strays.is_empty() { return [] }
-  renumbered = Taken.new(drafts, renumbered_neighbors(drafts, anchors + strays))
-  strays.filter(pair => {
-    not (renumbered.left[pair.left] or renumbered.right[pair.right])
-      or differs_only_in_digits(drafts, pair)
-      or is_convincing(drafts, pair)
-  })
-}
-
 // Each convincing stray starts a move, which then grows over the strays that traveled with it.
 fn find_moves(drafts: Drafts, anchors: [Pair], strays: [Pair]) -> Moves {
   claim every seed in result.seeds { seed.is_distinctive(drafts) }
 
   taken = Taken.new(drafts, anchors + strays)
+  is_lookalike = find_lookalikes(drafts, anchors, strays)
   var found = Moves.new(drafts)
   for at, seed in strays {
     if not is_convincing(drafts, seed) { continue }
     move = found.start(drafts, seed) else continue
     for above in reverse 0..at {
-      is_joined = traveled_together(drafts, taken, strays[above], strays[above + 1])
-      if not is_joined or not found.grow(move, strays[above]) { break }
+      if not traveled_together(drafts, taken, strays[above], strays[above + 1]) { break }
+      if not is_lookalike[above] and not found.grow(move, strays[above]) { break }
     }
 
     for below in at + 1..strays.size {
-      is_joined = traveled_together(drafts, taken, strays[below - 1], strays[below])
-      if not is_joined or not found.grow(move, strays[below]) { break }
+      if not traveled_together(drafts, taken, strays[below - 1], strays[below]) { break }
+      if not is_lookalike[below] and not found.grow(move, strays[below]) { break }
     }
   }
 
   found
+}
+
+// "Clause 3. Pets" is as much like "Clause 3. Keys" as it is like "Clause 1. Pets". Such a stray is
+// a lookalike if one of its lines has a renumbered version beside another pair. A move may grow
+// over it, but mustn't end on it, or it would take the next clause's heading.
+fn find_lookalikes(drafts: Drafts, anchors: [Pair], strays: [Pair]) -> List<Bool> {
+  if strays.is_empty() { return [] }
+  renumbered = Taken.new(drafts, renumbered_neighbors(drafts, anchors + strays))
+  strays.map(pair => {
+    (renumbered.left[pair.left] or renumbered.right[pair.right])
+      and not differs_only_in_digits(drafts, pair)
+      and not is_convincing(drafts, pair)
+  })
 }
 
 fn is_convincing(drafts: Drafts, pair: Pair) -> Bool {
