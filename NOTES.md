@@ -1,18 +1,11 @@
 # Notes
 
 ## Open questions
-- Lines are compared, and not paragraphs. So a hard-wrapped paragraph that moved, gained a few words
-  and was wrapped again may get no link, since none of its lines is much like an old one. Should
-  paragraphs be compared too?
 - Two long headings that are nearly the same can still be mixed up, as sections 2 and 3 of the Apache
   licence are if they swap places. "3. Grant of Patent License…" is enough like "3. Grant of Copyright
   License…" to establish a move of its own. Should a renumbered version beside a clause outrank that?
 - A heading is left behind if its underline, such as "-----", is unchanged in place, since rule 9
   keeps the underline there. Should a line with no words count as blank for that rule?
-- An invisible character that's joined to a letter, such as U+200D, isn't spelled out, since emoji and
-  some scripts need them. The line is marked as changed, but may look the same. Should they be?
-- A heading that's too narrow for its remarks cuts them off, as at 80 columns with "BOM, mixed line
-  endings, no final newline". Should the status line say when the files' remarks differ?
 
 ## Rules that must always hold
 1. Each pane, read without its padding, is exactly its own file.
