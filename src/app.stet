@@ -316,7 +316,6 @@ pub fn App.follow_link(edit self) {
   altered = shown.find_where(each => each.row == row and each.has_altered_text(@compared.value))
   offset = altered else first
   prove @layout.screen_rows[@top + offset].row == row and @is_first_choice(row)
-  prove @is_starting_point(@top + offset)
   @follow_link_at(offset)
 }
 

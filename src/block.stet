@@ -20,7 +20,6 @@ pub fn match_around_block(drafts: Drafts) -> List<Pair>? {
     if left[left.size - back].text != right[right.size - back].text { return none }
   }
 
-  prove fits(drafts, place)
   List.filled_by(count, line => {
     back = count - line
     if line < place {

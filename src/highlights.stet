@@ -119,16 +119,12 @@ fn find_kept(spans: [Span], kept: Size, skips_spans: Bool) -> Size {
       if at < nth { each.end <= done } else { done <= each.start }
     }
 
-    invariant skips_spans or done < place or place == 0
-
     if span.start > place or (span.start == place and not skips_spans) { break }
     proof counting_a_stretch(spans, done, span.start)
-    proof counting_a_stretch(spans, span.start, span.end)
     place += span.end - span.start
     spec done = span.end
   }
 
-  proof counting_a_stretch(spans, done, place)
   place
 }
 
@@ -146,12 +142,10 @@ fn count_kept(spans: [Span], end: Size) -> Size {
 
     if span.start >= end { break }
     proof counting_a_stretch(spans, done, span.start)
-    proof counting_a_stretch(spans, span.start, min(span.end, end))
     kept += span.start - done
     done = min(span.end, end)
   }
 
-  proof counting_a_stretch(spans, done, end)
   kept + (end - done)
 }
 

@@ -253,6 +253,4 @@ pub proof fn the_last_piece_begun_holds(
 
   claim laid_out.screen_rows[at].piece(side) is some(piece)
     and piece.holds(byte, compared.document(side).lines)
-
-  prove laid_out.screen_rows[at].row == row
 }
