@@ -5,7 +5,7 @@ import ./alignment { Pair }
 import ./moves { Edge, Ends, Moves, Step }
 import ./wording { Drafts, Line }
 
-// Which lines a move may take.
+// Which lines a move may take: just those that differ only in digits, or any that are alike enough.
 pub type Reach = renumbered | alike
 
 // Grows each move outward for as long as the nearest lines that aren't blank can go with it, and
@@ -42,6 +42,8 @@ pub fn take_along(edit found: Moves, drafts: Drafts, in_place: [Pair], reach: Re
     if not next.could_be_an_edit(drafts) or not found.grow(edge.move, next) { continue }
     taken.push(next)
     waiting.add(edge)
+
+    // Another move may have stopped at a line that's now free.
     if left.partner[next.left] is some(freed) {
       waiting.add_around(freed, drafts.right, found.right)
     }
