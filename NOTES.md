@@ -1,17 +1,19 @@
 # Notes
 
 ## Open questions
-- Two long headings that are nearly the same can still be mixed up, as sections 2 and 3 of the Apache
-  licence are if they swap places. "3. Grant of Patent License…" is enough like "3. Grant of Copyright
-  License…" to establish a move of its own. Should a renumbered version beside a clause outrank that?
-- A heading is left behind if its underline, such as "-----", is unchanged in place, since rule 9
-  keeps the underline there. Should a line with no words count as blank for that rule?
+- Is a line blank if it has only a no-break space or a form feed? It's blank by lines, so it is by
+  paragraphs too. It ends a paragraph and is like any other blank line, though a no-break space counts
+  inside a paragraph.
 
 ## Rules that must always hold
-1. Each pane, read without its padding, is exactly its own file.
-2. Matched lines begin on the same row, however they wrap.
+These hold by lines and by paragraphs. By paragraphs, 9 and 10 are about whole paragraphs, and one that
+was only refilled counts as unchanged there.
+
+1. Each pane, read without its padding, is exactly its own file, line for line.
+2. Lines or paragraphs that are matched in place begin on the same row, however they wrap.
 3. A line belongs to at most one move.
-4. Blank or very common lines never establish a move alone.
+4. Blank or very common lines never establish a move alone. Nor does a very common paragraph, or one
+   whose lines are all very common or wordless.
 5. A line that's shown as unchanged really is unchanged.
 6. I can't miss a change: each one is on the overview strip. If I press n from the top until it says
    that there are no more, every change has been selected and all altered text has been on the screen,
@@ -22,10 +24,28 @@
 9. Taking a line along never creates a move, and never takes a line that's unchanged in place, unless
    it's blank.
 10. One block put in or taken out is one change, and every other line is shown as unchanged.
+11. By paragraphs, files that differ only in filling have no changes, and no altered word is ever shown
+    as unchanged or as only refilled.
+12. Every edit highlights something that I can see. Filling that's ignored is never highlighted alone.
 
 ## Other rules
-- Any difference inside a line is a change, even of case, spacing or punctuation.
-- Line breaks inside a paragraph count, so a word that only passed to the next line is shown as altered.
+- By lines, any difference inside a line is a change, even of case, spacing or punctuation. Line breaks
+  count too, so a word that only passed to the next line is shown as altered.
+- By paragraphs, the rules below for matching, edits, moves, links and one block apply to whole
+  paragraphs in place of lines. Each blank line stands by itself.
+- A blank line whose spaces differ from its partner's is no change by paragraphs. It's marked `≈`, since
+  rule 5 doesn't let it be shown as unchanged.
+- By paragraphs, filling is only highlighted between two highlighted words on the same row. Where words
+  were joined or split, as "non-" and "exclusive" may be, the words on both sides of that place are
+  highlighted. Each wide character counts as a word there.
+- Paragraphs that are matched in place begin level. Each one's lines follow without a gap, and the shorter
+  is padded at its end.
+- A refilled paragraph that didn't move isn't counted, isn't on the strip, and is passed by n and p. One
+  that moved has no altered text.
+- By paragraphs, every status ends with " (by paragraphs)", and "No lines differ" is "No words differ".
+- w keeps the top row's words on the top row, as far as the text's ends allow. Those are the left pane's,
+  unless it has padding there. It clears the selection, and the place that Enter would go back to.
+- A move's label gives the file's line numbers, either way.
 - Line endings and a byte-order mark are named in the pane's heading, and aren't changes.
 - A line is very common if either file has it four or more times, ignoring case, spacing and punctuation.
   Only its letters and digits count, so "N/A" is a copy of "na", and "1.10" of "11.0".
