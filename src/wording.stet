@@ -1,6 +1,10 @@
 // What a line says, how alike two lines are, and which lines are too common to mean much.
+//
+// By paragraphs, each "line" here and in the modules that do the matching is a whole paragraph,
+// without its filling.
 import fnv
 import unicode
+import ./units { Units }
 
 // A line that either file has this many times is very common.
 const very_common_count = 4
@@ -11,13 +15,18 @@ pub data Line {
   wording: Text,
   // How many lines have the same letters and digits, in the file that has more of them.
   copies: Int,
+  // It's a paragraph whose own lines are all very common or wordless.
+  is_boilerplate: Bool = false,
 }
 
 pub fn Line.is_blank(self) -> Bool { unicode.trim(@text).is_empty() }
 
 // Only a distinctive line is evidence that two passages are the same one.
 pub fn Line.is_distinctive(self) -> Bool {
-  not @is_blank() and not @wording.is_empty() and @copies < very_common_count
+  not @is_blank()
+    and not @wording.is_empty()
+    and @copies < very_common_count
+    and not @is_boilerplate
 }
 
 // The lines of both files.
@@ -55,6 +64,43 @@ pub fn Drafts.new(left: [Text], right: [Text]) -> Drafts {
     left: describe(left, left_wordings, left_letters, in_left, in_right),
     right: describe(right, right_wordings, right_letters, in_left, in_right),
   }
+}
+
+pub fn Drafts.of_units(left: Units, right: Units) -> Drafts {
+  proved require left.mode == right.mode
+  claim result.left.size == left.texts().size and result.right.size == right.texts().size
+  claim every at, line in result.left {
+    line.is_distinctive() == is_rare_unit(left, at, left, right)
+  }
+
+  claim every at, line in result.right {
+    line.is_distinctive() == is_rare_unit(right, at, left, right)
+  }
+
+  var drafts = Drafts.new(left.texts(), right.texts())
+  if left.mode is :paragraphs {
+    by_lines = Drafts.new(left.document.lines, right.document.lines)
+    mark_boilerplate(edit drafts.left, left, by_lines.left)
+    mark_boilerplate(edit drafts.right, right, by_lines.right)
+  }
+
+  drafts
+}
+
+fn mark_boilerplate(edit paragraphs: [Line], file: Units, lines: [Line]) {
+  for at in 0..paragraphs.size {
+    own = lines[file.first_line(at)..file.first_line(at + 1)]
+    paragraphs[at].is_boilerplate = not own.any(line => line.is_distinctive())
+  }
+}
+
+// This unit of `file` is rare among the units, and has a line that's rare among the lines.
+pub spec fn is_rare_unit(file: Units, unit: Size, left: Units, right: Units) -> Bool {
+  unit < file.texts().size
+    and is_rare(file.texts()[unit], left.texts(), right.texts())
+    and any at in file.first_line(unit)..file.first_line(unit + 1) {
+      is_rare(file.document.lines[at], left.document.lines, right.document.lines)
+    }
 }
 
 // The line has a word, and neither file has it more than three times, ignoring case, spacing and
@@ -99,6 +145,7 @@ fn describe(
   claim every at, line in result {
     line.text == texts[at]
       and line.wording == wordings[at]
+      and not line.is_boilerplate
       and line.copies == max(in_left.get(letters[at]) else 0, in_right.get(letters[at]) else 0)
   }
 

@@ -1,3 +1,5 @@
+import ./document { Document }
+
 fn likeness_of(left: Str, right: Str) -> Int {
   texts: List<Text> = [left, right]
   lines = Drafts.new(texts, []).left
@@ -40,6 +42,25 @@ test "a line isn't distinctive if it has no words, or is in either file four tim
   expected: List<Bool> = [false, false, false, false, true, true, true]
   expect Drafts.new(few, many).left.map(line => line.is_distinctive()) == expected
   expect Drafts.new(many, few).right.map(line => line.is_distinctive()) == expected
+}
+
+// Says which paragraphs of the left text are distinctive.
+fn distinctive_paragraphs(left: Str, right: Str) -> List<Bool> {
+  files = [left, right].map(text => Units.new(Document.new("a", text), :paragraphs))
+  paragraphs = Drafts.of_units(files[0], files[1]).left.filter(each => not each.is_blank())
+  paragraphs.map(each => each.is_distinctive())
+}
+
+test "a paragraph isn't distinctive if either file has it four times, however it's filled" {
+  thrice = "a b\nc d\n\na\nb c d\n\nA b c\nd.\n\n"
+  expect distinctive_paragraphs("a b c d", thrice) == [true]
+  expect distinctive_paragraphs("a b c d", "{thrice}a\nb c\nd") == [false]
+}
+
+test "nor is one whose lines are all very common or wordless" {
+  form = "Signed:\n-----\nDate:\n"
+  expect distinctive_paragraphs(form, form.repeat(3)) == [true]
+  expect distinctive_paragraphs("{form}\nWitness\n{form}", form.repeat(4)) == [false, true]
 }
 
 fn letters_in(text: Str) -> List<u8> { letters_of(wording_of(text)) }
