@@ -8,7 +8,7 @@ import ./layout { each_byte_is_laid_out }
 // Each byte of a removed or added line counts as altered text, and so does each highlighted byte.
 pub proof fn altered_bytes_count(state: App, row: Size, side: Side, byte: Size) {
   require row < state.compared.rows.size
-  require state.compared.rows[row].line(side) is some(line)
+  require state.compared.rows[row].unit(side) is some(line)
     and line < state.compared.document(side).lines.size
     and byte < state.compared.document(side).lines[line].size
   require state.compared.rows[row].kind is :unmatched
@@ -38,7 +38,9 @@ pub proof fn every_edit_has_altered_text(state: App, row: Size) {
 
   compared = state.compared.value
   if compared.rows[row].edited_pair() is some(pair) {
-    an_edit_has_a_highlight(compared.highlights, pair, compared.left.lines, compared.right.lines)
+    an_edit_has_a_highlight(
+      compared.highlights, pair, compared.left.document.lines, compared.right.document.lines,
+    )
     left_row = if compared.rows[row].left is none { compared.other_end(row) else row } else { row }
     right_row = if compared.rows[row].right is none {
       compared.other_end(row) else row
@@ -50,11 +52,11 @@ pub proof fn every_edit_has_altered_text(state: App, row: Size) {
       and compared.rows[left_row].left == pair.left
     prove compared.rows[right_row].edited_pair() == pair
       and compared.rows[right_row].right == pair.right
-    if range_list(0, compared.left.lines[pair.left].size)
+    if range_list(0, compared.left.document.lines[pair.left].size)
           .first_where(at => compared.highlights.marks(pair, :left, at))
         is some(byte) {
       altered_bytes_count(state, left_row, :left, byte)
-    } else if range_list(0, compared.right.lines[pair.right].size)
+    } else if range_list(0, compared.right.document.lines[pair.right].size)
           .first_where(at => compared.highlights.marks(pair, :right, at))
         is some(byte) {
       altered_bytes_count(state, right_row, :right, byte)

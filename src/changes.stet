@@ -34,13 +34,13 @@ pub fn find_changes(all_rows: [Row]) -> List<Change> {
 fn continues(above: Row, row: Row) -> Bool {
   if not row.is_changed() or above.link?.move != row.link?.move { return false }
   if row.link is none { return true }
-  starts_edit = above.kind is :same and row.kind is not :same
+  starts_edit = not above.kind.is_altered and row.kind.is_altered
   above.moved_side() == row.moved_side() and not starts_edit
 }
 
 pub spec fn cover_changed_rows(found: [Change], all_rows: [Row]) -> Bool {
   every at, row in all_rows {
-    (row.kind is not :same or row.link is not none)
+    (row.kind is :edited | :unmatched or row.link is not none)
       == any change in found { change.start <= at < change.end }
   }
 }

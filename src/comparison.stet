@@ -5,81 +5,82 @@ import ./highlights { Highlights }
 import ./links { Link, Links }
 import ./matching { match_lines }
 import ./moves { Ends, Moves }
-import ./rows { Row, arrange, has_each_line_in_order, has_replacements_level, is_truthful }
-import ./wording { Drafts, is_rare }
+import ./rows { Row, arrange, has_each_unit_in_order, has_replacements_level, is_truthful }
+import ./units { Mode, Units }
+import ./wording { Drafts, is_rare_unit }
 import ./wrapping { Piece }
 
 pub type Comparison {
-  pub readonly left: Document,
-  pub readonly right: Document,
+  pub readonly left: Units,
+  pub readonly right: Units,
   pub readonly rows: List<Row>,
   pub readonly changes: List<Change>,
   pub readonly highlights: Highlights,
   pub readonly moves: Moves,
-  row_of_left_line: List<Size>,
-  row_of_right_line: List<Size>,
+  row_of_left_unit: List<Size>,
+  row_of_right_unit: List<Size>,
 }
-  claim has_each_line_in_order(@rows, @left.lines.size, @right.lines.size)
-  claim every row in @rows { is_truthful(row, @left.lines, @right.lines) }
+  claim @left.mode == @right.mode
+  claim has_each_unit_in_order(@rows, @left.size(), @right.size())
+  claim every row in @rows { is_truthful(row, @left, @right) }
   claim has_replacements_level(@rows)
   claim every change in @changes { change.end <= @rows.size }
   claim are_in_order(@changes)
   claim cover_changed_rows(@changes, @rows)
-  // Whatever differs between an edited line and its partner is highlighted.
+  // Whatever differs between an edited unit and its partner is highlighted.
   claim every row in @rows {
     if row.kind is :edited {
-      row.edited_pair() is some(pair) and @highlights.explains(pair, @left.lines, @right.lines)
+      row.edited_pair() is some(pair) and @highlights.explains(pair, @left.texts(), @right.texts())
     }
   }
-  // A row shows the one move that the record has for its line, if there is one.
+  // A row shows the one move that the record has for its unit, if there is one.
   claim every row in @rows { agrees_with_moves(row, @moves) }
   claim every row in @rows {
     if row.link is some(link) {
-      row_of_line = if row.left is none { @row_of_left_line[..] } else { @row_of_right_line[..] }
-      link.line < row_of_line.size
-        and row_of_line[link.line] < @rows.size
-        and leads_to(row, @rows[row_of_line[link.line]])
+      row_of_unit = if row.left is none { @row_of_left_unit[..] } else { @row_of_right_unit[..] }
+      link.line < row_of_unit.size
+        and row_of_unit[link.line] < @rows.size
+        and leads_to(row, @rows[row_of_unit[link.line]])
     }
   }
-  // Blank or very common lines never establish a move alone.
+  // Blank or very common lines never establish a move alone, and nor do very common paragraphs.
   claim every seed in @moves.seeds {
-    seed.left < @left.lines.size
-      and seed.right < @right.lines.size
-      and is_rare(@left.lines[seed.left], @left.lines, @right.lines)
-      and is_rare(@right.lines[seed.right], @left.lines, @right.lines)
+    is_rare_unit(@left, seed.left, @left, @right)
+      and is_rare_unit(@right, seed.right, @left, @right)
   }
 
-pub fn Comparison.new(take left: Document, take right: Document) -> Comparison {
-  claim result.left == left and result.right == right
+pub fn Comparison.new(take original: Document, take revised: Document, mode: Mode) -> Comparison {
+  claim result.left.document == original and result.right.document == revised
+  claim result.mode() == mode
 
-  matched = match_lines(Drafts.new(left.lines, right.lines))
-  arranged =
-    arrange(left.lines, right.lines, matched.in_place, Links.new(matched.moves, matched.moved))
+  (left, right) = (Units.new(original, mode), Units.new(revised, mode))
+  matched = match_lines(Drafts.of_units(left, right))
+  arranged = arrange(left, right, matched.in_place, Links.new(matched.moves, matched.moved))
   edited = arranged.filter_map(row => row.edited_pair())
   Comparison {
-    highlights: Highlights.new(left.lines, right.lines, edited),
+    highlights: Highlights.new(left.texts(), right.texts(), edited),
     changes: find_changes(arranged),
     moves: matched.moves,
-    row_of_left_line: rows_with_lines(arranged, :left),
-    row_of_right_line: rows_with_lines(arranged, :right),
+    row_of_left_unit: rows_with_units(arranged, :left),
+    row_of_right_unit: rows_with_units(arranged, :right),
     rows: arranged,
     left,
     right,
   }
 }
 
-fn rows_with_lines(arranged: [Row], side: Side) -> List<Size> {
-  claim result.size == arranged.filter_map(row => row.line(side)).size
+fn rows_with_units(arranged: [Row], side: Side) -> List<Size> {
+  claim result.size == arranged.filter_map(row => row.unit(side)).size
   claim every nth, at in result {
     at < arranged.size
-      and arranged[at].line(side) == arranged.filter_map(row => row.line(side))[nth]
+      and arranged[at].unit(side) == arranged.filter_map(row => row.unit(side))[nth]
   }
 
   var found = List<Size>()
   for at, row in arranged {
-    invariant found.size == arranged[..at].filter_map(done => done.line(side)).size
+    invariant found.size == arranged[..at].filter_map(done => done.unit(side)).size
 
-    if row.line(side) is not none { found.push(at) }
+    if row.unit(side) is not none { found.push(at) }
   }
 
   found
@@ -92,8 +93,8 @@ pub fn Comparison.other_end(self, row: Size) -> Size? {
 
   link = try @rows[row].link
   match @rows[row].moved_side() {
-    :left => @row_of_right_line[link.line]
-    :right => @row_of_left_line[link.line]
+    :left => @row_of_right_unit[link.line]
+    :right => @row_of_left_unit[link.line]
   }
 }
 
@@ -138,12 +139,16 @@ pub fn Comparison.change_at(self, row: Size) -> Size {
   @changes.partition_point(change => change.end <= row)
 }
 
-pub fn Comparison.document(self, side: Side) -> read Document {
+pub fn Comparison.mode(self) -> Mode { @left.mode }
+
+pub fn Comparison.units(self, side: Side) -> read Units {
   match side {
     :left => @left
     :right => @right
   }
 }
+
+pub fn Comparison.document(self, side: Side) -> read Document { @units(side).document }
 
 spec fn agrees_with_moves(row: Row, moves: Moves) -> Bool {
   is_in_move(row.left, row.link, moves.left) and is_in_move(row.right, row.link, moves.right)
@@ -157,14 +162,14 @@ spec fn is_in_move(line: Size?, link: Link?, ends: Ends) -> Bool {
   }
 }
 
-// The rows are at opposite ends of one move, and the second has the line that the first links to.
+// The rows are at opposite ends of one move, and the second has the unit that the first links to.
 // If that's its partner, it links back.
 pub spec fn leads_to(from: Row, to: Row) -> Bool {
   (some(link), some(back)) = (from.link, to.link) else return false
   side = from.moved_side()
   back.move == link.move
-    and from.line(side.other()) is none
-    and to.line(side) is none
-    and to.line(side.other()) == link.line
-    and (not link.is_partner or (back.is_partner and from.line(side) == back.line))
+    and from.unit(side.other()) is none
+    and to.unit(side) is none
+    and to.unit(side.other()) == link.line
+    and (not link.is_partner or (back.is_partner and from.unit(side) == back.line))
 }

@@ -1,5 +1,8 @@
 import random
-import ./helpers { Revision, Viewer, compare, drafts_from, is_rare_sample }
+import ./helpers {
+  Revision, Viewer, closing, compare, drafts_from, is_rare_sample, narrow_clause, spaced_body,
+  wide_clause,
+}
 
 test "matched lines share a row, and so do a line and its replacement" {
   compared = compare(
@@ -34,7 +37,7 @@ test "a file has no changes from itself" (choices: [u8; 30], others: List<Text>)
 fn Comparison.differing_lines(self, side: Side, some_rows: [Row]) -> List<Text> {
   some_rows
     .filter(row => row.kind is not :same)
-    .filter_map(row => copy @document(side).lines[try row.line(side)])
+    .filter_map(row => copy @document(side).lines[try row.unit(side)])
 }
 
 test "a line that's still there isn't called removed and added, or edited" (
@@ -125,4 +128,46 @@ test "any one block that's put in or taken out is one change, and the rest is un
   expect compared.differing_lines(side, compared.rows).size == block.size
   expect compared.differing_lines(side.other(), compared.rows) == []
   expect compared.moves.seeds == []
+}
+
+fn paragraph_kinds(left: [Text], right: [Text]) -> List<Text> {
+  compare(left, right, :paragraphs).rows.map(row => copy row.kind.name)
+}
+
+test "a paragraph that was only refilled is no change, and nor are a blank line's spaces" {
+  original = wide_clause + closing
+  for (revised, blank) in [
+    (narrow_clause + closing, "same"),
+    ([narrow_clause.join(" ")] + closing, "same"),
+    (narrow_clause + ["  ", closing[1]], "refilled"),
+  ] {
+    expect paragraph_kinds(original, revised) == ["refilled", blank, "same"]
+    expect compare(original, revised, :paragraphs).changes == []
+  }
+}
+
+test "by paragraphs, all but the filling counts" {
+  revised: List<Text> =
+    each(["rent is due"], ["Rent is\u{a0}due"], ["Rent is", "due."], ["Re", "nt is due"])
+  expect paragraph_kinds(["Rent is due"], revised) == ["edited"]
+  expect compare(["Rent is due"], revised, :paragraphs).changes.size == 1
+}
+
+test "splitting or joining paragraphs is a change, and so is one more blank line" {
+  split = wide_clause[..1] + [""] + wide_clause[1..]
+  expect compare(wide_clause, split, :paragraphs).changes.size == 1
+  expect compare(split, wide_clause, :paragraphs).changes.size == 1
+
+  (original, revised) = (wide_clause + closing, narrow_clause + [""] + closing)
+  expect paragraph_kinds(original, revised) == ["refilled", "same", "unmatched", "same"]
+  expect compare(original, revised, :paragraphs).changes.size == 1
+}
+
+test "a move takes along a renumbered heading, and a refilled paragraph in it isn't a stop" {
+  original = ["1. Care", ""] + wide_clause + [""] + spaced_body()
+  revised = spaced_body() + ["", "9. Care", ""] + narrow_clause
+  compared = compare(original, revised, :paragraphs)
+  expect compared.rows.filter(row => row.link is not none).map(row => row.kind)
+    == [:edited, :same, :refilled, :edited, :same, :refilled]
+  expect compared.moves.seeds.size == 1 and compared.changes.size == 4
 }

@@ -17,7 +17,7 @@ pub data Geometry { number_width: Size, text_width: Width, height: Height }
 
 // Returns none if the screen is too small to show both panes.
 pub fn Geometry.of_screen(columns: Size, rows: Size, compared: Comparison) -> Geometry? {
-  number_width = "{max(compared.left.lines.size, compared.right.lines.size)}".size
+  number_width = "{max(compared.left.document.lines.size, compared.right.document.lines.size)}".size
   pane_width = (columns - divider_columns - strip_columns) / 2
   text_width = try Width.of(pane_width - number_width - mark_columns)
   height = try Height.of(rows - heading_rows - status_rows)

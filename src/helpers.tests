@@ -5,10 +5,11 @@ import ./app { App }
 import ./comparison { Comparison }
 import ./document { Document }
 import ./geometry { Geometry }
+import ./units { Mode }
 import ./view
 
-pub fn compare(left: [Text], right: [Text]) -> Comparison {
-  Comparison.new(document_of("old.txt", left), document_of("new.txt", right))
+pub fn compare(left: [Text], right: [Text], mode: Mode = :lines) -> Comparison {
+  Comparison.new(document_of("old.txt", left), document_of("new.txt", right), mode)
 }
 
 fn document_of(name: Str, lines: [Text]) -> Document {
@@ -23,6 +24,25 @@ pub fn numbered(prefix: Str, count: Size) -> List<Text> {
 pub fn lease_body() -> List<Text> {
   List.filled_by(100, at => "clause {at + 1} of this lease stays in its place")
 }
+
+// The same clauses, with a blank line between each two.
+pub fn spaced_body() -> List<Text> { lease_body().join("\n\n").lines().map(line => copy line) }
+
+// One paragraph, filled in two ways.
+pub const wide_clause: List<Text> = [
+  "The tenant shall keep the flat clean",
+  "and shall report any damage within",
+  "seven days of finding it.",
+]
+
+pub const narrow_clause: List<Text> = [
+  "  The tenant shall keep the",
+  "flat clean and shall report any",
+  "damage within seven days",
+  "of finding it.",
+]
+
+pub const closing: List<Text> = ["", "Signed by both parties."]
 
 // Returns a line of `size` words, and a version that keeps only the first `kept` of them. The two
 // share `2 * kept` of their `2 * size + 1` words and pairs of words.

@@ -19,7 +19,7 @@ pub fn ScreenRow.piece(self, side: Side) -> Piece? {
 pub fn ScreenRow.has_altered_text(self, compared: Comparison) -> Bool {
   row = compared.rows[@row]
   match row.kind {
-    :same => false
+    :same | :refilled => false
     :edited => Side.all.any(side => {
       @piece(side) is some(piece) and compared.is_highlighted(row, side, piece.start, piece.end)
     })
@@ -38,8 +38,8 @@ pub type Layout {
 // Each pane, read without its padding, is exactly its own file.
 pub spec fn Layout.has_both_files(self, compared: Comparison) -> Bool {
   opaque
-  left_pane(@screen_rows, compared) == whole(compared.left.lines)
-    and right_pane(@screen_rows, compared) == whole(compared.right.lines)
+  left_pane(@screen_rows, compared) == whole(compared.left.document.lines)
+    and right_pane(@screen_rows, compared) == whole(compared.right.document.lines)
 }
 
 // Matched lines begin on the same screen row.
@@ -66,8 +66,8 @@ pub spec fn Layout.keeps_rows_apart(self, compared: Comparison) -> Bool {
 // A line that doesn't end on one screen row goes on from there on the next.
 pub spec fn Layout.continues_each_line(self, compared: Comparison) -> Bool {
   opaque
-  are_continued(@screen_rows, :left, compared.left.lines)
-    and are_continued(@screen_rows, :right, compared.right.lines)
+  are_continued(@screen_rows, :left, compared.left.document.lines)
+    and are_continued(@screen_rows, :right, compared.right.document.lines)
 }
 
 pub fn Layout.new(compared: Comparison, width: Width) -> Layout {
@@ -79,11 +79,11 @@ pub fn Layout.new(compared: Comparison, width: Width) -> Layout {
   var screen_rows = List<ScreenRow>(), tops = List<Size>()
   for at, row in compared.rows {
     invariant left_pane(screen_rows, compared)
-      == chosen(compared.left.lines, compared.rows[..at].filter_map(done => done.left))
+      == chosen(compared.left.document.lines, compared.rows[..at].filter_map(done => done.left))
     invariant right_pane(screen_rows, compared)
-      == chosen(compared.right.lines, compared.rows[..at].filter_map(done => done.right))
-    invariant are_continued(screen_rows, :left, compared.left.lines)
-    invariant are_continued(screen_rows, :right, compared.right.lines)
+      == chosen(compared.right.document.lines, compared.rows[..at].filter_map(done => done.right))
+    invariant are_continued(screen_rows, :left, compared.left.document.lines)
+    invariant are_continued(screen_rows, :right, compared.right.document.lines)
     invariant tops.size == at
     invariant every done, top in tops {
       top < screen_rows.size
@@ -99,15 +99,15 @@ pub fn Layout.new(compared: Comparison, width: Width) -> Layout {
         and is_part_of(each, compared.rows[each.row])
     }
 
-    left = wrap_side(compared.left.lines, row.left, width)
-    right = wrap_side(compared.right.lines, row.right, width)
+    left = wrap_side(compared.left.document.lines, row.left, width)
+    right = wrap_side(compared.right.document.lines, row.right, width)
     tops.push(screen_rows.size)
     screen_rows.append(side_by_side(at, left, right))
   }
 
   tops.push(screen_rows.size)
-  proof choosing_every_line(compared.left.lines, compared.left.lines.size)
-  proof choosing_every_line(compared.right.lines, compared.right.lines.size)
+  proof choosing_every_line(compared.left.document.lines, compared.left.document.lines.size)
+  proof choosing_every_line(compared.right.document.lines, compared.right.document.lines.size)
   Layout { width, screen_rows, tops }
 }
 
@@ -162,11 +162,11 @@ fn side_by_side(row: Size, left: [Piece], right: [Piece]) -> List<ScreenRow> {
 }
 
 spec fn left_pane(screen_rows: [ScreenRow], compared: Comparison) -> [u8] {
-  reading(screen_rows.filter_map(each => each.left), compared.left.lines)
+  reading(screen_rows.filter_map(each => each.left), compared.left.document.lines)
 }
 
 spec fn right_pane(screen_rows: [ScreenRow], compared: Comparison) -> [u8] {
-  reading(screen_rows.filter_map(each => each.right), compared.right.lines)
+  reading(screen_rows.filter_map(each => each.right), compared.right.document.lines)
 }
 
 // A file's text, with a line break before each line as in `reading`.
@@ -220,7 +220,7 @@ pub proof fn each_byte_is_laid_out(
 ) {
   require laid_out.keeps_rows_apart(compared) and laid_out.continues_each_line(compared)
   require row < compared.rows.size
-  require compared.rows[row].line(side) is some(line)
+  require compared.rows[row].unit(side) is some(line)
     and line < compared.document(side).lines.size
     and byte < compared.document(side).lines[line].size
   require laid_out.screen_rows.get(at) is some(first)

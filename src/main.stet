@@ -43,7 +43,7 @@ fn main() -> u8 {
     return io.report(2, "sidebyside: {e}")
   }
 
-  var app = App.new(Comparison.new(left, right))
+  var app = App.new(Comparison.new(left, right, :lines))
   ending = run_on_screen(edit app) catch e {
     return io.report(1, "sidebyside: can't use the terminal: {e}")
   }

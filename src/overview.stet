@@ -22,8 +22,8 @@ pub fn summarize(all_rows: [Row], screen_rows: [ScreenRow], height: Size) -> Lis
 
     row = all_rows[screen_row.row]
     edit cell = cells[cell_of(at, screen_rows.size, height)]
-    if row.kind is not :same and row.left is not none { cell.is_left_changed = true }
-    if row.kind is not :same and row.right is not none { cell.is_right_changed = true }
+    if row.kind.is_altered and row.left is not none { cell.is_left_changed = true }
+    if row.kind.is_altered and row.right is not none { cell.is_right_changed = true }
     if row.link is not none { cell.has_move = true }
   }
 
@@ -50,8 +50,8 @@ pub spec fn marks_every_change(cells: [Cell], all_rows: [Row], screen_rows: [Scr
 
 spec fn marks(cell: Cell, row: Row) -> Bool {
   (row.link is none or cell.has_move)
-    and (row.kind is :same or row.left is none or cell.is_left_changed)
-    and (row.kind is :same or row.right is none or cell.is_right_changed)
+    and (row.kind is :same | :refilled or row.left is none or cell.is_left_changed)
+    and (row.kind is :same | :refilled or row.right is none or cell.is_right_changed)
 }
 
 // Each mark stands for a change of its own kind, in its own part of the text.
@@ -88,8 +88,8 @@ spec fn is_marked(cell: Cell, lane: Lane) -> Bool {
 
 spec fn belongs_in(row: Row, lane: Lane) -> Bool {
   match lane {
-    :left => row.kind is not :same and row.left is not none
-    :right => row.kind is not :same and row.right is not none
+    :left => row.kind is :edited | :unmatched and row.left is not none
+    :right => row.kind is :edited | :unmatched and row.right is not none
     :moves => row.link is not none
   }
 }

@@ -18,13 +18,14 @@ pub const move_color = Color.cyan
 // The marks tell the kinds apart where there's no color.
 table mark(kind: Kind, side: Side) -> Str {
   :same      | _      => " "
+  :refilled  | _      => "≈"
   :edited    | _      => "~"
   :unmatched | :left  => "-"
   :unmatched | :right => "+"
 }
 
 pub table color(kind: Kind, side: Side) -> Color {
-  :same                 | _      => :usual
+  :same or :refilled    | _      => :usual
   :edited or :unmatched | :left  => :red
   :edited or :unmatched | :right => :green
 }

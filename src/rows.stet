@@ -1,89 +1,95 @@
-// Sets the lines of the two files beside each other, before any wrapping.
+// Sets the lines or paragraphs of the two files beside each other, before any wrapping.
 import ./alignment { Pair }
 import ./document { Side }
 import ./links { Link, Links }
+import ./units { Units }
 
-// An unmatched row has a removed line, an added line, or one of each.
-pub type Kind = same | edited | unmatched
+// An unmatched row has a removed unit, an added unit, or one of each.
+pub table Kind | is_altered: Bool {
+  same         | false
+  refilled     | false
+  edited       | true
+  unmatched    | true
+}
 
-// A side that has no line is padding. A moved line has a link, and a row to itself.
+// A side that has no unit is padding. A moved unit has a link, and a row to itself.
 pub data Row { left: Size?, right: Size?, kind: Kind, link: Link? = none }
 
-pub fn Row.line(self, side: Side) -> Size? {
+pub fn Row.unit(self, side: Side) -> Size? {
   match side {
     :left => @left
     :right => @right
   }
 }
 
-pub fn Row.is_changed(self) -> Bool { @kind is not :same or @link is not none }
+pub fn Row.is_changed(self) -> Bool { @kind.is_altered or @link is not none }
 
-// The side that a moved row's line is on.
+// The side that a moved row's unit is on.
 pub fn Row.moved_side(self) -> Side {
   if @left is none { :right } else { :left }
 }
 
-// Returns an edited row's line and its partner, which is on another row if it moved.
+// Returns an edited row's unit and its partner, which is on another row if it moved.
 pub fn Row.edited_pair(self) -> Pair? {
   if @kind is not :edited { return none }
   Pair { left: try (@left else @link?.line), right: try (@right else @link?.line) }
 }
 
-pub fn arrange(left_lines: [Text], right_lines: [Text], pairs: [Pair], moved: Links) -> List<Row> {
+pub fn arrange(left_units: Units, right_units: Units, pairs: [Pair], moved: Links) -> List<Row> {
   require every pair in pairs {
-    pair.left < left_lines.size and pair.right < right_lines.size
+    pair.left < left_units.size() and pair.right < right_units.size()
   }
 
   require every at in 1..pairs.size {
     pairs[at - 1].left < pairs[at].left and pairs[at - 1].right < pairs[at].right
   }
 
-  // A line that's matched in place is in no move.
-  require moved.left.size == left_lines.size and moved.right.size == right_lines.size
+  // A unit that's matched in place is in no move.
+  require moved.left.size == left_units.size() and moved.right.size == right_units.size()
   require every pair in pairs {
     moved.left[pair.left] is none and moved.right[pair.right] is none
   }
 
-  claim has_each_line_in_order(result, left_lines.size, right_lines.size)
-  claim every row in result { is_truthful(row, left_lines, right_lines) }
+  claim has_each_unit_in_order(result, left_units.size(), right_units.size())
+  claim every row in result { is_truthful(row, left_units, right_units) }
   claim has_replacements_level(result)
-  claim every row in result { has_its_lines_link(row, moved) }
+  claim every row in result { has_its_units_link(row, moved) }
   claim every pair in pairs {
     any row in result { row.left == pair.left and row.right == pair.right }
   }
 
   var rows = List<Row>(), left: Size = 0, right: Size = 0, matched: Size = 0
-  while left < left_lines.size or right < right_lines.size {
-    invariant left <= left_lines.size and right <= right_lines.size and matched <= pairs.size
+  while left < left_units.size() or right < right_units.size() {
+    invariant left <= left_units.size() and right <= right_units.size() and matched <= pairs.size
     invariant if matched < pairs.size {
       left <= pairs[matched].left and right <= pairs[matched].right
     }
 
-    invariant has_each_line_in_order(rows, left, right)
+    invariant has_each_unit_in_order(rows, left, right)
     invariant if rows.last() is some(last) and last.link is none {
-      (last.left is not none or left == (pairs.get(matched)?.left else left_lines.size))
-        and (last.right is not none or right == (pairs.get(matched)?.right else right_lines.size))
+      (last.left is not none or left == (pairs.get(matched)?.left else left_units.size()))
+        and (last.right is not none or right == (pairs.get(matched)?.right else right_units.size()))
     }
 
     invariant every pair in pairs[..matched] {
       any row in rows { row.left == pair.left and row.right == pair.right }
     }
 
-    next_pair = pairs.get(matched) else Pair { left: left_lines.size, right: right_lines.size }
+    next_pair = pairs.get(matched) else Pair { left: left_units.size(), right: right_units.size() }
     spare_left: Size? = if left < next_pair.left { left } else { none }
     spare_right: Size? = if right < next_pair.right { right } else { none }
     row = if spare_left is none and spare_right is none {
       matched += 1
-      Row { left, right, kind: kind_of_match(left_lines[left], right_lines[right]) }
+      Row { left, right, kind: kind_of_match(left_units, left, right_units, right) }
     } else if spare_left is not none and moved.left[left] is some(link) {
-      Row { left, right: none, kind: kind_of_link(left_lines[left], link, right_lines), link }
+      Row { left, right: none, kind: kind_of_link(left_units, left, right_units, link), link }
     } else if spare_right is not none and moved.right[right] is some(link) {
-      Row { left: none, right, kind: kind_of_link(right_lines[right], link, left_lines), link }
+      Row { left: none, right, kind: kind_of_link(right_units, right, left_units, link), link }
     } else if spare_left is not none
         and spare_right is not none
-        and left_lines[left] == right_lines[right] {
+        and left_units.texts()[left] == right_units.texts()[right] {
       // The search may miss a match when there are very many changes.
-      Row { left, right, kind: :same }
+      Row { left, right, kind: kind_of_match(left_units, left, right_units, right) }
     } else {
       Row { left: spare_left, right: spare_right, kind: :unmatched }
     }
@@ -96,22 +102,24 @@ pub fn arrange(left_lines: [Text], right_lines: [Text], pairs: [Pair], moved: Li
   rows
 }
 
-fn kind_of_match(text: Str, partner: Str) -> Kind {
-  if text == partner { :same } else { :edited }
+fn kind_of_match(here: Units, unit: Size, there: Units, partner: Size) -> Kind {
+  if here.lines_of(unit) == there.lines_of(partner) { return :same }
+  if here.texts()[unit] == there.texts()[partner] { :refilled } else { :edited }
 }
 
-fn kind_of_link(text: Str, link: Link, other_lines: [Text]) -> Kind {
-  if link.is_partner { kind_of_match(text, other_lines[link.line]) } else { :unmatched }
+fn kind_of_link(here: Units, unit: Size, there: Units, link: Link) -> Kind {
+  if link.is_partner { kind_of_match(here, unit, there, link.line) } else { :unmatched }
 }
 
-pub spec fn has_each_line_in_order(rows: [Row], left_count: Int, right_count: Int) -> Bool {
+pub spec fn has_each_unit_in_order(rows: [Row], left_count: Int, right_count: Int) -> Bool {
   rows.filter_map(row => row.left) == range_list(0, left_count)
     and rows.filter_map(row => row.right) == range_list(0, right_count)
 }
 
-// A line is called the same if its partner has the same text, and edited if it hasn't. It's only
-// called removed or added if it has no partner, and the line beside it is different.
-pub spec fn is_truthful(row: Row, left_lines: [Text], right_lines: [Text]) -> Bool {
+// A unit is called the same if its partner has the same lines, refilled if only their filling
+// differs, and otherwise edited. It's only called removed or added if it has no partner, and the
+// unit beside it is different.
+pub spec fn is_truthful(row: Row, left_units: Units, right_units: Units) -> Bool {
   if row.link is some(link) {
     if link.is_partner == (row.kind is :unmatched) { return false }
     if not link.is_partner { return true }
@@ -119,12 +127,13 @@ pub spec fn is_truthful(row: Row, left_lines: [Text], right_lines: [Text]) -> Bo
 
   (some(left), some(right)) =
     (row.left else row.link?.line, row.right else row.link?.line) else return row.kind is :unmatched
-  left < left_lines.size
-    and right < right_lines.size
-    and (row.kind is :same) == (left_lines[left] == right_lines[right])
+  left < left_units.size()
+    and right < right_units.size()
+    and (row.kind is :same) == (left_units.lines_of(left) == right_units.lines_of(right))
+    and (row.kind is :same | :refilled) == (left_units.texts()[left] == right_units.texts()[right])
 }
 
-// Removed lines are set beside the lines that were added in their place, for as long as there are
+// Removed units are set beside the units that were added in their place, for as long as there are
 // both. So `is_truthful` can't be met by putting one file below the other.
 pub spec fn has_replacements_level(rows: [Row]) -> Bool {
   opaque
@@ -137,7 +146,7 @@ pub spec fn has_replacements_level(rows: [Row]) -> Bool {
   }
 }
 
-pub spec fn has_its_lines_link(row: Row, moved: Links) -> Bool {
+pub spec fn has_its_units_link(row: Row, moved: Links) -> Bool {
   match (row.left, row.right) {
     (some(left), none) => left < moved.left.size and row.link == moved.left[left]
     (none, some(right)) => right < moved.right.size and row.link == moved.right[right]

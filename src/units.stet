@@ -40,6 +40,8 @@ pub fn Units.lines_of(self, unit: Size) -> [Text] {
   @document.lines[@first_line(unit)..@first_line(unit + 1)]
 }
 
+pub fn Units.size(self) -> Size { @texts().size }
+
 fn is_blank(line: Str) -> Bool { unicode.trim(line).is_empty() }
 
 fn paragraph_starts(lines: [Text]) -> List<Size> {

@@ -68,7 +68,7 @@ pub fn Drafts.new(left: [Text], right: [Text]) -> Drafts {
 
 pub fn Drafts.of_units(left: Units, right: Units) -> Drafts {
   proved require left.mode == right.mode
-  claim result.left.size == left.texts().size and result.right.size == right.texts().size
+  claim result.left.size == left.size() and result.right.size == right.size()
   claim every at, line in result.left {
     line.is_distinctive() == is_rare_unit(left, at, left, right)
   }
@@ -96,7 +96,7 @@ fn mark_boilerplate(edit paragraphs: [Line], file: Units, lines: [Line]) {
 
 // This unit of `file` is rare among the units, and has a line that's rare among the lines.
 pub spec fn is_rare_unit(file: Units, unit: Size, left: Units, right: Units) -> Bool {
-  unit < file.texts().size
+  unit < file.size()
     and is_rare(file.texts()[unit], left.texts(), right.texts())
     and any at in file.first_line(unit)..file.first_line(unit + 1) {
       is_rare(file.document.lines[at], left.document.lines, right.document.lines)
