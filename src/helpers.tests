@@ -84,8 +84,8 @@ pub fn click_at(column: Int, row: Int) -> Text { "\x1b[<0;{column + 1};{row + 1}
 // Runs the view with no terminal.
 pub data Viewer { state: App, session: ui.Session }
 
-pub fn Viewer.new(left: [Text], right: [Text], size: (Int, Int)) -> Viewer {
-  var viewer = Viewer { state: App.new(compare(left, right)), session: ui.Session.new(size) }
+pub fn Viewer.new(left: [Text], right: [Text], size: (Int, Int), mode: Mode = :lines) -> Viewer {
+  var viewer = Viewer { state: App.new(compare(left, right, mode)), session: ui.Session.new(size) }
   _ = viewer.frame()
   viewer
 }

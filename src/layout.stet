@@ -2,7 +2,7 @@
 // they can't drift apart as they scroll.
 import ./comparison { Comparison }
 import ./document { Side }
-import ./rows { Row }
+import ./units { Units }
 import ./wrapping { Piece, Width, are_unbroken, reading, wrap }
 
 // A part of the comparison's row number `row`. A side that has no piece is padding.
@@ -42,14 +42,14 @@ pub spec fn Layout.has_both_files(self, compared: Comparison) -> Bool {
     and right_pane(@screen_rows, compared) == whole(compared.right.document.lines)
 }
 
-// Matched lines begin on the same screen row.
+// Matched units begin on the same screen row.
 pub spec fn Layout.is_level(self, compared: Comparison) -> Bool {
   opaque
   @tops.size == compared.rows.size + 1 and every at, row in compared.rows {
     @screen_rows.get(@tops[at]) is some(first)
       and first.row == at
-      and begins(first.left, row.left)
-      and begins(first.right, row.right)
+      and begins(first.left, compared.left, row.left)
+      and begins(first.right, compared.right, row.right)
   }
 }
 
@@ -59,7 +59,7 @@ pub spec fn Layout.keeps_rows_apart(self, compared: Comparison) -> Bool {
   @tops.size == compared.rows.size + 1 and every at, each in @screen_rows {
     each.row < compared.rows.size
       and @tops[each.row] <= at < @tops[each.row + 1]
-      and is_part_of(each, compared.rows[each.row])
+      and is_part_of(each, compared)
   }
 }
 
@@ -79,42 +79,52 @@ pub fn Layout.new(compared: Comparison, width: Width) -> Layout {
   var screen_rows = List<ScreenRow>(), tops = List<Size>()
   for at, row in compared.rows {
     invariant left_pane(screen_rows, compared)
-      == chosen(compared.left.document.lines, compared.rows[..at].filter_map(done => done.left))
+      == chosen(compared.left, compared.rows[..at].filter_map(done => done.left))
     invariant right_pane(screen_rows, compared)
-      == chosen(compared.right.document.lines, compared.rows[..at].filter_map(done => done.right))
+      == chosen(compared.right, compared.rows[..at].filter_map(done => done.right))
     invariant are_continued(screen_rows, :left, compared.left.document.lines)
     invariant are_continued(screen_rows, :right, compared.right.document.lines)
     invariant tops.size == at
     invariant every done, top in tops {
       top < screen_rows.size
         and screen_rows[top].row == done
-        and begins(screen_rows[top].left, compared.rows[done].left)
-        and begins(screen_rows[top].right, compared.rows[done].right)
+        and begins(screen_rows[top].left, compared.left, compared.rows[done].left)
+        and begins(screen_rows[top].right, compared.right, compared.rows[done].right)
     }
 
     invariant every position, each in screen_rows {
       each.row < at
         and tops[each.row] <= position
         and (each.row + 1 == at or position < tops[each.row + 1])
-        and is_part_of(each, compared.rows[each.row])
+        and is_part_of(each, compared)
     }
 
-    left = wrap_side(compared.left.document.lines, row.left, width)
-    right = wrap_side(compared.right.document.lines, row.right, width)
+    left = wrap_side(compared.left, row.left, width)
+    right = wrap_side(compared.right, row.right, width)
     tops.push(screen_rows.size)
     screen_rows.append(side_by_side(at, left, right))
   }
 
   tops.push(screen_rows.size)
-  proof choosing_every_line(compared.left.document.lines, compared.left.document.lines.size)
-  proof choosing_every_line(compared.right.document.lines, compared.right.document.lines.size)
+  proof choosing_every_unit(compared.left, compared.left.size())
+  proof choosing_every_unit(compared.right, compared.right.size())
   Layout { width, screen_rows, tops }
 }
 
 // Takes a screen row of another layout, and returns the one that has the start of its text here.
 // The panes may wrap differently, so there's an answer for each that isn't padding.
 pub fn Layout.find_again(self, screen_row: ScreenRow) -> List<Size> {
-  Side.all.filter_map(side => @find_byte(screen_row.row, side, try screen_row.piece(side)?.start))
+  Side.all.filter_map(side => @find_piece(screen_row.row, side, try screen_row.piece(side)))
+}
+
+// Takes a piece of another layout, and returns the screen row of `row` that has its start here.
+fn Layout.find_piece(self, row: Size, side: Side, wanted: Piece) -> Size {
+  own = @screen_rows[@tops[row]..@tops[row + 1]]
+  found = own.find_last_where(each => {
+    each.piece(side) is some(piece) and (piece.line, piece.start) <= (wanted.line, wanted.start)
+  })
+
+  @tops[row] + (found else panic("the row doesn't have that line"))
 }
 
 // Returns the screen row that has this byte of a row's line, or its last if the line ends first.
@@ -130,13 +140,20 @@ pub fn Layout.find_byte(self, row: Size, side: Side, byte: Size) -> Size {
   @tops[row] + (found else panic("the row has no line on that side"))
 }
 
-fn wrap_side(lines: [Text], line: Size?, width: Width) -> List<Piece> {
-  claim begins(result.first(), line)
-  claim every piece in result { line == piece.line }
-  claim if line is some(at) { at < lines.size and are_unbroken(result, lines[at].size) }
-  claim reading(result, lines) == if line is some(at) { chosen(lines, [at]) } else { [] }
+fn wrap_side(file: Units, unit: Size?, width: Width) -> List<Piece> {
+  claim begins(result.first(), file, unit)
+  claim every piece in result { is_in_unit(piece, file, unit) }
+  claim reading(result, file.document.lines)
+    == if unit is some(at) { chosen(file, [at]) } else { [] }
 
-  if line is some(at) { wrap(lines, at, width) } else { [] }
+  at = unit else return []
+  first = file.first_line(at)
+  var pieces = wrap(file.document.lines, first, width)
+  for line in first + 1..file.first_line(at + 1) {
+    pieces.append(wrap(file.document.lines, line, width))
+  }
+
+  pieces
 }
 
 // The side with fewer pieces is padded below them.
@@ -172,13 +189,14 @@ spec fn right_pane(screen_rows: [ScreenRow], compared: Comparison) -> [u8] {
 // A file's text, with a line break before each line as in `reading`.
 spec fn whole(lines: [Text]) -> [u8] { lines.flat_map(line => ['\n'] + line.bytes) }
 
-// The same for just the lines that have these numbers.
-spec fn chosen(lines: [Text], numbers: [Int]) -> [u8] {
-  numbers.flat_map(at => if 0 <= at < lines.size { ['\n'] + lines[at].bytes } else { [] })
+// The same for just the units that have these numbers.
+spec fn chosen(file: Units, numbers: [Int]) -> [u8] {
+  numbers.flat_map(at => if 0 <= at < file.size() { whole(file.lines_of(at)) } else { [] })
 }
 
-spec fn begins(piece: Piece?, line: Size?) -> Bool {
-  if piece is some(first) { line == first.line and first.start == 0 } else { line is none }
+spec fn begins(piece: Piece?, file: Units, unit: Size?) -> Bool {
+  first = piece else return unit is none
+  unit is some(at) and at < file.size() and first.line == file.first_line(at) and first.start == 0
 }
 
 spec fn are_continued(screen_rows: [ScreenRow], side: Side, lines: [Text]) -> Bool {
@@ -193,16 +211,23 @@ spec fn are_continued(screen_rows: [ScreenRow], side: Side, lines: [Text]) -> Bo
   }
 }
 
-spec fn is_part_of(screen_row: ScreenRow, row: Row) -> Bool {
-  (screen_row.left is none or screen_row.left?.line == row.left)
-    and (screen_row.right is none or screen_row.right?.line == row.right)
+spec fn is_part_of(screen_row: ScreenRow, compared: Comparison) -> Bool {
+  compared.rows.get(screen_row.row) is some(row)
+    and (if screen_row.left is some(piece) { is_in_unit(piece, compared.left, row.left) })
+    and (if screen_row.right is some(piece) { is_in_unit(piece, compared.right, row.right) })
 }
 
-proof fn choosing_every_line(lines: [Text], count: Int) {
-  require 0 <= count <= lines.size
-  claim chosen(lines, range_list(0, count)) == whole(lines[..count])
+spec fn is_in_unit(piece: Piece, file: Units, unit: Size?) -> Bool {
+  unit is some(at)
+    and at < file.size()
+    and file.first_line(at) <= piece.line < file.first_line(at + 1)
+}
 
-  if count > 0 { choosing_every_line(lines, count - 1) }
+proof fn choosing_every_unit(file: Units, count: Int) {
+  require 0 <= count <= file.size()
+  claim chosen(file, range_list(0, count)) == whole(file.document.lines[..file.first_line(count)])
+
+  if count > 0 { choosing_every_unit(file, count - 1) }
 }
 
 pub spec fn ScreenRow.has_byte(self, side: Side, byte: Int) -> Bool {

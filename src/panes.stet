@@ -30,6 +30,10 @@ pub table color(kind: Kind, side: Side) -> Color {
   :edited or :unmatched | :right => :green
 }
 
+fn mark_style(kind: Kind, side: Side) -> Style {
+  if kind is :refilled { muted } else { Style { color: color(kind, side), bold: true } }
+}
+
 pub fn draw(edit frame: Frame, state: App, shape: Geometry) {
   for row in 0..heading_rows + shape.height { frame.put(shape.pane_width(), row, "│", muted) }
   for side in Side.all {
@@ -55,7 +59,7 @@ fn draw_pane(edit frame: Frame, state: App, shape: Geometry, side: Side) {
       number_style = if is_selected { selected } else { muted }
       frame.put(column, heading_rows + at, number.pad_start(shape.number_width), number_style)
       frame.append(if row.link is none { " " } else { "║" }, Style { color: move_color })
-      frame.append("{mark(row.kind, side)} ", Style { color: color(row.kind, side), bold: true })
+      frame.append("{mark(row.kind, side)} ", mark_style(row.kind, side))
       append_piece(edit frame, state.compared.value, side, piece, row)
     } else if row.link is some(link) and labeled_move != link.move {
       // The label is on the passage's first visible row, so it stays in view during a long move.
@@ -74,12 +78,9 @@ fn link_label(compared: Comparison, row: Size, link: Link, side: Side) -> Text {
   there = compared.moves.ends(side).passages[link.move]
   arrow = if compared.other_end(row) is some(other) and other < row { "↑" } else { "↓" }
   verb = if side is :right { "moved to" } else { "moved from" }
-  lines = if there.first == there.last {
-    "{there.first + 1}"
-  } else {
-    "{there.first + 1}-{there.last + 1}"
-  }
-
+  file = compared.units(side)
+  (first, last) = (file.first_line(there.first) + 1, file.first_line(there.last + 1))
+  lines = if first == last { "{first}" } else { "{first}-{last}" }
   " {arrow} {verb} {lines} "
 }
 

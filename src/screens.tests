@@ -3,6 +3,7 @@
 import unicode
 import ./document { Side }
 import ./helpers { Viewer }
+import ./units { Mode }
 
 // The second column of a wide character has no text.
 pub data Cell { text: Text, is_reversed: Bool }
@@ -72,8 +73,8 @@ pub data SeenLine { start: Size, end: Size, is_moved: Bool, mark: Text, plain: T
 pub data Page { rows: List<DrawnRow>, left: List<SeenLine>, right: List<SeenLine> }
 
 // The test fails unless each pane is exactly its file, with nothing else but padding.
-pub fn read_page(original: [Text], revised: [Text], columns: Int) -> Page {
-  var viewer = Viewer.new(original, revised, (columns, 3))
+pub fn read_page(original: [Text], revised: [Text], columns: Int, mode: Mode = :lines) -> Page {
+  var viewer = Viewer.new(original, revised, (columns, 3), mode)
   viewer.session.resize((columns, viewer.state.layout.screen_rows.size + 3))
   rows = drawn_rows(edit viewer)
   (left, right) = (read_pane(rows, :left, original), read_pane(rows, :right, revised))

@@ -7,7 +7,8 @@ const hints = ["? help", "n/p change", "Enter follow move", "q quit"]
 
 pub fn draw(edit frame: Frame, state: App) {
   row = frame.rows - 1
-  message = " {describe(state)}"
+  remark = if state.compared.mode() is :paragraphs { " (by paragraphs)" } else { "" }
+  message = " {describe(state)}{remark}"
   frame.put(0, row, message, Style {
     bold: true,
     color: if state.notice is none { :usual } else { :yellow },
@@ -28,6 +29,9 @@ fn describe(state: App) -> Text {
   change_count = state.compared.changes.size
   move_count = state.compared.moves.seeds.size
   if state.selected is some(change) { return "Change {change + 1} of {change_count}" }
-  if change_count == 0 { return "No lines differ" }
+  if change_count == 0 {
+    return if state.compared.mode() is :lines { "No lines differ" } else { "No words differ" }
+  }
+
   "{change_count.with_noun("change", "changes")}, {move_count.with_noun("move", "moves")}"
 }
