@@ -38,9 +38,7 @@ pub proof fn every_edit_has_altered_text(state: App, row: Size) {
 
   compared = state.compared.value
   if compared.rows[row].edited_pair() is some(pair) {
-    an_edit_has_a_highlight(
-      compared.highlights, pair, compared.left.document.lines, compared.right.document.lines,
-    )
+    an_edit_has_a_highlight(compared.highlights, pair, compared.left, compared.right)
     left_row = if compared.rows[row].left is none { compared.other_end(row) else row } else { row }
     right_row = if compared.rows[row].right is none {
       compared.other_end(row) else row

@@ -30,7 +30,7 @@ pub type Comparison {
   // Whatever differs between an edited unit and its partner is highlighted.
   claim every row in @rows {
     if row.kind is :edited {
-      row.edited_pair() is some(pair) and @highlights.explains(pair, @left.texts(), @right.texts())
+      row.edited_pair() is some(pair) and @highlights.explains(pair, @left, @right)
     }
   }
   // A row shows the one move that the record has for its unit, if there is one.
@@ -58,7 +58,7 @@ pub fn Comparison.new(take original: Document, take revised: Document, mode: Mod
   arranged = arrange(left, right, matched.in_place, Links.new(matched.moves, matched.moved))
   edited = arranged.filter_map(row => row.edited_pair())
   Comparison {
-    highlights: Highlights.new(left.texts(), right.texts(), edited),
+    highlights: Highlights.new(left, right, edited),
     changes: find_changes(arranged),
     moves: matched.moves,
     row_of_left_unit: rows_with_units(arranged, :left),
@@ -125,7 +125,8 @@ pub fn Comparison.linked_byte(self, row: Row, piece: Piece) -> Size {
   @highlights.counterpart(pair, side, piece.start)
 }
 
-// Returns true if any of the bytes `start..end` of the row's line on this side is highlighted.
+// Returns true if any of the bytes `start..end` is highlighted, in the content of the row's unit on
+// this side.
 pub fn Comparison.is_highlighted(self, row: Row, side: Side, start: Size, end: Size) -> Bool {
   row.edited_pair() is some(pair) and @highlights.is_altered(pair, side, start, end)
 }

@@ -1,69 +1,72 @@
-// Picks out the words that differ between matched lines.
-import diff
+// Picks out the words that differ between matched lines or paragraphs.
+import diff { Segment }
 import ./alignment { Pair }
 import ./document { Side }
+import ./respacing { with_respaced_words }
+import ./units { Mode, Units }
 
-// The bytes `start..end` of a line.
+// The bytes `start..end` of a unit's content.
 data Span { start: Size, end: Size } where start < end
 
-// The altered parts of a line, and of the line that it became.
+// The altered parts of a unit, and of the unit that it became.
 type Edit { left: List<Span>, right: List<Span> }
   claim are_in_order(@left) and are_in_order(@right)
 
 pub type Highlights { edits: Map<Pair, Edit> }
 
-pub fn Highlights.new(left_lines: [Text], right_lines: [Text], pairs: [Pair]) -> Highlights {
-  claim every pair in pairs { result.explains(pair, left_lines, right_lines) }
+pub fn Highlights.new(left: Units, right: Units, pairs: [Pair]) -> Highlights {
+  claim every pair in pairs { result.explains(pair, left, right) }
 
   var edits = Map<Pair, Edit>()
   for at, pair in pairs {
     invariant every done in pairs[..at] { edits.has(done) }
     invariant every done, found in edits {
-      done.left < left_lines.size
-        and done.right < right_lines.size
-        and found.explains(left_lines[done.left].bytes, right_lines[done.right].bytes)
+      done.left < left.size()
+        and done.right < right.size()
+        and found.explains(left.content(done.left), right.content(done.right))
     }
 
-    if not edits.has(pair) {
-      edits[pair] = Edit.new(left_lines[pair.left], right_lines[pair.right])
-    }
+    if edits.has(pair) { continue }
+    var segments = diff.words(left.texts()[pair.left], right.texts()[pair.right])
+    if left.mode is :paragraphs { segments = with_respaced_words(segments) }
+    edits[pair] = Edit.new(left.content(pair.left), right.content(pair.right), segments, left.mode)
   }
 
   Highlights { edits }
 }
 
-// `diff.words` isn't proved, so what it calls the same is compared here.
-fn Edit.new(before: Str, after: Str) -> Edit {
-  claim result.explains(before.bytes, after.bytes)
+// The word diff isn't proved, so what its segments call the same is compared here.
+fn Edit.new(before: [u8], after: [u8], segments: [Segment], mode: Mode) -> Edit {
+  claim result.explains(before, after)
 
   var left = List<Span>(), right = List<Span>(), left_at: Size = 0, right_at: Size = 0
-  for segment in diff.words(before, after) {
+  for segment in segments {
     invariant are_in_order(left) and every span in left { span.end <= left_at }
     invariant are_in_order(right) and every span in right { span.end <= right_at }
-    invariant unmarked(before.bytes, left, left_at) == unmarked(after.bytes, right, right_at)
+    invariant unmarked(before, left, left_at) == unmarked(after, right, right_at)
 
-    size = segment.text.size
+    size = mode.content_size(segment.text.bytes)
     if size == 0 { continue }
     match segment.kind {
       :removed => {
         span = Span { start: left_at, end: left_at + size }
-        proof marking_adds_nothing(before.bytes, left, span, span.end)
+        proof marking_adds_nothing(before, left, span, span.end)
         left.push(span)
         left_at += size
       }
       :added => {
         span = Span { start: right_at, end: right_at + size }
-        proof marking_adds_nothing(after.bytes, right, span, span.end)
+        proof marking_adds_nothing(after, right, span, span.end)
         right.push(span)
         right_at += size
       }
       :same | :collapsed => {
-        if before.bytes[left_at..left_at + size] != after.bytes[right_at..right_at + size] {
+        if before[left_at..left_at + size] != after[right_at..right_at + size] {
           panic("altered text wasn't picked out")
         }
 
-        proof passing_unmarked_text(before.bytes, left, left_at, left_at + size)
-        proof passing_unmarked_text(after.bytes, right, right_at, right_at + size)
+        proof passing_unmarked_text(before, left, left_at, left_at + size)
+        proof passing_unmarked_text(after, right, right_at, right_at + size)
         left_at += size
         right_at += size
       }
@@ -81,7 +84,7 @@ fn Edit.spans(self, side: Side) -> [Span] {
   }
 }
 
-// Returns true if any of the bytes `start..end` was altered, in the pair's line on this side.
+// Returns true if any of the bytes `start..end` was altered, in the pair's unit on this side.
 pub fn Highlights.is_altered(self, pair: Pair, side: Side, start: Size, end: Size) -> Bool {
   claim if start < end {
     result == any at in start..end { @marks(pair, side, at) }
@@ -93,7 +96,7 @@ pub fn Highlights.is_altered(self, pair: Pair, side: Side, start: Size, end: Siz
   next.start < end
 }
 
-// Takes a byte of the pair's line on this side, and returns the same byte in the other line. For an
+// Takes a byte of the pair's unit on this side, and returns the same byte in the other unit. For an
 // altered one, it returns the start of what replaced it, or else where it would be.
 pub fn Highlights.counterpart(self, pair: Pair, side: Side, at: Size) -> Size {
   claim @corresponds(pair, side, at, result)
@@ -162,17 +165,17 @@ spec fn kept_before(spans: [Span], end: Int) -> Int {
   kept_before(spans, end - 1) + if covers(spans, end - 1) { 0 } else { 1 }
 }
 
-// This byte of the pair's line is highlighted.
+// This byte of the pair's unit is highlighted.
 pub spec fn Highlights.marks(self, pair: Pair, side: Side, at: Int) -> Bool {
   @edits.get(pair) is some(found) and covers(found.spans(side), at)
 }
 
-// With their highlighted bytes taken out, the two lines are the same.
-pub spec fn Highlights.explains(self, pair: Pair, left_lines: [Text], right_lines: [Text]) -> Bool {
-  pair.left < left_lines.size
-    and pair.right < right_lines.size
+// With their highlighted bytes taken out, the two units have the same content.
+pub spec fn Highlights.explains(self, pair: Pair, left: Units, right: Units) -> Bool {
+  pair.left < left.size()
+    and pair.right < right.size()
     and @edits.get(pair) is some(found)
-    and found.explains(left_lines[pair.left].bytes, right_lines[pair.right].bytes)
+    and found.explains(left.content(pair.left), right.content(pair.right))
 }
 
 spec fn Edit.explains(self, before: [u8], after: [u8]) -> Bool {
@@ -196,18 +199,13 @@ spec fn are_in_order(spans: [Span]) -> Bool {
   }
 }
 
-pub proof fn an_edit_has_a_highlight(
-  found: Highlights,
-  pair: Pair,
-  left_lines: [Text],
-  right_lines: [Text],
-) {
-  require found.explains(pair, left_lines, right_lines)
-  require left_lines[pair.left] != right_lines[pair.right]
-  claim (any at in 0..left_lines[pair.left].size { found.marks(pair, :left, at) })
-    or (any at in 0..right_lines[pair.right].size { found.marks(pair, :right, at) })
+pub proof fn an_edit_has_a_highlight(found: Highlights, pair: Pair, left: Units, right: Units) {
+  require found.explains(pair, left, right)
+  require left.content(pair.left) != right.content(pair.right)
+  claim (any at in 0..left.content(pair.left).size { found.marks(pair, :left, at) })
+    or (any at in 0..right.content(pair.right).size { found.marks(pair, :right, at) })
 
-  (before, after) = (left_lines[pair.left].bytes, right_lines[pair.right].bytes)
+  (before, after) = (left.content(pair.left), right.content(pair.right))
   spans = found.edits[pair]
   if (every at in 0..before.size { not found.marks(pair, :left, at) })
       and (every at in 0..after.size { not found.marks(pair, :right, at) }) {

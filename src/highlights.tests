@@ -1,11 +1,14 @@
-// Returns both lines, with each altered byte replaced by `mask`.
-fn masked(left: Str, right: Str, mask: Str) -> List<Text> {
-  lines: List<Text> = [left, right]
+import ./document { Document }
+
+// Returns the content of both lines, with each altered byte replaced by `mask`.
+fn masked(left: Str, right: Str, mask: Str, mode: Mode = :lines) -> List<Text> {
+  files =
+    [left, right].map(line => Units.new(Document { name: "a", lines: [line], remarks: [] }, mode))
   pair = Pair { left: 0, right: 0 }
-  found = Highlights.new(lines[..1], lines[1..], [pair])
+  found = Highlights.new(files[0], files[1], [pair])
   Side.all.map(side => {
     var bytes = List<u8>()
-    for at, byte in lines[Int(side)].bytes {
+    for at, byte in files[Int(side)].content(0) {
       if found.is_altered(pair, side, at, at + 1) { bytes.extend(mask) } else { bytes.push(byte) }
     }
 
@@ -32,4 +35,35 @@ test "an edit to one word highlights that word, and no other" (words: List<Word>
     (texts[..at].map(word => "{word} ").join(""), texts[at..].map(word => " {word}").join(""))
   expect masked("{before}may{after}", "{before}must{after}", "#")
     == ["{before}###{after}", "{before}####{after}"]
+}
+
+test "by paragraphs, words that were joined or split are picked out, and no others" {
+  (left, right, expected) = each(
+    ("is non- exclusive here", "is  non-exclusive here", ["is#############here"; 2]),
+    ("an e-mail too", "an e mail too", ["an######too", "an#####too"]),
+    ("x a - b y", "x a-b y", ["x###y"; 2]),
+    ("春眠 不觉", "春眠不觉", ["春######觉"; 2]),
+    ("you may go", "you, if so, may go", ["youmaygo", "you######maygo"]),
+  )
+  expect masked(left, right, "#", :paragraphs) == expected.map(text => copy text)
+}
+
+type Scrap = Size where it < 10
+
+fn paragraph_of(scraps: [Scrap]) -> Text {
+  texts = [" ", " \t", "-", "a", "rent", "春", "\u{301}", "\u{a0}", "\u{200d}", "\u{6dd}"]
+  "<{scraps.map(scrap => texts[scrap]).join("")}>"
+}
+
+test "by paragraphs, something other than filling is picked out, just if more than that differs" (
+  start: List<Scrap>,
+  removed: List<Scrap>,
+  added: List<Scrap>,
+  end: List<Scrap>,
+) {
+  (left, right) = (paragraph_of(start + removed + end), paragraph_of(start + added + end))
+  rest = masked(left, right, "", :paragraphs)
+  expect rest[0] == rest[1]
+  is_marked = masked(left, right, "#", :paragraphs).any(text => text.has('#'))
+  expect is_marked == (left.words().list() != right.words().list())
 }

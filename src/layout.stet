@@ -21,7 +21,8 @@ pub fn ScreenRow.has_altered_text(self, compared: Comparison) -> Bool {
   match row.kind {
     :same | :refilled => false
     :edited => Side.all.any(side => {
-      @piece(side) is some(piece) and compared.is_highlighted(row, side, piece.start, piece.end)
+      @piece(side) is some(piece)
+        and compared.is_highlighted(row, side, piece.content_start, piece.content_end)
     })
     :unmatched => true
   }
@@ -148,9 +149,10 @@ fn wrap_side(file: Units, unit: Size?, width: Width) -> List<Piece> {
 
   at = unit else return []
   first = file.first_line(at)
-  var pieces = wrap(file.document.lines, first, width)
+  var pieces = wrap(file.document.lines, first, width, file.mode, 0)
   for line in first + 1..file.first_line(at + 1) {
-    pieces.append(wrap(file.document.lines, line, width))
+    offset = pieces[pieces.size - 1].content_end
+    pieces.append(wrap(file.document.lines, line, width, file.mode, offset))
   }
 
   pieces

@@ -95,13 +95,23 @@ fn heading(file: Document, width: Size) -> Text {
 
 fn append_piece(edit frame: Frame, compared: Comparison, side: Side, piece: Piece, row: Row) {
   line = compared.document(side).lines[piece.line]
-  var at = piece.start, column: Size = 0
+  var at = piece.start, place = piece.content_start, column: Size = 0
   while at < piece.end {
     glyph = first_glyph(line[at..], column)
-    is_altered = compared.is_highlighted(row, side, at, at + glyph.size)
+    size = compared.mode().content_size(line.bytes[at..at + glyph.size])
+    is_altered = if size > 0 {
+      compared.is_highlighted(row, side, place, place + size)
+    } else {
+      // Filling only joins up two highlighted words on the same row.
+      piece.content_start < place < piece.content_end
+        and compared.is_highlighted(row, side, place - 1, place)
+        and compared.is_highlighted(row, side, place, place + 1)
+    }
+
     style = Style { ..text_style(row, side, is_altered), underline: glyph.form is :code }
     frame.append(glyph.shown(line[at..]), style)
     at += glyph.size
+    place += size
     column += glyph.width
   }
 }

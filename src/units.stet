@@ -42,6 +42,20 @@ pub fn Units.lines_of(self, unit: Size) -> [Text] {
 
 pub fn Units.size(self) -> Size { @texts().size }
 
+// A unit's content is all of a line's bytes, or all of a paragraph's but its filling. Highlights
+// and links are given as places in it, so they don't depend on where the lines are broken.
+pub fn Units.content(self, unit: Size) -> List<u8> {
+  @lines_of(unit).flat_map(line => @mode.content(line.bytes))
+}
+
+fn Mode.content(self, bytes: [u8]) -> List<u8> {
+  if self is :lines { bytes } else { bytes.filter(byte => not is_filling(byte)) }
+}
+
+pub fn Mode.content_size(self, bytes: [u8]) -> Size {
+  if self is :lines { bytes.size } else { bytes.count(byte => not is_filling(byte)) }
+}
+
 fn is_blank(line: Str) -> Bool { unicode.trim(line).is_empty() }
 
 fn paragraph_starts(lines: [Text]) -> List<Size> {

@@ -421,3 +421,42 @@ test "a paragraph of very common lines establishes no move" {
   expect viewer.press("")[1].starts_with("  2 - Date: ____")
   expect viewer.press("G")[21].ends_with("214 + Date: ____")
 }
+
+test "in an edited paragraph, every line is marked and only the altered words are highlighted" {
+  revised = narrow_clause.map(line => line.replace("seven", "ten"))
+  var viewer = by_paragraphs(wide_clause + closing, revised + closing)
+  expect viewer.status_after("") == "1 change, 0 moves (by paragraphs)"
+  expect viewer.press("").map(row => row.count("~"))[..6] == [2, 2, 2, 1, 0, 0]
+  expect viewer.highlighted_words() == ["seven", "ten"]
+  expect viewer.status_after("n") == "Change 1 of 1 (by paragraphs)"
+}
+
+test "a line break inside a word is shown by highlighting the word" {
+  var viewer = by_paragraphs(["The right is non-", "exclusive."], ["The right is non-exclusive."])
+  expect viewer.status_after("") == "1 change, 0 moves (by paragraphs)"
+  expect viewer.highlighted_words() == ["non-", "non-exclusive.", "exclusive."]
+}
+
+test "a highlight goes on across a line break, and leaves out the filling at a line's ends" {
+  var viewer = by_paragraphs(
+    ["The rent is due on Monday."],
+    ["The rent is never  ever ", "\t once more", "  due on Monday."],
+  )
+  expect viewer.highlighted_words() == ["never  ever", "once more"]
+}
+
+test "a paragraph that moved, gained words and was refilled is one move" {
+  revised: List<Text> = [
+    "From the first of May the tenant",
+    "shall keep the flat clean and shall",
+    "report any damage within seven days",
+    "of finding it.",
+  ]
+  var viewer = by_paragraphs(wide_clause + [""] + spaced_body(), spaced_body() + [""] + revised)
+  expect viewer.status_after("") == "4 changes, 1 move (by paragraphs)"
+  expect viewer.press("")[0].ends_with("↓ moved to 201-204")
+  expect viewer.press("")[3].starts_with("  4 - ") and viewer.highlighted_words() == ["The"]
+  expect viewer.press("G")[18].starts_with(" ↑ moved from 1-3 ")
+  expect viewer.press("")[17].ends_with("200 +")
+  expect viewer.highlighted_words() == ["From the first of May the"]
+}

@@ -1,14 +1,16 @@
 // Cuts a line into pieces that each fit one row of a pane.
 import ./glyphs { first_glyph, max_glyph_width }
+import ./units { Mode }
 
 // The columns that a pane has for text. Any glyph fits in them.
 pub type Width = Size where it >= max_glyph_width
 
-// The bytes `start..end` of a line.
-pub data Piece { line: Size, start: Size, end: Size }
+// The bytes `start..end` of a line, which hold `content_start..content_end` of its unit's content.
+pub data Piece { line: Size, start: Size, end: Size, content_start: Size, content_end: Size }
 
-// Nothing is dropped at a cut, not even a space. An empty line has one piece.
-pub fn wrap(lines: [Text], line: Size, width: Width) -> List<Piece> {
+// Nothing is dropped at a cut, not even a space. An empty line has one piece. The line begins at
+// `offset` in its unit's content.
+pub fn wrap(lines: [Text], line: Size, width: Width, mode: Mode, offset: Size) -> List<Piece> {
   require line < lines.size
   claim result.size > 0 and result[0].start == 0
   claim every piece in result { piece.line == line }
@@ -17,15 +19,17 @@ pub fn wrap(lines: [Text], line: Size, width: Width) -> List<Piece> {
 
   text = lines[line]
   var end = row_end(text, 0, width)
-  var pieces: List<Piece> = [Piece { line, start: 0, end }]
+  var content_end: Size = offset + mode.content_size(text.bytes[..end])
+  var pieces: List<Piece> = [Piece { line, start: 0, end, content_start: offset, content_end }]
   while end < text.size {
     invariant end <= text.size and (end > 0 or text.size == 0)
     invariant are_unbroken(pieces, end)
     invariant reading(pieces, lines) == ['\n'] + text.bytes[..end]
 
-    start = end
+    (start, content_start) = (end, content_end)
     end = row_end(text, start, width)
-    pieces.push(Piece { line, start, end })
+    content_end += mode.content_size(text.bytes[start..end])
+    pieces.push(Piece { line, start, end, content_start, content_end })
   }
 
   pieces
