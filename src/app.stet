@@ -385,7 +385,7 @@ spec fn App.shows_other_end_of(self, from: ScreenRow, offset: Int) -> Bool {
   }
 }
 
-// Screen row `at` is the part of row `there` that `from` leads to. A line with no partner leads to
+// Screen row `at` is the part of row `there` that `from` leads to. A unit with no partner leads to
 // the start.
 spec fn App.has_same_words(self, from: ScreenRow, there: Size, at: Int) -> Bool {
   row = @compared.rows[from.row]
@@ -394,10 +394,14 @@ spec fn App.has_same_words(self, from: ScreenRow, there: Size, at: Int) -> Bool 
   @layout.tops[there] <= at < @layout.tops[there + 1]
     and from.piece(side) is some(source)
     and @layout.screen_rows[at].piece(side.other()) is some(piece)
-    and piece.holds(@compared.linked_byte(row, source), @compared.document(side.other()).lines)
+    and @compared.rows[there].unit(side.other()) is some(unit)
+    and piece.holds(
+      @compared.linked_byte(row, source),
+      @compared.units(side.other()).content(unit).size,
+    )
 }
 
-// Of its line's rows on the screen, this is the first with altered text, or else the first.
+// Of its unit's rows on the screen, this is the first with altered text, or else the first.
 spec fn App.is_starting_point(self, at: Int) -> Bool {
   chosen = @layout.screen_rows[at]
   every other in @top..@bottom() {

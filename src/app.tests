@@ -1,7 +1,8 @@
 import ./changes { Change }
 import ./document { Side }
-import ./helpers { Revision, Viewer, click_at, compare, drafts_from, numbered }
+import ./helpers { Revision, Viewer, click_at, compare, drafts_from, filled, numbered }
 import ./screens { PaneRow, drawn_rows, read_page }
+import ./units { Mode }
 
 type SmallWidth = Width where it <= 40
 type SmallHeight = Height where it <= 12
@@ -353,8 +354,18 @@ fn PaneRow.words(self) -> List<Text> {
   @cells.map(cell => cell.text[..]).join("").words().map(word => copy word)
 }
 
+type WordsToALine = Int where 1 <= it <= 15
+
+// By paragraphs, this breaks the text into indented lines.
+fn written_out(text: Str, mode: Mode, words_to_a_line: WordsToALine) -> List<Text> {
+  if mode is :lines { return [text] }
+  filled(text.split(' ').map(word => copy word), words_to_a_line).map(line => " {line}")
+}
+
 test "from any row of a moved paragraph, its link brings the same words to the same height" (
   rewrites: Rewrites,
+  mode: Mode,
+  fillings: (WordsToALine, WordsToALine),
   side: Side,
   scrolled: u8,
   clicked: u8?,
@@ -363,9 +374,13 @@ test "from any row of a moved paragraph, its link brings the same words to the s
 ) {
   (versions, leads) = rewritten(rewrites)
   body = numbered("unmovable_clause_", 30)
-  var viewer = Viewer.new([versions[0]] + body, body + [versions[1]], (2 * width + 15, height + 2))
+  gap: List<Text> = if mode is :lines { [] } else { [""] }
+  original = written_out(versions[0], mode, fillings.0) + gap + body
+  revised = body + gap + written_out(versions[1], mode, fillings.1)
+  digits = "{max(original.size, revised.size)}".size
+  var viewer = Viewer.new(original, revised, (2 * (width + digits) + 11, height + 2), mode)
   tops = copy viewer.state.layout.tops
-  row = if side is :left { 0 } else { body.size + 1 }
+  row = if side is :left { 0 } else { viewer.state.compared.rows.size - 1 }
   viewer.state.scroll_to(
     tops[row] - height + 1 + scrolled % (tops[row + 1] - tops[row] + height - 1)
   )

@@ -98,31 +98,31 @@ pub fn Comparison.other_end(self, row: Size) -> Size? {
   }
 }
 
-// Takes a piece of a moved row's line, and returns the byte of its partner that it leads to. That's
-// the counterpart of its first highlighted byte, or of its start if it has no highlight.
+// Takes a piece of a moved row, and returns the byte of its partner's content that it leads to.
+// That's the counterpart of its first highlighted byte, or of its start if it has no highlight.
 pub fn Comparison.linked_byte(self, row: Row, piece: Piece) -> Size {
   claim if row.edited_pair() is some(pair) {
     side = row.moved_side()
-    (every at in piece.start..piece.end { not @highlights.marks(pair, side, at) })
-        and @highlights.corresponds(pair, side, piece.start, result)
-      or any first in piece.start..piece.end {
+    (every at in piece.content_start..piece.content_end { not @highlights.marks(pair, side, at) })
+        and @highlights.corresponds(pair, side, piece.content_start, result)
+      or any first in piece.content_start..piece.content_end {
         @highlights.marks(pair, side, first)
-          and (every at in piece.start..first { not @highlights.marks(pair, side, at) })
+          and (every at in piece.content_start..first { not @highlights.marks(pair, side, at) })
           and @highlights.corresponds(pair, side, first, result)
       }
   } else {
-    result == piece.start
+    result == piece.content_start
   }
 
-  pair = row.edited_pair() else return piece.start
+  pair = row.edited_pair() else return piece.content_start
   side = row.moved_side()
-  for at in piece.start..piece.end {
+  for at in piece.content_start..piece.content_end {
     if @highlights.is_altered(pair, side, at, at + 1) {
       return @highlights.counterpart(pair, side, at)
     }
   }
 
-  @highlights.counterpart(pair, side, piece.start)
+  @highlights.counterpart(pair, side, piece.content_start)
 }
 
 // Returns true if any of the bytes `start..end` is highlighted, in the content of the row's unit on

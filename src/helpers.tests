@@ -44,6 +44,10 @@ pub const narrow_clause: List<Text> = [
 
 pub const closing: List<Text> = ["", "Signed by both parties."]
 
+pub fn filled(words: [Text], words_to_a_line: Int) -> List<Text> {
+  words.chunks(words_to_a_line).map(line => line.join(" "))
+}
+
 // Returns a line of `size` words, and a version that keeps only the first `kept` of them. The two
 // share `2 * kept` of their `2 * size + 1` words and pairs of words.
 pub fn reworded(size: Size, kept: Size) -> (Text, Text) {

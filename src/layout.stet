@@ -128,16 +128,17 @@ fn Layout.find_piece(self, row: Size, side: Side, wanted: Piece) -> Size {
   @tops[row] + (found else panic("the row doesn't have that line"))
 }
 
-// Returns the screen row that has this byte of a row's line, or its last if the line ends first.
+// Returns the screen row that has this byte of a unit's content, or its last if that ends first.
 pub fn Layout.find_byte(self, row: Size, side: Side, byte: Size) -> Size {
   claim @tops[row] <= result < @tops[row + 1]
-  claim @screen_rows[result].piece(side) is some(piece) and piece.start <= byte
+  claim @screen_rows[result].piece(side) is some(piece) and piece.content_start <= byte
   claim every below in result + 1..@tops[row + 1] {
-    if @screen_rows[below].piece(side) is some(piece) { byte < piece.start }
+    if @screen_rows[below].piece(side) is some(piece) { byte < piece.content_start }
   }
 
   own = @screen_rows[@tops[row]..@tops[row + 1]]
-  found = own.find_last_where(each => each.piece(side) is some(piece) and piece.start <= byte)
+  found =
+    own.find_last_where(each => each.piece(side) is some(piece) and piece.content_start <= byte)
   @tops[row] + (found else panic("the row has no line on that side"))
 }
 
@@ -279,5 +280,6 @@ pub proof fn the_last_piece_begun_holds(
   }
 
   claim laid_out.screen_rows[at].piece(side) is some(piece)
-    and piece.holds(byte, compared.document(side).lines)
+    and compared.rows[row].unit(side) is some(unit)
+    and piece.holds(byte, compared.units(side).content(unit).size)
 }

@@ -1,5 +1,5 @@
 import ./helpers {
-  Revision, Viewer, click_at, drafts_from, lease_body, numbered, closing, narrow_clause,
+  Revision, Viewer, click_at, drafts_from, filled, lease_body, numbered, closing, narrow_clause,
   spaced_body, wide_clause,
 }
 
@@ -459,4 +459,25 @@ test "a paragraph that moved, gained words and was refilled is one move" {
   expect viewer.press("G")[18].starts_with(" ↑ moved from 1-3 ")
   expect viewer.press("")[17].ends_with("200 +")
   expect viewer.highlighted_words() == ["From the first of May the"]
+}
+
+test "a link leads to the same words of a refilled paragraph, on whichever line they now are" {
+  words = numbered("w", 300)
+  revised = filled(words, 7).map(line => line.replace("w280", "CHANGED"))
+  var viewer = by_paragraphs(
+    filled(words, 10) + [""] + spaced_body(),
+    spaced_body() + [""] + revised,
+    (80, 24),
+  )
+  expect viewer.status_after("") == "4 changes, 1 move (by paragraphs)"
+  expect viewer.press("")[0].ends_with("moved to 201-243")
+  row = viewer.press("n").find_where(text => text.contains("w280")) else panic("n didn't show it")
+  here = viewer.frame().text()
+  expect viewer.highlighted_words() == ["w280"]
+  for keys in ["\r", click_at(10, row + 1)[..]] {
+    expect viewer.press(keys)[0].contains("moved from 1-30")
+    expect viewer.highlighted_words() == ["CHANGED"]
+    _ = viewer.press("\r")
+    expect viewer.frame().text() == here
+  }
 }

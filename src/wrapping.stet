@@ -55,9 +55,9 @@ fn row_end(text: Str, start: Size, width: Width) -> Size {
   end
 }
 
-// The piece has this byte of its line, or else it's the last piece and the line ends first.
-pub spec fn Piece.holds(self, byte: Int, lines: [Text]) -> Bool {
-  @start <= byte and (byte < @end or @line >= lines.size or @end >= lines[@line].size)
+// The piece has this byte of its unit's content, or else the content ends first, with this piece.
+pub spec fn Piece.holds(self, byte: Int, content_size: Int) -> Bool {
+  @content_start <= byte and (byte < @content_end or @content_end >= content_size)
 }
 
 // Each piece starts where the one before it ended, and the last one ends at `end`.
