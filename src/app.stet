@@ -77,6 +77,41 @@ pub fn App.resize(edit self, width: Width, height: Height) {
   if @selected is none and was_selected is some(change) { @jump_to(change) }
 }
 
+// Compares by paragraphs in place of lines, or the other way round.
+pub fn App.switch_mode(edit self) {
+  claim @compared.mode() != (old self).compared.mode()
+  claim @compared.left.document == (old self).compared.left.document
+  claim @compared.right.document == (old self).compared.right.document
+  claim @selected is none and @way_back is none
+
+  // The same words stay on the top row, as far as the text's end allows.
+  claim if (old self).layout.screen_rows.get(old @top) is some(first) {
+    any at in @top..@bottom() {
+      first.begins_like(@layout.screen_rows[at])
+        and (at == @top or @bottom() == @layout.screen_rows.size)
+    }
+  }
+
+  switched =
+    Comparison.new(@compared.left.document, @compared.right.document, @compared.mode().other())
+  wrapped = Layout.new(switched, @layout.width)
+  var top: Size = 0
+  if @layout.screen_rows.get(@top) is some(first) {
+    top = wrapped.screen_rows.find_where(each => first.begins_like(each))
+      else panic("a line wraps the same either way")
+  }
+
+  cells = summarize(switched.rows, wrapped.screen_rows, @height)
+  self = App {
+    compared: Frozen.of(switched),
+    layout: Frozen.of(wrapped),
+    overview: cells,
+    height: @height,
+  }
+
+  @scroll_to(top)
+}
+
 // The screen row after the last one that's shown.
 pub fn App.bottom(self) -> Size { min(@top + @height, @layout.screen_rows.size) }
 

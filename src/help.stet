@@ -7,11 +7,13 @@ const explanation = """
   ↓ ↑ or j k      scroll by a row
   Space, b        scroll by a page (or PgDn, PgUp)
   g, G            start and end (or Home, End)
+  w               compare by paragraphs, or by lines
   click           follow a move, or go to a place on the strip
   q               quit
 
   - removed   + added   ~ edited   ║ moved
   The strip on the right has those marks for the whole text.
+  ≈ only refilled: the same words, with other spaces or breaks
   """
 
 // Returns false once the user has closed it.

@@ -15,6 +15,13 @@ pub fn ScreenRow.piece(self, side: Side) -> Piece? {
   }
 }
 
+// Both rows begin at the same place of the left file, or of the right if this one has no left line.
+pub fn ScreenRow.begins_like(self, other: ScreenRow) -> Bool {
+  side: Side = if @left is none { :right } else { :left }
+  (some(own), some(theirs)) = (@piece(side), other.piece(side)) else return false
+  own.line == theirs.line and own.start == theirs.start
+}
+
 // Altered text is a highlighted word in either pane, or any part of a removed or added line.
 pub fn ScreenRow.has_altered_text(self, compared: Comparison) -> Bool {
   row = compared.rows[@row]

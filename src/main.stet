@@ -1,4 +1,4 @@
-// sidebyside OLD NEW
+// sidebyside [--paragraphs] OLD NEW
 //
 // Shows two versions of a text side by side, until the user quits.
 import cli
@@ -15,6 +15,7 @@ import ./view
 data Options {
   original: cli.File,  // the version on the left
   revised: cli.File,   // the version on the right
+  paragraphs: Bool,    // start by comparing paragraphs, however they're filled (w switches)
 }
 
 Options is cli.Cli { original as "OLD", revised as "NEW" }
@@ -43,7 +44,8 @@ fn main() -> u8 {
     return io.report(2, "sidebyside: {e}")
   }
 
-  var app = App.new(Comparison.new(left, right, :lines))
+  var app =
+    App.new(Comparison.new(left, right, if options.paragraphs { :paragraphs } else { :lines }))
   ending = run_on_screen(edit app) catch e {
     return io.report(1, "sidebyside: can't use the terminal: {e}")
   }

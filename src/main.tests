@@ -42,3 +42,19 @@ test "it says so if there's no terminal" with scenarios {
     expect outcome.exit_code == 1 and outcome.stderr.contains("can't use the terminal")
   })
 }
+
+test "it starts by paragraphs only if it's asked to, and w switches" with scenarios {
+  scenarios.run(main, autostart: false, () => {
+    write_file("old.txt", "The first\ndraft.\n")
+    write_file("new.txt", "The first draft.\n")
+    statuses = ["1 change, 0 moves  ", "No words differ (by paragraphs)"]
+    for at, option in ["", "--paragraphs "] {
+      viewer = start_command("{option}old.txt new.txt", has_terminal: true)
+      expect becomes_true(1s, () => screen(viewer).contains(statuses[at]))
+      viewer.type_text("w")
+      expect becomes_true(1s, () => screen(viewer).contains(statuses[1 - at]))
+      viewer.type_text("q")
+      expect viewer.wait_for_exit(1s) == 0
+    }
+  })
+}

@@ -1,9 +1,12 @@
 // Draws the line below the panes.
 import extra/tui { Frame, Style, display_width }
 import ./app { App }
+import ./units { Mode }
 
 // From the most useful to the least, since a narrow screen drops the last ones.
-const hints = ["? help", "n/p change", "Enter follow move", "q quit"]
+fn hints(mode: Mode) -> List<Text> {
+  ["? help", "n/p change", "w {mode.other().name}", "Enter follow move", "q quit"]
+}
 
 pub fn draw(edit frame: Frame, state: App) {
   row = frame.rows - 1
@@ -15,7 +18,7 @@ pub fn draw(edit frame: Frame, state: App) {
   })
 
   var shown = ""
-  for hint in hints {
+  for hint in hints(state.compared.mode()) {
     longer = "{shown}  {hint} "
     if display_width(message) + longer.size > frame.columns { break }
     shown = longer

@@ -4,6 +4,10 @@ import ./document { Document }
 
 pub type Mode = lines | paragraphs
 
+pub fn Mode.other(self) -> Mode {
+  if self is :lines { :paragraphs } else { :lines }
+}
+
 // By paragraphs, each blank line is a unit too. By lines, this holds nothing but the document.
 pub type Units {
   pub readonly document: Document,

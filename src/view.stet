@@ -41,6 +41,7 @@ fn handle(edit state: App, shape: Geometry, event: Event) -> Bool {
     :key(:page_up | :char('b'), :plain) => state.scroll_by(-state.height)
     :key(:home | :char('g'), :plain) => state.go_to_start()
     :key(:end | :char('G'), :plain) => state.go_to_end()
+    :key(:char('w'), :plain) => state.switch_mode()
     :key(:char('?'), :plain) => state.is_help_open = true
     :mouse(mouse) if mouse.act is :scroll_down => state.scroll_by(rows_per_wheel_step)
     :mouse(mouse) if mouse.act is :scroll_up => state.scroll_by(-rows_per_wheel_step)

@@ -481,3 +481,48 @@ test "a link leads to the same words of a refilled paragraph, on whichever line 
     expect viewer.frame().text() == here
   }
 }
+
+test "w switches either way, and keeps the top row's line there" {
+  broken = spaced_body()
+    .flat_map(line => line.replace("lease ", "lease\n").split('\n').map(part => copy part))
+  var viewer = Viewer.new(broken, spaced_body(), (80, 24))
+  while not viewer.press("j")[0].starts_with("152 ") {}
+  expect viewer.status_after("") == "100 changes, 0 moves"
+  for status in ["No words differ (by paragraphs)", "100 changes, 0 moves"] {
+    expect viewer.status_after("w") == status
+    expect viewer.press("")[0].starts_with("152 ")
+  }
+}
+
+test "if the left pane has padding on the top row, w keeps the right pane's line there" {
+  words = numbered("w", 40)
+  var viewer = by_paragraphs(filled(words, 4), filled(words, 1), (80, 8))
+  expect viewer.press("  ")[0].trim() == "│13 ≈ w13"
+  expect viewer.press("w")[0].contains("│13 ")
+}
+
+test "w clears the selection, and the place that Enter would go back to" {
+  var viewer = viewer_with_a_move()
+  expect viewer.status_after("n\r") == "Change 2 of 2"
+  expect viewer.status_after("ww") == "2 changes, 1 move"
+  expect viewer.status_after("\r") == "Change 1 of 2"
+  expect viewer.status_after("w\r") == "No move is on the screen (by paragraphs)"
+}
+
+test "w works on empty files" {
+  var viewer = Viewer.new([], [], (80, 24))
+  expect viewer.status_after("w") == "No words differ (by paragraphs)"
+}
+
+test "the hints and the help give w, and the help explains the new mark" {
+  var viewer = viewer_with_four_edits()
+  expect viewer.frame().text().contains("w paragraphs")
+  _ = viewer.press("w")
+  expect viewer.frame().text().contains("w lines")
+  viewer.session.resize((80, 24))
+  _ = viewer.press("?")
+  expect viewer.frame().text().contains("w               compare by paragraphs, or by lines")
+  expect viewer.frame()
+    .text()
+    .contains("≈ only refilled: the same words, with other spaces or breaks")
+}
