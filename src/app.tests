@@ -1,6 +1,8 @@
 import ./changes { Change }
 import ./document { Side }
-import ./helpers { Revision, Viewer, click_at, compare, drafts_from, filled, numbered }
+import ./helpers {
+  Revision, Viewer, as_paragraphs, click_at, compare, drafts_from, filled, numbered,
+}
 import ./screens { PaneRow, drawn_rows, read_page }
 import ./units { Mode }
 
@@ -43,16 +45,26 @@ fn paragraphs(lines: [Text], repeats: Repeats) -> List<Text> {
   lines.map(line => List.filled(repeats, copy line).join(" "))
 }
 
+// By paragraphs, each line becomes a paragraph, which the two files fill in different ways.
+fn files_for(mode: Mode, original: [Text], revised: [Text], seed: u64) -> (List<Text>, List<Text>) {
+  if mode is :lines { return (original, revised) }
+  (as_paragraphs(original, seed), as_paragraphs(revised, ~seed))
+}
+
 // Returns the state in panes of this size, and the screen rows that have altered text. Those are
 // read off a window that's tall enough for the whole text.
 fn open_drafts(
-  original: [Text],
-  revised: [Text],
+  left: [Text],
+  right: [Text],
+  seed: u64,
   width: Width,
   height: Height,
 ) -> (App, List<Int>) {
+  mode = each(Mode.all)
+  (original, revised) = files_for(mode, left, right, seed)
+
   // The margins take more of the window as the line numbers get longer.
-  var viewer = Viewer.new(original, revised, (80, 3))
+  var viewer = Viewer.new(original, revised, (80, 3), mode)
   columns = 80 + 2 * (width - viewer.shape().text_width)
   viewer.session.resize((columns, 3))
   expect viewer.shape().text_width == width
@@ -87,13 +99,14 @@ test "n from the top, or p from the end, selects every change and shows all alte
   choices: [u8; 12],
   revisions: List<Revision>,
   repeats: Repeats,
+  seed: u64,
   width: SmallWidth,
   height: SmallHeight,
   direction: Direction,
 ) {
   (original, revised) = drafts_from(choices, revisions)
   (opened, altered) =
-    open_drafts(paragraphs(original, repeats), paragraphs(revised, repeats), width, height)
+    open_drafts(paragraphs(original, repeats), paragraphs(revised, repeats), seed, width, height)
   var state = opened, unseen = copy altered, visited = List<Int>()
   row_count = state.layout.screen_rows.size
   if direction is :up { state.scroll_to(row_count) }
@@ -121,6 +134,7 @@ test "from wherever I scroll to, n and p keep their direction and show the alter
   choices: [u8; 12],
   revisions: List<Revision>,
   repeats: Repeats,
+  seed: u64,
   width: SmallWidth,
   height: SmallHeight,
   direction: Direction,
@@ -128,7 +142,7 @@ test "from wherever I scroll to, n and p keep their direction and show the alter
 ) {
   (original, revised) = drafts_from(choices, revisions)
   (opened, altered) =
-    open_drafts(paragraphs(original, repeats), paragraphs(revised, repeats), width, height)
+    open_drafts(paragraphs(original, repeats), paragraphs(revised, repeats), seed, width, height)
   var state = opened
   row_count = state.layout.screen_rows.size
   state.scroll_to(start % row_count)
@@ -242,7 +256,7 @@ fn App.altered_bytes(self, screen_rows: [ScreenRow]) -> Set<(Side, Size, Int)> {
     row = @compared.rows[screen_row.row]
     for side in Side.all {
       piece = screen_row.piece(side) else continue
-      for at in piece.start..piece.end {
+      for at in piece.content_start..piece.content_end {
         if row.kind is :unmatched or @compared.is_highlighted(row, side, at, at + 1) {
           found.add((side, piece.line, at))
         }
@@ -257,11 +271,14 @@ test "n or p shows all altered text, however the window is resized on the way" (
   sizes: [u8; 5],
   edits: SmallEdits,
   moved: (u8, u8),
+  seed: u64,
   pane_sizes: PaneSizes,
   direction: Direction,
 ) {
   (original, revised) = lightly_edited(sizes, edits, moved)
-  var state = App.new(compare(paragraphs(original, 2), paragraphs(revised, 2)))
+  mode = each(Mode.all)
+  (left, right) = files_for(mode, paragraphs(original, 2), paragraphs(revised, 2), seed)
+  var state = App.new(compare(left, right, mode))
   var unseen = state.altered_bytes(state.layout.screen_rows)
   state.resize(pane_sizes[0].0, pane_sizes[0].1)
   if direction is :up { state.go_to_end() }
@@ -277,7 +294,14 @@ test "n or p shows all altered text, however the window is resized on the way" (
   expect state.notice is not none and unseen.keys() == []
 }
 
-type Step = next | previous | enter | click(u8) | scroll(i8) | resize(SmallWidth, SmallHeight)
+type Step =
+  | next
+  | previous
+  | enter
+  | switch
+  | click(u8)
+  | scroll(i8)
+  | resize(SmallWidth, SmallHeight)
 
 fn App.place_shown(self) -> (List<ScreenRow>, Size?) { (copy @visible_rows(), @selected) }
 
@@ -303,6 +327,7 @@ test "whatever came before, Enter goes to a move's other end, and a second one c
       :next => state.next_change()
       :previous => state.previous_change()
       :enter => state.follow_link()
+      :switch => state.switch_mode()
       :click(offset) => state.follow_link_at(offset % state.height)
       :scroll(rows) => state.scroll_by(rows)
       :resize(width, height) => state.resize(width, height)
@@ -364,7 +389,6 @@ fn written_out(text: Str, mode: Mode, words_to_a_line: WordsToALine) -> List<Tex
 
 test "from any row of a moved paragraph, its link brings the same words to the same height" (
   rewrites: Rewrites,
-  mode: Mode,
   fillings: (WordsToALine, WordsToALine),
   side: Side,
   scrolled: u8,
@@ -374,6 +398,7 @@ test "from any row of a moved paragraph, its link brings the same words to the s
 ) {
   (versions, leads) = rewritten(rewrites)
   body = numbered("unmovable_clause_", 30)
+  mode = each(Mode.all)
   gap: List<Text> = if mode is :lines { [] } else { [""] }
   original = written_out(versions[0], mode, fillings.0) + gap + body
   revised = body + gap + written_out(versions[1], mode, fillings.1)

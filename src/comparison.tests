@@ -1,7 +1,7 @@
 import random
 import ./helpers {
-  Revision, Viewer, closing, compare, drafts_from, is_rare_sample, narrow_clause, spaced_body,
-  wide_clause,
+  Revision, Viewer, as_paragraphs, closing, compare, drafts_from, is_rare_sample, narrow_clause,
+  spaced_body, wide_clause,
 }
 
 test "matched lines share a row, and so do a line and its replacement" {
@@ -170,4 +170,30 @@ test "a move takes along a renumbered heading, and a refilled paragraph in it is
   expect compared.rows.filter(row => row.link is not none).map(row => row.kind)
     == [:edited, :same, :refilled, :edited, :same, :refilled]
   expect compared.moves.seeds.size == 1 and compared.changes.size == 4
+}
+
+test "by paragraphs, files that differ only in filling have no changes" (
+  choices: [u8; 30],
+  seeds: (u64, u64),
+) {
+  lines = drafts_from(choices, []).0
+  compared = compare(as_paragraphs(lines, seeds.0), as_paragraphs(lines, seeds.1), :paragraphs)
+  expect compared.changes == [] and compared.moves.seeds == []
+}
+
+test "one block of paragraphs is one change, however the others were refilled" (
+  seeds: (u64, u64),
+  counts: (LineCount, LineCount, LineCount),
+  variety: Variety,
+) {
+  var rng = random.new(seeds.0)
+  above = lookalikes(edit rng, counts.0, variety)
+  block = lookalikes(edit rng, counts.1 + 1, variety)
+  below = lookalikes(edit rng, counts.2 + 1, variety)
+  compared = compare(
+    as_paragraphs(above + below, seeds.0),
+    as_paragraphs(above + block + below, seeds.1),
+    :paragraphs,
+  )
+  expect compared.changes.map(change => change.end - change.start) == [2 * block.size]
 }

@@ -1,4 +1,5 @@
 // What the tests of several modules share.
+import random
 import extra/term_ui as ui
 import extra/tui { Frame, Run }
 import ./app { App }
@@ -46,6 +47,32 @@ pub const closing: List<Text> = ["", "Signed by both parties."]
 
 pub fn filled(words: [Text], words_to_a_line: Int) -> List<Text> {
   words.chunks(words_to_a_line).map(line => line.join(" "))
+}
+
+// Makes a paragraph of each line, and fills it at random. Some get short lines, and some long ones.
+pub fn as_paragraphs(lines: [Text], seed: u64) -> List<Text> {
+  var rng = random.new(seed), file = List<Text>()
+  for at, line in lines {
+    if at > 0 {
+      file.push(if rng.below(8) == 0 { "  " } else { "" })
+    }
+
+    words_to_a_line = [1, 2, 5, 1000][rng.below(4)]
+    var text = ""
+    for word in line.words() {
+      if not text.is_empty() and rng.below(words_to_a_line) == 0 {
+        file.push(if rng.below(4) == 0 { "{text} " } else { text })
+        text = ""
+      }
+
+      usual = if text.is_empty() { "" } else { " " }
+      text.add("{[usual, usual, usual, "  ", "\t"][rng.below(5)]}{word}")
+    }
+
+    file.push(text)
+  }
+
+  file
 }
 
 // Returns a line of `size` words, and a version that keeps only the first `kept` of them. The two

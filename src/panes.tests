@@ -1,5 +1,6 @@
-import ./helpers { Revision, Viewer, click_at, drafts_from, is_rare_sample }
+import ./helpers { Revision, Viewer, as_paragraphs, click_at, drafts_from, is_rare_sample }
 import ./screens { Page, SeenLine, drawn_rows, read_page }
+import ./units { Mode }
 
 test "a heading names the file, and what its lines don't show" {
   expect heading(Document.new("a.txt", "one\n"), 10) == " a.txt    "
@@ -25,6 +26,83 @@ test "as drawn, each pane is its file, and matched lines are level" (
   // A line that isn't marked as edited has no highlight.
   for (seen, lines) in [(page.left[..], original[..]), (page.right[..], revised[..])] {
     for at, line in seen { expect line.mark == "~" or line.plain == lines[at] }
+  }
+}
+
+// A paragraph or a blank line, as it's drawn. `plain` has what isn't highlighted, without filling.
+data SeenParagraph { start: Size, is_moved: Bool, mark: Text, lines: List<Text>, plain: Text }
+
+fn SeenParagraph.words(self) -> List<Text> { @lines.join(" ").words().map(word => copy word) }
+
+// The test fails unless a paragraph's lines follow without a gap, and all have the same marks.
+fn read_paragraphs(seen: [SeenLine], lines: [Text]) -> List<SeenParagraph> {
+  var found = List<SeenParagraph>()
+  for at, line in seen {
+    if at == 0 or lines[at].is_blank() or lines[at - 1].is_blank() {
+      found.push(SeenParagraph {
+        start: line.start,
+        is_moved: line.is_moved,
+        mark: line.mark,
+        lines: [],
+        plain: "",
+      })
+    } else {
+      above = seen[at - 1]
+      expect line.start == above.end and line.mark == above.mark and line.is_moved == above.is_moved
+    }
+
+    edit paragraph = found[found.size - 1]
+    paragraph.lines.push(lines[at])
+    paragraph.plain.add(line.plain.replace(" ", "").replace("\t", ""))
+    expect line.mark == "~" or line.plain == lines[at]
+  }
+
+  found
+}
+
+fn expect_true_marks(left: SeenParagraph, right: SeenParagraph) {
+  mark = if left.lines == right.lines {
+    ""
+  } else if left.words() == right.words() {
+    "≈"
+  } else {
+    "~"
+  }
+
+  expect left.mark == mark and right.mark == mark and left.plain == right.plain
+  if mark == "~" {
+    expect [left, right].any(each => each.plain != each.words().join(""))
+  }
+}
+
+test "as drawn by paragraphs, each pane is its file, and matches are level and truly marked" (
+  choices: [u8; 10],
+  revisions: [Revision; 4],
+  seeds: (u64, u64),
+  columns: Columns,
+) {
+  drafts = drafts_from(choices, revisions)
+  (original, revised) = (as_paragraphs(drafts.0, seeds.0), as_paragraphs(drafts.1, seeds.1))
+  page = read_page(original, revised, columns + 2, :paragraphs)
+  matched = [read_paragraphs(page.left, original), read_paragraphs(page.right, revised)].map(
+    all => all.filter(each => each.mark is not "-" | "+")
+  )
+  in_place = matched.map(all => all.filter(each => not each.is_moved))
+  expect in_place[0].map(each => each.start) == in_place[1].map(each => each.start)
+  for at, left in in_place[0] { expect_true_marks(left, in_place[1][at]) }
+
+  // What isn't highlighted of a moved paragraph is there at the other end.
+  moved = matched.map(
+    all => all.filter(each => each.is_moved).map(each => (copy each.mark, copy each.plain))
+  )
+  expect moved[0].sorted() == moved[1].sorted()
+
+  for row in page.rows {
+    for side in Side.all {
+      for run in row.pane(side).cells.split_where(cell => not cell.is_reversed) {
+        expect run.first()?.text != " " and run.last()?.text != " "
+      }
+    }
   }
 }
 
@@ -63,6 +141,7 @@ type Step =
   | next
   | previous
   | enter
+  | switch
   | click(column: u8, row: u8)
   | resize(Columns, Rows)
 
@@ -80,6 +159,7 @@ fn Step.input(self, columns: Int, height: Int) -> (Text, Int?) {
     :next => ("n", none)
     :previous => ("p", none)
     :enter => ("\r", none)
+    :switch => ("w", none)
     :click(column, row) => (click_at(columns - 1 - column % columns, 1 + row % height), none)
     :resize(_, _) => ("", none)
   }
@@ -99,13 +179,13 @@ fn Page.expect_shown_from(self, top: Size, edit viewer: Viewer) {
   }
 }
 
-test "after any scrolls, jumps and resizes, both panes show the same rows of the whole text" (
+test "after any scrolls, jumps, switches and resizes, both panes show the same rows of the whole text" (
   choices: [u8; 12],
   revisions: [Revision; 3],
   steps: Steps,
 ) {
   (original, revised) = drafts_from(choices, [Revision.move(0, 3, 8)] + revisions)
-  var columns = 50, height = 4, page = read_page(original, revised, columns)
+  var columns = 50, height = 4, mode = Mode.lines, page = read_page(original, revised, columns)
   var viewer = Viewer.new(original, revised, (columns, height + 2))
   for step in steps {
     top = viewer.state.top
@@ -114,8 +194,10 @@ test "after any scrolls, jumps and resizes, both panes show the same rows of the
     if step is :resize(new_columns, rows) {
       (columns, height) = (new_columns, rows - 2)
       viewer.session.resize((columns, rows))
-      page = read_page(original, revised, columns)
     }
+
+    if step is :switch { mode = mode.other() }
+    if step is :resize(_, _) | :switch { page = read_page(original, revised, columns, mode) }
 
     _ = viewer.frame()
     if distance is some(rows) {
