@@ -62,7 +62,8 @@ pub fn App.resize(edit self, width: Width, height: Height) {
     rewrapped = Layout.new(@compared.value, width)
     if @layout.screen_rows.get(top) is some(first) {
       // If the panes disagree, it's better to show some text twice than to pass over any.
-      places = rewrapped.find_again(first)
+      var places = rewrapped.find_again(first)
+      if @is_reading_upward { places.append(rewrapped.find_ends_above(first)) }
       top = (if @is_reading_upward { places.max() } else { places.min() })
         else panic("a screen row is never all padding")
     }

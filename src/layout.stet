@@ -125,6 +125,16 @@ pub fn Layout.find_again(self, screen_row: ScreenRow) -> List<Size> {
   Side.all.filter_map(side => @find_piece(screen_row.row, side, try screen_row.piece(side)))
 }
 
+// Takes a screen row of another layout, and returns the last one here of each unit that had ended
+// above it, beside a longer one.
+pub fn Layout.find_ends_above(self, screen_row: ScreenRow) -> List<Size> {
+  top = @tops[screen_row.row]
+  own = @screen_rows[top..@tops[screen_row.row + 1]]
+  Side.all
+    .filter(side => screen_row.piece(side) is none)
+    .filter_map(side => top + try own.find_last_where(each => each.piece(side) is not none))
+}
+
 // Takes a piece of another layout, and returns the screen row of `row` that has its start here.
 fn Layout.find_piece(self, row: Size, side: Side, wanted: Piece) -> Size {
   own = @screen_rows[@tops[row]..@tops[row + 1]]

@@ -526,3 +526,13 @@ test "the hints and the help give w, and the help explains the new mark" {
     .text()
     .contains("≈ only refilled: the same words, with other spaces or breaks")
 }
+
+test "p misses nothing if a resize makes the shorter of two paragraphs the longer" {
+  words = numbered("word", 200)
+  revised = words.join(" ").replace("word200", "last")
+  var viewer = by_paragraphs(filled(words, 2), [revised], (47, 6))
+  _ = viewer.press("Gp")
+  expect viewer.highlighted_words() == ["last"]
+  viewer.session.resize((120, 6))
+  expect viewer.highlighted_words() == ["word200"]
+}
