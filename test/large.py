@@ -35,6 +35,14 @@ def numbered(sections):
     return [line for at, (title, body) in enumerate(sections) for line in [f"Clause {at}. {title}", body]]
 
 
+def refilled(lines, words_to_a_line):
+    return joined(" ".join(lines).split(), words_to_a_line)
+
+
+def spaced(paragraphs):
+    return [line for lines in paragraphs for line in lines + [""]]
+
+
 def wait_for(keyboard, text, deadline):
     drawn = b""
     while text.encode() not in drawn:
@@ -43,7 +51,7 @@ def wait_for(keyboard, text, deadline):
         drawn += os.read(keyboard, 65536)
 
 
-def check(name, old_lines, new_lines, summary):
+def check(name, old_lines, new_lines, summary, options=(), keys=b"n\rGp"):
     for path, lines in [("old.txt", old_lines), ("new.txt", new_lines)]:
         with open(path, "w", encoding="utf-8") as file:
             file.writelines(line + "\n" for line in lines)
@@ -51,19 +59,23 @@ def check(name, old_lines, new_lines, summary):
     keyboard, terminal = pty.openpty()
     fcntl.ioctl(terminal, termios.TIOCSWINSZ, struct.pack("4H", 40, 120, 0, 0))
     started = time.monotonic()
-    command = [os.environ["PROGRAM"], "old.txt", "new.txt"]
+    command = [os.environ["PROGRAM"], *options, "old.txt", "new.txt"]
     program = subprocess.Popen(command, stdin=terminal, stdout=terminal)
     os.close(terminal)
     try:
         wait_for(keyboard, summary, started + DEADLINE_SECONDS)
         opened = time.monotonic()
-        os.write(keyboard, b"n\rGp?")
+        os.write(keyboard, keys + b"?")
         wait_for(keyboard, "Esc closes", started + DEADLINE_SECONDS)
         print(f"{name}: opened in {opened - started:.2f} s, keys took {time.monotonic() - opened:.3f} s")
     finally:
         program.kill()
         program.wait()
         os.close(keyboard)
+
+
+def check_paragraphs(name, old_lines, new_lines, summary):
+    check(f"by paragraphs, {name}", old_lines, new_lines, f"{summary} (by paragraphs)", ["--paragraphs"])
 
 
 text = [sentence() for _ in range(LINES)]
@@ -89,3 +101,21 @@ check("every line break lost", text, [" ".join(text)], " 1 change, 0 moves")
 for old_count, new_count in itertools.permutations([1, 100, LINES // 2], 2):
     name = f"{old_count} sentences to a line, against {new_count}"
     check(name, joined(text, old_count), joined(text, new_count), " 1 change, 0 moves")
+
+check_paragraphs("no blank line, refilled", text, refilled(text, 11), "No words differ")
+check_paragraphs("no blank line, every line edited", text, refilled(edited, 11), " 1 change, 0 moves")
+check_paragraphs("no blank line, unrelated", text, [sentence() for _ in text], " 1 change, 0 moves")
+check_paragraphs("no blank line, words cut in two", text, [line[:1] + " " + line[1:] for line in text], " 1 change, 0 moves")
+check_paragraphs("only common lines", *(rng.choices(["", "yes", "no"], k=LINES) for _ in range(2)), " 0 moves")
+check_paragraphs(
+    "a long paragraph moved and edited",
+    spaced([text[:third], text[third:]]),
+    spaced([text[third:], refilled(edited[:third], 11)]),
+    " 1 move",
+)
+paragraphs = [text[at : at + 4] for at in range(0, LINES * 4 // 5, 4)]
+narrower = [refilled(lines, 11) for lines in paragraphs]
+check_paragraphs("refilled", spaced(paragraphs), spaced(narrower), "No words differ")
+check_paragraphs("reversed and refilled", spaced(paragraphs), spaced(narrower[::-1]), f" {len(paragraphs) - 1:,} moves")
+check("switching with no blank line", text, edited, " 1 change, 0 moves", keys=b"Gw")
+check("switching to lines", spaced(paragraphs), spaced(narrower), "No words differ", ["--paragraphs"], keys=b"Gw")
