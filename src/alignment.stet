@@ -112,3 +112,7 @@ pub fn Pair.identical_neighbor(self, drafts: Drafts, step: Int) -> Pair? {
 pub fn Pair.is_distinctive(self, drafts: Drafts) -> Bool {
   drafts.left[@left].is_distinctive() and drafts.right[@right].is_distinctive()
 }
+
+pub spec fn match_each_with_itself(pairs: [Pair], count: Int) -> Bool {
+  pairs.size == count and every at, pair in pairs { pair.left == at and pair.right == at }
+}

@@ -5,12 +5,12 @@ import ./document { Side }
 import ./highlights { an_edit_has_a_highlight }
 import ./layout { each_byte_is_laid_out }
 
-// Each byte of a removed or added line counts as altered text, and so does each highlighted byte.
+// All the content of a removed or added unit counts as altered text, and so does each highlighted
+// byte.
 pub proof fn altered_bytes_count(state: App, row: Size, side: Side, byte: Size) {
   require row < state.compared.rows.size
-  require state.compared.rows[row].unit(side) is some(line)
-    and line < state.compared.document(side).lines.size
-    and byte < state.compared.document(side).lines[line].size
+  require state.compared.rows[row].unit(side) is some(unit)
+    and byte < state.compared.units(side).content_of(unit).size
   require state.compared.rows[row].kind is :unmatched
     or (state.compared.rows[row].edited_pair() is some(pair)
       and state.compared.highlights.marks(pair, side, byte))
@@ -28,7 +28,7 @@ pub proof fn altered_bytes_count(state: App, row: Size, side: Side, byte: Size) 
   )
 }
 
-// However small an edit is, it has altered text. If the line moved, that may be at either end.
+// However small an edit is, it has altered text. If the unit moved, that may be at either end.
 pub proof fn every_edit_has_altered_text(state: App, row: Size) {
   require row < state.compared.rows.size and state.compared.rows[row].kind is :edited
   claim any each in state.layout.screen_rows {
@@ -50,11 +50,11 @@ pub proof fn every_edit_has_altered_text(state: App, row: Size) {
       and compared.rows[left_row].left == pair.left
     prove compared.rows[right_row].edited_pair() == pair
       and compared.rows[right_row].right == pair.right
-    if range_list(0, compared.left.document.lines[pair.left].size)
+    if range_list(0, compared.left.content_of(pair.left).size)
           .first_where(at => compared.highlights.marks(pair, :left, at))
         is some(byte) {
       altered_bytes_count(state, left_row, :left, byte)
-    } else if range_list(0, compared.right.document.lines[pair.right].size)
+    } else if range_list(0, compared.right.content_of(pair.right).size)
           .first_where(at => compared.highlights.marks(pair, :right, at))
         is some(byte) {
       altered_bytes_count(state, right_row, :right, byte)

@@ -39,7 +39,7 @@ pub type App {
   claim @layout.has_both_files(@compared.value)
   claim @layout.is_level(@compared.value)
   claim @layout.keeps_rows_apart(@compared.value)
-  claim @layout.continues_each_line(@compared.value)
+  claim @layout.continues_each_unit(@compared.value)
   claim if @selected is some(change) { change < @compared.changes.size }
   claim if @way_back?.selected is some(change) { change < @compared.changes.size }
   claim @overview.size == @height
@@ -88,7 +88,7 @@ pub fn App.switch_mode(edit self) {
   // The same words stay on the top row, as far as the text's end allows.
   claim if (old self).layout.screen_rows.get(old @top) is some(first) {
     any at in @top..@bottom() {
-      first.begins_like(@layout.screen_rows[at])
+      keeps_the_words(first, @layout.screen_rows[at])
         and (at == @top or @bottom() == @layout.screen_rows.size)
     }
   }
@@ -433,7 +433,7 @@ spec fn App.has_same_words(self, from: ScreenRow, there: Size, at: Int) -> Bool 
     and @compared.rows[there].unit(side.other()) is some(unit)
     and piece.holds(
       @compared.linked_byte(row, source),
-      @compared.units(side.other()).content(unit).size,
+      @compared.units(side.other()).content_of(unit).size,
     )
 }
 
@@ -449,6 +449,17 @@ spec fn App.is_starting_point(self, at: Int) -> Bool {
         chosen.has_altered_text(@compared.value) or at <= other
       }
     }
+  }
+}
+
+// The left pane's line counts if the first row has one, and otherwise the right pane's.
+spec fn keeps_the_words(before: ScreenRow, after: ScreenRow) -> Bool {
+  if before.left is some(piece) {
+    after.left?.line == piece.line and after.left?.start == piece.start
+  } else {
+    before.right is some(piece)
+      and after.right?.line == piece.line
+      and after.right?.start == piece.start
   }
 }
 

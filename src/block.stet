@@ -1,6 +1,6 @@
 // Recognizes two versions that differ only by one block of lines. The general search may cut such a
 // block up, if its lines have copies outside it.
-import ./alignment { Pair }
+import ./alignment { Pair, match_each_with_itself }
 import ./wording { Drafts }
 
 // Matches every line of the shorter file, if the other is the same with one block put in. Where the
@@ -10,6 +10,10 @@ pub fn match_around_block(drafts: Drafts) -> List<Pair>? {
   claim if result is some(pairs) {
     pairs.size == shorter_size(drafts)
       and every pair in pairs { drafts.left[pair.left].text == drafts.right[pair.right].text }
+  }
+
+  claim if are_alike(drafts) {
+    result is some(pairs) and match_each_with_itself(pairs, drafts.left.size)
   }
 
   (left, right) = (drafts.left[..], drafts.right[..])
@@ -28,6 +32,11 @@ pub fn match_around_block(drafts: Drafts) -> List<Pair>? {
       Pair { left: left.size - back, right: right.size - back }
     }
   })
+}
+
+pub spec fn are_alike(drafts: Drafts) -> Bool {
+  drafts.left.size == drafts.right.size
+    and every at, line in drafts.left { line.text == drafts.right[at].text }
 }
 
 spec fn shorter_size(drafts: Drafts) -> Int { min(drafts.left.size, drafts.right.size) }

@@ -6,6 +6,7 @@ pub data Change { start: Size, end: Size } where start < end
 
 pub fn find_changes(all_rows: [Row]) -> List<Change> {
   claim every change in result { change.end <= all_rows.size }
+  claim every change in result { all_rows[change.start].is_changed() }
   claim are_in_order(result)
   claim cover_changed_rows(result, all_rows)
 

@@ -27,6 +27,8 @@ pub type Comparison {
   claim every change in @changes { change.end <= @rows.size }
   claim are_in_order(@changes)
   claim cover_changed_rows(@changes, @rows)
+  // By paragraphs, this says that files which differ only in filling have no changes.
+  claim if @left.texts() == @right.texts() { @changes.is_empty() }
   // Whatever differs between an edited unit and its partner is highlighted.
   claim every row in @rows {
     if row.kind is :edited {
@@ -56,6 +58,10 @@ pub fn Comparison.new(take original: Document, take revised: Document, mode: Mod
   (left, right) = (Units.new(original, mode), Units.new(revised, mode))
   matched = match_lines(Drafts.of_units(left, right))
   arranged = arrange(left, right, matched.in_place, Links.new(matched.moves, matched.moved))
+  prove if left.texts() == right.texts() {
+    every row in arranged { not row.is_changed() }
+  }
+
   edited = arranged.filter_map(row => row.edited_pair())
   Comparison {
     highlights: Highlights.new(left, right, edited),

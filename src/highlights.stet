@@ -20,16 +20,15 @@ pub fn Highlights.new(left: Units, right: Units, pairs: [Pair]) -> Highlights {
   var edits = Map<Pair, Edit>()
   for at, pair in pairs {
     invariant every done in pairs[..at] { edits.has(done) }
-    invariant every done, found in edits {
-      done.left < left.size()
-        and done.right < right.size()
-        and found.explains(left.content(done.left), right.content(done.right))
-    }
+    invariant every done, found in edits { found.is_for(done, left, right) }
 
     if edits.has(pair) { continue }
-    var segments = diff.words(left.texts()[pair.left], right.texts()[pair.right])
+    (before, after) = (left.texts()[pair.left][..], right.texts()[pair.right][..])
+    var segments = diff.words(before, after)
     if left.mode is :paragraphs { segments = with_respaced_words(segments) }
-    edits[pair] = Edit.new(left.content(pair.left), right.content(pair.right), segments, left.mode)
+    found = Edit.new(left.content(pair.left), right.content(pair.right), segments, left.mode)
+    if found.is_empty() and before != after { panic("an edit has nothing that can be seen") }
+    edits[pair] = found
   }
 
   Highlights { edits }
@@ -76,6 +75,8 @@ fn Edit.new(before: [u8], after: [u8], segments: [Segment], mode: Mode) -> Edit 
   if left_at != before.size or right_at != after.size { panic("a line's end wasn't compared") }
   Edit { left, right }
 }
+
+fn Edit.is_empty(self) -> Bool { @left.is_empty() and @right.is_empty() }
 
 fn Edit.spans(self, side: Side) -> [Span] {
   match side {
@@ -170,16 +171,23 @@ pub spec fn Highlights.marks(self, pair: Pair, side: Side, at: Int) -> Bool {
   @edits.get(pair) is some(found) and covers(found.spans(side), at)
 }
 
-// With their highlighted bytes taken out, the two units have the same content.
+// With their highlighted bytes taken out, the two units have the same content. If they differ, even
+// just in where their words end, some of it is highlighted.
 pub spec fn Highlights.explains(self, pair: Pair, left: Units, right: Units) -> Bool {
+  @edits.get(pair) is some(found) and found.is_for(pair, left, right)
+}
+
+spec fn Edit.is_for(self, pair: Pair, left: Units, right: Units) -> Bool {
   pair.left < left.size()
     and pair.right < right.size()
-    and @edits.get(pair) is some(found)
-    and found.explains(left.content(pair.left), right.content(pair.right))
+    and @explains(left.content_of(pair.left), right.content_of(pair.right))
+    and (left.texts()[pair.left] == right.texts()[pair.right] or not @is_empty())
 }
 
 spec fn Edit.explains(self, before: [u8], after: [u8]) -> Bool {
   unmarked(before, @left, before.size) == unmarked(after, @right, after.size)
+    and (every span in @left { span.end <= before.size })
+    and (every span in @right { span.end <= after.size })
 }
 
 // The bytes of `text[..end]` that are in none of the spans.
@@ -201,17 +209,13 @@ spec fn are_in_order(spans: [Span]) -> Bool {
 
 pub proof fn an_edit_has_a_highlight(found: Highlights, pair: Pair, left: Units, right: Units) {
   require found.explains(pair, left, right)
-  require left.content(pair.left) != right.content(pair.right)
-  claim (any at in 0..left.content(pair.left).size { found.marks(pair, :left, at) })
-    or (any at in 0..right.content(pair.right).size { found.marks(pair, :right, at) })
+  require left.texts()[pair.left] != right.texts()[pair.right]
+  claim (any at in 0..left.content_of(pair.left).size { found.marks(pair, :left, at) })
+    or (any at in 0..right.content_of(pair.right).size { found.marks(pair, :right, at) })
 
-  (before, after) = (left.content(pair.left), right.content(pair.right))
   spans = found.edits[pair]
-  if (every at in 0..before.size { not found.marks(pair, :left, at) })
-      and (every at in 0..after.size { not found.marks(pair, :right, at) }) {
-    passing_unmarked_text(before, spans.left, 0, before.size)
-    passing_unmarked_text(after, spans.right, 0, after.size)
-  }
+  if spans.left.first() is some(span) { prove found.marks(pair, :left, span.start) }
+  if spans.right.first() is some(span) { prove found.marks(pair, :right, span.start) }
 }
 
 proof fn marking_adds_nothing(text: [u8], spans: [Span], span: Span, end: Int) {

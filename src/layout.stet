@@ -71,18 +71,19 @@ pub spec fn Layout.keeps_rows_apart(self, compared: Comparison) -> Bool {
   }
 }
 
-// A line that doesn't end on one screen row goes on from there on the next.
-pub spec fn Layout.continues_each_line(self, compared: Comparison) -> Bool {
+// A unit that doesn't end on one screen row goes on from there on the next, with no padding inside.
+pub spec fn Layout.continues_each_unit(self, compared: Comparison) -> Bool {
   opaque
-  are_continued(@screen_rows, :left, compared.left.document.lines)
-    and are_continued(@screen_rows, :right, compared.right.document.lines)
+  are_continued(@screen_rows, :left, compared)
+    and are_continued(@screen_rows, :right, compared)
+    and is_padded_at_ends(@screen_rows)
 }
 
 pub fn Layout.new(compared: Comparison, width: Width) -> Layout {
   claim result.has_both_files(compared)
   claim result.is_level(compared)
   claim result.keeps_rows_apart(compared)
-  claim result.continues_each_line(compared)
+  claim result.continues_each_unit(compared)
 
   var screen_rows = List<ScreenRow>(), tops = List<Size>()
   for at, row in compared.rows {
@@ -90,8 +91,9 @@ pub fn Layout.new(compared: Comparison, width: Width) -> Layout {
       == chosen(compared.left, compared.rows[..at].filter_map(done => done.left))
     invariant right_pane(screen_rows, compared)
       == chosen(compared.right, compared.rows[..at].filter_map(done => done.right))
-    invariant are_continued(screen_rows, :left, compared.left.document.lines)
-    invariant are_continued(screen_rows, :right, compared.right.document.lines)
+    invariant are_continued(screen_rows, :left, compared)
+    invariant are_continued(screen_rows, :right, compared)
+    invariant is_padded_at_ends(screen_rows)
     invariant tops.size == at
     invariant every done, top in tops {
       top < screen_rows.size
@@ -162,6 +164,7 @@ pub fn Layout.find_byte(self, row: Size, side: Side, byte: Size) -> Size {
 fn wrap_side(file: Units, unit: Size?, width: Width) -> List<Piece> {
   claim begins(result.first(), file, unit)
   claim every piece in result { is_in_unit(piece, file, unit) }
+  claim if unit is some(at) { are_unbroken(result, file.content_of(at).size) }
   claim reading(result, file.document.lines)
     == if unit is some(at) { chosen(file, [at]) } else { [] }
 
@@ -169,6 +172,10 @@ fn wrap_side(file: Units, unit: Size?, width: Width) -> List<Piece> {
   first = file.first_line(at)
   var pieces = wrap(file.document.lines, first, width, file.mode, 0)
   for line in first + 1..file.first_line(at + 1) {
+    invariant reading(pieces, file.document.lines) == whole(file.document.lines[first..line])
+    invariant are_unbroken(pieces, file.mode.kept_of_lines(file.document.lines[first..line]).size)
+    invariant every piece in pieces { is_in_unit(piece, file, unit) }
+
     offset = pieces[pieces.size - 1].content_end
     pieces.append(wrap(file.document.lines, line, width, file.mode, offset))
   }
@@ -216,17 +223,31 @@ spec fn chosen(file: Units, numbers: [Int]) -> [u8] {
 
 spec fn begins(piece: Piece?, file: Units, unit: Size?) -> Bool {
   first = piece else return unit is none
-  unit is some(at) and at < file.size() and first.line == file.first_line(at) and first.start == 0
+  unit is some(at)
+    and at < file.size()
+    and first.line == file.first_line(at)
+    and first.start == 0
+    and first.content_start == 0
 }
 
-spec fn are_continued(screen_rows: [ScreenRow], side: Side, lines: [Text]) -> Bool {
+spec fn are_continued(screen_rows: [ScreenRow], side: Side, compared: Comparison) -> Bool {
   every at, each in screen_rows {
     if each.piece(side) is some(piece)
-        and piece.line < lines.size
-        and piece.end < lines[piece.line].size {
+        and compared.rows.get(each.row)?.unit(side) is some(unit)
+        and piece.content_end < compared.units(side).content_of(unit).size {
       screen_rows.get(at + 1) is some(next)
         and next.row == each.row
-        and next.piece(side)?.start == piece.end
+        and next.piece(side)?.content_start == piece.content_end
+    }
+  }
+}
+
+spec fn is_padded_at_ends(screen_rows: [ScreenRow]) -> Bool {
+  every at in 1..screen_rows.size {
+    (above, each) = (screen_rows[at - 1], screen_rows[at])
+    if above.row == each.row {
+      (above.left is not none or each.left is none)
+        and (above.right is not none or each.right is none)
     }
   }
 }
@@ -237,10 +258,15 @@ spec fn is_part_of(screen_row: ScreenRow, compared: Comparison) -> Bool {
     and (if screen_row.right is some(piece) { is_in_unit(piece, compared.right, row.right) })
 }
 
+// The piece is of one of the unit's lines, and knows its own place in the unit's content.
 spec fn is_in_unit(piece: Piece, file: Units, unit: Size?) -> Bool {
-  unit is some(at)
-    and at < file.size()
-    and file.first_line(at) <= piece.line < file.first_line(at + 1)
+  at = unit else return false
+  if at >= file.size() or not file.first_line(at) <= piece.line < file.first_line(at + 1) {
+    return false
+  }
+
+  above = file.mode.kept_of_lines(file.document.lines[file.first_line(at)..piece.line])
+  piece.is_placed(file.document.lines[piece.line].bytes, file.mode, above.size)
 }
 
 proof fn choosing_every_unit(file: Units, count: Int) {
@@ -251,10 +277,10 @@ proof fn choosing_every_unit(file: Units, count: Int) {
 }
 
 pub spec fn ScreenRow.has_byte(self, side: Side, byte: Int) -> Bool {
-  @piece(side) is some(piece) and piece.start <= byte < piece.end
+  @piece(side) is some(piece) and piece.content_start <= byte < piece.content_end
 }
 
-// Searches down from screen row `at`, which has this byte or an earlier one of the same line.
+// Searches down from screen row `at`, which has this byte or an earlier one of the unit's content.
 pub proof fn each_byte_is_laid_out(
   laid_out: Layout,
   compared: Comparison,
@@ -263,15 +289,14 @@ pub proof fn each_byte_is_laid_out(
   byte: Size,
   at: Int,
 ) {
-  require laid_out.keeps_rows_apart(compared) and laid_out.continues_each_line(compared)
+  require laid_out.keeps_rows_apart(compared) and laid_out.continues_each_unit(compared)
   require row < compared.rows.size
-  require compared.rows[row].unit(side) is some(line)
-    and line < compared.document(side).lines.size
-    and byte < compared.document(side).lines[line].size
+  require compared.rows[row].unit(side) is some(unit)
+    and byte < compared.units(side).content_of(unit).size
   require laid_out.screen_rows.get(at) is some(first)
     and first.row == row
     and first.piece(side) is some(piece)
-    and piece.start <= byte
+    and piece.content_start <= byte
   claim any each in laid_out.screen_rows { each.row == row and each.has_byte(side, byte) }
   decreases laid_out.screen_rows.size - at
 
@@ -280,7 +305,7 @@ pub proof fn each_byte_is_laid_out(
   }
 }
 
-// If no later piece of the line begins at or before this byte, the one on screen row `at` holds it.
+// If no later piece of the unit begins at or before this byte, the one on screen row `at` holds it.
 pub proof fn the_last_piece_begun_holds(
   laid_out: Layout,
   compared: Comparison,
@@ -289,14 +314,14 @@ pub proof fn the_last_piece_begun_holds(
   byte: Size,
   at: Size,
 ) {
-  require laid_out.keeps_rows_apart(compared) and laid_out.continues_each_line(compared)
+  require laid_out.keeps_rows_apart(compared) and laid_out.continues_each_unit(compared)
   require row + 1 < laid_out.tops.size and laid_out.tops[row] <= at < laid_out.tops[row + 1]
-  require laid_out.screen_rows[at].piece(side) is some(piece) and piece.start <= byte
+  require laid_out.screen_rows[at].piece(side) is some(piece) and piece.content_start <= byte
   require every below in at + 1..laid_out.tops[row + 1] {
-    if laid_out.screen_rows[below].piece(side) is some(piece) { byte < piece.start }
+    if laid_out.screen_rows[below].piece(side) is some(piece) { byte < piece.content_start }
   }
 
   claim laid_out.screen_rows[at].piece(side) is some(piece)
     and compared.rows[row].unit(side) is some(unit)
-    and piece.holds(byte, compared.units(side).content(unit).size)
+    and piece.holds(byte, compared.units(side).content_of(unit).size)
 }

@@ -1,7 +1,7 @@
 // Matches the lines of two files, in place where it can, and otherwise as parts of a move.
-import ./alignment { Lines, Pair, align, line_numbers }
+import ./alignment { Lines, Pair, align, line_numbers, match_each_with_itself }
 import ./backbone { split_backbone }
-import ./block { match_around_block }
+import ./block { are_alike, match_around_block }
 import ./moves { Edge, Ends, Moves }
 import ./neighbors { Reach, differs_only_in_digits, renumbered_neighbors, take_along }
 import ./partners { find_partners }
@@ -23,6 +23,7 @@ pub data Matching {
 
 pub fn match_lines(drafts: Drafts) -> Matching {
   claim every seed in result.moves.seeds { seed.is_distinctive(drafts) }
+  claim if are_alike(drafts) { match_each_with_itself(result.in_place, drafts.left.size) }
 
   if match_around_block(drafts) is some(pairs) {
     return Matching { in_place: pairs, moves: Moves.new(drafts), moved: [] }

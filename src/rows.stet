@@ -1,8 +1,8 @@
 // Sets the lines or paragraphs of the two files beside each other, before any wrapping.
-import ./alignment { Pair }
+import ./alignment { Pair, match_each_with_itself }
 import ./document { Side }
 import ./links { Link, Links }
-import ./units { Units }
+import ./units { Units, the_same_lines_have_the_same_text }
 
 // An unmatched row has a removed unit, an added unit, or one of each.
 pub table Kind | is_altered: Bool {
@@ -36,6 +36,7 @@ pub fn Row.edited_pair(self) -> Pair? {
 }
 
 pub fn arrange(left_units: Units, right_units: Units, pairs: [Pair], moved: Links) -> List<Row> {
+  proved require left_units.mode == right_units.mode
   require every pair in pairs {
     pair.left < left_units.size() and pair.right < right_units.size()
   }
@@ -58,6 +59,12 @@ pub fn arrange(left_units: Units, right_units: Units, pairs: [Pair], moved: Link
     any row in result { row.left == pair.left and row.right == pair.right }
   }
 
+  spec are_alike =
+    left_units.texts() == right_units.texts() and match_each_with_itself(pairs, left_units.size())
+  claim if are_alike {
+    every row in result { not row.is_changed() }
+  }
+
   var rows = List<Row>(), left: Size = 0, right: Size = 0, matched: Size = 0
   while left < left_units.size() or right < right_units.size() {
     invariant left <= left_units.size() and right <= right_units.size() and matched <= pairs.size
@@ -73,6 +80,10 @@ pub fn arrange(left_units: Units, right_units: Units, pairs: [Pair], moved: Link
 
     invariant every pair in pairs[..matched] {
       any row in rows { row.left == pair.left and row.right == pair.right }
+    }
+
+    invariant if are_alike {
+      left == matched and right == matched and every row in rows { not row.is_changed() }
     }
 
     next_pair = pairs.get(matched) else Pair { left: left_units.size(), right: right_units.size() }
@@ -103,11 +114,19 @@ pub fn arrange(left_units: Units, right_units: Units, pairs: [Pair], moved: Link
 }
 
 fn kind_of_match(here: Units, unit: Size, there: Units, partner: Size) -> Kind {
+  proved require here.mode == there.mode
+  claim result is not :unmatched
+  claim (result is :same) == (here.lines_of(unit) == there.lines_of(partner))
+  claim (result is :edited) == (here.texts()[unit] != there.texts()[partner])
+
+  proof the_same_lines_have_the_same_text(here, unit, there, partner)
   if here.lines_of(unit) == there.lines_of(partner) { return :same }
   if here.texts()[unit] == there.texts()[partner] { :refilled } else { :edited }
 }
 
 fn kind_of_link(here: Units, unit: Size, there: Units, link: Link) -> Kind {
+  proved require here.mode == there.mode
+
   if link.is_partner { kind_of_match(here, unit, there, link.line) } else { :unmatched }
 }
 

@@ -33,7 +33,8 @@ pub fn Line.is_distinctive(self) -> Bool {
 pub data Drafts { left: List<Line>, right: List<Line> }
 
 pub fn Drafts.new(left: [Text], right: [Text]) -> Drafts {
-  claim result.left.size == left.size and result.right.size == right.size
+  claim result.have_texts(left, right)
+  claim every line in result.left + result.right { not line.is_boilerplate }
   claim every at, line in result.left { line.is_distinctive() == is_rare(left[at], left, right) }
 
   claim every at, line in result.right { line.is_distinctive() == is_rare(right[at], left, right) }
@@ -68,7 +69,7 @@ pub fn Drafts.new(left: [Text], right: [Text]) -> Drafts {
 
 pub fn Drafts.of_units(left: Units, right: Units) -> Drafts {
   proved require left.mode == right.mode
-  claim result.left.size == left.size() and result.right.size == right.size()
+  claim result.have_texts(left.texts(), right.texts())
   claim every at, line in result.left {
     line.is_distinctive() == is_rare_unit(left, at, left, right)
   }
@@ -88,10 +89,26 @@ pub fn Drafts.of_units(left: Units, right: Units) -> Drafts {
 }
 
 fn mark_boilerplate(edit paragraphs: [Line], file: Units, lines: [Line]) {
+  proved require paragraphs.size == file.size() and lines.size == file.document.lines.size
+  claim paragraphs.size == old paragraphs.size
+  claim every at, paragraph in paragraphs {
+    paragraph == Line { ..(old paragraphs)[at], is_boilerplate: paragraph.is_boilerplate }
+      and paragraph.is_boilerplate == every line in file.first_line(at)..file.first_line(at + 1) {
+        not lines[line].is_distinctive()
+      }
+  }
+
   for at in 0..paragraphs.size {
     own = lines[file.first_line(at)..file.first_line(at + 1)]
     paragraphs[at].is_boilerplate = not own.any(line => line.is_distinctive())
   }
+}
+
+pub spec fn Drafts.have_texts(self, left: [Text], right: [Text]) -> Bool {
+  @left.size == left.size
+    and @right.size == right.size
+    and (every at, line in @left { line.text == left[at] })
+    and (every at, line in @right { line.text == right[at] })
 }
 
 // This unit of `file` is rare among the units, and has a line that's rare among the lines.

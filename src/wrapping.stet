@@ -14,7 +14,9 @@ pub fn wrap(lines: [Text], line: Size, width: Width, mode: Mode, offset: Size) -
   require line < lines.size
   claim result.size > 0 and result[0].start == 0
   claim every piece in result { piece.line == line }
-  claim are_unbroken(result, lines[line].size)
+  claim every piece in result { piece.is_placed(lines[line].bytes, mode, offset) }
+  claim result[0].content_start == offset
+  claim are_unbroken(result, offset + mode.kept(lines[line].bytes).size)
   claim reading(result, lines) == ['\n'] + lines[line].bytes
 
   text = lines[line]
@@ -23,7 +25,9 @@ pub fn wrap(lines: [Text], line: Size, width: Width, mode: Mode, offset: Size) -
   var pieces: List<Piece> = [Piece { line, start: 0, end, content_start: offset, content_end }]
   while end < text.size {
     invariant end <= text.size and (end > 0 or text.size == 0)
-    invariant are_unbroken(pieces, end)
+    invariant content_end == offset + mode.kept(text.bytes[..end]).size
+    invariant every piece in pieces { piece.is_placed(text.bytes, mode, offset) }
+    invariant are_unbroken(pieces, content_end)
     invariant reading(pieces, lines) == ['\n'] + text.bytes[..end]
 
     (start, content_start) = (end, content_end)
@@ -60,9 +64,18 @@ pub spec fn Piece.holds(self, byte: Int, content_size: Int) -> Bool {
   @content_start <= byte and (byte < @content_end or @content_end >= content_size)
 }
 
-// Each piece starts where the one before it ended, and the last one ends at `end`.
+// The piece's ends are at the same places in its line as in the content, where that's at `offset`.
+pub spec fn Piece.is_placed(self, line: [u8], mode: Mode, offset: Int) -> Bool {
+  @start <= @end <= line.size
+    and @content_start == offset + mode.kept(line[..@start]).size
+    and @content_end == offset + mode.kept(line[..@end]).size
+}
+
+// Each piece's content starts where the one before it ended, and the last one's ends at `end`.
 pub spec fn are_unbroken(pieces: [Piece], end: Int) -> Bool {
-  every at, piece in pieces { piece.end == (pieces.get(at + 1)?.start else end) }
+  every at, piece in pieces {
+    piece.content_end == (pieces.get(at + 1)?.content_start else end)
+  }
 }
 
 // What someone reads from these pieces, with a line break before each piece that begins a line.
