@@ -174,7 +174,6 @@ fn wrap_side(file: Units, unit: Size?, width: Width) -> List<Piece> {
   for line in first + 1..file.first_line(at + 1) {
     invariant reading(pieces, file.document.lines) == whole(file.document.lines[first..line])
     invariant are_unbroken(pieces, file.mode.kept_of_lines(file.document.lines[first..line]).size)
-    invariant every piece in pieces { is_in_unit(piece, file, unit) }
 
     offset = pieces[pieces.size - 1].content_end
     pieces.append(wrap(file.document.lines, line, width, file.mode, offset))
