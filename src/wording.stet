@@ -152,24 +152,25 @@ fn tally(keys: [List<u8>]) -> Map<List<u8>, Int> {
 
 fn describe(
   texts: [Text],
-  wordings: [Text],
+  take wordings: List<Text>,
   letters: [List<u8>],
   in_left: Map<List<u8>, Int>,
   in_right: Map<List<u8>, Int>,
 ) -> List<Line> {
   from texts
+  require wordings.size == texts.size
   claim result.size == texts.size
   claim every at, line in result {
     line.text == texts[at]
-      and line.wording == wordings[at]
+      and line.wording == (old wordings)[at]
       and not line.is_boilerplate
       and line.copies == max(in_left.get(letters[at]) else 0, in_right.get(letters[at]) else 0)
   }
 
   var lines = List<Line>()
-  for at, text in texts {
+  for at, wording in take wordings {
     copies = max(in_left.get(letters[at]) else 0, in_right.get(letters[at]) else 0)
-    lines.push(Line { text, wording: wordings[at], copies })
+    lines.push(Line { text: texts[at], wording, copies })
   }
 
   lines

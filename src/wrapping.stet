@@ -42,6 +42,10 @@ fn row_end(text: Str, start: Size, width: Width) -> Size {
   require start <= text.size
   claim start <= result <= text.size and (result > start or start == text.size)
 
+  // Most rows are the rest of a line of plain ASCII, in which each byte takes one column.
+  rest = text.bytes[start..]
+  if rest.size <= width and rest.all(byte => byte is ' '..='~') { return text.size }
+
   var end = start, column: Size = 0, last_break = start
   while end < text.size {
     glyph = first_glyph(text[end..], column)
