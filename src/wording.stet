@@ -34,7 +34,8 @@ pub data Drafts { left: List<Line>, right: List<Line> }
 
 pub fn Drafts.new(left: [Text], right: [Text]) -> Drafts {
   claim result.have_texts(left, right)
-  claim every line in result.left + result.right { not line.is_boilerplate }
+  claim every line in result.left { not line.is_boilerplate }
+  claim every line in result.right { not line.is_boilerplate }
   claim every at, line in result.left { line.is_distinctive() == is_rare(left[at], left, right) }
 
   claim every at, line in result.right { line.is_distinctive() == is_rare(right[at], left, right) }

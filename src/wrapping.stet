@@ -25,7 +25,11 @@ pub fn wrap(lines: [Text], line: Size, width: Width, mode: Mode, offset: Size) -
   var pieces: List<Piece> = [Piece { line, start: 0, end, content_start: offset, content_end }]
   while end < text.size {
     invariant end <= text.size and (end > 0 or text.size == 0)
+
+    // The pieces so far hold the line's content up to `end`. Saying so keeps the proof quick.
     invariant content_end == offset + mode.kept(text.bytes[..end]).size
+    invariant every piece in pieces { piece.is_placed(text.bytes, mode, offset) }
+    invariant are_unbroken(pieces, content_end)
     invariant reading(pieces, lines) == ['\n'] + text.bytes[..end]
 
     (start, content_start) = (end, content_end)
