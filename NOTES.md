@@ -1,20 +1,20 @@
 # Notes
 
 ## Open questions
-- Is a line blank if it has only a no-break space or a form feed? It's blank by lines, so it is by
-  paragraphs too. It ends a paragraph and is like any other blank line, though a no-break space counts
-  inside a paragraph.
+None.
 
 ## Rules that must always hold
 These hold by lines and by paragraphs. By paragraphs, 9 and 10 are about whole paragraphs, and one that
-was only refilled counts as unchanged there.
+was only refilled counts as unchanged there. Text that's under a pinned clause isn't on the screen,
+for 6 and 8.
 
-1. Each pane, read without its padding, is exactly its own file, line for line.
+1. Each pane, read without its padding, is exactly its own file, line for line. A pinned clause only
+   covers the top row, which scrolling up shows again.
 2. Lines or paragraphs that are matched in place begin on the same row, however they wrap.
 3. A line belongs to at most one move.
 4. Blank or very common lines never establish a move alone. Nor does a very common paragraph, or one
    whose lines are all very common or wordless.
-5. A line that's shown as unchanged really is unchanged.
+5. A line that's shown as unchanged really is unchanged. A pinned clause doesn't say either way.
 6. I can't miss a change: each one is on the overview strip. If I press n from the top until it says
    that there are no more, every change has been selected and all altered text has been on the screen,
    at any window size that shows the panes. So too for p from the end.
@@ -27,8 +27,23 @@ was only refilled counts as unchanged there.
 11. By paragraphs, files that differ only in filling have no changes, and no altered word is ever shown
     as unchanged or as only refilled.
 12. Every edit highlights something that I can see. Filling that's ignored is never highlighted alone.
+13. What's pinned is always the nearest clause above, from that pane's own file. Pinning alters no change
+    and no move.
 
 ## Other rules
+- Once a clause's first row is above the top row, it's pinned over its pane's top row, even if that's
+  padding. It has its line number, and the pane's whole width is dim and underlined, with no marks or
+  highlights. A pane pins nothing if one of its own clauses begins on its top row, or in a window of
+  fewer than 8 rows.
+- A click on a pinned clause does nothing. The strip beside it, and a pane that pins nothing, still work.
+- Space and b scroll by a row less where a pin would otherwise make them skip a row of text. A link or
+  a click on the strip that would put its text under a pin puts it on the second row.
+- p shows altered text that's under a pin before it goes on. Enter doesn't follow a link that's under
+  one, and a move's label goes on its first row that no pin covers.
+- A selected change that I scroll under a pin stays selected, and n still stops at a change that begins
+  there. For w and a resize, the top row is the one under the pin.
+- A line with only a no-break space or a form feed is blank, either way of comparing, so it ends a
+  paragraph. A no-break space counts inside a paragraph.
 - By lines, any difference inside a line is a change, even of case, spacing or punctuation. Line breaks
   count too, so a word that only passed to the next line is shown as altered.
 - By paragraphs, the rules below for matching, edits, moves, links and one block apply to whole
@@ -70,7 +85,9 @@ was only refilled counts as unchanged there.
   n never goes back into a change that began above the screen, nor p into one that ends below it.
 - g and G clear the selection. Any other scroll keeps it for as long as that change is on the screen.
 - A resize keeps the same words on the top row. If that would push the selected change off the screen,
-  it goes to that change's start. If the panes now disagree, it shows text again so as not to pass any.
+  or under a pin, it goes to that change's start. If the panes now disagree, it shows text again so as
+  not to pass any. If rewrapping would hide the first words that no pin covered, it scrolls just enough
+  to show them.
 - The number of changes, and the number of each, don't depend on the window.
 - n and p put a change's start a quarter of the way down the panes. If that would hide its first
   altered text (for p, its last), they go to that text instead. n puts altered text a quarter of the
