@@ -1,12 +1,16 @@
 // The viewer's state, and what the user can do to it. This module knows nothing about the terminal.
 import ./comparison { Comparison }
+import ./document { Side }
 import ./layout { Layout, ScreenRow, the_last_piece_begun_holds }
 import ./overview {
   Cell, cell_of, first_screen_row_of, marks_every_change, marks_only_changes, summarize,
 }
-import ./wrapping { Width }
+import ./wrapping { Piece, Width }
 
 pub type Height = Size where it >= 1
+
+// The panes of a window of 8 rows, without its headings and status line.
+const min_height_to_pin = 6
 
 // Why the last key did nothing.
 pub table Notice  | message: Str {
@@ -117,6 +121,16 @@ pub fn App.switch_mode(edit self) {
 pub fn App.bottom(self) -> Size { min(@top + @height, @layout.screen_rows.size) }
 
 pub fn App.visible_rows(self) -> [ScreenRow] { @layout.screen_rows[@top..@bottom()] }
+
+// Returns the first row of the clause that's pinned over this pane's top row.
+pub fn App.pinned(self, side: Side) -> Piece? { @pinned_over(side, @top) }
+
+// The same, if `top` were the top row.
+fn App.pinned_over(self, side: Side, top: Int) -> Piece? {
+  if @height < min_height_to_pin { return none }
+  start = try @layout.clause_at(side, top)
+  if start < top { @layout.screen_rows[start].piece(side) } else { none }
+}
 
 pub fn App.scroll_by(edit self, rows: Int) { @scroll_to(@top + rows) }
 

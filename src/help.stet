@@ -14,6 +14,9 @@ const explanation = """
   - removed   + added   ~ edited   ║ moved
   The strip on the right has those marks for the whole text.
   ≈ only refilled: the same words, with other spaces or breaks
+
+  A dim, underlined top row is pinned: it's the start of the
+  numbered clause that you're in, in that pane's own file.
   """
 
 // Returns false once the user has closed it.

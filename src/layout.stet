@@ -1,5 +1,6 @@
 // Wraps a comparison for panes of one width. Both panes are drawn from one list of screen rows, so
 // they can't drift apart as they scroll.
+import ./clauses { begins_clause }
 import ./comparison { Comparison }
 import ./document { Side }
 import ./units { Units }
@@ -40,6 +41,10 @@ pub type Layout {
   pub readonly screen_rows: List<ScreenRow>,
   // The screen row on which each of the comparison's rows begins, and then the end of the last.
   pub readonly tops: List<Size>,
+  // The screen rows on which each file's clauses begin, so that scrolling never has to look for
+  // one.
+  left_clauses: List<Size>,
+  right_clauses: List<Size>,
 }
   claim every row in 1..@tops.size { @tops[row - 1] < @tops[row] <= @screen_rows.size }
 
@@ -118,7 +123,26 @@ pub fn Layout.new(compared: Comparison, width: Width) -> Layout {
   tops.push(screen_rows.size)
   proof choosing_every_unit(compared.left, compared.left.size())
   proof choosing_every_unit(compared.right, compared.right.size())
-  Layout { width, screen_rows, tops }
+  left_clauses = find_clauses(screen_rows, :left, compared.left.document.lines)
+  right_clauses = find_clauses(screen_rows, :right, compared.right.document.lines)
+  Layout { width, screen_rows, tops, left_clauses, right_clauses }
+}
+
+fn find_clauses(screen_rows: [ScreenRow], side: Side, lines: [Text]) -> List<Size> {
+  var found = List<Size>()
+  for at, each in screen_rows {
+    if each.piece(side) is some(piece) and piece.start == 0 and begins_clause(lines[piece.line]) {
+      found.push(at)
+    }
+  }
+
+  found
+}
+
+// Returns the screen row on which this side's last clause begins, of those on or above row `at`.
+pub fn Layout.clause_at(self, side: Side, at: Int) -> Size? {
+  starts = if side is :left { @left_clauses[..] } else { @right_clauses[..] }
+  starts.get(starts.partition_point(start => start <= at) - 1)
 }
 
 // Takes a screen row of another layout, and returns the one that has the start of its text here.

@@ -13,6 +13,7 @@ import ./wrapping { Piece }
 
 const muted = Style { dim: true }
 const selected = Style { color: :yellow, bold: true }
+const pinned = Style { dim: true, underline: true }
 pub const move_color = Color.cyan
 
 // The marks tell the kinds apart where there's no color.
@@ -41,6 +42,7 @@ pub fn draw(edit frame: Frame, state: App, shape: Geometry) {
     title = heading(state.compared.document(side), shape.pane_width())
     frame.put(column, 0, title, Style { reverse: true })
     draw_pane(edit frame, state, shape, side)
+    draw_pinned(edit frame, state, shape, side)
   }
 }
 
@@ -70,6 +72,23 @@ fn draw_pane(edit frame: Frame, state: App, shape: Geometry, side: Side) {
       frame.put(column, heading_rows + at, label, Style { color: move_color, reverse: true })
       labeled_move = link.move
     }
+  }
+}
+
+fn draw_pinned(edit frame: Frame, state: App, shape: Geometry, side: Side) {
+  piece = state.pinned(side) else return
+  line = state.compared.document(side).lines[piece.line]
+  number = "{piece.line + 1}".pad_start(shape.number_width)
+
+  // The margin is padded to the pane's width, so that nothing shows of the row underneath.
+  frame.put(shape.pane_column(side), heading_rows, number.pad_end(shape.pane_width()), pinned)
+  text_column = shape.pane_column(side) + shape.pane_width() - shape.text_width
+  var at = piece.start, column: Size = 0
+  while at < piece.end {
+    glyph = first_glyph(line[at..], column)
+    frame.put(text_column + column, heading_rows, glyph.shown(line[at..]), pinned)
+    at += glyph.size
+    column += glyph.width
   }
 }
 

@@ -1,12 +1,13 @@
 // Reads a drawn screen cell by cell, for tests that compare it with the files. It has its own idea
 // of how text looks, and doesn't ask the layout or the highlights.
 import unicode
+import extra/tui { Run, Style }
 import ./document { Side }
 import ./helpers { Viewer }
 import ./units { Mode }
 
 // The second column of a wide character has no text.
-pub data Cell { text: Text, is_reversed: Bool }
+pub data Cell { text: Text, is_reversed: Bool = false, is_pinned: Bool = false }
 
 // One pane's part of a row. Padding has no number, mark or text.
 pub data PaneRow { number: Int?, is_moved: Bool, mark: Text, cells: List<Cell> }
@@ -27,23 +28,28 @@ pub fn DrawnRow.begins_a_line(self) -> Bool {
 
 fn text_of(cells: [Cell]) -> Text { cells.map(cell => cell.text[..]).join("") }
 
-fn blanks(count: Size) -> List<Cell> { List.filled(count, Cell { text: " ", is_reversed: false }) }
+fn blanks(count: Size) -> List<Cell> { List.filled(count, Cell { text: " " }) }
+
+fn cells_of(runs: [Run], columns: Size) -> List<Cell> {
+  var cells = List<Cell>()
+  for run in runs {
+    is_pinned = run.style == Style { dim: true, underline: true }
+    for text in unicode.graphemes(run.text) {
+      cells.push(Cell { text, is_reversed: run.style.reverse, is_pinned })
+      for _ in 1..unicode.display_width(text) {
+        cells.push(Cell { text: "", is_reversed: run.style.reverse, is_pinned })
+      }
+    }
+  }
+
+  cells + blanks(columns - cells.size)
+}
 
 // Returns the rows between the headings and the status line.
 pub fn drawn_rows(edit viewer: Viewer) -> List<DrawnRow> {
   (shape, frame) = (viewer.shape(), viewer.frame())
   frame.runs()[1..frame.rows - 1].map(runs => {
-    var cells = List<Cell>()
-    for run in runs {
-      for text in unicode.graphemes(run.text) {
-        cells.push(Cell { text, is_reversed: run.style.reverse })
-        for _ in 1..unicode.display_width(text) {
-          cells.push(Cell { text: "", is_reversed: run.style.reverse })
-        }
-      }
-    }
-
-    cells.append(blanks(frame.columns - cells.size))
+    cells = cells_of(runs, frame.columns)
     var label: Text? = none
     panes = Side.all.map(side => {
       var own = copy cells[shape.pane_column(side)..][..shape.pane_width()]
@@ -63,6 +69,16 @@ pub fn drawn_rows(edit viewer: Viewer) -> List<DrawnRow> {
       is_selected: cells[shape.pane_width()].text == "█",
       strip: text_of(cells[shape.strip_column()..][..4]),
     }
+  })
+}
+
+// Returns what's pinned in each pane, with its line number, or "" for nothing.
+pub fn pins(edit viewer: Viewer) -> List<Text> {
+  (shape, frame) = (viewer.shape(), viewer.frame())
+  cells = cells_of(frame.runs()[1], frame.columns)
+  Side.all.map(side => {
+    own = cells[shape.pane_column(side)..][..shape.pane_width()]
+    if own.all(cell => cell.is_pinned) { copy text_of(own).trim() } else { "" }
   })
 }
 

@@ -2,6 +2,7 @@ import ./helpers {
   Revision, Viewer, click_at, drafts_from, filled, lease_body, numbered, closing, narrow_clause,
   spaced_body, wide_clause,
 }
+import ./screens { pins }
 
 test "matched lines begin on the same row, however they wrap" {
   var viewer = Viewer.new(
@@ -535,4 +536,100 @@ test "p misses nothing if a resize makes the shorter of two paragraphs the longe
   expect viewer.highlighted_words() == ["last"]
   viewer.session.resize((120, 6))
   expect viewer.highlighted_words() == ["word200"]
+}
+
+// Line 2 is "1. Rent", line 43 is `heading`, and there are 83 lines.
+fn lease_with(heading: Str = "2. Pets") -> List<Text> {
+  ["Lease", "1. Rent"] + numbered("rent term ", 40) + [heading] + numbered("pet term ", 40)
+}
+
+fn lease_viewer(heading: Str = "2. Pets", size: (Int, Int) = (80, 24)) -> Viewer {
+  Viewer.new(lease_with(heading), lease_with(heading), size)
+}
+
+// A row that's the same in both panes, at 80 columns.
+fn both(text: Str) -> Text { "{text.pad_end(37)}│{text}" }
+
+test "a clause is pinned once its first row has scrolled off the top" {
+  var viewer = lease_viewer()
+  expect viewer.press("")[0] == both(" 1   Lease") and pins(edit viewer) == ["", ""]
+  expect viewer.press("j")[0] == both(" 2   1. Rent") and pins(edit viewer) == ["", ""]
+  expect viewer.press("j")[..2] == [both(" 2   1. Rent"), both(" 4   rent term 2")]
+  expect pins(edit viewer) == ["2   1. Rent", "2   1. Rent"]
+  expect viewer.press("g")[0] == both(" 1   Lease") and pins(edit viewer) == ["", ""]
+}
+
+test "a clause stays pinned until the next one is on the top row" {
+  var viewer = lease_viewer()
+  expect viewer.press("j".repeat(41))[1] == both("43   2. Pets")
+  expect pins(edit viewer) == ["2   1. Rent", "2   1. Rent"]
+  expect viewer.press("j")[0] == both("43   2. Pets") and pins(edit viewer) == ["", ""]
+  expect viewer.press("j")[1] == both("45   pet term 2")
+  expect pins(edit viewer) == ["43   2. Pets", "43   2. Pets"]
+}
+
+test "after a jump to a change, its clause is pinned" {
+  revised = lease_with().map(line => line.replace("pet term 20", "pet term twenty"))
+  var viewer = Viewer.new(lease_with(), revised, (80, 24))
+  expect viewer.status_after("n") == "Change 1 of 1"
+  expect viewer.highlighted_words() == ["20", "twenty"]
+  expect pins(edit viewer) == ["43   2. Pets", "43   2. Pets"]
+}
+
+test "each pane pins its own file's clause, with no marks or highlights" {
+  start: List<Text> = ["Lease", "1. Deposit", "One month is held.", "2. Rent"]
+  var viewer = Viewer.new(lease_with(), start + lease_with("3. Pets")[2..], (80, 24))
+  _ = viewer.press("G")
+  expect pins(edit viewer) == ["43   2. Pets", "45   3. Pets"]
+  expect viewer.highlighted_words() == []
+
+  // The left pane has padding here, and no clause above it.
+  _ = viewer.press("gjj")
+  expect pins(edit viewer) == ["", "2   1. Deposit"]
+}
+
+test "only a clause number makes a line pinned" {
+  for heading in ["  4.2 Pets", "4.2.1. Pets", "2."] {
+    var viewer = lease_viewer(heading)
+    _ = viewer.press("G")
+    expect pins(edit viewer) == ["43   {heading}", "43   {heading}"]
+  }
+
+  for heading in ["2 Pets", "2.Pets", "(a) Pets", "Section 2. Pets"] {
+    var viewer = lease_viewer(heading)
+    _ = viewer.press("G")
+    expect pins(edit viewer) == ["2   1. Rent", "2   1. Rent"]
+  }
+}
+
+test "just the first row of a long clause is pinned, by lines and by paragraphs" {
+  var viewer =
+    lease_viewer("2. Pets may be kept in the flat only with the written consent of the landlord")
+  first_row = "43   2. Pets may be kept in the flat"
+  for keys in ["G", "w", "g{"j".repeat(43)}"] {
+    _ = viewer.press(keys)
+    expect pins(edit viewer) == [first_row, first_row]
+  }
+}
+
+test "a window of fewer than 8 rows pins nothing" {
+  (rows, expected) = each((8, "43   2. Pets"), (7, ""))
+  var viewer = lease_viewer(size: (80, rows))
+  _ = viewer.press("G")
+  expect pins(edit viewer) == [expected, expected]
+}
+
+test "a pinned row shows its tabs and hidden characters as any row does" {
+  var viewer = lease_viewer("2.\t春\x1b\tPets")
+  _ = viewer.press("G")
+  expect pins(edit viewer)[0] == "43   2.  春<U+001B>  Pets"
+}
+
+test "the help explains a pinned row, and all of it fits" {
+  var viewer = lease_viewer()
+  _ = viewer.press("?")
+  expect viewer.frame()
+    .text()
+    .contains("A dim, underlined top row is pinned: it's the start of the")
+  expect viewer.frame().text().contains("numbered clause that you're in, in that pane's own file.")
 }
