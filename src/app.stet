@@ -132,7 +132,27 @@ fn App.pinned_over(self, side: Side, top: Int) -> Piece? {
   if start < top { @layout.screen_rows[start].piece(side) } else { none }
 }
 
+// If this screen row were on top, a pin would cover text of it, and not just padding.
+fn App.would_cover(self, top: Int) -> Bool {
+  screen_row = @layout.screen_rows.get(top) else return false
+  Side.all.any(side => screen_row.piece(side) is not none and @pinned_over(side, top) is not none)
+}
+
+// The first screen row whose text is all on the screen.
+pub fn App.clear_top(self) -> Size {
+  if @would_cover(@top) { @top + 1 } else { @top }
+}
+
+// Returns the `top` that puts this screen row as high as it can go without being covered.
+fn App.top_showing(self, screen_row: Int) -> Int {
+  if @would_cover(screen_row) { screen_row - 1 } else { screen_row }
+}
+
 pub fn App.scroll_by(edit self, rows: Int) { @scroll_to(@top + rows) }
+
+pub fn App.page_down(edit self) { @scroll_to(@top_showing(@top + @height)) }
+
+pub fn App.page_up(edit self) { @scroll_to(@clear_top() - @height) }
 
 // This and `go_to_end` drop the selection, so that n or p then visits every change.
 pub fn App.go_to_start(edit self) {
@@ -324,7 +344,7 @@ pub fn App.go_to_cell(edit self, cell: Size) {
   start = first_screen_row_of(cell, @layout.screen_rows.size, @height)
   end = first_screen_row_of(cell + 1, @layout.screen_rows.size, @height)
   first = @compared.changes.find_where(change => start <= @layout.tops[change.start] < end)
-  if first is some(change) { @jump_to(change) } else { @scroll_to(start) }
+  if first is some(change) { @jump_to(change) } else { @scroll_to(@top_showing(start)) }
 }
 
 pub fn App.is_cell_in_view(self, cell: Size) -> Bool {

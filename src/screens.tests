@@ -16,6 +16,8 @@ pub fn PaneRow.is_padding(self) -> Bool {
   @number is none and not @is_moved and @mark == "" and @cells == blanks(@cells.size)
 }
 
+pub fn PaneRow.is_pinned(self) -> Bool { @cells.all(cell => cell.is_pinned) }
+
 pub data DrawnRow { left: PaneRow, right: PaneRow, label: Text?, is_selected: Bool, strip: Text }
 
 pub fn DrawnRow.pane(self, side: Side) -> read PaneRow {

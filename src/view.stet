@@ -37,8 +37,8 @@ fn handle(edit state: App, shape: Geometry, event: Event) -> Bool {
     :key(:enter | :char('m'), :plain) => state.follow_link()
     :key(:down | :char('j'), :plain) => state.scroll_by(1)
     :key(:up | :char('k'), :plain) => state.scroll_by(-1)
-    :key(:page_down | :char(' '), :plain) => state.scroll_by(state.height)
-    :key(:page_up | :char('b'), :plain) => state.scroll_by(-state.height)
+    :key(:page_down | :char(' '), :plain) => state.page_down()
+    :key(:page_up | :char('b'), :plain) => state.page_up()
     :key(:home | :char('g'), :plain) => state.go_to_start()
     :key(:end | :char('G'), :plain) => state.go_to_end()
     :key(:char('w'), :plain) => state.switch_mode()

@@ -1,8 +1,9 @@
+import ./document { Side }
 import ./helpers {
   Revision, Viewer, click_at, drafts_from, filled, lease_body, numbered, closing, narrow_clause,
   spaced_body, wide_clause,
 }
-import ./screens { pins }
+import ./screens { drawn_rows, pins }
 
 test "matched lines begin on the same row, however they wrap" {
   var viewer = Viewer.new(
@@ -632,4 +633,38 @@ test "the help explains a pinned row, and all of it fits" {
     .text()
     .contains("A dim, underlined top row is pinned: it's the start of the")
   expect viewer.frame().text().contains("numbered clause that you're in, in that pane's own file.")
+}
+
+test "paging skips no line, in either direction, whichever pane has a pin" {
+  (start, key) = each(("g", " "), ("G", "b"))
+  plain = lease_with("Pets").map(line => line.replace("1. Rent", "Rent"))
+  (original, revised) =
+    each((lease_with(), lease_with()), (plain, lease_with()), (lease_with(), plain))
+  var viewer = Viewer.new(original, revised, (80, each(7, 8, 9, 23, 24)))
+  _ = viewer.press(start)
+  var seen = Set<(Side, Int?)>()
+  for _ in 0..original.size {
+    for row in drawn_rows(edit viewer) {
+      for side in Side.all {
+        if not row.pane(side).is_pinned() { seen.add((side, row.pane(side).number)) }
+      }
+    }
+
+    viewer.session.send_keys(key)
+  }
+
+  for line in 1..=83 { expect seen.has((:left, line)) and seen.has((:right, line)) }
+}
+
+test "the next page begins just below the pin, and the one before ends with the row under it" {
+  var viewer = lease_viewer()
+  expect viewer.press(" ")[..2] == [both(" 2   1. Rent"), both("23   rent term 21")]
+  expect viewer.press("b")[0] == both(" 1   Lease")
+  expect viewer.press("G")[1] == both("63   pet term 20")
+  expect viewer.press("b")[21] == both("62   pet term 19")
+}
+
+test "a click on the strip shows the start of that part below the pin" {
+  var viewer = lease_viewer()
+  expect viewer.press(click_at(78, 3))[..2] == [both(" 2   1. Rent"), both(" 9   rent term 7")]
 }
