@@ -285,7 +285,8 @@ pub fn App.previous_change(edit self) {
   }
 
   current = @selected else @changes_ended(@bottom())
-  if current < @compared.changes.size and @last_altered(@start_of(current), @top) is some(above) {
+  if current < @compared.changes.size
+      and @last_altered(@start_of(current), @clear_top()) is some(above) {
     return @show_near_bottom(current, above)
   }
 

@@ -75,7 +75,14 @@ fn open_drafts(
   (viewer.state, List.filled_by(looks_altered.size, at => at).filter(at => looks_altered[at]))
 }
 
-fn App.shows(self, screen_row: Int) -> Bool { @top <= screen_row < @top + @height }
+// A pin in either pane covers some of the top row's text.
+fn App.is_top_covered(self) -> Bool {
+  Side.all.any(side => @pinned(side) is not none and @visible_rows()[0].piece(side) is not none)
+}
+
+fn App.shows(self, screen_row: Int) -> Bool {
+  @top <= screen_row < @top + @height and not (screen_row == @top and @is_top_covered())
+}
 
 fn App.in_selection(self, screen_rows: [Int]) -> List<Int> {
   screen_rows.filter(at => @is_selected(@layout.screen_rows[at].row))
@@ -147,7 +154,11 @@ test "from wherever I scroll to, n and p keep their direction and show the alter
   row_count = state.layout.screen_rows.size
   state.scroll_to(start % row_count)
   var unseen = altered.filter(at => {
-    if direction is :down { at >= state.bottom() } else { at < state.top }
+    if direction is :down {
+      at >= state.bottom()
+    } else {
+      at < state.bottom() and not state.shows(at)
+    }
   })
 
   for _ in 0..=row_count {

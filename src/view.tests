@@ -668,3 +668,11 @@ test "a click on the strip shows the start of that part below the pin" {
   var viewer = lease_viewer()
   expect viewer.press(click_at(78, 3))[..2] == [both(" 2   1. Rent"), both(" 9   rent term 7")]
 }
+
+test "p shows altered text that's under the pin before it goes on" {
+  revised = lease_with().map(line => line.replace("rent term", "rent item"))
+  var viewer = Viewer.new(lease_with(), revised, (80, each(8..=30)))
+  _ = viewer.press("G")
+  shown = shown_by_repeating(edit viewer, "p")
+  for line in 3..=42 { expect shown.contains("{line} ~ rent item {line - 2}") }
+}
