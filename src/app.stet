@@ -375,7 +375,7 @@ pub fn App.follow_link(edit self) {
     return
   }
 
-  shown = @visible_rows()
+  shown = @layout.screen_rows[@clear_top()..@bottom()]
   chosen = shown.find_where(each => @is_moved(each.row) and @is_selected(each.row))
     else shown.find_where(each => @is_moved(each.row))
   first = chosen else {
@@ -385,7 +385,7 @@ pub fn App.follow_link(edit self) {
 
   row = shown[first].row
   altered = shown.find_where(each => each.row == row and each.has_altered_text(@compared.value))
-  offset = altered else first
+  offset = @clear_top() - @top + (altered else first)
   prove @layout.screen_rows[@top + offset].row == row and @is_first_choice(row)
   @follow_link_at(offset)
 }
@@ -401,11 +401,12 @@ pub fn App.follow_link_at(edit self, offset: Size) {
     @place() == old @place() and @way_back == old @way_back
   }
 
+  if @top + offset < @clear_top() { return }
   from = @visible_rows().get(offset) else return
   target = @compared.other_end(from.row) else return
   here = @place()
   landing = @landing(from, target)
-  @scroll_to(landing - offset)
+  @scroll_to(min(landing - offset, @top_showing(landing)))
   prove @top <= landing < @bottom() and @has_same_words(from, target, landing)
   @selected = @compared.change_at(target)
   @way_back = here

@@ -33,4 +33,9 @@ pub fn Geometry.pane_column(self, side: Side) -> Size {
   }
 }
 
+// The divider goes with the left pane.
+pub fn Geometry.side_at(self, column: Int) -> Side {
+  if column < @pane_column(:right) { :left } else { :right }
+}
+
 pub fn Geometry.strip_column(self) -> Size { @pane_column(:right) + @pane_width() }

@@ -52,7 +52,11 @@ fn draw_pane(edit frame: Frame, state: App, shape: Geometry, side: Side) {
   for at, screen_row in state.visible_rows() {
     row = state.compared.rows[screen_row.row]
     is_selected = state.is_selected(screen_row.row)
-    if is_selected {
+
+    // Beside a pin that covers this row's text, the bar or a label would seem to be about the
+    // clause.
+    is_clear = state.top + at >= state.clear_top()
+    if is_selected and is_clear {
       frame.put(shape.pane_width(), heading_rows + at, "█", selected)
     }
 
@@ -63,8 +67,9 @@ fn draw_pane(edit frame: Frame, state: App, shape: Geometry, side: Side) {
       frame.append(if row.link is none { " " } else { "║" }, Style { color: move_color })
       frame.append("{mark(row.kind, side)} ", mark_style(row.kind, side))
       append_piece(edit frame, state.compared.value, side, piece, row)
-    } else if row.link is some(link) and labeled_move != link.move {
+    } else if row.link is some(link) and labeled_move != link.move and is_clear {
       // The label is on the passage's first visible row, so it stays in view during a long move.
+      if at == 0 and state.pinned(side) is not none { continue }
       label = unicode.truncate(
         link_label(state.compared.value, screen_row.row, link, side),
         shape.pane_width(),

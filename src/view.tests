@@ -676,3 +676,54 @@ test "p shows altered text that's under the pin before it goes on" {
   shown = shown_by_repeating(edit viewer, "p")
   for line in 3..=42 { expect shown.contains("{line} ~ rent item {line - 2}") }
 }
+
+// Lines 12 to 14 went from the clause on rent to after "pet term 10", as lines 51 to 53.
+fn viewer_with_a_move_between_clauses() -> Viewer {
+  original = lease_with()
+  revised = original[..11] + original[14..53] + original[11..14] + original[53..]
+  Viewer.new(original, revised, (80, 24))
+}
+
+test "a move's label is on its first row below the pin" {
+  var viewer = viewer_with_a_move_between_clauses()
+  expect viewer.press("n{"j".repeat(5)}")[..2]
+    == [both(" 2   1. Rent"), "13║  rent term 11                    █ ↓ moved to 51-53"]
+}
+
+test "a click on a pin does nothing, even over a link" {
+  var viewer = viewer_with_a_move_between_clauses()
+  _ = viewer.press("j".repeat(11))
+  here = viewer.frame().text()
+  _ = viewer.press(click_at(each(0, 10, 37, 38, 74), 1))
+  expect viewer.frame().text() == here
+}
+
+test "Enter starts below the pin, and doesn't follow a link that's under it" {
+  var viewer = viewer_with_a_move_between_clauses()
+  here = viewer.press("j".repeat(11))
+  expect viewer.press("\r")[1].ends_with("52║  rent term 11")
+  expect viewer.press("\r") == here
+  expect viewer.status_after("jj\r") == "No move is on the screen"
+}
+
+test "a link from the top row goes to the second if a pin would cover its words" {
+  original = ["Sign here"] + lease_with()
+  revised = lease_with()[..50] + ["Sign here"] + lease_with()[50..]
+  var viewer = Viewer.new(original, revised, (80, 24))
+  here = viewer.press("")
+  expect viewer.press(each("\r", click_at(10, 1)[..]))[1]
+    == " ↑ moved from 1                      █51║  Sign here"
+  expect pins(edit viewer) == ["44   2. Pets", "43   2. Pets"]
+  expect viewer.press("\r") == here
+}
+
+test "a clause that moved can be followed from the top row, beside the other pane's pin" {
+  clause: List<Text> = ["9. Keys", "Two are handed over."]
+  original = lease_with()[..10] + clause + lease_with()[10..]
+  revised = lease_with()[..50] + clause + lease_with()[50..]
+  var viewer = Viewer.new(original, revised, (80, 24))
+  here = viewer.press("j".repeat(10))
+  expect pins(edit viewer) == ["", "2   1. Rent"] and here[1].ends_with("↓ moved to 51-52")
+  expect viewer.press(click_at(50, 1)) == here
+  expect viewer.press(each("\r", click_at(10, 1)[..]))[0].ends_with("█51║  9. Keys")
+}
