@@ -85,9 +85,9 @@ for 6 and 8.
   n never goes back into a change that began above the screen, nor p into one that ends below it.
 - g and G clear the selection. Any other scroll keeps it for as long as that change is on the screen.
 - A resize keeps the same words on the top row. If that would push the selected change off the screen,
-  or under a pin, it goes to that change's start. If the panes now disagree, it shows text again so as
-  not to pass any. If rewrapping would hide the first words that no pin covered, it scrolls just enough
-  to show them.
+  it goes to that change's start. If the panes now disagree, it shows text again so as not to pass any.
+  It scrolls just enough to show the selected change if a pin would cover it, and the first words that
+  no pin covered if rewrapping would hide them.
 - The number of changes, and the number of each, don't depend on the window.
 - n and p put a change's start a quarter of the way down the panes. If that would hide its first
   altered text (for p, its last), they go to that text instead. n puts altered text a quarter of the

@@ -61,15 +61,11 @@ pub fn App.new(take compared: Comparison) -> App {
 // Keeps the same words at the top, unless that would push the selected change off the screen.
 pub fn App.resize(edit self, width: Width, height: Height) {
   if width == @layout.width and height == @height { return }
-  var top = @top
+  var top: Int = @top, first_words: Size? = none
   if width != @layout.width {
     rewrapped = Layout.new(@compared.value, width)
-    if @layout.screen_rows.get(top) is some(first) {
-      // If the panes disagree, it's better to show some text twice than to pass over any.
-      var places = rewrapped.find_again(first)
-      if @is_reading_upward { places.append(rewrapped.find_ends_above(first)) }
-      top = (if @is_reading_upward { places.max() } else { places.min() })
-        else panic("a screen row is never all padding")
+    if @top < @layout.screen_rows.size {
+      (top, first_words) = (@find_in(rewrapped, @top), @find_in(rewrapped, @clear_top()))
     }
 
     @layout = Frozen.of(rewrapped)
@@ -77,9 +73,25 @@ pub fn App.resize(edit self, width: Width, height: Height) {
 
   @height = height
   @overview = summarize(@compared.rows, @layout.screen_rows, height)
+
+  // The first words that no pin covered stay in view, or else n or p could pass unseen text.
+  if first_words is some(at) { top = top.clamp(at + 1 - height, @top_showing(at)) }
   was_selected = @selected
   @scroll_to(top)
   if @selected is none and was_selected is some(change) { @jump_to(change) }
+
+  // A pin may now cover all that's left on the screen of the selected change.
+  if @selected is some(change) and @end_of(change) <= @clear_top() { @scroll_by(-1) }
+}
+
+// Returns the screen row of `rewrapped` that has the start of this one's text. If the panes
+// disagree, it's better to show some text twice than to pass over any.
+fn App.find_in(self, rewrapped: Layout, at: Size) -> Size {
+  screen_row = @layout.screen_rows[at]
+  var places = rewrapped.find_again(screen_row)
+  if @is_reading_upward { places.append(rewrapped.find_ends_above(screen_row)) }
+  (if @is_reading_upward { places.max() } else { places.min() })
+    else panic("a screen row is never all padding")
 }
 
 // Compares by paragraphs in place of lines, or the other way round.

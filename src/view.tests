@@ -727,3 +727,46 @@ test "a clause that moved can be followed from the top row, beside the other pan
   expect viewer.press(click_at(50, 1)) == here
   expect viewer.press(each("\r", click_at(10, 1)[..]))[0].ends_with("█51║  9. Keys")
 }
+
+test "a resize keeps the same row under the pin" {
+  var viewer = lease_viewer()
+  _ = viewer.press("j".repeat(10))
+  for (size, first) in [((100, 8), " 2"), ((100, 7), "11"), ((100, 24), " 2"), ((60, 24), " 2")] {
+    viewer.session.resize(size)
+    expect viewer.press("")[..2].map(row => copy row[..2]) == [first, "12"]
+  }
+}
+
+test "a resize doesn't leave the selected change under a pin" {
+  revised = lease_with().map(line => line.replace("pet term 5", "pet term five"))
+  var viewer = Viewer.new(lease_with(), revised, (80, 4))
+  expect viewer.press("n")[0].starts_with("48 ~")
+  viewer.session.resize((each(80, 90), 24))
+  expect viewer.press("")[1].starts_with("48 ~") and viewer.status_after("") == "Change 1 of 1"
+}
+
+test "a wider window doesn't put words that n has yet to show under the pin" {
+  revised = paragraph(20).replace("word1 ", "first ").replace("word20", "last")
+  var viewer = Viewer.new(
+    ["1. Rent", "Due", paragraph(20)] + numbered("a", 9),
+    ["1. Rent", "Due", revised] + numbered("a", 9),
+    (40, 8),
+  )
+  _ = viewer.press("njj")
+  viewer.session.resize((300, 8))
+  expect viewer.highlighted_words() == ["word1", "word20", "first", "last"]
+}
+
+test "a narrower window doesn't push words that were under the pin off the bottom, where p would miss them" {
+  revised = paragraph(20).replace("word20", "last")
+  rest = numbered("a", 5)
+  var viewer = Viewer.new(
+    ["1. Rent", paragraph(20), "Due at noon"] + rest,
+    ["1. Rent", revised, "Due at night"] + rest,
+    (300, 8),
+  )
+  _ = viewer.press("Gpj")
+  expect viewer.highlighted_words() == ["noon", "night"]
+  viewer.session.resize((40, 8))
+  expect viewer.highlighted_words().has("last")
+}
