@@ -87,14 +87,12 @@ fn Edit.spans(self, side: Side) -> [Span] {
 
 // Returns true if any of the bytes `start..end` was altered, in the pair's unit on this side.
 pub fn Highlights.is_altered(self, pair: Pair, side: Side, start: Size, end: Size) -> Bool {
-  claim if start < end {
-    result == any at in start..end { @marks(pair, side, at) }
-  }
+  claim result == any at in start..end { @marks(pair, side, at) }
 
   spans = (@edits.get(pair) else return false).spans(side)
   next = spans.get(spans.partition_point(span => span.end <= start)) else return false
   prove @marks(pair, side, max(start, next.start))
-  next.start < end
+  max(start, next.start) < end
 }
 
 // Takes a byte of the pair's unit on this side, and returns the same byte in the other unit. For an

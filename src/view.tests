@@ -770,3 +770,14 @@ test "a narrower window doesn't push words that were under the pin off the botto
   viewer.session.resize((40, 8))
   expect viewer.highlighted_words().has("last")
 }
+
+test "n doesn't stop at a row that has only filling, between two highlighted words" {
+  var viewer = by_paragraphs(
+    ["The rent is due on Monday."],
+    ["The rent is never", "  unquestionably due on Monday."],
+    (33, 3),
+  )
+  while not viewer.status_after("n").starts_with("No more changes") {
+    expect viewer.highlighted_words() != []
+  }
+}
