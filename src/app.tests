@@ -187,10 +187,11 @@ fn SmallEdit.applied_to(self, word: Str) -> Text {
 }
 
 // Returns paragraphs in which no word is repeated or is wider than a pane, and the same after some
-// words were edited and one paragraph was moved.
+// words were edited and one paragraph was moved. It's tried with and without clause numbers.
 fn lightly_edited(sizes: [u8; 5], edits: SmallEdits, moved: (u8, u8)) -> (List<Text>, List<Text>) {
-  words =
+  var words =
     List.filled_by(5, at => numbered(["a", "b", "c", "d", "e"][at], 1 + (sizes[at] + 30) % 60))
+  if each(false, true) { (words[0][0], words[3][0]) = ("1.", "2.") }
   var edited = copy words
   for (how, line, place) in edits {
     own = words[line % 5]
@@ -260,6 +261,13 @@ test "n or p picks out every small edit to long paragraphs, whether or not they 
 
 type PaneSizes = List<(SmallWidth, SmallHeight)> where 1 <= it.size <= 6
 
+fn App.uncovered_rows(self) -> List<ScreenRow> {
+  var shown = copy @visible_rows()
+  if @pinned(:left) is not none { shown[0].left = none }
+  if @pinned(:right) is not none { shown[0].right = none }
+  shown
+}
+
 // The side, line and position of each altered byte on these screen rows.
 fn App.altered_bytes(self, screen_rows: [ScreenRow]) -> Set<(Side, Size, Int)> {
   var found = Set<(Side, Size, Int)>()
@@ -296,10 +304,10 @@ test "n or p shows all altered text, however the window is resized on the way" (
   for press in 1..1000 {
     if direction is :down { state.next_change() } else { state.previous_change() }
     if state.notice is not none { break }
-    unseen = unseen.difference(state.altered_bytes(state.visible_rows()))
+    unseen = unseen.difference(state.altered_bytes(state.uncovered_rows()))
     (width, height) = pane_sizes.get(press) else continue
     state.resize(width, height)
-    unseen = unseen.difference(state.altered_bytes(state.visible_rows()))
+    unseen = unseen.difference(state.altered_bytes(state.uncovered_rows()))
   }
 
   expect state.notice is not none and unseen.keys() == []
@@ -318,7 +326,8 @@ fn App.place_shown(self) -> (List<ScreenRow>, Size?) { (copy @visible_rows(), @s
 
 // The move and the side of each moved row on the screen.
 fn App.ends_shown(self) -> List<(Size, Side)> {
-  @visible_rows().filter_map(each => {
+  @uncovered_rows().filter_map(each => {
+    if each.left is none and each.right is none { return none }
     row = @compared.rows[each.row]
     row.link.map(link => (link.move, row.moved_side()))
   })
@@ -404,6 +413,7 @@ test "from any row of a moved paragraph, its link brings the same words to the s
   side: Side,
   scrolled: u8,
   clicked: u8?,
+  has_clause: Bool,
   width: SmallWidth,
   height: SmallHeight,
 ) {
@@ -411,17 +421,25 @@ test "from any row of a moved paragraph, its link brings the same words to the s
   body = numbered("unmovable_clause_", 30)
   mode = each(Mode.all)
   gap: List<Text> = if mode is :lines { [] } else { [""] }
-  original = written_out(versions[0], mode, fillings.0) + gap + body
-  revised = body + gap + written_out(versions[1], mode, fillings.1)
+  title: List<Text> = if has_clause { ["1."] + gap } else { [] }
+  original = title + written_out(versions[0], mode, fillings.0) + gap + body
+  revised = title + body + gap + written_out(versions[1], mode, fillings.1)
   digits = "{max(original.size, revised.size)}".size
   var viewer = Viewer.new(original, revised, (2 * (width + digits) + 11, height + 2), mode)
   tops = copy viewer.state.layout.tops
-  row = if side is :left { 0 } else { viewer.state.compared.rows.size - 1 }
+  row = if side is :left { title.size } else { viewer.state.compared.rows.size - 1 }
   viewer.state.scroll_to(
     tops[row] - height + 1 + scrolled % (tops[row + 1] - tops[row] + height - 1)
   )
   before = drawn_rows(edit viewer).map(each => each.pane(side))
   moved = List.filled_by(height, at => at).filter(at => before[at].is_moved)
+  if moved.is_empty() {
+    // Only its last row is in the panes, and the pin covers that.
+    expect before[0].is_pinned() and viewer.state.top == tops[row + 1] - 1
+    expect viewer.status_after("\r").starts_with("No move is on the screen")
+    return
+  }
+
   (offset, keys) = if clicked is some(choice) {
     (moved[choice % moved.size], click_at(0, 1 + moved[choice % moved.size]))
   } else {
@@ -438,13 +456,15 @@ test "from any row of a moved paragraph, its link brings the same words to the s
 
   here = viewer.frame().text()
   viewer.session.send_keys(keys)
-  after = drawn_rows(edit viewer).map(each => each.pane(side.other()).words())
+  landed = drawn_rows(edit viewer).map(each => each.pane(side.other()))
+  after = landed.map(each => each.words())
+  wanted = if landed[0].is_pinned() { max(offset, 1) } else { offset }
   found =
     List.filled_by(height, at => at).filter(at => after[at].any(each => leads[words[0]].has(each)))
   is_at_start = viewer.state.top == 0
   is_at_end = viewer.state.bottom() == viewer.state.layout.screen_rows.size
   expect found.any(
-    at => at == offset or (at < offset and is_at_start) or (at > offset and is_at_end)
+    at => at == wanted or (at < wanted and is_at_start) or (at > wanted and is_at_end)
   )
   _ = viewer.press("\r")
   expect viewer.frame().text() == here

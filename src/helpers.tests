@@ -191,7 +191,8 @@ pub type Revision =
   | retouch(at: u8, how: Retouch)
   | move(from: u8, count: u8, to: u8)
 
-// Returns a text of blank, common, repeated and unique lines, and the same text after `revisions`.
+// Returns a text of blank, common, repeated, numbered and unique lines, and the same text after
+// `revisions`.
 pub fn drafts_from(choices: [u8], revisions: [Revision]) -> (List<Text>, List<Text>) {
   original = List.filled_by(choices.size, at => sample_line(choices[at], at))
   var revised = copy original
@@ -224,6 +225,7 @@ fn sample_line(choice: u8, id: Int) -> Text {
     3 => "See part {id % 3}"
     4 => "第{id}条 春眠不觉晓 cafe\u{301} 👩\u{200d}🔬"
     5 => "an_unbroken_word_that_is_wider_than_a_narrow_pane_{id}"
+    6 => "{id}.1 {numbered("c{id}x", 1 + choice % 9).join(" ")}"
     else => numbered("w{id}x", 1 + choice % 9).join(" ")
   }
 }

@@ -1,5 +1,5 @@
 import ./helpers { Revision, Viewer, as_paragraphs, click_at, drafts_from, is_rare_sample }
-import ./screens { Page, SeenLine, drawn_rows, read_page }
+import ./screens { Cell, Page, PaneRow, SeenLine, drawn_rows, read_page }
 import ./units { Mode }
 
 test "a heading names the file, and what its lines don't show" {
@@ -165,17 +165,59 @@ fn Step.input(self, columns: Int, height: Int) -> (Text, Int?) {
   }
 }
 
-// A move's label is on its first row that's in view.
-fn Page.expect_shown_from(self, top: Size, edit viewer: Viewer) {
-  for offset, row in drawn_rows(edit viewer) {
+fn has_clause_number(line: Str) -> Bool {
+  word = line.replace("\t", " ").split(' ').map(part => copy part).first_where(part => part != "")
+    else return false
+  word[0].is_digit() and word.has('.') and word.bytes.all(byte => byte.is_digit() or byte == '.')
+}
+
+// Returns the row of the whole text that this pane should pin, by reading upward from `top`.
+fn Page.row_to_pin(self, side: Side, lines: [Text], top: Size, window_rows: Int) -> Size? {
+  if window_rows < 8 { return none }
+  for at in reverse 0..min(top + 1, @rows.size) {
+    if @rows[at].pane(side).number is some(number) and has_clause_number(lines[number - 1]) {
+      return if at < top { at } else { none }
+    }
+  }
+
+  none
+}
+
+fn Page.is_covered(self, files: [List<Text>], top: Size, window_rows: Int) -> Bool {
+  top < @rows.size and Side.all.any(side => {
+    @row_to_pin(side, files[Int(side)], top, window_rows) is not none
+      and @lines(side).any(line => line.start <= top < line.end)
+  })
+}
+
+fn PaneRow.as_pinned(self) -> PaneRow {
+  cells = @cells.map(cell => Cell { text: cell.text, is_pinned: true })
+  PaneRow { number: @number, is_moved: false, mark: "", cells }
+}
+
+// A move's label is on its first row that's in view, and has no pin in either pane.
+fn Page.expect_shown_from(self, top: Size, files: [List<Text>], edit viewer: Viewer) {
+  shown = drawn_rows(edit viewer)
+  to_pin = Side.all.map(side => @row_to_pin(side, files[Int(side)], top, shown.size + 2))
+  first_label = if to_pin.any(each => each is not none) { 1 } else { 0 }
+  for offset, row in shown {
     at = top + offset
     expected = @rows.get(at) else {
       expect top == 0 and row.left.is_padding() and row.right.is_padding() and row.label is none
       continue
     }
 
-    expect row.left == expected.left and row.right == expected.right
-    expect row.label == if offset == 0 { @label_over(at) } else { expected.label }
+    for side in Side.all {
+      if offset == 0 and to_pin[Int(side)] is some(clause) {
+        expect row.pane(side) == @rows[clause].pane(side).as_pinned()
+      } else {
+        expect row.pane(side) == expected.pane(side)
+      }
+    }
+
+    if offset < first_label { expect row.label is none }
+    if offset == first_label { expect row.label == @label_over(at) }
+    if offset > first_label { expect row.label == expected.label }
   }
 }
 
@@ -183,9 +225,14 @@ test "after any scrolls, jumps, switches and resizes, both panes show the same r
   choices: [u8; 12],
   revisions: [Revision; 3],
   steps: Steps,
+  first_rows: Rows,
 ) {
   (original, revised) = drafts_from(choices, [Revision.move(0, 3, 8)] + revisions)
-  var columns = 50, height = 4, mode = Mode.lines, page = read_page(original, revised, columns)
+  files: List<List<Text>> = [original, revised]
+  var columns = 50
+  var height = first_rows - 2
+  var mode = Mode.lines
+  var page = read_page(original, revised, columns)
   var viewer = Viewer.new(original, revised, (columns, height + 2))
   for step in steps {
     top = viewer.state.top
@@ -201,10 +248,14 @@ test "after any scrolls, jumps, switches and resizes, both panes show the same r
 
     _ = viewer.frame()
     if distance is some(rows) {
-      expect viewer.state.top == (top + rows).clamp(0, max(page.rows.size - height, 0))
+      // A page is a row shorter if a pin would hide that row from both screens.
+      lower_top = if step is :page_down { top + height } else { top }
+      overlaps = step is :page_down | :page_up and page.is_covered(files, lower_top, height + 2)
+      scrolled = if overlaps { rows - rows.sign() } else { rows }
+      expect viewer.state.top == (top + scrolled).clamp(0, max(page.rows.size - height, 0))
     }
 
-    page.expect_shown_from(viewer.state.top, edit viewer)
+    page.expect_shown_from(viewer.state.top, files, edit viewer)
   }
 }
 
