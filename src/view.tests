@@ -674,7 +674,7 @@ test "p shows altered text that's under the pin before it goes on" {
   var viewer = Viewer.new(lease_with(), revised, (80, each(8..=30)))
   _ = viewer.press("G")
   shown = shown_by_repeating(edit viewer, "p")
-  for line in 3..=42 { expect shown.contains("{line} ~ rent item {line - 2}") }
+  for line in 3..=42 { expect shown.contains("{line} ~ rent term {line - 2} ") }
 }
 
 // Lines 12 to 14 went from the clause on rent to after "pet term 10", as lines 51 to 53.
@@ -748,13 +748,13 @@ test "a resize doesn't leave the selected change under a pin" {
 test "a wider window doesn't put words that n has yet to show under the pin" {
   revised = paragraph(20).replace("word1 ", "first ").replace("word20", "last")
   var viewer = Viewer.new(
-    ["1. Rent", "Due", paragraph(20)] + numbered("a", 9),
-    ["1. Rent", "Due", revised] + numbered("a", 9),
+    ["1. Rent", "Due", paragraph(20), "At noon"] + numbered("a", 9),
+    ["1. Rent", "Due", revised, "At night"] + numbered("a", 9),
     (40, 8),
   )
   _ = viewer.press("njj")
   viewer.session.resize((300, 8))
-  expect viewer.highlighted_words() == ["word1", "word20", "first", "last"]
+  expect viewer.highlighted_words() == ["word1", "word20", "first", "last", "noon", "night"]
 }
 
 test "a narrower window doesn't push words that were under the pin off the bottom, where p would miss them" {
