@@ -97,6 +97,11 @@ check("one long line, edited at its end", [" ".join(text)], [" ".join(text) + " 
 check("one endless grapheme", ["e" + "\u0301" * LINES], ["e"], " 1 change, 0 moves")
 check("every line break lost", text, [" ".join(text)], " 1 change, 0 moves")
 
+# Each of these keys asks what's pinned, far below the last clause or among very many.
+clauses = [f"{at}. {line}" for at, line in enumerate(text)]
+for name, lines in [("no clause", text), ("one clause", clauses[:1] + text), ("only clauses", clauses)]:
+    check(f"paging with {name}", lines, lines, "No lines differ", keys=b"G" + b"b " * 500)
+
 # Lines of very different lengths share their phrases here, whichever file has the longer ones.
 for old_count, new_count in itertools.permutations([1, 100, LINES // 2], 2):
     name = f"{old_count} sentences to a line, against {new_count}"
