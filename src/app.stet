@@ -1,7 +1,7 @@
 // The viewer's state, and what the user can do to it. This module knows nothing about the terminal.
 import ./comparison { Comparison }
 import ./document { Side }
-import ./layout { Layout, ScreenRow, the_last_piece_begun_holds }
+import ./layout { Layout, ScreenRow, clause_at_is_nearest, the_last_piece_begun_holds }
 import ./overview {
   Cell, cell_of, first_screen_row_of, marks_every_change, marks_only_changes, summarize,
 }
@@ -44,6 +44,7 @@ pub type App {
   claim @layout.is_level(@compared.value)
   claim @layout.keeps_rows_apart(@compared.value)
   claim @layout.continues_each_unit(@compared.value)
+  claim @layout.lists_each_clause(@compared.value)
   claim if @selected is some(change) { change < @compared.changes.size }
   claim if @way_back?.selected is some(change) { change < @compared.changes.size }
   claim @overview.size == @height
@@ -135,7 +136,25 @@ pub fn App.bottom(self) -> Size { min(@top + @height, @layout.screen_rows.size) 
 pub fn App.visible_rows(self) -> [ScreenRow] { @layout.screen_rows[@top..@bottom()] }
 
 // Returns the first row of the clause that's pinned over this pane's top row.
-pub fn App.pinned(self, side: Side) -> Piece? { @pinned_over(side, @top) }
+pub fn App.pinned(self, side: Side) -> Piece? {
+  // It's the nearest clause above, from this pane's own file.
+  claim if result is some(piece) {
+    any start in 0..@top {
+      @starts_clause(side, start)
+        and @layout.screen_rows[start].piece(side) == piece
+        and every below in start + 1..=@top { not @starts_clause(side, below) }
+    }
+  }
+
+  // The headings and the status line take two of the window's rows.
+  claim (result is none)
+    == (@height + 2 < 8
+      or @starts_clause(side, @top)
+      or every above in 0..@top { not @starts_clause(side, above) })
+
+  proof clause_at_is_nearest(@layout.value, @compared.value, side, @top)
+  @pinned_over(side, @top)
+}
 
 // The same, if `top` were the top row.
 fn App.pinned_over(self, side: Side, top: Int) -> Piece? {
@@ -152,6 +171,8 @@ fn App.would_cover(self, top: Int) -> Bool {
 
 // The first screen row whose text is all on the screen.
 pub fn App.clear_top(self) -> Size {
+  claim result == if @hides_text(:left) or @hides_text(:right) { @top + 1 } else { @top }
+
   if @would_cover(@top) { @top + 1 } else { @top }
 }
 
@@ -162,9 +183,20 @@ fn App.top_showing(self, screen_row: Int) -> Int {
 
 pub fn App.scroll_by(edit self, rows: Int) { @scroll_to(@top + rows) }
 
-pub fn App.page_down(edit self) { @scroll_to(@top_showing(@top + @height)) }
+pub fn App.page_down(edit self) {
+  // It skips no row, and goes on until the text's end.
+  claim @clear_top() <= old @bottom()
+  claim @top > old @top or @bottom() == @layout.screen_rows.size
 
-pub fn App.page_up(edit self) { @scroll_to(@clear_top() - @height) }
+  @scroll_to(@top_showing(@top + @height))
+}
+
+pub fn App.page_up(edit self) {
+  claim @bottom() >= min(old @clear_top(), @layout.screen_rows.size)
+  claim @top < old @top or @top == 0
+
+  @scroll_to(@clear_top() - @height)
+}
 
 // This and `go_to_end` drop the selection, so that n or p then visits every change.
 pub fn App.go_to_start(edit self) {
@@ -232,7 +264,7 @@ pub fn App.next_change(edit self) {
       @notice is none
         and @selected == last
         and @top > old @top
-        and @is_unaltered(old @bottom(), @top)
+        and @is_unaltered(old @bottom(), @clear_top())
         and not @is_unaltered(old @bottom(), @bottom())
     }
   }
@@ -241,7 +273,7 @@ pub fn App.next_change(edit self) {
   // the user has scrolled through by hand.
   claim if @selected != old @selected and @selected is some(next) {
     is_midway = old @selected is none and @start_of(next) < old @top
-    @is_unaltered(if is_midway { old @bottom() } else { @start_of(next) }, @top)
+    @is_unaltered(if is_midway { old @bottom() } else { @start_of(next) }, @clear_top())
       and (@shows_altered_text_of(next) or @is_unaltered(@start_of(next), @end_of(next)))
   }
 
@@ -276,14 +308,14 @@ pub fn App.previous_change(edit self) {
 
   // It moves on, and never passes altered text that it hasn't shown.
   claim if old @selected is some(last) {
-    if @is_unaltered(@start_of(last), old @top) {
+    if @is_unaltered(@start_of(last), old @clear_top()) {
       if last > 0 { @notice is none and @is_showing(last - 1) } else { @notice == :no_change_above }
     } else {
       @notice is none
         and @selected == last
         and @top < old @top
-        and @is_unaltered(@bottom(), old @top)
-        and not @is_unaltered(@top, old @top)
+        and @is_unaltered(@bottom(), old @clear_top())
+        and not @is_unaltered(@clear_top(), old @clear_top())
     }
   }
 
@@ -291,7 +323,7 @@ pub fn App.previous_change(edit self) {
   // the user has scrolled through by hand.
   claim if @selected != old @selected and @selected is some(previous) {
     is_midway = old @selected is none and @end_of(previous) > old @bottom()
-    @is_unaltered(@bottom(), if is_midway { old @top } else { @end_of(previous) })
+    @is_unaltered(@bottom(), if is_midway { old @clear_top() } else { @end_of(previous) })
       and (@shows_altered_text_of(previous)
         or @is_unaltered(@start_of(previous), @end_of(previous)))
   }
@@ -371,7 +403,7 @@ pub fn App.follow_link(edit self) {
   claim if old @way_back is some(back) {
     @place() == back
   } else if old @shows_link() {
-    any at in old @top..old @bottom() {
+    any at in old @clear_top()..old @bottom() {
       from = @layout.screen_rows[at]
       @shows_other_end_of(from, at - old @top)
         and (old self).is_first_choice(from.row)
@@ -405,7 +437,7 @@ pub fn App.follow_link(edit self) {
 // Follows the link that's `offset` rows down the panes, if there is one. The same words at its
 // other end come to the same height, so that the two can be compared by flipping between them.
 pub fn App.follow_link_at(edit self, offset: Size) {
-  claim if offset < @height
+  claim if old @clear_top() - old @top <= offset < @height
       and @layout.screen_rows.get(old @top + offset) is some(clicked)
       and @compared.rows[clicked.row].link is not none {
     @shows_other_end_of(clicked, offset) and @way_back == old @place()
@@ -419,7 +451,7 @@ pub fn App.follow_link_at(edit self, offset: Size) {
   here = @place()
   landing = @landing(from, target)
   @scroll_to(min(landing - offset, @top_showing(landing)))
-  prove @top <= landing < @bottom() and @has_same_words(from, target, landing)
+  prove @clear_top() <= landing < @bottom() and @has_same_words(from, target, landing)
   @selected = @compared.change_at(target)
   @way_back = here
 }
@@ -460,13 +492,17 @@ pub fn second_enter_comes_back(before: App) -> Bool {
 }
 
 // The change that `from` links to is selected, and the same words there are on the screen. They're
-// `offset` rows down the panes, as far as the ends of the text allow.
+// `offset` rows down the panes, as far as the ends of the text and a pin allow.
 spec fn App.shows_other_end_of(self, from: ScreenRow, offset: Int) -> Bool {
-  @compared.other_end(from.row) is some(there) and @selects(there) and any at in @top..@bottom() {
-    @has_same_words(from, there, at)
-      and (at >= @top + offset or @top == 0)
-      and (at <= @top + offset or @bottom() == @layout.screen_rows.size)
-  }
+  @compared.other_end(from.row) is some(there)
+    and @selects(there)
+    and any at in @clear_top()..@bottom() {
+      @has_same_words(from, there, at)
+        and (at >= @top + offset or @top == 0)
+        and (at <= @top + offset
+          or (at == @top + 1 and @would_cover(at))
+          or @bottom() == @layout.screen_rows.size)
+    }
 }
 
 // Screen row `at` is the part of row `there` that `from` leads to. A unit with no partner leads to
@@ -488,7 +524,7 @@ spec fn App.has_same_words(self, from: ScreenRow, there: Size, at: Int) -> Bool 
 // Of its unit's rows on the screen, this is the first with altered text, or else the first.
 spec fn App.is_starting_point(self, at: Int) -> Bool {
   chosen = @layout.screen_rows[at]
-  every other in @top..@bottom() {
+  every other in @clear_top()..@bottom() {
     rival = @layout.screen_rows[other]
     if rival.row == chosen.row {
       if rival.has_altered_text(@compared.value) {
@@ -498,6 +534,15 @@ spec fn App.is_starting_point(self, at: Int) -> Bool {
       }
     }
   }
+}
+
+spec fn App.starts_clause(self, side: Side, at: Int) -> Bool {
+  @layout.screen_rows.get(at) is some(screen_row)
+    and screen_row.starts_clause(side, @compared.document(side).lines)
+}
+
+spec fn App.hides_text(self, side: Side) -> Bool {
+  @pinned(side) is not none and @layout.screen_rows.get(@top)?.piece(side) is not none
 }
 
 // The left pane's line counts if the first row has one, and otherwise the right pane's.
@@ -518,12 +563,12 @@ spec fn App.selects(self, row: Size) -> Bool {
 }
 
 spec fn App.shows_link(self) -> Bool {
-  any at in @top..@bottom() { @is_moved(@layout.screen_rows[at].row) }
+  any at in @clear_top()..@bottom() { @is_moved(@layout.screen_rows[at].row) }
 }
 
 // The row is selected, unless no link on the screen is.
 spec fn App.is_first_choice(self, row: Size) -> Bool {
-  @selects(row) or every at in @top..@bottom() {
+  @selects(row) or every at in @clear_top()..@bottom() {
     other = @layout.screen_rows[at].row
     not (@is_moved(other) and @selects(other))
   }
@@ -531,11 +576,11 @@ spec fn App.is_first_choice(self, row: Size) -> Bool {
 
 // The change is selected, and some of it is on the screen.
 spec fn App.is_showing(self, change: Size) -> Bool {
-  @selected == change and @start_of(change) < @bottom() and @top < @end_of(change)
+  @selected == change and @start_of(change) < @bottom() and @clear_top() < @end_of(change)
 }
 
 spec fn App.shows_altered_text_of(self, change: Size) -> Bool {
-  not @is_unaltered(max(@top, @start_of(change)), min(@bottom(), @end_of(change)))
+  not @is_unaltered(max(@clear_top(), @start_of(change)), min(@bottom(), @end_of(change)))
 }
 
 // None of the screen rows `start..end` has altered text.

@@ -1,6 +1,6 @@
 // Wraps a comparison for panes of one width. Both panes are drawn from one list of screen rows, so
 // they can't drift apart as they scroll.
-import ./clauses { begins_clause }
+import ./clauses { begins_clause, has_clause_number }
 import ./comparison { Comparison }
 import ./document { Side }
 import ./units { Units }
@@ -84,11 +84,19 @@ pub spec fn Layout.continues_each_unit(self, compared: Comparison) -> Bool {
     and is_padded_at_ends(@screen_rows)
 }
 
+// Each pane's list has just the rows on which its own file's clauses begin.
+pub spec fn Layout.lists_each_clause(self, compared: Comparison) -> Bool {
+  opaque
+  are_clause_rows(@left_clauses, @screen_rows, :left, compared.left.document.lines)
+    and are_clause_rows(@right_clauses, @screen_rows, :right, compared.right.document.lines)
+}
+
 pub fn Layout.new(compared: Comparison, width: Width) -> Layout {
   claim result.has_both_files(compared)
   claim result.is_level(compared)
   claim result.keeps_rows_apart(compared)
   claim result.continues_each_unit(compared)
+  claim result.lists_each_clause(compared)
 
   var screen_rows = List<ScreenRow>(), tops = List<Size>()
   for at, row in compared.rows {
@@ -129,8 +137,18 @@ pub fn Layout.new(compared: Comparison, width: Width) -> Layout {
 }
 
 fn find_clauses(screen_rows: [ScreenRow], side: Side, lines: [Text]) -> List<Size> {
+  claim are_clause_rows(result, screen_rows, side, lines)
+
   var found = List<Size>()
   for at, each in screen_rows {
+    invariant every lower, start in found {
+      start < at and every above in 0..lower { found[above] < start }
+    }
+
+    invariant every done in 0..at {
+      screen_rows[done].starts_clause(side, lines) == found.has(done)
+    }
+
     if each.piece(side) is some(piece) and piece.start == 0 and begins_clause(lines[piece.line]) {
       found.push(at)
     }
@@ -226,6 +244,44 @@ fn side_by_side(row: Size, left: [Piece], right: [Piece]) -> List<ScreenRow> {
   }
 
   screen_rows
+}
+
+// This side of the row is the first row of a line that has a clause number.
+pub spec fn ScreenRow.starts_clause(self, side: Side, lines: [Text]) -> Bool {
+  @piece(side) is some(piece)
+    and piece.start == 0
+    and piece.line < lines.size
+    and has_clause_number(lines[piece.line].bytes)
+}
+
+spec fn are_clause_rows(
+  starts: [Size],
+  screen_rows: [ScreenRow],
+  side: Side,
+  lines: [Text],
+) -> Bool {
+  opaque
+  (every lower, start in starts {
+    start < screen_rows.size and every above in 0..lower { starts[above] < start }
+  }) and every at, each in screen_rows { each.starts_clause(side, lines) == starts.has(at) }
+}
+
+// `clause_at` finds the nearest clause of that side's own file, and only fails if there's none.
+pub proof fn clause_at_is_nearest(laid_out: Layout, compared: Comparison, side: Side, top: Int) {
+  require laid_out.lists_each_clause(compared)
+
+  spec lines = compared.document(side).lines
+  claim if laid_out.clause_at(side, top) is some(start) {
+    start <= top
+      and laid_out.screen_rows.get(start) is some(first)
+      and first.starts_clause(side, lines)
+  }
+
+  claim every at, each in laid_out.screen_rows {
+    if at <= top and each.starts_clause(side, lines) {
+      laid_out.clause_at(side, top) is some(start) and at <= start
+    }
+  }
 }
 
 spec fn left_pane(screen_rows: [ScreenRow], compared: Comparison) -> [u8] {
