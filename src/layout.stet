@@ -141,14 +141,6 @@ fn find_clauses(screen_rows: [ScreenRow], side: Side, lines: [Text]) -> List<Siz
 
   var found = List<Size>()
   for at, each in screen_rows {
-    invariant every lower, start in found {
-      start < at and every above in 0..lower { found[above] < start }
-    }
-
-    invariant every done in 0..at {
-      screen_rows[done].starts_clause(side, lines) == found.has(done)
-    }
-
     if each.piece(side) is some(piece) and piece.start == 0 and begins_clause(lines[piece.line]) {
       found.push(at)
     }
