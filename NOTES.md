@@ -40,8 +40,8 @@ for 6 and 8.
   a click on the strip that would put its text under a pin puts it on the second row.
 - p shows altered text that's under a pin before it goes on. Enter doesn't follow a link that's under
   one, and a move's label goes on its first row that no pin covers.
-- A selected change that I scroll under a pin stays selected, and n still stops at a change that begins
-  there. For w and a resize, the top row is the one under the pin.
+- A selected change that I scroll under a pin stays selected, though its bar isn't drawn on that row,
+  and n still stops at a change that begins there. For w and a resize, the top row is the one under the pin.
 - A line with only a no-break space or a form feed is blank, either way of comparing, so it ends a
   paragraph. A no-break space counts inside a paragraph.
 - By lines, any difference inside a line is a change, even of case, spacing or punctuation. Line breaks
