@@ -4,7 +4,7 @@ import extra/term_ui as ui
 import extra/tui { Frame, Run }
 import ./app { App }
 import ./comparison { Comparison }
-import ./document { Document }
+import ./document { Document, Side }
 import ./geometry { Geometry }
 import ./units { Mode }
 import ./view
@@ -12,6 +12,38 @@ import ./view
 pub fn compare(left: [Text], right: [Text], mode: Mode = :lines) -> Comparison {
   Comparison.new(document_of("old.txt", left), document_of("new.txt", right), mode)
 }
+
+// Also expects the same lines to be matched, in place or not, when the files are swapped.
+pub fn compare_both_ways(left: [Text], right: [Text], mode: Mode = :lines) -> Comparison {
+  (compared, swapped) = (compare(left, right, mode), compare(right, left, mode))
+  for side in Side.all { expect fates(swapped, side.other()) == fates(compared, side) }
+  compared
+}
+
+// Returns the partner in place of each line on this side, and whether that line moved.
+pub fn fates(compared: Comparison, side: Side) -> List<(Size?, Bool)> {
+  compared.rows.filter(row => row.unit(side) is not none).map(row => {
+    (if row.kind is :unmatched { none } else { row.unit(side.other()) }, row.link is not none)
+  })
+}
+
+// Returns each highlighted stretch on this side. By paragraphs, it's without its filling.
+pub fn highlighted(compared: Comparison, side: Side) -> List<Text> {
+  var stretches = List<Text>()
+  for row in compared.rows.filter(each => each.kind is :edited) {
+    content = compared.units(side).content(row.unit(side) else continue)
+    var start: Size = 0
+    for at in 0..=content.size {
+      if compared.is_highlighted(row, side, at, at + 1) { continue }
+      if start < at { stretches.push(content[start..at].utf8_lossy()) }
+      start = at + 1
+    }
+  }
+
+  stretches
+}
+
+pub fn double_spaced(lines: [Text]) -> List<Text> { lines.flat_map(line => [copy line, ""]) }
 
 fn document_of(name: Str, lines: [Text]) -> Document {
   Document.new(name, lines.map(line => "{line}\n").join(""))
@@ -87,8 +119,10 @@ pub fn reworded(size: Size, kept: Size) -> (Text, Text) {
 
 // Names each move, and then each line that was edited, removed or added. Lines count from 1, and an
 // edit has `~` if it's in place and `>` if it's in a move.
-pub fn report(left: [Text], right: [Text]) -> List<Text> {
-  compared = compare(left, right)
+pub fn report(left: [Text], right: [Text]) -> List<Text> { entries_of(compare(left, right)) }
+
+pub fn entries_of(compared: Comparison) -> List<Text> {
+  (left, right) = (compared.left.texts(), compared.right.texts())
   var entries = List<Text>()
   for move, from in compared.moves.left.passages {
     to = compared.moves.right.passages[move]

@@ -1,8 +1,10 @@
 import random
 import unicode
 import ./helpers {
-  Revision, Viewer, drafts_from, is_rare_sample, lease_body, numbered, report, reworded,
+  Revision, Viewer, compare_both_ways, double_spaced, drafts_from, entries_of, highlighted,
+  is_rare_sample, lease_body, numbered, report, reworded,
 }
+import ./units { Mode }
 
 const rent: Text = "The tenant pays the rent on the first day of each month."
 const rent_edited: Text = "The tenant pays the full rent on the last day of each month."
@@ -275,4 +277,59 @@ test "however sections are reordered and renumbered, each heading is matched wit
     expect (matched.in_place + matched.moved).has(heading)
     expect move_of_line[heading.left] == move_of_line[text]
   }
+}
+
+test "when an item is cut from a numbered list, those below it are only renumbered" {
+  compared = compare_both_ways(
+    ["1. Sofa", "2. Piano", "3. Table", "4. Bed", "5. Fridge", "6. Cooker"],
+    ["1. Sofa", "2. Table", "3. Bed", "4. Fridge", "5. Cooker"],
+  )
+  expect entries_of(compared) == [
+    "- 2. Piano",
+    "3. Table ~ 2. Table",
+    "4. Bed ~ 3. Bed",
+    "5. Fridge ~ 4. Fridge",
+    "6. Cooker ~ 5. Cooker",
+  ]
+  expect highlighted(compared, :left) == ["3", "4", "5", "6"]
+  expect highlighted(compared, :right) == ["2", "3", "4", "5"]
+}
+
+const three_clauses: List<Text> = [
+  "1. Rent",
+  "The rent is 950 a month.",
+  "2. Deposit",
+  "One month is held.",
+  "3. Pets",
+  "No animals may be kept.",
+]
+
+// Puts the number that begins a line in the place of `#`.
+fn restyled(lines: [Text], style: Str) -> List<Text> {
+  lines.map(line => {
+    if line[0].is_digit() { "{style.replace("#", line[..1])}{line[2..]}" } else { copy line }
+  })
+}
+
+test "when a clause is cut, the next one keeps its heading" {
+  style = each("#.", "4.#", "Clause #.")
+  original = restyled(three_clauses, style)
+  revised = restyled(three_clauses[..2] + ["2. Pets", three_clauses[5]], style)
+  renumbered = "{original[4]} ~ {revised[2]}"
+  compared = compare_both_ways(original, revised)
+  expect entries_of(compared) == ["- {original[2]}", "- One month is held.", renumbered]
+  expect highlighted(compared, :left) == ["3"] and highlighted(compared, :right) == ["2"]
+
+  for mode in [Mode.lines, :paragraphs] {
+    expect entries_of(compare_both_ways(double_spaced(original), double_spaced(revised), mode))
+      == ["- {original[2]}", "- ", "- One month is held.", "- ", renumbered]
+  }
+}
+
+test "a heading that was renamed is an edit" {
+  compared =
+    compare_both_ways(three_clauses, three_clauses[..2] + ["2. Security"] + three_clauses[3..])
+  expect entries_of(compared) == ["2. Deposit ~ 2. Security"]
+  expect highlighted(compared, :left) == ["Deposit"]
+  expect highlighted(compared, :right) == ["Security"]
 }
