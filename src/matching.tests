@@ -333,3 +333,51 @@ test "a heading that was renamed is an edit" {
   expect highlighted(compared, :left) == ["Deposit"]
   expect highlighted(compared, :right) == ["Security"]
 }
+
+type Numbering = plain | dotted | worded | deep
+type Titling = short | nearly_identical | growing
+type BodySize = Size where it <= 2
+
+data Outline { numbering: Numbering, titling: Titling, body_size: BodySize }
+
+// Returns the lines of the clause `id`, which has this number.
+fn Outline.clause(self, id: Int, number: Int) -> List<Text> {
+  label = ["#.", "4.#", "Clause #.", "Article 7.2.1.#"][Int(@numbering)].replace("#", "{number}")
+  title = match @titling {
+    :short => title_of(id)
+    :nearly_identical => "Duties of the tenant as to the {title_of(id)} and its upkeep"
+    :growing => List.filled_by(id + 1, at => title_of(at)).join(" ")
+  }
+
+  ["{label} {title}"] + numbered("text{id}x", @body_size)
+}
+
+test "whichever clause is cut or added, every other keeps its own heading" (
+  outline: Outline,
+  count: SectionCount,
+  place: u8,
+  is_spaced: Bool,
+) {
+  cut = place % count
+  var longer = List<Text>(), shorter = List<Text>(), expected = List<Text>()
+  for id in 0..count {
+    lines = outline.clause(id, id + 1)
+    longer.extend(lines)
+    if id == cut {
+      expected.append(lines.map(line => "- {line}"))
+      continue
+    }
+
+    kept = outline.clause(id, if id < cut { id + 1 } else { id })
+    shorter.extend(kept)
+    if id > cut { expected.push("{lines[0]} ~ {kept[0]}") }
+  }
+
+  compared = if is_spaced {
+    compare_both_ways(double_spaced(longer), double_spaced(shorter), :paragraphs)
+  } else {
+    compare_both_ways(longer, shorter)
+  }
+
+  expect entries_of(compared).filter(entry => entry != "- ") == expected
+}
