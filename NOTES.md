@@ -29,6 +29,8 @@ for 6 and 8.
 12. Every edit highlights something that I can see. Filling that's ignored is never highlighted alone.
 13. What's pinned is always the nearest clause above, from that pane's own file. Pinning alters no change
     and no move.
+14. Cutting or adding one clause and renumbering never shows another clause's heading as removed, added
+    or renamed, if their words differ.
 
 ## Other rules
 - Once a clause's first row is above the top row, it's pinned over its pane's top row, even if that's
@@ -76,6 +78,9 @@ for 6 and 8.
   and the other lines that aren't blank keep theirs.
 - If two moves could take a line, an identical version wins, and then one that differs only in digits.
   A tie goes to the lower move, whose heading it may be, unless both versions are identical to it.
+- Given the choice, a line is matched in place with one that differs from it only in digits, before one
+  that differs in its words. But if four or more of a file's lines differ only in digits, as items
+  written to a formula do, that only breaks a tie. Otherwise an edited item would go with its neighbor.
 - If one block that was put in or taken out could be in several places, it's shown in the lowest.
 - When passages swap places, the one with more unchanged text usually stays level, and the other moves.
 - Lines in the same place that share under 25% are shown as removed and added, with no words picked out.

@@ -1,5 +1,6 @@
 // Matches lines that are in the same order in both files.
 import diff
+import unicode
 import ./backbone { split_backbone }
 import ./phrase_index { PhraseIndex }
 import ./wording { Drafts, likeness, likeness_of_at_least }
@@ -63,6 +64,11 @@ fn match_edited(drafts: Drafts, gap: Lines) -> List<Pair> {
   right_phrases = right.map(at => drafts.right[at].phrases())
   var index = PhraseIndex.new()
   for j, phrases in right_phrases { index.add(j, without_repeats(phrases)) }
+  var with_shape = Map<u64, List<Size>>()
+  for j, at in right {
+    line = drafts.right[at]
+    if not line.is_formula { with_shape.get_or_insert(line.shape, []).push(j) }
+  }
 
   // A line that has no rare phrase can only be matched by its position.
   var opposite: List<Size?> = List.filled(left.size, none)
@@ -70,23 +76,52 @@ fn match_edited(drafts: Drafts, gap: Lines) -> List<Pair> {
   right_texts = right.map(at => drafts.right[at].text)
   for (i, j) in diff.pair_lines(left_texts, right_texts, text => text.bytes) { opposite[i] = j }
 
-  var weights = Map<Pair, Int>()
+  var scores = Map<Pair, Int>()
   for i, at in left {
     phrases = drafts.left[at].phrases()
     var candidates = index.shortlist(without_repeats(phrases))
-    if opposite[i] is some(j) { candidates.push_unique(j) }
+    if opposite[i] is some(j) { candidates.push(j) }
+    if with_shape.get(drafts.left[at].shape) is some(versions) { candidates.extend(versions) }
     candidates.sort()
+    candidates.dedup()
     for j in reverse candidates {
       score = likeness_of_at_least(min_likeness_in_place, phrases, right_phrases[j]) else continue
 
       // All lines without words are alike, which says little.
-      weight = if drafts.left[at].wording.is_empty() { 1 } else { score }
-      weights[Pair { left: i, right: j }] = weight
+      scores[Pair { left: i, right: j }] = if drafts.left[at].wording.is_empty() {
+        1
+      } else {
+        score
+      }
     }
   }
 
-  (chosen, _) = split_backbone(weights.keys(), right.size, pair => weights[pair])
-  chosen.map(pair => Pair { left: left[pair.left], right: right[pair.right] })
+  most_alike(drafts, Lines { left, right }, scores)
+}
+
+// The candidates are given by their positions in `lines`. A line that has the choice goes with its
+// renumbered version, however many lines would otherwise keep their numbers.
+fn most_alike(drafts: Drafts, lines: Lines, scores: Map<Pair, Int>) -> List<Pair> {
+  var has_choice_left = List.filled(lines.left.size, false)
+  var has_choice_right = List.filled(lines.right.size, false)
+  for spot, _ in scores {
+    if not differs_only_in_digits(drafts, lines.pair_at(spot)) {
+      (has_choice_left[spot.left], has_choice_right[spot.right]) = (true, true)
+    }
+  }
+
+  (chosen, _) = split_backbone(scores.keys(), lines.right.size, spot => {
+    (pair, weight) = (lines.pair_at(spot), 2 * scores[spot])
+    has_choice = has_choice_left[spot.left] or has_choice_right[spot.right]
+    if not has_choice or not differs_only_in_digits(drafts, pair) { return weight }
+    weight + if pair.has_formula(drafts) { 1 } else { 200 * lines.left.size }
+  })
+
+  chosen.map(spot => lines.pair_at(spot))
+}
+
+fn Lines.pair_at(self, spot: Pair) -> Pair {
+  Pair { left: @left[spot.left], right: @right[spot.right] }
 }
 
 fn without_repeats(take phrases: List<u64>) -> List<u64> {
@@ -100,6 +135,20 @@ pub fn Pair.likeness(self, drafts: Drafts) -> Int {
 
 pub fn Pair.could_be_an_edit(self, drafts: Drafts) -> Bool {
   @likeness(drafts) >= min_likeness_in_place
+}
+
+pub fn differs_only_in_digits(drafts: Drafts, pair: Pair) -> Bool {
+  (left, right) = (drafts.left[pair.left], drafts.right[pair.right])
+  left.text == right.text
+    or (left.shape == right.shape and without_digits(left.text) == without_digits(right.text))
+}
+
+fn without_digits(text: Str) -> List<Char> { text.chars.filter(char => not unicode.is_digit(char)) }
+
+// Two lines of a formula differ only in digits even if they're unrelated, so that just breaks a
+// tie.
+pub fn Pair.has_formula(self, drafts: Drafts) -> Bool {
+  drafts.left[@left].is_formula or drafts.right[@right].is_formula
 }
 
 // Returns the lines that are `step` below these two, if both exist and have the same text.

@@ -65,3 +65,29 @@ test "each edited line is matched, whatever was removed and added around it" (ru
 
   expect matches(left, right) == edits
 }
+
+test "a renumbered line is chosen over any number of lines that only kept their numbers" {
+  expect matches(
+    ["1. Sofa", "2. Piano", "3. Desk", "4. Lamp", "5. Table"],
+    ["1. Table", "2. Bed", "3. Fridge", "4. Cooker", "5. Rug"],
+  ) == [(4, 0)]
+}
+
+test "a renumbered line that has no other choice doesn't displace several edits" {
+  expect matches(["Page 1", "Color: red", "Size: large"], ["Color: blue", "Size: small", "Page 2"])
+    == [(1, 0), (2, 1)]
+}
+
+test "among four lines that differ only in digits, an edit that's more alike is chosen" {
+  (count, partner) = each((3, 1), (4, 0))
+  items = List.filled_by(count, at => "Item {at + 2} is due on day {at + 5} of May")
+  expect matches(["Item 1 is due on day 4 of May"], ["Item 1 was due on day 4 of May"] + items)
+      .map(pair => min(pair.1, 1))
+    == [partner]
+}
+
+test "and one that's no more alike isn't" {
+  others = List.filled_by(3, at => "Clause {at + 7}. General")
+  expect report(["Clause 2. Deposit", "Clause 3. General"] + others, ["Clause 2. General"] + others)
+    == ["- Clause 2. Deposit", "Clause 3. General ~ Clause 2. General"]
+}

@@ -1,9 +1,11 @@
 // Matches the lines of two files, in place where it can, and otherwise as parts of a move.
-import ./alignment { Lines, Pair, align, line_numbers, match_each_with_itself }
+import ./alignment {
+  Lines, Pair, align, differs_only_in_digits, line_numbers, match_each_with_itself,
+}
 import ./backbone { split_backbone }
 import ./block { are_alike, match_around_block }
 import ./moves { Edge, Ends, Moves }
-import ./neighbors { Reach, differs_only_in_digits, renumbered_neighbors, take_along }
+import ./neighbors { Reach, renumbered_neighbors, take_along }
 import ./partners { find_partners }
 import ./wording { Drafts }
 

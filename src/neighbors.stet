@@ -1,7 +1,6 @@
 // Lets each move take along the lines around it that went with it, such as a renumbered heading,
 // though they'd be too short or too changed to establish a move.
-import unicode
-import ./alignment { Pair }
+import ./alignment { Pair, differs_only_in_digits }
 import ./moves { Edge, Ends, Moves, Step }
 import ./wording { Drafts, Line }
 
@@ -107,13 +106,6 @@ fn find_holds(drafts: Drafts, in_place: [Pair]) -> (Holds, Holds) {
 fn is_unmoved(line: Size?, ends: Ends) -> Bool {
   line is some(at) and ends.move_of_line[at] is none
 }
-
-pub fn differs_only_in_digits(drafts: Drafts, pair: Pair) -> Bool {
-  (left, right) = (drafts.left[pair.left].text, drafts.right[pair.right].text)
-  left == right or without_digits(left) == without_digits(right)
-}
-
-fn without_digits(text: Str) -> List<Char> { text.chars.filter(char => not unicode.is_digit(char)) }
 
 fn nearest_pair(drafts: Drafts, start: Pair, step: Step) -> Pair? {
   Pair {

@@ -1,6 +1,6 @@
 // Finds what each line became, wherever in the other file that is.
 import fnv
-import ./alignment { Lines, Pair, line_numbers, match_same }
+import ./alignment { Lines, Pair, differs_only_in_digits, line_numbers, match_same }
 import ./phrase_index { PhraseIndex }
 import ./wording { Drafts, Line, likeness_of_at_least }
 
@@ -8,7 +8,7 @@ import ./wording { Drafts, Line, likeness_of_at_least }
 const min_likeness = 50
 
 // What a candidate gains for being between the same two unchanged lines, or for being an exact
-// copy.
+// copy. In place, differing only in digits breaks a tie.
 const in_place_bonus = 10
 const exact_bonus = 100
 
@@ -85,10 +85,19 @@ fn best_first(drafts: Drafts, lefts: [Loose], rights: [Loose]) -> List<Candidate
   var index = PhraseIndex.new()
   for at, right in rights { index.add(at, right.keys()) }
 
+  // A line that has a renumbered version in place isn't offered one with other words.
+  renumbered =
+    shapes_in_place(drafts.left, lefts).intersection(shapes_in_place(drafts.right, rights))
   var candidates = List<Candidate>()
   for left in lefts {
     for at in index.shortlist(left.keys()) {
-      if rate(drafts, left, rights[at]) is some(candidate) { candidates.push(candidate) }
+      right = rights[at]
+      candidate = rate(drafts, left, right) else continue
+      is_spoken_for = renumbered.has((left.place, drafts.left[left.line].shape))
+        or renumbered.has((right.place, drafts.right[right.line].shape))
+      if not is_spoken_for or differs_only_in_digits(drafts, candidate.pair) {
+        candidates.push(candidate)
+      }
     }
   }
 
@@ -96,12 +105,24 @@ fn best_first(drafts: Drafts, lefts: [Loose], rights: [Loose]) -> List<Candidate
   candidates
 }
 
+fn shapes_in_place(lines: [Line], loose: [Loose]) -> Set<(Size, u64)> {
+  var shapes = Set<(Size, u64)>()
+  for each in loose {
+    if not lines[each.line].is_formula { shapes.add((each.place, lines[each.line].shape)) }
+  }
+
+  shapes
+}
+
 fn rate(drafts: Drafts, left: Loose, right: Loose) -> Candidate? {
   var score = try likeness_of_at_least(min_likeness, left.phrases, right.phrases)
   before = drafts.left[left.line]
   after = drafts.right[right.line]
   if before.text == after.text { score += exact_bonus }
-  if left.place == right.place { score += in_place_bonus }
+  if left.place == right.place {
+    score += in_place_bonus + if before.shape == after.shape { 1 } else { 0 }
+  }
+
   Candidate {
     pair: Pair { left: left.line, right: right.line },
     score,

@@ -15,6 +15,10 @@ pub data Line {
   wording: Text,
   // How many lines have the same letters and digits, in the file that has more of them.
   copies: Int,
+  // A hash of its text without the digits.
+  shape: u64,
+  // Very many of its file's lines have that shape, so only the digits tell them apart.
+  is_formula: Bool,
   // It's a paragraph whose own lines are all very common or wordless.
   is_boilerplate: Bool = false,
 }
@@ -168,13 +172,25 @@ fn describe(
       and line.copies == max(in_left.get(letters[at]) else 0, in_right.get(letters[at]) else 0)
   }
 
-  var lines = List<Line>()
+  shapes = texts.map(text => shape_of(text))
+  var lines = List<Line>(), with_shape = Map<u64, Int>()
+  for shape in shapes { with_shape.increment(shape) }
   for at, wording in take wordings {
     copies = max(in_left.get(letters[at]) else 0, in_right.get(letters[at]) else 0)
-    lines.push(Line { text: texts[at], wording, copies })
+    is_formula = with_shape[shapes[at]] >= very_common_count
+    lines.push(Line { text: texts[at], wording, copies, shape: shapes[at], is_formula })
   }
 
   lines
+}
+
+fn shape_of(text: Str) -> u64 {
+  var shape: u64 = 0
+  for char in text.chars {
+    if not unicode.is_digit(char) { shape = hash_pair(shape, u64(Int(char))) }
+  }
+
+  shape
 }
 
 // What copies of a line share, even if one has "e-mail" and another "email". Lower case alone would
