@@ -381,3 +381,13 @@ test "whichever clause is cut or added, every other keeps its own heading" (
 
   expect entries_of(compared).filter(entry => entry != "- ") == expected
 }
+
+test "an edited line keeps its partner when a section with the same separator is added above" {
+  compared = compare_both_ways(
+    ["Rent: 500", "---", "Term: 12", "---"],
+    ["Fee: 30", "---", "Rent: 600", "---", "Term: 12", "---"],
+  )
+  expect entries_of(compared) == ["+ Fee: 30", "+ ---", "Rent: 500 ~ Rent: 600"]
+  expect compared.rows[..2].map(row => row.right) == [0, 1]
+  expect highlighted(compared, :left) == ["500"] and highlighted(compared, :right) == ["600"]
+}
