@@ -338,7 +338,7 @@ type Numbering = plain | dotted | worded | deep
 type Titling = short | nearly_identical | growing
 type BodySize = Size where it <= 2
 
-data Outline { numbering: Numbering, titling: Titling, body_size: BodySize }
+data Outline { numbering: Numbering, titling: Titling, is_underlined: Bool, body_size: BodySize }
 
 // Returns the lines of the clause `id`, which has this number.
 fn Outline.clause(self, id: Int, number: Int) -> List<Text> {
@@ -349,7 +349,9 @@ fn Outline.clause(self, id: Int, number: Int) -> List<Text> {
     :growing => List.filled_by(id + 1, at => title_of(at)).join(" ")
   }
 
-  ["{label} {title}"] + numbered("text{id}x", @body_size)
+  var lines: List<Text> = ["{label} {title}"]
+  if @is_underlined { lines.push("-----") }
+  lines + numbered("text{id}x", @body_size)
 }
 
 test "whichever clause is cut or added, every other keeps its own heading" (
@@ -390,4 +392,32 @@ test "an edited line keeps its partner when a section with the same separator is
   expect entries_of(compared) == ["+ Fee: 30", "+ ---", "Rent: 500 ~ Rent: 600"]
   expect compared.rows[..2].map(row => row.right) == [0, 1]
   expect highlighted(compared, :left) == ["500"] and highlighted(compared, :right) == ["600"]
+}
+
+type Separator = dashes | long_rule | signature | form
+type SectionFate = unchanged | edited | removed | added
+type SectionFates = List<SectionFate> where it.size <= 12
+
+table Separator.lines(self) -> List<Text> {
+  :dashes    => ["---"]
+  :long_rule => ["=".repeat(70)]
+  :signature => ["Signed by both parties."]
+  :form      => ["Signed:", "Dated:", ""]
+}
+
+test "each edited line keeps its partner, whichever sections like its own were removed or added" (
+  sections: SectionFates,
+  separator: Separator,
+  is_long: Bool,
+) {
+  var left = List<Text>(), right = List<Text>(), edits = List<Text>()
+  for id, fate in sections {
+    label = numbered(title_of(id), if is_long { 6 } else { 1 }).join(" ")
+    (before, after) = ("{label}: 5{id}", "{label}: {if fate is :edited { 6 } else { 5 }}{id}")
+    if fate is not :added { left.append([before] + separator.lines()) }
+    if fate is not :removed { right.append([after] + separator.lines()) }
+    if fate is :edited { edits.push("{before} ~ {after}") }
+  }
+
+  expect entries_of(compare_both_ways(left, right)).filter(entry => entry.contains(" ~ ")) == edits
 }
