@@ -81,6 +81,8 @@ for 6 and 8.
 - Given the choice, a line is matched in place with one that differs from it only in digits, before one
   that differs in its words. But if four or more of a file's lines differ only in digits, as items
   written to a formula do, that only breaks a tie. Otherwise an edited item would go with its neighbor.
+- Where a repeated line could be matched with either of two copies, it takes the one that lets an edited
+  line keep its partner.
 - If one block that was put in or taken out could be in several places, it's shown in the lowest.
 - When passages swap places, the one with more unchanged text usually stays level, and the other moves.
 - Lines in the same place that share under 25% are shown as removed and added, with no words picked out.

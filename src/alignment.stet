@@ -3,6 +3,7 @@ import diff
 import unicode
 import ./backbone { split_backbone }
 import ./phrase_index { PhraseIndex }
+import ./repeats { make_room_for_edits }
 import ./wording { Drafts, likeness, likeness_of_at_least }
 
 // Two lines in the same place count as one edited line if they're at least this alike, in percent.
@@ -18,15 +19,17 @@ pub fn line_numbers(start: Size, end: Size) -> List<Size> {
   List.filled_by(end - start, at => start + at)
 }
 
-// Returns the `anchors`, which have to be in order, with the matches that fit between them. Blank
-// lines go last, so that they can't pull a paragraph away from its edited version.
+// Returns the `anchors`, which have to be in order, with the matches that fit between them. An
+// anchor may end up on a copy of its line. Blank lines go last, so that they can't pull a paragraph
+// away from its edited version.
 pub fn align(drafts: Drafts, lines: Lines, anchors: [Pair]) -> List<Pair> {
   same = fill_gaps(lines, anchors, gap => match_same(drafts, gap, with_blanks: false))
-  edited = fill_gaps(lines, same, gap => match_edited(drafts, gap))
+  settled = make_room_for_edits(drafts, lines, same)
+  edited = fill_gaps(lines, settled, gap => match_edited(drafts, gap, _ => true))
   fill_gaps(lines, edited, gap => match_same(drafts, gap, with_blanks: true))
 }
 
-fn fill_gaps(lines: Lines, anchors: [Pair], match_gap: fn(Lines) -> List<Pair>) -> List<Pair> {
+pub fn fill_gaps(lines: Lines, anchors: [Pair], match_gap: fn(Lines) -> List<Pair>) -> List<Pair> {
   var pairs = List<Pair>(), left = 0, right = 0
   for anchor in anchors {
     (left_start, right_start) = (left, right)
@@ -55,8 +58,9 @@ pub fn match_same(drafts: Drafts, gap: Lines, with_blanks: Bool) -> List<Pair> {
   })
 }
 
-// Of the pairs that are alike enough, returns those in order that are the most alike in all.
-fn match_edited(drafts: Drafts, gap: Lines) -> List<Pair> {
+// Of the pairs that fit and are alike enough, returns those in order that are the most alike in
+// all.
+pub fn match_edited(drafts: Drafts, gap: Lines, fits: fn(Pair) -> Bool) -> List<Pair> {
   left = gap.left.filter(at => not drafts.left[at].is_blank())
   right = gap.right.filter(at => not drafts.right[at].is_blank())
   if left.is_empty() or right.is_empty() { return [] }
@@ -85,6 +89,7 @@ fn match_edited(drafts: Drafts, gap: Lines) -> List<Pair> {
     candidates.sort()
     candidates.dedup()
     for j in reverse candidates {
+      if not fits(Pair { left: at, right: right[j] }) { continue }
       score = likeness_of_at_least(min_likeness_in_place, phrases, right_phrases[j]) else continue
 
       // All lines without words are alike, which says little.
@@ -128,6 +133,8 @@ fn without_repeats(take phrases: List<u64>) -> List<u64> {
   phrases.dedup()
   phrases
 }
+
+pub fn Pair.is_above(self, other: Pair) -> Bool { @left < other.left and @right < other.right }
 
 pub fn Pair.likeness(self, drafts: Drafts) -> Int {
   likeness(drafts.left[@left].phrases(), drafts.right[@right].phrases())

@@ -421,3 +421,10 @@ test "each edited line keeps its partner, whichever sections like its own were r
 
   expect entries_of(compare_both_ways(left, right)).filter(entry => entry.contains(" ~ ")) == edits
 }
+
+test "an edited line keeps its partner when a copy of what it said was cut" {
+  (line, edited) = ("The rent is 500 a month.", "The rent is 600 a month.")
+  original: List<Text> = [line, "No pets.", line]
+  expect report(original, [edited, line]) == ["{line} ~ {edited}", "- No pets."]
+  expect report(original, [line, edited]) == ["- No pets.", "{line} ~ {edited}"]
+}

@@ -2,6 +2,7 @@
 import fnv
 import ./alignment { Lines, Pair, differs_only_in_digits, line_numbers, match_same }
 import ./phrase_index { PhraseIndex }
+import ./repeats { make_room_for_edits }
 import ./wording { Drafts, Line, likeness_of_at_least }
 
 // Lines that may be far apart have to be at least this alike, in percent.
@@ -28,7 +29,8 @@ pub fn find_partners(drafts: Drafts) -> List<Pair> {
 
   left = line_numbers(0, drafts.left.size)
   right = line_numbers(0, drafts.right.size)
-  for pair in match_same(drafts, Lines { left, right }, with_blanks: false) { pairing.add(pair) }
+  same = match_same(drafts, Lines { left, right }, with_blanks: false)
+  for pair in make_room_for_edits(drafts, Lines { left, right }, same) { pairing.add(pair) }
 
   loose_left = loose_lines(drafts.left, at => pairing.partner_of_left[at] is not none)
   loose_right = loose_lines(drafts.right, at => pairing.is_right_paired[at])

@@ -1,0 +1,121 @@
+// Chooses among the copies of a repeated line. These functions take pairs that are in order, and
+// return as many, in order and with the same texts.
+import ./alignment { Lines, Pair, fill_gaps, match_edited }
+import ./wording { Drafts, Line }
+
+// Puts the pairs on the copies that let the lines between them be matched as edits.
+pub fn make_room_for_edits(drafts: Drafts, lines: Lines, pairs: [Pair]) -> List<Pair> {
+  leeways = find_leeways(drafts, lines, pairs)
+  fixed = leeways.filter(leeway => leeway.highest == leeway.lowest).map(leeway => leeway.now)
+  if fixed.size == pairs.size { return fixed }
+  fill_gaps(lines, fixed, gap => {
+    (some(first), some(last)) = (gap.left.first(), gap.left.last()) else return []
+    start = pairs.partition_point(pair => pair.left < first)
+    inside = leeways[start..pairs.partition_point(pair => pair.left <= last)]
+    if inside.is_empty() { return [] }
+    spare = Lines {
+      left: spare_lines(gap.left, inside, pair => pair.left),
+      right: spare_lines(gap.right, inside, pair => pair.right),
+    }
+
+    fit_around(drafts, gap, inside, match_edited(drafts, spare, pair => has_room(inside, pair)))
+  })
+}
+
+// Where a pair is, and how far up and down it could go if the others made way.
+data Leeway { now: Pair, highest: Pair, lowest: Pair }
+
+fn find_leeways(drafts: Drafts, lines: Lines, pairs: [Pair]) -> List<Leeway> {
+  (left, right) = (pairs.map(pair => pair.left), pairs.map(pair => pair.right))
+  highest_left = first_copies(drafts.left, lines.left, left)
+  highest_right = first_copies(drafts.right, lines.right, right)
+  lowest_left = first_copies(drafts.left, lines.left.reversed(), left.reversed()).reversed()
+  lowest_right = first_copies(drafts.right, lines.right.reversed(), right.reversed()).reversed()
+  List.filled_by(pairs.size, at => Leeway {
+    now: pairs[at],
+    highest: Pair { left: highest_left[at], right: highest_right[at] },
+    lowest: Pair { left: lowest_left[at], right: lowest_right[at] },
+  })
+}
+
+// Goes through `lines`, and takes the first copy of each wanted line in turn.
+fn first_copies(file: [Line], lines: [Size], wanted: [Size]) -> List<Size> {
+  var found = List<Size>()
+  for line in lines {
+    next = wanted.get(found.size) else break
+    if file[line].text == file[next].text { found.push(line) }
+  }
+
+  found
+}
+
+// Leaves out the lines that a pair can't do without.
+fn spare_lines(lines: [Size], leeways: [Leeway], line_of: fn(Pair) -> Size) -> List<Size> {
+  var needed = Set<Size>()
+  for leeway in leeways {
+    if line_of(leeway.highest) == line_of(leeway.lowest) { needed.add(line_of(leeway.now)) }
+  }
+
+  lines.filter(line => not needed.has(line))
+}
+
+// Every pair that can't go above the edit can go below it.
+fn has_room(leeways: [Leeway], edited: Pair) -> Bool {
+  can_go_below(
+    leeways[leeways.partition_point(leeway => leeway.highest.is_above(edited))..],
+    edited,
+  )
+}
+
+fn can_go_below(leeways: [Leeway], edited: Pair) -> Bool {
+  leeways.is_empty() or edited.is_above(leeways[0].lowest)
+}
+
+// Puts each pair as high as it can go, and fits in each edit that leaves room for the rest.
+fn fit_around(drafts: Drafts, gap: Lines, leeways: [Leeway], edits: [Pair]) -> List<Pair> {
+  var slots = List<Slot>(), waiting = leeways, free = Pair { left: 0, right: 0 }
+  for edited in edits + [end_of(drafts)] {
+    while waiting.first() is some(leeway) {
+      free = Pair {
+        left: next_copy(drafts.left, gap.left, leeway.now.left, free.left),
+        right: next_copy(drafts.right, gap.right, leeway.now.right, free.right),
+      }
+
+      if not free.is_above(edited) { break }
+      slots.push(Slot { highest: free, now: leeway.now })
+      free = Pair { left: free.left + 1, right: free.right + 1 }
+      waiting = waiting[1..]
+    }
+
+    if not can_go_below(waiting, edited) { continue }
+    slots.push(Slot { highest: edited, now: none })
+    free = Pair { left: max(free.left, edited.left + 1), right: max(free.right, edited.right + 1) }
+  }
+
+  put_back(slots, end_of(drafts))
+}
+
+fn end_of(drafts: Drafts) -> Pair { Pair { left: drafts.left.size, right: drafts.right.size } }
+
+fn next_copy(file: [Line], lines: [Size], wanted: Size, start: Size) -> Size {
+  first_copies(file, lines[lines.partition_point(line => line < start)..], [wanted])[0]
+}
+
+// A pair that has been put as high as it can go, or else an edit.
+data Slot { highest: Pair, now: Pair? }
+
+// Returns the pairs, each where it is now unless an edit is in the way.
+fn put_back(slots: [Slot], end: Pair) -> List<Pair> {
+  var pairs = List<Pair>(), below = end
+  for slot in reverse slots {
+    (highest, now) = (slot.highest, slot.now else slot.highest)
+    below = Pair {
+      left: if highest.left <= now.left < below.left { now.left } else { highest.left },
+      right: if highest.right <= now.right < below.right { now.right } else { highest.right },
+    }
+
+    if slot.now is not none { pairs.push(below) }
+  }
+
+  pairs.reversed()
+}

@@ -1,0 +1,24 @@
+import ./alignment { line_numbers, match_same }
+
+type Sample = Size where it < 6
+
+fn texts_of(samples: [Sample]) -> List<Text> {
+  samples.map(sample => copy ["---", "Signed", "Rent: 5", "Rent: 6", "Fee: 1", "Fee: 2"][sample])
+}
+
+fn texts_in(drafts: Drafts, pairs: [Pair]) -> List<(Text, Text)> {
+  pairs.map(pair => (copy drafts.left[pair.left].text, copy drafts.right[pair.right].text))
+}
+
+test "choosing among copies keeps every pair, in order" (
+  before: List<Sample>,
+  after: List<Sample>,
+) {
+  (left, right) = (texts_of(before), texts_of(after))
+  drafts = Drafts.new(left, right)
+  lines = Lines { left: line_numbers(0, left.size), right: line_numbers(0, right.size) }
+  same = match_same(drafts, lines, with_blanks: false)
+  chosen = make_room_for_edits(drafts, lines, same)
+  expect texts_in(drafts, chosen) == texts_in(drafts, same)
+  for at in 1..chosen.size { expect chosen[at - 1].is_above(chosen[at]) }
+}
