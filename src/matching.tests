@@ -1,5 +1,7 @@
 import random
 import unicode
+import ./comparison { Comparison }
+import ./document { Side }
 import ./helpers {
   Revision, Viewer, compare_both_ways, double_spaced, drafts_from, entries_of, highlighted,
   is_rare_sample, lease_body, numbered, report, reworded,
@@ -427,4 +429,23 @@ test "an edited line keeps its partner when a copy of what it said was cut" {
   original: List<Text> = [line, "No pets.", line]
   expect report(original, [edited, line]) == ["{line} ~ {edited}", "- No pets."]
   expect report(original, [line, edited]) == ["- No pets.", "{line} ~ {edited}"]
+}
+
+fn form(names: [Str]) -> List<Text> {
+  names.flat_map(name => ["Name: {name}", "Pets: no", "Parking: no", "Signed: yes", ""])
+}
+
+// These count from 1.
+fn changed_lines(compared: Comparison, side: Side) -> List<Size> {
+  compared.rows.filter(row => row.is_changed()).filter_map(row => (try row.unit(side)) + 1)
+}
+
+test "when one record is cut and another added, the others stay beside their own answers" {
+  original = form(["Ann", "Bob", "Cat", "Dan", "Eve", "Fay", "Gus", "Hal"])
+  revised = form(["Ann", "Cat", "Dan", "Zoe", "Eve", "Fay", "Gus", "Hal"])
+  var viewer = Viewer.new(original, revised, (80, 24))
+  expect viewer.status_after("") == "2 changes, 0 moves"
+  compared = compare_both_ways(original, revised)
+  expect changed_lines(compared, :left) == line_numbers(6, 11)
+  expect changed_lines(compared, :right) == line_numbers(16, 21)
 }
