@@ -3,8 +3,8 @@ import unicode
 import ./comparison { Comparison }
 import ./document { Side }
 import ./helpers {
-  Revision, Viewer, compare_both_ways, double_spaced, drafts_from, entries_of, highlighted,
-  is_rare_sample, lease_body, numbered, report, reworded,
+  Revision, Viewer, compare, compare_both_ways, fates, double_spaced, drafts_from, entries_of,
+  highlighted, is_rare_sample, lease_body, numbered, report, reworded,
 }
 import ./units { Mode }
 
@@ -448,4 +448,77 @@ test "when one record is cut and another added, the others stay beside their own
   compared = compare_both_ways(original, revised)
   expect changed_lines(compared, :left) == line_numbers(6, 11)
   expect changed_lines(compared, :right) == line_numbers(16, 21)
+}
+
+type Stay = stays | cut | new
+type RecordCount = Size where 1 <= it <= 6
+type Passages = List<(Stay, RecordCount)> where it.size <= 7
+type FieldCount = Size where it <= 6
+type AnswerCount = Int where 1 <= it <= 3
+type Shape = fields | paragraph | sentence
+
+test "records that stayed in order are level with their own, whatever was cut and added around them" (
+  passages: Passages,
+  shape: Shape,
+  field_count: FieldCount,
+  answer_count: AnswerCount,
+  seed: u64,
+) {
+  var rng = random.new(seed), left = List<Text>(), right = List<Text>(), stayed = List<Pair>()
+  for (stay, count) in passages {
+    for _ in 0..count {
+      id = left.size + right.size
+      var record: List<Text> = ["Name of the tenant: p{id}"]
+      for field in 0..field_count { record.push("{title_of(field)}: {rng.below(answer_count)}") }
+      record = match shape {
+        :fields => record + [""]
+        :paragraph => [record.join(" "), ""]
+        :sentence => [record.join(" ")]
+      }
+
+      if stay is :stays {
+        for at in 0..record.size {
+          stayed.push(Pair { left: left.size + at, right: right.size + at })
+        }
+      }
+
+      if stay is not :new { left.extend(record) }
+      if stay is not :cut { right.extend(record) }
+    }
+  }
+
+  // With these, no answer is in just one record, which would make it a move if that were cut and
+  // added.
+  samples = List
+    .filled_by(answer_count, answer => {
+      List.filled_by(field_count, field => "{title_of(field)}: {answer}")
+    })
+    .flat_map(lines => copy lines)
+  compared = compare(
+    left + ["End"] + samples,
+    right + ["End"] + samples,
+    if shape is :paragraph { :paragraphs } else { :lines },
+  )
+  level = fates(compared, :left)
+  for pair in stayed { expect level[pair.left] == (pair.right, false) }
+}
+
+test "no removed or added lines could be shown lower down" (
+  choices: [u8; 30],
+  revisions: List<Revision>,
+) {
+  (left, right) = drafts_from(choices.map(choice => choice % 4), revisions)
+  compared = compare(left, right)
+  for side in Side.all {
+    lines = compared.document(side).lines
+    var first_unmatched: Size? = none
+    for at, (partner, has_moved) in fates(compared, side) {
+      if has_moved { continue }
+      if partner is none {
+        first_unmatched = first_unmatched else at
+      } else if first_unmatched.take() is some(first) {
+        expect lines[first] != lines[at]
+      }
+    }
+  }
 }
