@@ -31,6 +31,7 @@ for 6 and 8.
     and no move.
 14. Cutting or adding one clause and renumbering never shows another clause's heading as removed, added
     or renamed, if their words differ.
+15. Cutting or adding passages never makes those that stayed in order look moved.
 
 ## Other rules
 - Once a clause's first row is above the top row, it's pinned over its pane's top row, even if that's
@@ -83,8 +84,10 @@ for 6 and 8.
   written to a formula do, that only breaks a tie. Otherwise an edited item would go with its neighbor.
 - Where a repeated line could be matched with either of two copies, it takes the one that lets an edited
   line keep its partner.
-- If one block that was put in or taken out could be in several places, it's shown in the lowest.
+- If lines that were put in or taken out could be in several places, they're shown together if they can
+  be, and in the lowest place. Next to a move, they may be shown higher.
 - When passages swap places, the one with more unchanged text usually stays level, and the other moves.
+  Text that two records have in common doesn't count for that, by the rule under Limits in README.md.
 - Lines in the same place that share under 25% are shown as removed and added, with no words picked out.
   So may an edited line be, if many others near it have all of its words.
 - Each end of a move is a stop for the next-change key, and so is each edit inside a move. The key

@@ -3,7 +3,7 @@ import diff
 import unicode
 import ./backbone { split_backbone }
 import ./phrase_index { PhraseIndex }
-import ./repeats { make_room_for_edits }
+import ./repeats { lower_gaps, make_room_for_edits }
 import ./wording { Drafts, likeness, likeness_of_at_least }
 
 // Two lines in the same place count as one edited line if they're at least this alike, in percent.
@@ -15,6 +15,15 @@ pub data Pair { left: Size, right: Size }
 // Some of each file's lines, in order.
 pub data Lines { left: [Size], right: [Size] }
 
+// Which lines are in some set of pairs.
+pub data Taken { left: List<Bool>, right: List<Bool> }
+
+pub fn Taken.new(drafts: Drafts, pairs: [Pair]) -> Taken {
+  var left = List.filled(drafts.left.size, false), right = List.filled(drafts.right.size, false)
+  for pair in pairs { (left[pair.left], right[pair.right]) = (true, true) }
+  Taken { left, right }
+}
+
 pub fn line_numbers(start: Size, end: Size) -> List<Size> {
   List.filled_by(end - start, at => start + at)
 }
@@ -24,9 +33,17 @@ pub fn line_numbers(start: Size, end: Size) -> List<Size> {
 // away from its edited version.
 pub fn align(drafts: Drafts, lines: Lines, anchors: [Pair]) -> List<Pair> {
   same = fill_gaps(lines, anchors, gap => match_same(drafts, gap, with_blanks: false))
-  settled = make_room_for_edits(drafts, lines, same)
-  edited = fill_gaps(lines, settled, gap => match_edited(drafts, gap, _ => true))
-  fill_gaps(lines, edited, gap => match_same(drafts, gap, with_blanks: true))
+  with_room = make_room_for_edits(drafts, lines, same)
+  edited = fill_gaps(lines, with_room, gap => match_edited(drafts, gap, _ => true))
+  var pairs = fill_gaps(lines, edited, gap => match_same(drafts, gap, with_blanks: true))
+
+  // Lowering can bring two identical lines into the same gap.
+  loop {
+    lowered = lower_gaps(drafts, lines, pairs)
+    if lowered == pairs { return pairs }
+    pairs = fill_gaps(lines, lowered, gap => match_same(drafts, gap, with_blanks: true))
+    if pairs.size == lowered.size { return pairs }
+  }
 }
 
 pub fn fill_gaps(lines: Lines, anchors: [Pair], match_gap: fn(Lines) -> List<Pair>) -> List<Pair> {
@@ -106,7 +123,7 @@ pub fn match_edited(drafts: Drafts, gap: Lines, fits: fn(Pair) -> Bool) -> List<
 
 // The candidates are given by their positions in `lines`. A line that has the choice goes with its
 // renumbered version, however many lines would otherwise keep their numbers.
-fn most_alike(drafts: Drafts, lines: Lines, scores: Map<Pair, Int>) -> List<Pair> {
+pub fn most_alike(drafts: Drafts, lines: Lines, scores: Map<Pair, Int>) -> List<Pair> {
   var has_choice_left = List.filled(lines.left.size, false)
   var has_choice_right = List.filled(lines.right.size, false)
   for spot, _ in scores {
@@ -135,6 +152,16 @@ fn without_repeats(take phrases: List<u64>) -> List<u64> {
 }
 
 pub fn Pair.is_above(self, other: Pair) -> Bool { @left < other.left and @right < other.right }
+
+pub fn Pair.is_identical(self, drafts: Drafts) -> Bool {
+  drafts.left[@left].text == drafts.right[@right].text
+}
+
+// An unchanged line has twice as good a claim to stay in place as an edited one.
+pub fn Pair.weight(self, drafts: Drafts) -> Int {
+  (left, right) = (drafts.left[@left].text, drafts.right[@right].text)
+  if left == right { 2 * left.size } else { min(left.size, right.size) }
+}
 
 pub fn Pair.likeness(self, drafts: Drafts) -> Int {
   likeness(drafts.left[@left].phrases(), drafts.right[@right].phrases())

@@ -1,9 +1,10 @@
 // Matches the lines of two files, in place where it can, and otherwise as parts of a move.
 import ./alignment {
-  Lines, Pair, align, differs_only_in_digits, line_numbers, match_each_with_itself,
+  Lines, Pair, Taken, align, differs_only_in_digits, line_numbers, match_each_with_itself,
 }
 import ./backbone { split_backbone }
 import ./block { are_alike, match_around_block }
+import ./evidence { supported_pairs }
 import ./moves { Edge, Ends, Moves }
 import ./neighbors { Reach, renumbered_neighbors, take_along }
 import ./partners { find_partners }
@@ -31,8 +32,7 @@ pub fn match_lines(drafts: Drafts) -> Matching {
     return Matching { in_place: pairs, moves: Moves.new(drafts), moved: [] }
   }
 
-  (level, crossing) =
-    split_backbone(find_partners(drafts), drafts.right.size, pair => weight(drafts, pair))
+  (level, crossing) = split_by_what_stayed(drafts, find_partners(drafts))
 
   // Common lines often match by chance, so they're matched afresh once the moves are known.
   anchors = level.filter(pair => pair.is_distinctive(drafts))
@@ -54,19 +54,16 @@ pub fn match_lines(drafts: Drafts) -> Matching {
   Matching { in_place, moved: match_within(found, drafts, traveled), moves: found }
 }
 
-// An unchanged line has twice as good a claim to stay in place as an edited one.
-fn weight(drafts: Drafts, pair: Pair) -> Int {
-  (left, right) = (drafts.left[pair.left].text, drafts.right[pair.right].text)
-  if left == right { 2 * left.size } else { min(left.size, right.size) }
-}
+// Returns the pairs that stay in place, and then the others. What was cut may be much like what was
+// added, so a pair that no evidence supports can't make an unchanged line move.
+fn split_by_what_stayed(drafts: Drafts, partners: [Pair]) -> (List<Pair>, List<Pair>) {
+  (level, crossing) = split_backbone(partners, drafts.right.size, pair => pair.weight(drafts))
+  if not crossing.any(pair => pair.is_identical(drafts)) { return (level, crossing) }
 
-// Which lines are in some set of pairs.
-type Taken { left: List<Bool>, right: List<Bool> }
-
-fn Taken.new(drafts: Drafts, pairs: [Pair]) -> Taken {
-  var left = List.filled(drafts.left.size, false), right = List.filled(drafts.right.size, false)
-  for pair in pairs { (left[pair.left], right[pair.right]) = (true, true) }
-  Taken { left, right }
+  supported = supported_pairs(drafts, partners)
+  split_backbone(partners, drafts.right.size, pair => {
+    if supported.has(pair) { partners.size * pair.weight(drafts) } else { 1 }
+  })
 }
 
 // Each convincing stray starts a move, which then grows over the strays that traveled with it.

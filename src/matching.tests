@@ -503,7 +503,7 @@ test "records that stayed in order are level with their own, whatever was cut an
   for pair in stayed { expect level[pair.left] == (pair.right, false) }
 }
 
-test "no removed or added lines could be shown lower down" (
+test "no removed or added lines could be shown lower down, unless they adjoin a move" (
   choices: [u8; 30],
   revisions: List<Revision>,
 ) {
@@ -511,14 +511,12 @@ test "no removed or added lines could be shown lower down" (
   compared = compare(left, right)
   for side in Side.all {
     lines = compared.document(side).lines
-    var first_unmatched: Size? = none
+    var start: Size = 0, adjoins_move = false
     for at, (partner, has_moved) in fates(compared, side) {
-      if has_moved { continue }
-      if partner is none {
-        first_unmatched = first_unmatched else at
-      } else if first_unmatched.take() is some(first) {
-        expect lines[first] != lines[at]
-      }
+      adjoins_move = adjoins_move or has_moved
+      if partner is none { continue }
+      if start < at and not adjoins_move { expect lines[start] != lines[at] }
+      (start, adjoins_move) = (at + 1, false)
     }
   }
 }

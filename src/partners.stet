@@ -1,8 +1,9 @@
 // Finds what each line became, wherever in the other file that is.
 import fnv
 import ./alignment { Lines, Pair, differs_only_in_digits, line_numbers, match_same }
+import ./evidence { follow_clues }
 import ./phrase_index { PhraseIndex }
-import ./repeats { make_room_for_edits }
+import ./repeats { lower_gaps, make_room_for_edits }
 import ./wording { Drafts, Line, likeness_of_at_least }
 
 // Lines that may be far apart have to be at least this alike, in percent.
@@ -29,8 +30,12 @@ pub fn find_partners(drafts: Drafts) -> List<Pair> {
 
   left = line_numbers(0, drafts.left.size)
   right = line_numbers(0, drafts.right.size)
-  same = match_same(drafts, Lines { left, right }, with_blanks: false)
-  for pair in make_room_for_edits(drafts, Lines { left, right }, same) { pairing.add(pair) }
+  lines = Lines { left, right }
+  same = lower_gaps(drafts, lines, match_same(drafts, lines, with_blanks: false))
+  in_order = follow_clues(drafts, lines, make_room_for_edits(drafts, lines, same))
+  for pair in in_order {
+    if pair.is_identical(drafts) { pairing.add(pair) }
+  }
 
   loose_left = loose_lines(drafts.left, at => pairing.partner_of_left[at] is not none)
   loose_right = loose_lines(drafts.right, at => pairing.is_right_paired[at])
@@ -38,6 +43,11 @@ pub fn find_partners(drafts: Drafts) -> List<Pair> {
     if not pairing.is_free(candidate.pair) { continue }
     pairing.add(candidate.pair)
     for step in [-1, 1] { pairing.add_neighbors(drafts, candidate.pair, step) }
+  }
+
+  // An edit that a clue gave stands, unless one of its lines has found a better partner.
+  for pair in in_order {
+    if pairing.is_free(pair) { pairing.add(pair) }
   }
 
   left.filter_map(at => Pair { left: at, right: try pairing.partner_of_left[at] })

@@ -3,6 +3,38 @@
 import ./alignment { Lines, Pair, fill_gaps, match_edited }
 import ./wording { Drafts, Line }
 
+// Joins the gaps between the pairs where identical lines allow it, and puts each as low as it can
+// go.
+pub fn lower_gaps(drafts: Drafts, lines: Lines, pairs: [Pair]) -> List<Pair> {
+  left = with_gaps_lowered(drafts.left, lines.left, pairs.map(pair => pair.left))
+  right = with_gaps_lowered(drafts.right, lines.right, pairs.map(pair => pair.right))
+  List.filled_by(pairs.size, at => Pair { left: left[at], right: right[at] })
+}
+
+// Each gap slides up, joining those that it meets, and then they all slide down.
+fn with_gaps_lowered(file: [Line], lines: [Size], matched: [Size]) -> List<Size> {
+  raised = close_up(file, lines.reversed(), matched.reversed(), file.size).reversed()
+  close_up(file, lines, raised, -1)
+}
+
+// Goes through `lines` from the file's `edge`. A matched line that comes after a gap takes the
+// gap's first line instead, if that's a copy of it. A gap that adjoins a move stays, since the move
+// may be about to gather up its lines.
+fn close_up(file: [Line], lines: [Size], matched: [Size], edge: Int) -> List<Size> {
+  var closed = List<Size>(), gap_start = 0, at = 0
+  for line in matched {
+    while lines[at] != line { at += 1 }
+    previous = if closed.is_empty() { edge } else { lines[gap_start - 1] }
+    adjoins_move = (line - previous).abs() != at - gap_start + 1
+    slides = not adjoins_move and file[lines[gap_start]].text == file[line].text
+    chosen = if slides { gap_start } else { at }
+    closed.push(lines[chosen])
+    gap_start = chosen + 1
+  }
+
+  closed
+}
+
 // Puts the pairs on the copies that let the lines between them be matched as edits.
 pub fn make_room_for_edits(drafts: Drafts, lines: Lines, pairs: [Pair]) -> List<Pair> {
   leeways = find_leeways(drafts, lines, pairs)

@@ -18,7 +18,7 @@ test "choosing among copies keeps every pair, in order" (
   drafts = Drafts.new(left, right)
   lines = Lines { left: line_numbers(0, left.size), right: line_numbers(0, right.size) }
   same = match_same(drafts, lines, with_blanks: false)
-  chosen = make_room_for_edits(drafts, lines, same)
+  chosen = each(make_room_for_edits(drafts, lines, same), lower_gaps(drafts, lines, same))
   expect texts_in(drafts, chosen) == texts_in(drafts, same)
   for at in 1..chosen.size { expect chosen[at - 1].is_above(chosen[at]) }
 }
