@@ -520,3 +520,24 @@ test "no removed or added lines could be shown lower down, unless they adjoin a 
     }
   }
 }
+
+fn payments(count: Size) -> List<Text> {
+  List.filled_by(
+    count,
+    at => "Item {at + 1}: the tenant shall pay {100 + 37 * (at + 1) % 900} pounds.",
+  )
+}
+
+fn repeated(lines: [Text], times: Size) -> List<Text> {
+  List.filled_by(times * lines.size, at => copy lines[at % lines.size])
+}
+
+test "a long cut in a text that has its content twice, or three times, is shown where it was made" {
+  original = repeated(payments(2000), each(2, 3))
+  var revised = original[..10] + original[560..]
+  for at in [0, revised.size - 1] { revised[at] = revised[at].replace("shall", "may") }
+  compared = compare_both_ways(original, revised)
+  expect compared.changes.size == 3 and compared.moves.seeds == []
+  expect changed_lines(compared, :left) == [1] + line_numbers(11, 561) + [original.size]
+  expect highlighted(compared, :right) == ["may", "may"]
+}
