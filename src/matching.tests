@@ -541,3 +541,36 @@ test "a long cut in a text that has its content twice, or three times, is shown 
   expect changed_lines(compared, :left) == [1] + line_numbers(11, 561) + [original.size]
   expect highlighted(compared, :right) == ["may", "may"]
 }
+
+type CopyCount = Size where 1 <= it <= 3
+type CutCount = Size where 1 <= it <= 3
+type EditCount = Size where it <= 3
+
+test "in up to three copies of a text, cuts of any length and a few edits show nothing else" (
+  copies: CopyCount,
+  cut_count: CutCount,
+  edit_count: EditCount,
+  side: Side,
+  seed: u64,
+) {
+  var rng = random.new(seed)
+  original = repeated(payments(1000 + rng.below(1500)), copies)
+  var revised = copy original
+  for _ in 0..cut_count {
+    size = 1 + rng.below(revised.size * [1, 3][rng.below(2)] / 4)
+    start = rng.below(revised.size - size + 1)
+    revised.remove_range(start, start + size)
+  }
+
+  for _ in 0..edit_count {
+    at = [0, revised.size - 1, rng.below(revised.size)][rng.below(3)]
+    revised[at] = revised[at].replace("shall", "may")
+  }
+
+  compared = if side is :left { compare(original, revised) } else { compare(revised, original) }
+  expect compared.moves.seeds == []
+  expect fates(compared, side.other()).all(((partner, _)) => partner is not none)
+  edits: List<Text> = List.filled(revised.count(line => line.contains("may")), "may")
+  expect highlighted(compared, side.other()) == edits
+  if cut_count == 1 { expect compared.changes.size <= 1 + edits.size }
+}
