@@ -1,6 +1,7 @@
 // Finds what each line became, wherever in the other file that is.
 import fnv
-import ./alignment { Lines, Pair, differs_only_in_digits, line_numbers, match_same }
+import ./alignment { Lines, Pair, differs_only_in_digits, fill_gaps, line_numbers, match_same }
+import ./backbone { split_backbone }
 import ./evidence { follow_clues }
 import ./phrase_index { PhraseIndex }
 import ./repeats { lower_gaps, make_room_for_edits }
@@ -31,7 +32,7 @@ pub fn find_partners(drafts: Drafts) -> List<Pair> {
   left = line_numbers(0, drafts.left.size)
   right = line_numbers(0, drafts.right.size)
   lines = Lines { left, right }
-  same = lower_gaps(drafts, lines, match_same(drafts, lines, with_blanks: false))
+  same = lower_gaps(drafts, lines, match_unchanged(drafts, lines))
   in_order = follow_clues(drafts, lines, make_room_for_edits(drafts, lines, same))
   for pair in in_order {
     if pair.is_identical(drafts) { pairing.add(pair) }
@@ -51,6 +52,25 @@ pub fn find_partners(drafts: Drafts) -> List<Pair> {
   }
 
   left.filter_map(at => Pair { left: at, right: try pairing.partner_of_left[at] })
+}
+
+// Past 500 changed lines, the library's diff goes by the lines that have no copy, and there may be
+// none. A distinctive line has so few copies that they can all be tried.
+fn match_unchanged(drafts: Drafts, lines: Lines) -> List<Pair> {
+  var copies = Map<Text, List<Size>>(), candidates = List<Pair>()
+  for at, line in reverse drafts.right {
+    if line.is_distinctive() { copies.get_or_insert(line.text, []).push(at) }
+  }
+
+  for at, line in drafts.left {
+    rights = copies.get(line.text) else continue
+    for right in rights { candidates.push(Pair { left: at, right }) }
+  }
+
+  (anchors, _) = split_backbone(candidates, drafts.right.size, _ => 1)
+  by_anchors = fill_gaps(lines, anchors, gap => match_same(drafts, gap, with_blanks: false))
+  by_diff = match_same(drafts, lines, with_blanks: false)
+  if by_anchors.size > by_diff.size { by_anchors } else { by_diff }
 }
 
 fn Pairing.is_free(self, pair: Pair) -> Bool {
@@ -101,10 +121,13 @@ fn best_first(drafts: Drafts, lefts: [Loose], rights: [Loose]) -> List<Candidate
   renumbered =
     shapes_in_place(drafts.left, lefts).intersection(shapes_in_place(drafts.right, rights))
   var candidates = List<Candidate>()
-  for left in lefts {
-    for at in index.shortlist(left.keys()) {
+  for nth, left in lefts {
+    facing = opposite(lefts, rights, nth)
+    var shortlist = index.shortlist(left.keys())
+    for at in facing { shortlist.push_unique(at) }
+    for at in shortlist {
       right = rights[at]
-      candidate = rate(drafts, left, right) else continue
+      candidate = rate(drafts, left, right, facing.has(at)) else continue
       is_spoken_for = renumbered.has((left.place, drafts.left[left.line].shape))
         or renumbered.has((right.place, drafts.right[right.line].shape))
       if not is_spoken_for or differs_only_in_digits(drafts, candidate.pair) {
@@ -117,6 +140,23 @@ fn best_first(drafts: Drafts, lefts: [Loose], rights: [Loose]) -> List<Candidate
   candidates
 }
 
+// Returns the right lines that are as far from the top and the bottom of the same place. A line of
+// common phrases may have its edited version there, and only lookalikes on its shortlist.
+fn opposite(lefts: [Loose], rights: [Loose], nth: Size) -> List<Size> {
+  place = lefts[nth].place
+  bounds = [lefts, rights].map(side => {
+    (
+      side.partition_point(each => each.place < place),
+      side.partition_point(each => each.place <= place),
+    )
+  })
+
+  (left, right) = (bounds[0], bounds[1])
+  [right.0 + nth - left.0, right.1 + nth - left.1].filter_map(at => {
+    if right.0 <= at < right.1 { Size.of(at) } else { none }
+  })
+}
+
 fn shapes_in_place(lines: [Line], loose: [Loose]) -> Set<(Size, u64)> {
   var shapes = Set<(Size, u64)>()
   for each in loose {
@@ -126,7 +166,7 @@ fn shapes_in_place(lines: [Line], loose: [Loose]) -> Set<(Size, u64)> {
   shapes
 }
 
-fn rate(drafts: Drafts, left: Loose, right: Loose) -> Candidate? {
+fn rate(drafts: Drafts, left: Loose, right: Loose, is_opposite: Bool) -> Candidate? {
   var score = try likeness_of_at_least(min_likeness, left.phrases, right.phrases)
   before = drafts.left[left.line]
   after = drafts.right[right.line]
@@ -139,6 +179,6 @@ fn rate(drafts: Drafts, left: Loose, right: Loose) -> Candidate? {
     pair: Pair { left: left.line, right: right.line },
     score,
     copies: max(before.copies, after.copies),
-    distance: (left.place - right.place).abs(),
+    distance: if is_opposite { 0 } else { 1 + (left.place - right.place).abs() },
   }
 }

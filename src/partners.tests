@@ -34,3 +34,17 @@ test "a line finds its copy even if each of its phrases is common" {
   lines = List.filled_by(512, at => at.to_radix(2, 9).replace("0", "no ").replace("1", "yes "))
   expect partners_of(lines, lines.reversed()) == List.filled_by(512, at => (at, 511 - at))
 }
+
+test "an edited line of common phrases is found in place, though others share its rarest" {
+  lines = List.filled_by(512, at => at.to_radix(2, 9).replace("0", "no ").replace("1", "yes "))
+  expect partners_of(
+    lines[..400] + lines[500..],
+    lines[..300] + ["{lines[300]}maybe"] + lines[301..],
+  ).has((300, 300))
+}
+
+test "edited lines next to a cut don't cross, though the cut has a copy of one" {
+  lines = List.filled_by(4, at => numbered("w{at}x", 6).join(" "))
+  edited: List<Text> = ["{lines[3]} too", "{lines[0]} too"]
+  expect partners_of(lines + lines, edited + lines[1..])[..2] == [(3, 0), (4, 1)]
+}

@@ -103,25 +103,22 @@ fn can_go_below(leeways: [Leeway], edited: Pair) -> Bool {
   leeways.is_empty() or edited.is_above(leeways[0].lowest)
 }
 
-// Puts each pair as high as it can go, and fits in each edit that leaves room for the rest.
+// Puts each pair as high as it can go, and so each edit that leaves room for the rest.
 fn fit_around(drafts: Drafts, gap: Lines, leeways: [Leeway], edits: [Pair]) -> List<Pair> {
-  var slots = List<Slot>(), waiting = leeways, free = Pair { left: 0, right: 0 }
+  var slots = List<Slot>(), waiting = leeways, next = below(slots)
   for edited in edits + [end_of(drafts)] {
     while waiting.first() is some(leeway) {
-      free = Pair {
-        left: next_copy(drafts.left, gap.left, leeway.now.left, free.left),
-        right: next_copy(drafts.right, gap.right, leeway.now.right, free.right),
-      }
-
-      if not free.is_above(edited) { break }
-      slots.push(Slot { highest: free, now: leeway.now })
-      free = Pair { left: free.left + 1, right: free.right + 1 }
+      next = highest_copies(drafts, gap, leeway.now, next)
+      if not next.is_above(edited) { break }
+      slots.push(Slot { highest: next, now: leeway.now })
       waiting = waiting[1..]
+      next = below(slots)
     }
 
-    if not can_go_below(waiting, edited) { continue }
-    slots.push(Slot { highest: edited, now: none })
-    free = Pair { left: max(free.left, edited.left + 1), right: max(free.right, edited.right + 1) }
+    if edited == end_of(drafts) or not can_go_below(waiting, edited) { continue }
+    slots.push(Slot { highest: highest_copies(drafts, gap, edited, below(slots)), now: none })
+    free = below(slots)
+    next = Pair { left: max(next.left, free.left), right: max(next.right, free.right) }
   }
 
   put_back(slots, end_of(drafts))
@@ -129,8 +126,19 @@ fn fit_around(drafts: Drafts, gap: Lines, leeways: [Leeway], edits: [Pair]) -> L
 
 fn end_of(drafts: Drafts) -> Pair { Pair { left: drafts.left.size, right: drafts.right.size } }
 
-fn next_copy(file: [Line], lines: [Size], wanted: Size, start: Size) -> Size {
-  first_copies(file, lines[lines.partition_point(line => line < start)..], [wanted])[0]
+fn below(slots: [Slot]) -> Pair {
+  last = slots.last() else return Pair { left: 0, right: 0 }
+  Pair { left: last.highest.left + 1, right: last.highest.right + 1 }
+}
+
+// Returns the first copies of the pair's lines, from `start` on.
+fn highest_copies(drafts: Drafts, gap: Lines, pair: Pair, start: Pair) -> Pair {
+  left = gap.left[gap.left.partition_point(line => line < start.left)..]
+  right = gap.right[gap.right.partition_point(line => line < start.right)..]
+  Pair {
+    left: first_copies(drafts.left, left, [pair.left])[0],
+    right: first_copies(drafts.right, right, [pair.right])[0],
+  }
 }
 
 // A pair that has been put as high as it can go, or else an edit.
@@ -138,15 +146,15 @@ data Slot { highest: Pair, now: Pair? }
 
 // Returns the pairs, each where it is now unless an edit is in the way.
 fn put_back(slots: [Slot], end: Pair) -> List<Pair> {
-  var pairs = List<Pair>(), below = end
+  var pairs = List<Pair>(), floor = end
   for slot in reverse slots {
     (highest, now) = (slot.highest, slot.now else slot.highest)
-    below = Pair {
-      left: if highest.left <= now.left < below.left { now.left } else { highest.left },
-      right: if highest.right <= now.right < below.right { now.right } else { highest.right },
+    floor = Pair {
+      left: if highest.left <= now.left < floor.left { now.left } else { highest.left },
+      right: if highest.right <= now.right < floor.right { now.right } else { highest.right },
     }
 
-    if slot.now is not none { pairs.push(below) }
+    if slot.now is not none { pairs.push(floor) }
   }
 
   pairs.reversed()
