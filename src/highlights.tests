@@ -1,4 +1,5 @@
 import ./document { Document }
+import ./helpers { compare, highlighted }
 
 // Returns the content of both lines, with each altered byte replaced by `mask`.
 fn masked(left: Str, right: Str, mask: Str, mode: Mode = :lines) -> List<Text> {
@@ -66,4 +67,32 @@ test "by paragraphs, something other than filling is picked out, just if more th
   expect rest[0] == rest[1]
   is_marked = masked(left, right, "#", :paragraphs).any(text => text.has('#'))
   expect is_marked == (left.words().list() != right.words().list())
+}
+
+fn payment(number: Int) -> Text {
+  (amount, unit, day) = (100 + 37 * number % 900, 7 * number % 50, 1 + number % 28)
+  "Item {number}: the tenant shall pay {amount} pounds for unit {unit} by day {day}."
+}
+
+fn unspaced(text: Str) -> Text { text.replace(" ", "") }
+
+test "after a cut in a long list, only the cut and the edited words are highlighted" {
+  (mode, side) = (each(Mode.all), each(Side.all))
+  var longer = List.filled_by(1000, at => payment(at + 1))
+  var shorter = longer[..100] + longer[120..]
+  for at in [0, 979] { shorter[at] = shorter[at].replace("shall", "may") }
+  cut = unspaced(longer[100..120].join(""))
+  if mode is :lines {
+    (longer, shorter) = ([longer.join(" ")], [shorter.join(" ")])
+  }
+
+  compared = if side is :left {
+    compare(longer, shorter, mode)
+  } else {
+    compare(shorter, longer, mode)
+  }
+
+  expect highlighted(compared, side.other()) == ["may", "may"]
+  expect highlighted(compared, side).map(text => unspaced(text))
+    == ["shall", "{cut.trim_prefix("Item")}Item", "shall"]
 }
