@@ -1,5 +1,7 @@
+import random
+import ./comparison { Comparison }
 import ./document { Document }
-import ./helpers { compare, highlighted }
+import ./helpers { compare, filled, highlighted }
 
 // Returns the content of both lines, with each altered byte replaced by `mask`.
 fn masked(left: Str, right: Str, mask: Str, mode: Mode = :lines) -> List<Text> {
@@ -95,4 +97,77 @@ test "after a cut in a long list, only the cut and the edited words are highligh
   expect highlighted(compared, side.other()) == ["may", "may"]
   expect highlighted(compared, side).map(text => unspaced(text))
     == ["shall", "{cut.trim_prefix("Item")}Item", "shall"]
+}
+
+type ListStyle = payments | rows | one_number | chinese
+type ItemCount = Size where 2 <= it <= 600
+type FewCount = Size where it <= 4
+
+// The items all differ. Each has the word "shall", and no more in common than its style gives it.
+fn item(style: ListStyle, number: Int) -> Text {
+  match style {
+    :payments => payment(number)
+    :rows => "{number % 7},{number % 11},shall,{number % 13}"
+    :one_number => "Flat {number} shall keep the stairs and the hall clean at all times."
+    :chinese => "第{number}条房客 shall 付{number % 9}元。"
+  }
+}
+
+// Returns how many stretches are highlighted on this side, and their bytes apart from spaces.
+fn tally(compared: Comparison, side: Side) -> (Size, Int) {
+  stretches = highlighted(compared, side)
+  (stretches.size, stretches.sum(text => unspaced(text).size))
+}
+
+test "after one cut and a few edited words in any list, nothing else is highlighted" (
+  style: ListStyle,
+  count: ItemCount,
+  edit_count: FewCount,
+  mode: Mode,
+  side: Side,
+  seed: u64,
+) {
+  var rng = random.new(seed)
+  items = List.filled_by(count, at => item(style, at + 1))
+  size = 1 + rng.below(count / 2)
+  start = rng.below(count - size + 1)
+  var kept = items[..start] + items[start + size..]
+  for _ in 0..edit_count {
+    // The items next to the cut are the likeliest to be mistaken for part of it.
+    at = [start - 1, start, rng.below(count)][rng.below(3)].clamp(0, kept.size - 1)
+    kept[at] = kept[at].replace("shall", "may")
+  }
+
+  (longer, shorter) = ([items.join(" ")], [kept.join(" ")])
+  (left, right) = if side is :left { (longer, shorter) } else { (shorter, longer) }
+  compared = if mode is :lines {
+    compare(left, right)
+  } else {
+    compare(filled(words_of(left[0]), 9), filled(words_of(right[0]), 14), mode)
+  }
+
+  // A list that lost too much isn't an edit at all.
+  if compared.rows[0].kind is not :edited { return }
+  edits = kept.count(each => each.contains("may"))
+  cut = items[start..start + size].sum(each => unspaced(each).size)
+  expect tally(compared, side.other()) == (edits, 3 * edits)
+  (stretches, bytes) = tally(compared, side)
+  expect stretches <= edits + 1 and bytes == cut + 5 * edits
+}
+
+fn words_of(text: Str) -> List<Text> { text.words().map(word => copy word) }
+
+test "several long cuts in a list are each highlighted where they were made" (seed: u64) {
+  var rng = random.new(seed)
+  items = List.filled_by(1000, at => payment(at + 1))
+  var kept = copy items
+  for start in [700, 400, 100] {
+    kept[start] = kept[start].replace("shall", "may")
+    from = start + 1 + rng.below(100)
+    kept.remove_range(from, from + 1 + rng.below(150))
+  }
+
+  compared = compare(items, kept, :paragraphs)
+  expect highlighted(compared, :right) == ["may", "may", "may"]
+  expect highlighted(compared, :left).size == 6
 }
