@@ -32,6 +32,8 @@ for 6 and 8.
 14. Cutting or adding one clause and renumbering never shows another clause's heading as removed, added
     or renamed, if their words differ.
 15. Cutting or adding passages never makes those that stayed in order look moved.
+16. After one cut or insertion and a few edited words in a list of distinct items, nothing else is
+    highlighted. Where the cut could begin at several words, any of those will do.
 
 ## Other rules
 - Once a clause's first row is above the top row, it's pinned over its pane's top row, even if that's

@@ -4,6 +4,7 @@ import ./alignment { Pair }
 import ./document { Side }
 import ./respacing { with_respaced_words }
 import ./units { Mode, Units }
+import ./word_diff { compare_words }
 
 // The bytes `start..end` of a unit's content.
 data Span { start: Size, end: Size } where start < end
@@ -24,7 +25,7 @@ pub fn Highlights.new(left: Units, right: Units, pairs: [Pair]) -> Highlights {
 
     if edits.has(pair) { continue }
     (before, after) = (left.texts()[pair.left][..], right.texts()[pair.right][..])
-    var segments = diff.words(before, after)
+    var segments = compare_words(before, after)
     if left.mode is :paragraphs { segments = with_respaced_words(segments) }
     found = Edit.new(left.content(pair.left), right.content(pair.right), segments, left.mode)
     if found.is_empty() and before != after { panic("an edit has nothing that can be seen") }

@@ -171,3 +171,34 @@ test "several long cuts in a list are each highlighted where they were made" (se
   expect highlighted(compared, :right) == ["may", "may", "may"]
   expect highlighted(compared, :left).size == 6
 }
+
+test "a word that's edited next to a cut is picked out, though the cut has what it became" {
+  items = List.filled_by(30, at => payment(at + 1))
+  kept = items[..9] + [items[9].replace("unit 20", "unit 34")] + items[20..]
+  compared = compare(items, kept, :paragraphs)
+  expect highlighted(compared, :right) == ["34"]
+  expect highlighted(compared, :left).size == 2 and highlighted(compared, :left)[0] == "20"
+}
+
+test "a word between two insertions isn't taken into one" {
+  expect masked(
+    "You shall pay the rent by May.",
+    "You shall at once pay all of the rent by May.",
+    "",
+  ) == ["You shall pay the rent by May."; 2].map(text => copy text)
+}
+
+// Highlights.new panics if the pieces don't cover both texts, or an edit can't be seen.
+test "a long text of odd scraps can be compared in pieces" (seed: u64, mode: Mode) {
+  var rng = random.new(seed)
+  original: List<Scrap> = List.filled_by(rng.below(600), _ => rng.below(10))
+  var revised = copy original
+  for _ in 0..rng.below(6) {
+    at = rng.below(revised.size + 1)
+    revised.remove_range(at, min(at + rng.below([2, 150][rng.below(2)]), revised.size))
+    if rng.below(2) == 0 { revised.insert(at, rng.below(10)) }
+  }
+
+  rest = masked(paragraph_of(original), paragraph_of(revised), "", mode)
+  expect rest[0] == rest[1]
+}

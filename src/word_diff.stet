@@ -1,0 +1,154 @@
+// Compares two texts word by word. The library's diff may break a cut up among words that it shares
+// with its neighbors, and in a long list it may match each item with another. So the texts are also
+// compared in pieces, and the plainer answer is taken.
+import diff { Segment }
+import fnv
+import unicode
+import ./alignment { Pair }
+import ./cuts { find_anchors, find_block }
+
+// Up to this many altered words and spaces, the library's diff is sure to be the shortest.
+const max_sure_size = 500
+
+// With more than this many, there may be several cuts. The texts are then split at long runs of
+// words that they share, and the pieces at shorter ones.
+const max_size_without_anchors = 40
+const run_sizes: [Size] = [32, 8]
+
+// One more change is as bad as one more word and its space on each side.
+const cost_of_a_change = 4
+
+// The answer is like that of `diff.words`.
+pub fn compare_words(before: Str, after: Str) -> List<Segment> {
+  joined(before, after, plainest(before, after, run_sizes).segments)
+}
+
+// `size` counts the altered words and spaces, and `longest` the most words in one altered segment.
+data Answer { segments: List<Segment> = [], changes: Int = 0, size: Int = 0, longest: Int = 0 }
+
+fn Answer.of_library(before: Str, after: Str) -> Answer {
+  if before == after {
+    return Answer { segments: [Segment { kind: :same, text: before }] }
+  }
+
+  segments = diff.words(before, after)
+  var changes = 0, size = 0, longest = 0
+  for at, segment in segments {
+    if segment.kind is :same { continue }
+    if at == 0 or segments[at - 1].kind is :same { changes += 1 }
+    var words = 0
+    each_word(segment.text, (_, _) => words += 1)
+    size += words + segment.text.count(" ")
+    longest = max(longest, words)
+  }
+
+  Answer { segments, changes, size, longest }
+}
+
+// An answer that's the shortest only gives way to one that has fewer changes, or that's as short
+// and keeps more of a cut in one piece.
+fn Answer.is_plainer_than(self, other: Answer) -> Bool {
+  saved = other.changes - @changes
+  margin = other.size + cost_of_a_change * saved - @size
+  if other.size > max_sure_size and margin > 0 { return true }
+  margin >= 0 and (saved > 0 or @longest > other.longest)
+}
+
+fn plainest(before: Str, after: Str, sizes: [Size]) -> Answer {
+  var best = Answer.of_library(before, after)
+  if best.changes < 2 and best.size <= max_sure_size { return best }
+
+  (left, right) = (Words.new(before), Words.new(after))
+  if left.hashes.is_empty() or right.hashes.is_empty() { return best }
+  if find_block(left.hashes, right.hashes) is some(ends) {
+    around = in_pieces(left, right, ends, (one, other) => Answer.of_library(one, other))
+
+    // A block that touches an edit may be two insertions, and the unchanged words between them.
+    is_credible = around.size <= best.size or has_unchanged_edges(left.hashes, right.hashes, ends)
+    if is_credible and around.is_plainer_than(best) { best = around }
+  }
+
+  if best.size <= max_size_without_anchors { return best }
+  for nth, size in sizes {
+    anchors = find_anchors(left.hashes, right.hashes, size)
+    if anchors.is_empty() { continue }
+    between =
+      in_pieces(left, right, anchors, (one, other) => plainest(one, other, sizes[nth + 1..]))
+    return if between.is_plainer_than(best) { between } else { best }
+  }
+
+  best
+}
+
+fn has_unchanged_edges(left: [u64], right: [u64], block: [Pair; 2]) -> Bool {
+  [start, end] = block
+  left.get(start.left - 1) == right.get(start.right - 1)
+    and left.get(end.left) == right.get(end.right)
+}
+
+fn in_pieces(left: Words, right: Words, splits: [Pair], compare: fn(Str, Str) -> Answer) -> Answer {
+  var whole = Answer {}, start = Pair { left: 0, right: 0 }
+  for end in splits + [Pair { left: left.hashes.size, right: right.hashes.size }] {
+    piece = compare(left.between(start.left, end.left), right.between(start.right, end.right))
+    whole.segments.extend(piece.segments)
+    whole.changes += piece.changes
+    whole.size += piece.size
+    whole.longest = max(whole.longest, piece.longest)
+    start = end
+  }
+
+  whole
+}
+
+// Makes one segment of neighbors that are of the same kind.
+fn joined(before: Str, after: Str, segments: [Segment]) -> List<Segment> {
+  var runs = List<Segment>(), left = 0, right = 0
+  for run in segments.filter(each => not each.text.is_empty()).chunks_by(each => each.kind) {
+    (kind, size) = (run[0].kind, run.sum(each => each.text.size))
+    text = if kind is :added { after[right..right + size] } else { before[left..left + size] }
+    runs.push(Segment { kind, text })
+    if kind is not :added { left += size }
+    if kind is not :removed { right += size }
+  }
+
+  runs
+}
+
+// `starts` has the byte at which each word begins, and then the text's size. A word's spaces go
+// with it, but not in its hash.
+type Words { text: Str, starts: List<Size>, hashes: List<u64> }
+
+fn Words.new(text: Str) -> Words {
+  var starts = List<Size>(), hashes = List<u64>()
+  each_word(text, (start, end) => {
+    starts.push(if starts.is_empty() { 0 } else { start })
+    hashes.push(fnv.hash_64(text[start..end]))
+  })
+
+  starts.push(text.size)
+  Words { text, starts, hashes }
+}
+
+fn Words.between(self, first: Size, end: Size) -> Str { @text[@starts[first]..@starts[end]] }
+
+// Gives the bytes of each word. A punctuation mark is a word too, and so is each wide character.
+fn each_word(text: Str, visit: fn(Size, Size)) {
+  var start: Size = 0, at: Size = 0
+  for grapheme in unicode.graphemes(text) {
+    end = at + grapheme.size
+    if not is_in_word(grapheme.chars.first() else panic("a grapheme is never empty")) {
+      if start < at { visit(start, at) }
+      if grapheme != " " { visit(at, end) }
+      start = end
+    }
+
+    at = end
+  }
+
+  if start < at { visit(start, at) }
+}
+
+fn is_in_word(char: Char) -> Bool {
+  (unicode.is_letter(char) or unicode.is_digit(char) or char == '_')
+    and unicode.char_width(char) != 2
+}
