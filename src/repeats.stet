@@ -3,6 +3,10 @@
 import ./alignment { Lines, Pair, fill_gaps, match_edited }
 import ./wording { Drafts, Line }
 
+// Among more changed lines than this, room is only made for those that differ just in digits.
+// Searching them all again would double the time that a rewritten file takes.
+const max_spare_lines = 5000
+
 // Joins the gaps between the pairs where identical lines allow it, and puts each as low as it can
 // go.
 pub fn lower_gaps(drafts: Drafts, lines: Lines, pairs: [Pair]) -> List<Pair> {
@@ -45,11 +49,14 @@ pub fn make_room_for_edits(drafts: Drafts, lines: Lines, pairs: [Pair]) -> List<
     start = pairs.partition_point(pair => pair.left < first)
     inside = leeways[start..pairs.partition_point(pair => pair.left <= last)]
     if inside.is_empty() { return [] }
-    spare = Lines {
-      left: spare_lines(gap.left, inside, pair => pair.left),
-      right: spare_lines(gap.right, inside, pair => pair.right),
+    var left = spare_lines(gap.left, inside, pair => pair.left)
+    var right = spare_lines(gap.right, inside, pair => pair.right)
+    if min(left.size, right.size) > max_spare_lines {
+      keep_renumbered(edit left, drafts.left, right.map(line => drafts.right[line].shape))
+      keep_renumbered(edit right, drafts.right, left.map(line => drafts.left[line].shape))
     }
 
+    spare = Lines { left, right }
     fit_around(drafts, gap, inside, match_edited(drafts, spare, pair => has_room(inside, pair)))
   })
 }
@@ -89,6 +96,11 @@ fn spare_lines(lines: [Size], leeways: [Leeway], line_of: fn(Pair) -> Size) -> L
   }
 
   lines.filter(line => not needed.has(line))
+}
+
+fn keep_renumbered(edit lines: List<Size>, file: [Line], other_shapes: [u64]) {
+  shapes = Set.of(other_shapes)
+  lines.retain(line => shapes.has(file[line].shape))
 }
 
 // Every pair that can't go above the edit can go below it.

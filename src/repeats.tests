@@ -1,4 +1,5 @@
 import ./alignment { line_numbers, match_same }
+import ./helpers { report }
 
 type Sample = Size where it < 6
 
@@ -21,4 +22,18 @@ test "choosing among copies keeps every pair, in order" (
   chosen = each(make_room_for_edits(drafts, lines, same), lower_gaps(drafts, lines, same))
   expect texts_in(drafts, chosen) == texts_in(drafts, same)
   for at in 1..chosen.size { expect chosen[at - 1].is_above(chosen[at]) }
+}
+
+fn underlined(titles: [Text]) -> List<Text> {
+  List.filled_by(2 * titles.size, at => if at % 2 == 0 {
+    "{at / 2 + 1}. {titles[at / 2]}"
+  } else {
+    "---"
+  })
+}
+
+test "room is made for renumbered lines, however many there are" {
+  titles = List.filled_by(6000, at => at.to_radix(2, 13).replace("0", "a").replace("1", "b"))
+  entries = report(underlined(titles), underlined(titles[1..]))
+  expect entries.filter(entry => not entry.contains(" ~ ")) == ["- 1. {titles[0]}", "- ---"]
 }

@@ -35,6 +35,22 @@ def numbered(sections):
     return [line for at, (title, body) in enumerate(sections) for line in [f"Clause {at}. {title}", body]]
 
 
+def numbered_lines(lines):
+    return [f"{at}. {line}" for at, line in enumerate(lines)]
+
+
+def form(names):
+    return [line for name in names for line in [name, "Pets: no", "Parking: no", "Signed: yes", ""]]
+
+
+def ruled(lines, count=10):
+    return [line for at in range(0, len(lines), count) for line in lines[at : at + count] + ["---"]]
+
+
+def with_ends_edited(lines):
+    return [lines[0].replace("shall", "may")] + lines[1:-1] + [lines[-1].replace("shall", "may")]
+
+
 def refilled(lines, words_to_a_line):
     return joined(" ".join(lines).split(), words_to_a_line)
 
@@ -97,8 +113,22 @@ check("one long line, edited at its end", [" ".join(text)], [" ".join(text) + " 
 check("one endless grapheme", ["e" + "\u0301" * LINES], ["e"], " 1 change, 0 moves")
 check("every line break lost", text, [" ".join(text)], " 1 change, 0 moves")
 
+items = [f"Item {at}: the tenant shall pay {100 + 37 * at % 900} pounds for unit {7 * at % 50} by day {1 + at % 28}." for at in range(LINES)]
+half = items[: LINES // 2]
+check("a cut in a doubled text", half * 2, with_ends_edited(half[:10] + half[third:] + half), " 3 changes, 0 moves")
+check("a whole copy cut", half * 2, with_ends_edited(half), " 2 changes, 0 moves")
+names = [f"Name: p{at}" for at in range(LINES // 5)]
+check("a record cut and one added", form(names[:50] + names[51:]), form(names[:1] + names[2:]), " 2 changes, 0 moves")
+titles = [line[:20] for line in text[: LINES // 2]]
+check("an underlined heading cut", ruled(numbered_lines(titles), 1), ruled(numbered_lines(titles[1:]), 1), " 0 moves")
+check("a numbered item cut", numbered_lines(text), numbered_lines(text[1:]), " 1 change, 0 moves")
+check("every line edited, and a rule added", text + ["---"], ["---"] + edited + ["---"], " 1 change, 0 moves")
+check("every section edited, one added and one cut", ruled(text[:-10]), ruled(["New"] + edited[:-20]), " 0 moves")
+check("unrelated sections", ruled(text), ruled([sentence() for _ in text[10:]]), " 0 moves")
+check("two edits in every line", text, [f"Now {line} too" for line in text], " 1 change, 0 moves")
+
 # Each of these keys asks what's pinned, far below the last clause or among very many.
-clauses = [f"{at}. {line}" for at, line in enumerate(text)]
+clauses = numbered_lines(text)
 for name, lines in [("no clause", text), ("one clause", clauses[:1] + text), ("only clauses", clauses)]:
     check(f"paging with {name}", lines, lines, "No lines differ", keys=b"G" + b"b " * 500)
 
@@ -111,6 +141,10 @@ check_paragraphs("no blank line, refilled", text, refilled(text, 11), "No words 
 check_paragraphs("no blank line, every line edited", text, refilled(edited, 11), " 1 change, 0 moves")
 check_paragraphs("no blank line, unrelated", text, [sentence() for _ in text], " 1 change, 0 moves")
 check_paragraphs("no blank line, words cut in two", text, [line[:1] + " " + line[1:] for line in text], " 1 change, 0 moves")
+check_paragraphs("a long list with a cut", items, with_ends_edited(items[:100] + items[third:]), " 1 change, 0 moves")
+check_paragraphs("a long list with many cuts", items, [item for at, item in enumerate(items) if at % 1000 > 99], " 1 change, 0 moves")
+check_paragraphs("a long list edited throughout", items, [item.replace("shall", "may") for item in items[:100] + items[200:]], " 1 change, 0 moves")
+check_paragraphs("one word over and over", ["a " * 12] * LINES, ["a " * 12 + "b" * (at % 400 == 0) for at in range(LINES - 500)], " 1 change, 0 moves")
 check_paragraphs("only common lines", *(rng.choices(["", "yes", "no"], k=LINES) for _ in range(2)), " 0 moves")
 check_paragraphs(
     "a long paragraph moved and edited",
