@@ -202,3 +202,27 @@ test "a long text of odd scraps can be compared in pieces" (seed: u64, mode: Mod
   rest = masked(paragraph_of(original), paragraph_of(revised), "", mode)
   expect rest[0] == rest[1]
 }
+
+type ListLength = Size where 2 <= it <= 700
+
+test "when an item is cut from a numbered list in one paragraph, the others only change numbers" (
+  count: ListLength,
+  place: u16,
+  has_label: Bool,
+  side: Side,
+) {
+  // A long list has some titles twice.
+  titles =
+    List.filled_by(count, at => (at % 500).to_radix(2, 9).replace("0", "a").replace("1", "b"))
+  cut = place % count
+  kept = titles[..cut] + titles[cut + 1..]
+  lists = [titles[..], kept[..]].map(each => {
+    List.filled_by(
+      each.size,
+      at => "{if has_label { "Clause 4." } else { "" }}{at + 1}. {each[at]}",
+    )
+  })
+
+  compared = compare(lists[Int(side)], lists[Int(side.other())], :paragraphs)
+  for text in highlighted(compared, side.other()) { expect text.to_int() is not none }
+}
