@@ -23,8 +23,15 @@ pub fn compare_words(before: Str, after: Str) -> List<Segment> {
   joined(before, after, plainest(before, after, run_sizes).segments)
 }
 
-// `size` counts the altered words and spaces, and `longest` the most words in one altered segment.
-data Answer { segments: List<Segment> = [], changes: Int = 0, size: Int = 0, longest: Int = 0 }
+data Answer {
+  segments: List<Segment> = [],
+  changes: Int = 0,
+  // How many words and spaces are altered, and how many of those are numbers.
+  size: Int = 0,
+  numbers: Int = 0,
+  // The most words in one altered segment.
+  longest: Int = 0,
+}
 
 fn Answer.of_library(before: Str, after: Str) -> Answer {
   if before == after {
@@ -32,26 +39,30 @@ fn Answer.of_library(before: Str, after: Str) -> Answer {
   }
 
   segments = diff.words(before, after)
-  var changes = 0, size = 0, longest = 0
+  var changes = 0, size = 0, numbers = 0, longest = 0
   for at, segment in segments {
     if segment.kind is :same { continue }
     if at == 0 or segments[at - 1].kind is :same { changes += 1 }
     var words = 0
-    each_word(segment.text, (_, _) => words += 1)
+    each_word(segment.text, (start, end) => {
+      words += 1
+      if is_number(segment.text[start..end]) { numbers += 1 }
+    })
+
     size += words + segment.text.count(" ")
     longest = max(longest, words)
   }
 
-  Answer { segments, changes, size, longest }
+  Answer { segments, changes, size, numbers, longest }
 }
 
 // An answer that's the shortest only gives way to one that has fewer changes, or that's as short
-// and keeps more of a cut in one piece.
+// and alters numbers in place of words, or else keeps more of a cut in one piece.
 fn Answer.is_plainer_than(self, other: Answer) -> Bool {
   saved = other.changes - @changes
   margin = other.size + cost_of_a_change * saved - @size
   if other.size > max_sure_size and margin > 0 { return true }
-  margin >= 0 and (saved > 0 or @longest > other.longest)
+  margin >= 0 and (saved > 0 or (@numbers, @longest) > (other.numbers, other.longest))
 }
 
 fn plainest(before: Str, after: Str, sizes: [Size]) -> Answer {
@@ -60,12 +71,24 @@ fn plainest(before: Str, after: Str, sizes: [Size]) -> Answer {
 
   (left, right) = (Words.new(before), Words.new(after))
   if left.hashes.is_empty() or right.hashes.is_empty() { return best }
-  if find_block(left.hashes, right.hashes) is some(ends) {
-    around = in_pieces(left, right, ends, (one, other) => Answer.of_library(one, other))
+
+  if find_block(left.hashes, right.hashes) is some(block) {
+    around = in_pieces(left, right, block, (one, other) => Answer.of_library(one, other))
 
     // A block that touches an edit may be two insertions, and the unchanged words between them.
-    is_credible = around.size <= best.size or has_unchanged_edges(left.hashes, right.hashes, ends)
+    is_credible = around.size <= best.size or has_unchanged_edges(left.hashes, right.hashes, block)
     if is_credible and around.is_plainer_than(best) { best = around }
+  }
+
+  // All the items below a cut may have been renumbered, which can be too many changes for one
+  // piece.
+  if best.numbers > 0 and find_block(left.shapes, right.shapes) is some([start, end]) {
+    anchors = find_anchors(left.shapes, right.shapes, run_sizes[1])
+    splits = anchors.filter(at => at.is_above(start))
+      + [start, end]
+      + anchors.filter(at => end.is_above(at))
+    around = in_pieces(left, right, splits, (one, other) => Answer.of_library(one, other))
+    if around.size <= best.size and around.is_plainer_than(best) { best = around }
   }
 
   if best.size <= max_size_without_anchors { return best }
@@ -93,6 +116,7 @@ fn in_pieces(left: Words, right: Words, splits: [Pair], compare: fn(Str, Str) ->
     whole.segments.extend(piece.segments)
     whole.changes += piece.changes
     whole.size += piece.size
+    whole.numbers += piece.numbers
     whole.longest = max(whole.longest, piece.longest)
     start = end
   }
@@ -115,18 +139,20 @@ fn joined(before: Str, after: Str, segments: [Segment]) -> List<Segment> {
 }
 
 // `starts` has the byte at which each word begins, and then the text's size. A word's spaces go
-// with it, but not in its hash.
-type Words { text: Str, starts: List<Size>, hashes: List<u64> }
+// with it, but not in its hash. In `shapes`, all numbers have the same hash.
+type Words { text: Str, starts: List<Size>, hashes: List<u64>, shapes: List<u64> }
 
 fn Words.new(text: Str) -> Words {
-  var starts = List<Size>(), hashes = List<u64>()
+  var starts = List<Size>(), hashes = List<u64>(), shapes = List<u64>()
   each_word(text, (start, end) => {
     starts.push(if starts.is_empty() { 0 } else { start })
-    hashes.push(fnv.hash_64(text[start..end]))
+    hash = fnv.hash_64(text[start..end])
+    hashes.push(hash)
+    shapes.push(if is_number(text[start..end]) { 0 } else { hash })
   })
 
   starts.push(text.size)
-  Words { text, starts, hashes }
+  Words { text, starts, hashes, shapes }
 }
 
 fn Words.between(self, first: Size, end: Size) -> Str { @text[@starts[first]..@starts[end]] }
@@ -147,6 +173,8 @@ fn each_word(text: Str, visit: fn(Size, Size)) {
 
   if start < at { visit(start, at) }
 }
+
+fn is_number(word: Str) -> Bool { word.chars.all(char => unicode.is_digit(char)) }
 
 fn is_in_word(char: Char) -> Bool {
   (unicode.is_letter(char) or unicode.is_digit(char) or char == '_')
