@@ -33,11 +33,11 @@ pub fn follow_clues(drafts: Drafts, lines: Lines, same: [Pair]) -> List<Pair> {
 }
 
 // Returns the edits that have a clue, and the identical pairs that aren't orphans.
-pub fn supported_pairs(drafts: Drafts, pairs: [Pair]) -> Set<Pair> {
+pub fn supported_pairs(drafts: Drafts, pairs: [Pair]) -> List<Pair> {
   same = pairs.filter(pair => pair.is_identical(drafts))
   clues = count_clues(drafts, same)
   edits = pairs.filter(pair => clues.has(pair))
-  Set.of(without_orphans(drafts, same, edits) + edits)
+  (without_orphans(drafts, same, edits) + edits).sorted_by(pair => pair.left)
 }
 
 // Leaves out each pair of repeated lines that belong, in both files, to a line that's in no pair.

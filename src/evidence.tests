@@ -37,3 +37,10 @@ test "an edit in place gives way to a closer version of its line in a move" {
     ["New", "---", "Rent: 600", "---", "End", "The next working day"] + body + [closer],
   ).has("{line} > {closer}")
 }
+
+test "an edited line with no clue still outweighs a separator, and stays level" {
+  (line, edited) = ("The rent is 500 a month", "The rent is 600 a month")
+  body = numbered("a_clause_that_stays_", 20) + [line.replace("500", "900")]
+  expect report([note, line, "---"] + body, ["---", edited] + body + [note])
+    == ["moved 1-1 to 24-24", "+ ---", "{line} ~ {edited}", "- ---"]
+}

@@ -57,12 +57,21 @@ pub fn match_lines(drafts: Drafts) -> Matching {
 // Returns the pairs that stay in place, and then the others. What was cut may be much like what was
 // added, so a pair that no evidence supports can't make an unchanged line move.
 fn split_by_what_stayed(drafts: Drafts, partners: [Pair]) -> (List<Pair>, List<Pair>) {
-  (level, crossing) = split_backbone(partners, drafts.right.size, pair => pair.weight(drafts))
-  if not crossing.any(pair => pair.is_identical(drafts)) { return (level, crossing) }
+  count = drafts.right.size
+  (level, crossing) = split_backbone(partners, count, pair => pair.weight(drafts))
+  if not crossing.any(pair => pair.is_identical(drafts) and pair.is_distinctive(drafts)) {
+    return (level, crossing)
+  }
 
-  supported = supported_pairs(drafts, partners)
-  split_backbone(partners, drafts.right.size, pair => {
-    if supported.has(pair) { partners.size * pair.weight(drafts) } else { 1 }
+  // The distinctive lines that the evidence keeps level outweigh all the others together.
+  (supported, _) =
+    split_backbone(supported_pairs(drafts, partners), count, pair => pair.weight(drafts))
+  stayed = Set.of(supported.filter(pair => pair.is_distinctive(drafts)))
+  total = partners.sum(pair => pair.weight(drafts))
+  split_backbone(partners, count, pair => if stayed.has(pair) {
+    total
+  } else {
+    pair.weight(drafts)
   })
 }
 
