@@ -340,7 +340,13 @@ type Numbering = plain | dotted | worded | deep
 type Titling = short | nearly_identical | growing
 type BodySize = Size where it <= 2
 
-data Outline { numbering: Numbering, titling: Titling, is_underlined: Bool, body_size: BodySize }
+data Outline {
+  numbering: Numbering,
+  titling: Titling,
+  is_underlined: Bool,
+  has_subheading: Bool,
+  body_size: BodySize,
+}
 
 // Returns the lines of the clause `id`, which has this number.
 fn Outline.clause(self, id: Int, number: Int) -> List<Text> {
@@ -353,6 +359,7 @@ fn Outline.clause(self, id: Int, number: Int) -> List<Text> {
 
   var lines: List<Text> = ["{label} {title}"]
   if @is_underlined { lines.push("-----") }
+  if @has_subheading { lines.push("{number}.1 General") }
   lines + numbered("text{id}x", @body_size)
 }
 
@@ -374,7 +381,9 @@ test "whichever clause is cut or added, every other keeps its own heading" (
 
     kept = outline.clause(id, if id < cut { id + 1 } else { id })
     shorter.extend(kept)
-    if id > cut { expected.push("{lines[0]} ~ {kept[0]}") }
+    for at, line in lines {
+      if line != kept[at] { expected.push("{line} ~ {kept[at]}") }
+    }
   }
 
   compared = if is_spaced {
@@ -573,4 +582,18 @@ test "in up to three copies of a text, cuts of any length and a few edits show n
   edits: List<Text> = List.filled(revised.count(line => line.contains("may")), "may")
   expect highlighted(compared, side.other()) == edits
   if cut_count == 1 { expect compared.changes.size <= 1 + edits.size }
+}
+
+test "a subheading that took the number of one that was cut doesn't take its place" {
+  expect report(
+    ["2. Deposit", "2.1 General", "One month is held.", "3. Pets", "3.1 General", animals],
+    ["2. Pets", "2.1 General", animals],
+  )
+    == [
+      "- 2. Deposit",
+      "- 2.1 General",
+      "- One month is held.",
+      "3. Pets ~ 2. Pets",
+      "3.1 General ~ 2.1 General",
+    ]
 }
