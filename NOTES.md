@@ -84,6 +84,8 @@ for 6 and 8.
 - Given the choice, a line is matched in place with one that differs from it only in digits, before one
   that differs in its words. But if four or more of a file's lines differ only in digits, as items
   written to a formula do, that only breaks a tie. Otherwise an edited item would go with its neighbor.
+- If the files differ only by one block, and by numbers that are greater by one in the longer file, that's
+  shown as a cut and a renumbering. This goes before identical lines, and the 25% below doesn't apply to it.
 - Where a repeated line could be matched with either of two copies, it takes the one that lets an edited
   line keep its partner.
 - If lines that were put in or taken out could be in several places, they're shown together if they can

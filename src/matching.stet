@@ -8,6 +8,7 @@ import ./evidence { supported_pairs }
 import ./moves { Edge, Ends, Moves }
 import ./neighbors { Reach, renumbered_neighbors, take_along }
 import ./partners { find_partners }
+import ./renumbering { match_around_clause }
 import ./wording { Drafts }
 
 // What an edited line needs to establish a move. Short lines are too often alike by chance.
@@ -28,7 +29,7 @@ pub fn match_lines(drafts: Drafts) -> Matching {
   claim every seed in result.moves.seeds { seed.is_distinctive(drafts) }
   claim if are_alike(drafts) { match_each_with_itself(result.in_place, drafts.left.size) }
 
-  if match_around_block(drafts) is some(pairs) {
+  if (match_around_block(drafts) else match_around_clause(drafts)) is some(pairs) {
     return Matching { in_place: pairs, moves: Moves.new(drafts), moved: [] }
   }
 

@@ -368,6 +368,7 @@ test "whichever clause is cut or added, every other keeps its own heading" (
   count: SectionCount,
   place: u8,
   is_spaced: Bool,
+  has_other_change: Bool,
 ) {
   cut = place % count
   var longer = List<Text>(), shorter = List<Text>(), expected = List<Text>()
@@ -384,6 +385,13 @@ test "whichever clause is cut or added, every other keeps its own heading" (
     for at, line in lines {
       if line != kept[at] { expected.push("{line} ~ {kept[at]}") }
     }
+  }
+
+  // With another change, it's up to the general search, which subheadings can mislead.
+  if has_other_change and not outline.has_subheading {
+    longer.push("Signed in May")
+    shorter.push("Signed in June")
+    expected.push("Signed in May ~ Signed in June")
   }
 
   compared = if is_spaced {
