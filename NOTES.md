@@ -1,7 +1,9 @@
 # Notes
 
 ## Open questions
-None.
+- Rules 14 to 16 can't hold where the text doesn't settle the match, and README.md's Limits says where. The
+  likeliest to be met: "2.1 General" under every heading, with a clause cut and other changes too. Should a
+  line that's identical only through renumbering stop counting as unchanged? Today it counts.
 
 ## Rules that must always hold
 These hold by lines and by paragraphs. By paragraphs, 9 and 10 are about whole paragraphs, and one that

@@ -1,5 +1,7 @@
 # Reviews
 
+The five bugs that these two reviews report have since been fixed.
+
 ## 2027-01-07, at caf92ca
 
 I found one bug, in the built program on a pseudo-terminal.
