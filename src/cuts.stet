@@ -1,6 +1,5 @@
 // Finds where two long lists of words can be split, so that a cut has a piece to itself. Each word
 // is given as a hash, and a split as the number of words before it in each list.
-import arrays
 import ./alignment { Pair }
 import ./backbone { split_backbone }
 
@@ -15,7 +14,11 @@ const max_runs = 100_000
 pub fn find_block(left: [u64], right: [u64]) -> [Pair; 2]? {
   if left.size == right.size { return none }
   if left.size > right.size {
-    return arrays.map(try find_block(right, left), at => Pair { left: at.right, right: at.left })
+    [start, end] = try find_block(right, left)
+    return [
+      Pair { left: start.right, right: start.left },
+      Pair { left: end.right, right: end.left },
+    ]
   }
 
   limit = min(max_edits, left.size / 4)
