@@ -605,3 +605,52 @@ test "a subheading that took the number of one that was cut doesn't take its pla
       "3.1 General ~ 2.1 General",
     ]
 }
+
+// With either file on the left, the status counts one change, and each file has these highlights.
+fn expect_one_change(original: [Text], revised: [Text], in_original: [Text], in_revised: [Text]) {
+  (left, right, side) = each((original, revised, Side.left), (revised, original, Side.right))
+  var viewer = Viewer.new(left, right, (80, 24))
+  expect viewer.status_after("") == "1 change, 0 moves"
+  expect highlighted(viewer.state.compared.value, side) == in_original
+  expect highlighted(viewer.state.compared.value, side.other()) == in_revised
+}
+
+test "a cut clause is told from the renumbering, though the clause above it was edited" {
+  original: List<Text> = [
+    "1. Rent",
+    "1.1 The rent is 950 a month.",
+    "2. Deposit",
+    "2.1 One month is held.",
+    "3. Pets",
+    "3.1 No animals may be kept.",
+  ]
+  revised: List<Text> = [
+    "1. Rent",
+    "1.1 The rent is 975 a month.",
+    "2. Pets",
+    "2.1 No animals may be kept.",
+  ]
+  compared = compare_both_ways(original, revised)
+  expect entries_of(compared) == [
+    "1.1 The rent is 950 a month. ~ 1.1 The rent is 975 a month.",
+    "- 2. Deposit",
+    "- 2.1 One month is held.",
+    "3. Pets ~ 2. Pets",
+    "3.1 No animals may be kept. ~ 2.1 No animals may be kept.",
+  ]
+  expect_one_change(original, revised, ["950", "3", "3"], ["975", "2", "2"])
+}
+
+test "when two items are cut from a numbered list, the others are only renumbered" {
+  original: List<Text> = ["1. Sofa", "2. Piano", "3. Table", "4. Bed", "5. Fridge", "6. Cooker"]
+  revised: List<Text> = ["1. Sofa", "2. Table", "3. Fridge", "4. Cooker"]
+  compared = compare_both_ways(original, revised)
+  expect entries_of(compared) == [
+    "- 2. Piano",
+    "3. Table ~ 2. Table",
+    "- 4. Bed",
+    "5. Fridge ~ 3. Fridge",
+    "6. Cooker ~ 4. Cooker",
+  ]
+  expect_one_change(original, revised, ["3", "5", "6"], ["2", "3", "4"])
+}

@@ -781,3 +781,36 @@ test "n doesn't stop at a row that has only filling, between two highlighted wor
     expect viewer.highlighted_words() != []
   }
 }
+
+// Lines 1, 50 and 100 are edited.
+fn viewer_with_three_edits(columns: Int = 80) -> Viewer {
+  var revised = numbered("a", 100)
+  for line in [0, 49, 99] { revised[line].add("!") }
+  Viewer.new(numbered("a", 100), revised, (columns, 24))
+}
+
+test "N goes back as p does, and End, Page Up, Up and Home scroll" {
+  var viewer = viewer_with_three_edits()
+  expect viewer.status_after("nn") == "Change 2 of 3"
+  expect viewer.status_after("N") == "Change 1 of 3"
+  for (key, line) in [("\x1b[F", 79), ("\x1b[5~", 57), ("\x1b[A", 56), ("\x1b[H", 1)] {
+    expect viewer.press(key)[0].words().first() == "{line}"
+  }
+}
+
+test "Esc or a second ? closes the help, and leaves the screen as it was" {
+  var viewer = viewer_with_three_edits()
+  before = viewer.frame().runs()
+  _ = viewer.press("?")
+  expect viewer.frame().text().contains("Help (Esc closes)")
+  _ = viewer.press(each("\x1b", "?"))
+  expect viewer.frame().runs() == before and not viewer.session.has_quit()
+}
+
+test "a narrower status line drops its last hints" {
+  (columns, count) = each((120, 5), (80, 4), (60, 3), (40, 1))
+  hints: List<Text> = ["? help", "n/p change", "w paragraphs", "Enter follow move", "q quit"]
+  var viewer = viewer_with_three_edits(columns)
+  status = viewer.frame().text().lines()[23].trim_prefix(" 3 changes, 0 moves").trim()
+  expect status == hints[..count].join("   ")
+}
