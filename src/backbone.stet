@@ -1,6 +1,6 @@
 // Decides which lines stayed where they were. When two passages have swapped places, either could
 // be said to have moved, and the reader is best served by keeping the larger one level.
-import ./alignment { Pair }
+import ./pairs { Pair }
 
 // A sequence of pairs that's in order on both sides, known by the position of its last pair.
 type Chain { weight: Int = 0, last: Size? = none }

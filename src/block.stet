@@ -1,6 +1,6 @@
 // Recognizes two versions that differ only by one block of lines. The general search may cut such a
 // block up, if its lines have copies outside it.
-import ./alignment { Pair, match_each_with_itself }
+import ./pairs { Pair, match_each_with_itself }
 import ./wording { Drafts }
 
 // Matches every line of the shorter file, if the other is the same with one block put in. Where the

@@ -1,7 +1,7 @@
 // Finds where two long lists of words can be split, so that a cut has a piece to itself. Each word
 // is given as a hash, and a split as the number of words before it in each list.
-import ./alignment { Pair }
 import ./backbone { split_backbone }
+import ./pairs { Pair }
 
 // The most words that can be edited around a block. The search takes the square of this.
 const max_edits = 200

@@ -2,8 +2,10 @@
 // any two items of a list, would have. A clue is a phrase that one line of each file has, and no
 // other line.
 import fnv
-import ./alignment { Lines, Pair, Taken, fill_gaps, match_same, most_alike }
 import ./backbone { split_backbone }
+import ./edits { most_alike }
+import ./gaps { fill_gaps, match_same }
+import ./pairs { Lines, Pair, Taken }
 import ./repeats { lower_gaps }
 import ./wording { Drafts, Line }
 

@@ -1,7 +1,7 @@
 // Picks out the words that differ between matched lines or paragraphs.
 import diff { Segment }
-import ./alignment { Pair }
 import ./document { Side }
+import ./pairs { Pair }
 import ./respacing { with_respaced_words }
 import ./units { Mode, Units }
 import ./word_diff { compare_words }

@@ -1,6 +1,6 @@
 // Links each moved line to its place at the move's other end.
-import ./alignment { Pair }
 import ./moves { Ends, Moves }
+import ./pairs { Pair }
 
 // `line` is in the other file. It's this line's partner, or else the nearest partner above.
 pub data Link { move: Size, line: Size, is_partner: Bool }

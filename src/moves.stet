@@ -1,6 +1,6 @@
 // The record of which lines moved. It keeps the rules about moves, whatever a search asks of it.
-import ./alignment { Pair, line_numbers }
 import ./document { Side }
+import ./pairs { Pair, line_numbers }
 import ./wording { Drafts }
 
 // The lines `first..=last` of one file.

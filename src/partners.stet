@@ -1,8 +1,9 @@
 // Finds what each line became, wherever in the other file that is.
 import fnv
-import ./alignment { Lines, Pair, differs_only_in_digits, fill_gaps, line_numbers, match_same }
 import ./backbone { split_backbone }
 import ./evidence { follow_clues }
+import ./gaps { fill_gaps, match_same }
+import ./pairs { Lines, Pair, differs_only_in_digits, line_numbers }
 import ./phrase_index { PhraseIndex }
 import ./repeats { lower_gaps, make_room_for_edits }
 import ./wording { Drafts, Line, likeness_of_at_least }

@@ -1,7 +1,7 @@
 // Recognizes two versions that differ only by one clause, and by the renumbering that it caused.
 // The general search trusts identical lines, but here "3.1 General" may have become a copy of the
 // "2.1 General" that was cut.
-import ./alignment { Pair, differs_only_in_digits }
+import ./pairs { Pair, differs_only_in_digits }
 import ./wording { Drafts }
 
 const other_than_digits = ascii_set_where(byte => not byte.is_digit())

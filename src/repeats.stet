@@ -1,6 +1,8 @@
 // Chooses among the copies of a repeated line. These functions take pairs that are in order, and
 // return as many, in order and with the same texts.
-import ./alignment { Lines, Pair, fill_gaps, match_edited }
+import ./edits { match_edited }
+import ./gaps { fill_gaps }
+import ./pairs { Lines, Pair }
 import ./wording { Drafts, Line }
 
 // Among more changed lines than this, room is only made for those that differ just in digits.

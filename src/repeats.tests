@@ -1,5 +1,6 @@
-import ./alignment { line_numbers, match_same }
+import ./gaps { match_same }
 import ./helpers { report }
+import ./pairs { line_numbers }
 
 type Sample = Size where it < 6
 

@@ -1,7 +1,7 @@
 // Sets the lines or paragraphs of the two files beside each other, before any wrapping.
-import ./alignment { Pair, match_each_with_itself }
 import ./document { Side }
 import ./links { Link, Links }
+import ./pairs { Pair, match_each_with_itself }
 import ./units { Units, the_same_lines_have_the_same_text }
 
 // An unmatched row has a removed unit, an added unit, or one of each.

@@ -4,8 +4,8 @@
 import diff { Segment }
 import fnv
 import unicode
-import ./alignment { Pair }
 import ./cuts { find_anchors, find_block }
+import ./pairs { Pair }
 
 // Up to this many altered words and spaces, the library's diff is sure to be the shortest.
 const max_sure_size = 500
