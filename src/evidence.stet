@@ -4,24 +4,22 @@
 import fnv
 import ./backbone { split_backbone }
 import ./edits { most_alike }
-import ./gaps { fill_gaps, match_same }
 import ./pairs { Lines, Pair, Taken }
-import ./repeats { lower_gaps }
 import ./wording { Drafts, Line }
 
 // A repeated line belongs to the nearest line above it that's one of a kind, if that's this near.
 const max_record_lines = 100
 
 // A diff matches as many lines as it can, even if that sets one record's answers beside another's,
-// and leaves out the lines that say whose they are. This matches those lines instead, edited or
-// not, and then the answers afresh. The pairs are in order.
-pub fn follow_clues(drafts: Drafts, lines: Lines, same: [Pair]) -> List<Pair> {
-  if without_orphans(drafts, same, []).size == same.size { return same }
+// and leaves out the lines that say whose they are. If `same` does that, this returns anchors for
+// a new diff, in order. They have those lines instead, edited or not.
+pub fn follow_clues(drafts: Drafts, lines: Lines, same: [Pair]) -> List<Pair>? {
+  if without_orphans(drafts, same, []).size == same.size { return none }
   clues = count_clues(drafts, same)
   supported = without_orphans(drafts, same, clues.keys().filter(pair => not crosses(pair, same)))
   unchanged = clues.keys().filter(pair => pair.is_identical(drafts))
   clued = unchanged + edits_between(drafts, lines, supported, clues)
-  if not clued.any(pair => crosses(pair, same)) { return same }
+  if not clued.any(pair => crosses(pair, same)) { return none }
 
   var rivals = supported + clued.flat_map(pair => with_its_record(drafts, pair))
   rivals.sort_by(pair => (pair.left, -pair.right))
@@ -30,8 +28,7 @@ pub fn follow_clues(drafts: Drafts, lines: Lines, same: [Pair]) -> List<Pair> {
     if pair.is_identical(drafts) { pair.weight(drafts) } else { 1 }
   })
 
-  pairs = fill_gaps(lines, anchors, gap => match_same(drafts, gap, with_blanks: false))
-  lower_gaps(drafts, lines, pairs)
+  anchors
 }
 
 // Returns the edits that have a clue, and the identical pairs that aren't orphans.

@@ -1,4 +1,10 @@
 // Matches the lines of two files, in place where it can, and otherwise as parts of a move.
+//
+// 1. Files that differ only by one block, or by one numbered clause, need no search.
+// 2. `find_partners` pairs the lines wherever they are, starting from a `sketch` of those in order.
+// 3. The heaviest of those pairs that are in order stay level, and the others may start moves.
+// 4. What's in no move is matched in place by `align`, and the moves take along their neighbors.
+// 5. `align` matches the lines inside each move.
 import ./alignment { align }
 import ./backbone { split_backbone }
 import ./block { are_alike, match_around_block }

@@ -1,11 +1,8 @@
 // Finds what each line became, wherever in the other file that is.
 import fnv
-import ./backbone { split_backbone }
-import ./evidence { follow_clues }
-import ./gaps { fill_gaps, match_same }
-import ./pairs { Lines, Pair, differs_only_in_digits, line_numbers }
+import ./alignment { sketch }
+import ./pairs { Pair, differs_only_in_digits, line_numbers }
 import ./phrase_index { PhraseIndex }
-import ./repeats { lower_gaps, make_room_for_edits }
 import ./wording { Drafts, Line, likeness_of_at_least }
 
 // Lines that may be far apart have to be at least this alike, in percent.
@@ -30,11 +27,7 @@ pub fn find_partners(drafts: Drafts) -> List<Pair> {
     is_right_paired: List.filled(drafts.right.size, false),
   }
 
-  left = line_numbers(0, drafts.left.size)
-  right = line_numbers(0, drafts.right.size)
-  lines = Lines { left, right }
-  same = lower_gaps(drafts, lines, match_unchanged(drafts, lines))
-  in_order = follow_clues(drafts, lines, make_room_for_edits(drafts, lines, same))
+  in_order = sketch(drafts)
   for pair in in_order {
     if pair.is_identical(drafts) { pairing.add(pair) }
   }
@@ -52,26 +45,8 @@ pub fn find_partners(drafts: Drafts) -> List<Pair> {
     if pairing.is_free(pair) { pairing.add(pair) }
   }
 
-  left.filter_map(at => Pair { left: at, right: try pairing.partner_of_left[at] })
-}
-
-// Past 500 changed lines, the library's diff goes by the lines that have no copy, and there may be
-// none. A distinctive line has so few copies that they can all be tried.
-fn match_unchanged(drafts: Drafts, lines: Lines) -> List<Pair> {
-  var copies = Map<Text, List<Size>>(), candidates = List<Pair>()
-  for at, line in reverse drafts.right {
-    if line.is_distinctive() { copies.get_or_insert(line.text, []).push(at) }
-  }
-
-  for at, line in drafts.left {
-    rights = copies.get(line.text) else continue
-    for right in rights { candidates.push(Pair { left: at, right }) }
-  }
-
-  (anchors, _) = split_backbone(candidates, drafts.right.size, _ => 1)
-  by_anchors = fill_gaps(lines, anchors, gap => match_same(drafts, gap, with_blanks: false))
-  by_diff = match_same(drafts, lines, with_blanks: false)
-  if by_anchors.size > by_diff.size { by_anchors } else { by_diff }
+  line_numbers(0, drafts.left.size)
+    .filter_map(at => Pair { left: at, right: try pairing.partner_of_left[at] })
 }
 
 fn Pairing.is_free(self, pair: Pair) -> Bool {
