@@ -107,39 +107,44 @@ fn keep_renumbered(edit lines: List<Size>, file: [Line], other_shapes: [u64]) {
 
 // Every pair that can't go above the edit can go below it.
 fn has_room(leeways: [Leeway], edited: Pair) -> Bool {
-  can_go_below(
-    leeways[leeways.partition_point(leeway => leeway.highest.is_above(edited))..],
-    edited,
-  )
+  above = leeways.partition_point(leeway => leeway.highest.is_above(edited))
+  above == leeways.size or edited.is_above(leeways[above].lowest)
 }
 
-fn can_go_below(leeways: [Leeway], edited: Pair) -> Bool {
-  leeways.is_empty() or edited.is_above(leeways[0].lowest)
-}
+// A pair that has been put as high as it can go, or else an edit.
+data Slot { highest: Pair, now: Pair? }
 
-// Puts each pair as high as it can go, and so each edit that leaves room for the rest.
+// Merges the pairs with the edits, each as high as it can go, and returns where that leaves the
+// pairs. An edit is dropped if the next pair can go neither above it nor below it.
 fn fit_around(drafts: Drafts, gap: Lines, leeways: [Leeway], edits: [Pair]) -> List<Pair> {
-  var slots = List<Slot>(), waiting = leeways, next = below(slots)
-  for edited in edits + [end_of(drafts)] {
-    while waiting.first() is some(leeway) {
-      next = highest_copies(drafts, gap, leeway.now, next)
-      if not next.is_above(edited) { break }
-      slots.push(Slot { highest: next, now: leeway.now })
+  var slots = List<Slot>(), waiting = edits
+  for leeway in leeways {
+    var highest = highest_copies(drafts, gap, leeway.now, below(slots))
+    while waiting.first() is some(edited) and not highest.is_above(edited) {
       waiting = waiting[1..]
-      next = below(slots)
+      if not edited.is_above(leeway.lowest) { continue }
+      slots.push(slot_for_edit(drafts, gap, edited, slots))
+
+      // The search goes on from where it stopped, so that many edits don't each repeat it.
+      highest = highest_copies(drafts, gap, leeway.now, lowest_of(highest, below(slots)))
     }
 
-    if edited == end_of(drafts) or not can_go_below(waiting, edited) { continue }
-    slots.push(Slot { highest: highest_copies(drafts, gap, edited, below(slots)), now: none })
-    free = below(slots)
-    next = Pair { left: max(next.left, free.left), right: max(next.right, free.right) }
+    slots.push(Slot { highest, now: leeway.now })
   }
 
-  put_back(slots, end_of(drafts))
+  for edited in waiting { slots.push(slot_for_edit(drafts, gap, edited, slots)) }
+  put_back(drafts, slots)
 }
 
-fn end_of(drafts: Drafts) -> Pair { Pair { left: drafts.left.size, right: drafts.right.size } }
+fn slot_for_edit(drafts: Drafts, gap: Lines, edited: Pair, above: [Slot]) -> Slot {
+  Slot { highest: highest_copies(drafts, gap, edited, below(above)), now: none }
+}
 
+fn lowest_of(one: Pair, other: Pair) -> Pair {
+  Pair { left: max(one.left, other.left), right: max(one.right, other.right) }
+}
+
+// Returns the first line of each file that the slots leave free.
 fn below(slots: [Slot]) -> Pair {
   last = slots.last() else return Pair { left: 0, right: 0 }
   Pair { left: last.highest.left + 1, right: last.highest.right + 1 }
@@ -155,12 +160,9 @@ fn highest_copies(drafts: Drafts, gap: Lines, pair: Pair, start: Pair) -> Pair {
   }
 }
 
-// A pair that has been put as high as it can go, or else an edit.
-data Slot { highest: Pair, now: Pair? }
-
 // Returns the pairs, each where it is now unless an edit is in the way.
-fn put_back(slots: [Slot], end: Pair) -> List<Pair> {
-  var pairs = List<Pair>(), floor = end
+fn put_back(drafts: Drafts, slots: [Slot]) -> List<Pair> {
+  var pairs = List<Pair>(), floor = Pair { left: drafts.left.size, right: drafts.right.size }
   for slot in reverse slots {
     (highest, now) = (slot.highest, slot.now else slot.highest)
     floor = Pair {
