@@ -2,7 +2,7 @@
 // be said to have moved, and the reader is best served by keeping the larger one level.
 import ./pairs { Pair }
 
-// A sequence of pairs that's in order on both sides, known by the position of its last pair.
+// A sequence of items that's in order on both sides, known by the position of its last item.
 type Chain { weight: Int = 0, last: Size? = none }
 
 fn heavier(a: Chain, b: Chain) -> Chain {
@@ -17,35 +17,45 @@ pub fn split_backbone(
   right_count: Size,
   weight_of: fn(Pair) -> Int,
 ) -> (List<Pair>, List<Pair>) {
+  split_heaviest_chain(pairs, right_count, pair => pair.right, weight_of)
+}
+
+// Does the same for any items that have a place in two lists, such as lists of words.
+pub fn split_heaviest_chain<T: Plain>(
+  items: [T],
+  right_count: Size,
+  right_of: fn(T) -> Size,
+  weight_of: fn(T) -> Int,
+) -> (List<T>, List<T>) {
   var best = BestChains.new(right_count), previous = List<Size?>()
-  for at, pair in pairs {
-    above = best.ending_above(pair.right)
+  for at, item in items {
+    above = best.ending_above(right_of(item))
     previous.push(above.last)
-    best.record(pair.right, Chain { weight: above.weight + weight_of(pair), last: at })
+    best.record(right_of(item), Chain { weight: above.weight + weight_of(item), last: at })
   }
 
-  var backbone = List<Pair>(), strays = List<Pair>(), next = best.ending_above(right_count).last
-  for at, pair in reverse pairs {
+  var chain = List<T>(), others = List<T>(), next = best.ending_above(right_count).last
+  for at, item in reverse items {
     if next == at {
-      backbone.push(pair)
+      chain.push(item)
       next = previous[at]
     } else {
-      strays.push(pair)
+      others.push(item)
     }
   }
 
-  (backbone.reversed(), strays.reversed())
+  (chain.reversed(), others.reversed())
 }
 
-// A Fenwick tree of the heaviest chains, by the line of the right file on which they end.
+// A Fenwick tree of the heaviest chains, by the place on the right at which they end.
 type BestChains { nodes: List<Chain> }
 
-fn BestChains.new(line_count: Size) -> BestChains {
-  BestChains { nodes: List.filled(line_count + 1, Chain {}) }
+fn BestChains.new(place_count: Size) -> BestChains {
+  BestChains { nodes: List.filled(place_count + 1, Chain {}) }
 }
 
-fn BestChains.ending_above(self, line: Size) -> Chain {
-  var best = Chain {}, node: Int = line
+fn BestChains.ending_above(self, place: Size) -> Chain {
+  var best = Chain {}, node: Int = place
   while node > 0 {
     best = heavier(best, @nodes[node])
     node -= node & -node
@@ -54,8 +64,8 @@ fn BestChains.ending_above(self, line: Size) -> Chain {
   best
 }
 
-fn BestChains.record(edit self, line: Size, chain: Chain) {
-  var node: Int = line + 1
+fn BestChains.record(edit self, place: Size, chain: Chain) {
+  var node: Int = place + 1
   while node < @nodes.size {
     @nodes[node] = heavier(@nodes[node], chain)
     node += node & -node

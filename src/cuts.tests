@@ -7,7 +7,7 @@ test "a block is found with 200 edited words around it, and not with 201" {
   longer = distinct(0, 9000)
   var shorter = longer[..1000] + longer[8000..]
   for at in 0..edits { shorter[7 * at + 3] = 10_000 }
-  expected = [Pair { left: 1000, right: 1000 }, Pair { left: 1000, right: 8000 }]
+  expected = [Split { left: 1000, right: 1000 }, Split { left: 1000, right: 8000 }]
   expect find_block(shorter, longer) == if is_found { expected } else { none }
 }
 
@@ -30,7 +30,7 @@ test "anchors are runs that each list has once, in order" (one: List<Word>, othe
   for at, anchor in anchors {
     run = left[anchor.left..anchor.left + 3]
     expect starts_of(run, left) == [anchor.left] and starts_of(run, right) == [anchor.right]
-    expect at == 0 or anchors[at - 1].is_above(anchor)
+    expect at == 0 or anchors[at - 1].is_before(anchor)
   }
 }
 

@@ -4,7 +4,7 @@
 import fnv
 import ./backbone { split_backbone }
 import ./edits { most_alike }
-import ./pairs { Lines, Pair, Taken }
+import ./pairs { Lines, Pair, Spot, Taken }
 import ./wording { Drafts, Line }
 
 // A repeated line belongs to the nearest line above it that's one of a kind, if that's this near.
@@ -80,7 +80,10 @@ fn with_its_record(drafts: Drafts, start: Pair) -> List<Pair> {
 fn edits_between(drafts: Drafts, lines: Lines, same: [Pair], clues: Map<Pair, Int>) -> List<Pair> {
   var edits = clues.keys().filter(pair => not pair.is_identical(drafts) and not crosses(pair, same))
   edits.sort_by(pair => (pair.left, -pair.right))
-  scores = Map.of(edits, pair => (pair, min(clues[pair], 100)))
+
+  // `lines` has all of both files, so a line's position there is its number.
+  scores =
+    Map.of(edits, pair => (Spot { left: pair.left, right: pair.right }, min(clues[pair], 100)))
   most_alike(drafts, lines, scores).filter(pair => pair.could_be_an_edit(drafts))
 }
 

@@ -11,6 +11,13 @@ pub data Pair { left: Size, right: Size }
 // Some of each file's lines, in order.
 pub data Lines { left: [Size], right: [Size] }
 
+// Two lines that may be matched, by their positions in the lists of a `Lines`.
+pub data Spot { left: Size, right: Size }
+
+pub fn Spot.pair(self, lines: Lines) -> Pair {
+  Pair { left: lines.left[@left], right: lines.right[@right] }
+}
+
 // Which lines are in some set of pairs.
 pub data Taken { left: List<Bool>, right: List<Bool> }
 

@@ -4,8 +4,7 @@
 import diff { Segment }
 import fnv
 import unicode
-import ./cuts { find_anchors, find_block }
-import ./pairs { Pair }
+import ./cuts { Split, find_anchors, find_block }
 
 // Up to this many altered words and spaces, the library's diff is sure to be the shortest.
 const max_sure_size = 500
@@ -84,9 +83,9 @@ fn plainest(before: Str, after: Str, sizes: [Size]) -> Answer {
   // piece.
   if best.numbers > 0 and find_block(left.shapes, right.shapes) is some([start, end]) {
     anchors = find_anchors(left.shapes, right.shapes, run_sizes[1])
-    splits = anchors.filter(at => at.is_above(start))
+    splits = anchors.filter(at => at.is_before(start))
       + [start, end]
-      + anchors.filter(at => end.is_above(at))
+      + anchors.filter(at => end.is_before(at))
     around = in_pieces(left, right, splits, (one, other) => Answer.of_library(one, other))
     if around.size <= best.size and around.is_plainer_than(best) { best = around }
   }
@@ -103,15 +102,20 @@ fn plainest(before: Str, after: Str, sizes: [Size]) -> Answer {
   best
 }
 
-fn has_unchanged_edges(left: [u64], right: [u64], block: [Pair; 2]) -> Bool {
+fn has_unchanged_edges(left: [u64], right: [u64], block: [Split; 2]) -> Bool {
   [start, end] = block
   left.get(start.left - 1) == right.get(start.right - 1)
     and left.get(end.left) == right.get(end.right)
 }
 
-fn in_pieces(left: Words, right: Words, splits: [Pair], compare: fn(Str, Str) -> Answer) -> Answer {
-  var whole = Answer {}, start = Pair { left: 0, right: 0 }
-  for end in splits + [Pair { left: left.hashes.size, right: right.hashes.size }] {
+fn in_pieces(
+  left: Words,
+  right: Words,
+  splits: [Split],
+  compare: fn(Str, Str) -> Answer,
+) -> Answer {
+  var whole = Answer {}, start = Split { left: 0, right: 0 }
+  for end in splits + [Split { left: left.hashes.size, right: right.hashes.size }] {
     piece = compare(left.between(start.left, end.left), right.between(start.right, end.right))
     whole.segments.extend(piece.segments)
     whole.changes += piece.changes
