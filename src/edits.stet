@@ -1,7 +1,8 @@
 // Matches the edited lines of one gap, in order.
 import diff
 import ./backbone { split_heaviest_chain }
-import ./pairs { Lines, Pair, Spot, differs_only_in_digits, min_likeness_in_place }
+import ./digits { Score, Versions, weigh }
+import ./pairs { Lines, Pair, Spot, min_likeness_in_place }
 import ./phrase_index { PhraseIndex }
 import ./wording { Drafts, likeness_of_at_least }
 
@@ -15,11 +16,7 @@ pub fn match_edited(drafts: Drafts, gap: Lines, fits: fn(Pair) -> Bool) -> List<
   right_phrases = right.map(at => drafts.right[at].phrases())
   var index = PhraseIndex.new()
   for j, phrases in right_phrases { index.add(j, without_repeats(phrases)) }
-  var with_shape = Map<u64, List<Size>>()
-  for j, at in right {
-    line = drafts.right[at]
-    if not line.is_formula { with_shape.get_or_insert(line.shape, []).push(j) }
-  }
+  versions = Versions.new(drafts.right, right)
 
   // A line that has no rare phrase can only be matched by its position.
   var opposite: List<Size?> = List.filled(left.size, none)
@@ -27,12 +24,12 @@ pub fn match_edited(drafts: Drafts, gap: Lines, fits: fn(Pair) -> Bool) -> List<
   right_texts = right.map(at => drafts.right[at].text)
   for (i, j) in diff.pair_lines(left_texts, right_texts, text => text.bytes) { opposite[i] = j }
 
-  var scores = Map<Spot, Int>()
+  var scores = Map<Spot, Score>()
   for i, at in left {
     phrases = drafts.left[at].phrases()
     var shortlist = index.shortlist(without_repeats(phrases))
     if opposite[i] is some(j) { shortlist.push(j) }
-    if with_shape.get(drafts.left[at].shape) is some(versions) { shortlist.extend(versions) }
+    shortlist.extend(versions.of(drafts.left[at]))
     shortlist.sort()
     shortlist.dedup()
     for j in reverse shortlist {
@@ -51,30 +48,16 @@ pub fn match_edited(drafts: Drafts, gap: Lines, fits: fn(Pair) -> Bool) -> List<
   most_alike(drafts, Lines { left, right }, scores)
 }
 
-// Returns the spots in order that score the most in all. A line that has the choice goes with
-// its renumbered version, however many lines would otherwise keep their numbers.
-pub fn most_alike(drafts: Drafts, lines: Lines, scores: Map<Spot, Int>) -> List<Pair> {
-  var has_choice_left = List.filled(lines.left.size, false)
-  var has_choice_right = List.filled(lines.right.size, false)
-  for spot, _ in scores {
-    if not differs_only_in_digits(drafts, spot.pair(lines)) {
-      (has_choice_left[spot.left], has_choice_right[spot.right]) = (true, true)
-    }
-  }
-
+// Returns the spots in order that score the most in all, with digits going before words.
+pub fn most_alike(drafts: Drafts, lines: Lines, scores: Map<Spot, Score>) -> List<Pair> {
+  weighed = weigh(drafts, lines, scores)
   (chosen, _) = split_heaviest_chain(
-    scores.keys(),
+    weighed,
     lines.right.size,
-    each => each.right,
-    spot => {
-      (pair, weight) = (spot.pair(lines), 2 * scores[spot])
-      has_choice = has_choice_left[spot.left] or has_choice_right[spot.right]
-      if not has_choice or not differs_only_in_digits(drafts, pair) { return weight }
-      weight + if pair.has_formula(drafts) { 1 } else { 200 * lines.left.size }
-    },
+    ((spot, _)) => spot.right,
+    ((_, weight)) => weight,
   )
-
-  chosen.map(spot => spot.pair(lines))
+  chosen.map(((spot, _)) => spot.pair(lines))
 }
 
 fn without_repeats(take phrases: List<u64>) -> List<u64> {

@@ -3,6 +3,7 @@
 // other line.
 import fnv
 import ./backbone { split_backbone }
+import ./digits { Score, max_score }
 import ./edits { most_alike }
 import ./pairs { Lines, Pair, Spot, Taken }
 import ./wording { Drafts, Line }
@@ -81,9 +82,13 @@ fn edits_between(drafts: Drafts, lines: Lines, same: [Pair], clues: Map<Pair, In
   var edits = clues.keys().filter(pair => not pair.is_identical(drafts) and not crosses(pair, same))
   edits.sort_by(pair => (pair.left, -pair.right))
 
-  // `lines` has all of both files, so a line's position there is its number.
-  scores =
-    Map.of(edits, pair => (Spot { left: pair.left, right: pair.right }, min(clues[pair], 100)))
+  // Each clue is a point, up to the most that `most_alike` allows for. `lines` has all of both
+  // files, so a line's position there is its number.
+  var scores = Map<Spot, Score>()
+  for pair in edits {
+    scores[Spot { left: pair.left, right: pair.right }] = min(clues[pair], max_score)
+  }
+
   most_alike(drafts, lines, scores).filter(pair => pair.could_be_an_edit(drafts))
 }
 

@@ -8,10 +8,11 @@
 import ./alignment { align }
 import ./backbone { split_backbone }
 import ./block { are_alike, match_around_block }
+import ./digits { differs_only_in_digits }
 import ./evidence { supported_pairs }
 import ./moves { Edge, Ends, Moves }
 import ./neighbors { Reach, renumbered_neighbors, take_along }
-import ./pairs { Lines, Pair, Taken, differs_only_in_digits, line_numbers, match_each_with_itself }
+import ./pairs { Lines, Pair, Taken, line_numbers, match_each_with_itself }
 import ./partners { find_partners }
 import ./renumbering { match_around_clause }
 import ./wording { Drafts }

@@ -1,7 +1,8 @@
 // Lets each move take along the lines around it that went with it, such as a renumbered heading,
 // though they'd be too short or too changed to establish a move.
+import ./digits { differs_only_in_digits }
 import ./moves { Edge, Ends, Moves, Step }
-import ./pairs { Pair, differs_only_in_digits }
+import ./pairs { Pair }
 import ./wording { Drafts, Line }
 
 // Which lines a move may take: just those that differ only in digits, or any that are alike enough.

@@ -1,5 +1,4 @@
 // Two lines that are matched, and what the searches ask about them.
-import unicode
 import ./wording { Drafts, likeness }
 
 // Two lines in the same place count as one edited line if they're at least this alike, in percent.
@@ -49,20 +48,6 @@ pub fn Pair.likeness(self, drafts: Drafts) -> Int {
 
 pub fn Pair.could_be_an_edit(self, drafts: Drafts) -> Bool {
   @likeness(drafts) >= min_likeness_in_place
-}
-
-pub fn differs_only_in_digits(drafts: Drafts, pair: Pair) -> Bool {
-  (left, right) = (drafts.left[pair.left], drafts.right[pair.right])
-  left.text == right.text
-    or (left.shape == right.shape and without_digits(left.text) == without_digits(right.text))
-}
-
-fn without_digits(text: Str) -> List<Char> { text.chars.filter(char => not unicode.is_digit(char)) }
-
-// Two lines of a formula differ only in digits even if they're unrelated, so that just breaks a
-// tie.
-pub fn Pair.has_formula(self, drafts: Drafts) -> Bool {
-  drafts.left[@left].is_formula or drafts.right[@right].is_formula
 }
 
 // Returns the lines that are `step` below these two, if both exist and have the same text.

@@ -1,7 +1,8 @@
 // Finds what each line became, wherever in the other file that is.
 import fnv
 import ./alignment { sketch }
-import ./pairs { Pair, differs_only_in_digits, line_numbers }
+import ./digits { Placed, VersionsInPlace }
+import ./pairs { Pair, line_numbers }
 import ./phrase_index { PhraseIndex }
 import ./wording { Drafts, Line, likeness_of_at_least }
 
@@ -9,7 +10,7 @@ import ./wording { Drafts, Line, likeness_of_at_least }
 const min_likeness = 50
 
 // What a candidate gains for being between the same two unchanged lines, or for being an exact
-// copy. In place, differing only in digits breaks a tie.
+// copy.
 const in_place_bonus = 10
 const exact_bonus = 100
 
@@ -81,6 +82,8 @@ fn loose_lines(lines: [Line], is_paired: fn(Size) -> Bool) -> List<Loose> {
   loose
 }
 
+fn Loose.placed(self) -> Placed { Placed { line: @line, place: @place } }
+
 // The whole wording is a key too, so that a line of common phrases still finds its exact copy.
 fn Loose.keys(self) -> List<u64> {
   var keys = copy @phrases
@@ -92,23 +95,15 @@ fn Loose.keys(self) -> List<u64> {
 fn best_first(drafts: Drafts, lefts: [Loose], rights: [Loose]) -> List<Candidate> {
   var index = PhraseIndex.new()
   for at, right in rights { index.add(at, right.keys()) }
-
-  // A line that has a renumbered version in place isn't offered one with other words.
-  renumbered =
-    shapes_in_place(drafts.left, lefts).intersection(shapes_in_place(drafts.right, rights))
+  versions =
+    VersionsInPlace.new(drafts, lefts.map(each => each.placed()), rights.map(each => each.placed()))
   var candidates = List<Candidate>()
   for nth, left in lefts {
     facing = opposite(lefts, rights, nth)
     var shortlist = index.shortlist(left.keys())
     for at in facing { shortlist.push_unique(at) }
     for at in shortlist {
-      right = rights[at]
-      candidate = rate(drafts, left, right, facing.has(at)) else continue
-      is_spoken_for = renumbered.has((left.place, drafts.left[left.line].shape))
-        or renumbered.has((right.place, drafts.right[right.line].shape))
-      if not is_spoken_for or differs_only_in_digits(drafts, candidate.pair) {
-        candidates.push(candidate)
-      }
+      candidates.push(rate(drafts, versions, left, rights[at], facing.has(at)) else continue)
     }
   }
 
@@ -133,24 +128,19 @@ fn opposite(lefts: [Loose], rights: [Loose], nth: Size) -> List<Size> {
   })
 }
 
-fn shapes_in_place(lines: [Line], loose: [Loose]) -> Set<(Size, u64)> {
-  var shapes = Set<(Size, u64)>()
-  for each in loose {
-    if not lines[each.line].is_formula { shapes.add((each.place, lines[each.line].shape)) }
-  }
-
-  shapes
-}
-
-fn rate(drafts: Drafts, left: Loose, right: Loose, is_opposite: Bool) -> Candidate? {
+fn rate(
+  drafts: Drafts,
+  versions: VersionsInPlace,
+  left: Loose,
+  right: Loose,
+  is_opposite: Bool,
+) -> Candidate? {
   var score = try likeness_of_at_least(min_likeness, left.phrases, right.phrases)
+  score += try versions.bonus(drafts, left.placed(), right.placed())
   before = drafts.left[left.line]
   after = drafts.right[right.line]
   if before.text == after.text { score += exact_bonus }
-  if left.place == right.place {
-    score += in_place_bonus + if before.shape == after.shape { 1 } else { 0 }
-  }
-
+  if left.place == right.place { score += in_place_bonus }
   Candidate {
     pair: Pair { left: left.line, right: right.line },
     score,

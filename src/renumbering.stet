@@ -1,7 +1,8 @@
 // Recognizes two versions that differ only by one clause, and by the renumbering that it caused.
 // The general search trusts identical lines, but here "3.1 General" may have become a copy of the
 // "2.1 General" that was cut.
-import ./pairs { Pair, differs_only_in_digits }
+import ./digits { differs_only_in_digits, has_formula }
+import ./pairs { Pair }
 import ./wording { Drafts }
 
 const other_than_digits = ascii_set_where(byte => not byte.is_digit())
@@ -26,7 +27,7 @@ pub fn match_around_clause(drafts: Drafts) -> List<Pair>? {
   // Lines that have only their numbers to tell them apart would fit just as well after two cuts.
   below = pairs[place..]
   last = try below.find_last_where(pair => not pair.is_identical(drafts))
-  if below[..=last].all(pair => pair.has_formula(drafts)) { return none }
+  if below[..=last].all(pair => has_formula(drafts, pair)) { return none }
   pairs
 }
 

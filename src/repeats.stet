@@ -1,5 +1,6 @@
 // Chooses among the copies of a repeated line. These functions take pairs that are in order, and
 // return as many, in order and with the same texts.
+import ./digits { lines_with_versions }
 import ./edits { match_edited }
 import ./gaps { fill_gaps }
 import ./pairs { Lines, Pair }
@@ -54,8 +55,7 @@ pub fn make_room_for_edits(drafts: Drafts, lines: Lines, pairs: [Pair]) -> List<
     var left = spare_lines(gap.left, inside, pair => pair.left)
     var right = spare_lines(gap.right, inside, pair => pair.right)
     if min(left.size, right.size) > max_spare_lines {
-      keep_renumbered(edit left, drafts.left, right.map(line => drafts.right[line].shape))
-      keep_renumbered(edit right, drafts.right, left.map(line => drafts.left[line].shape))
+      (left, right) = lines_with_versions(drafts, Lines { left, right })
     }
 
     spare = Lines { left, right }
@@ -98,11 +98,6 @@ fn spare_lines(lines: [Size], leeways: [Leeway], line_of: fn(Pair) -> Size) -> L
   }
 
   lines.filter(line => not needed.has(line))
-}
-
-fn keep_renumbered(edit lines: List<Size>, file: [Line], other_shapes: [u64]) {
-  shapes = Set.of(other_shapes)
-  lines.retain(line => shapes.has(file[line].shape))
 }
 
 // Every pair that can't go above the edit can go below it.
