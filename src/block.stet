@@ -16,20 +16,33 @@ pub fn match_around_block(drafts: Drafts) -> List<Pair>? {
     result is some(pairs) and match_each_with_itself(pairs, drafts.left.size)
   }
 
-  (left, right) = (drafts.left[..], drafts.right[..])
-  count = min(left.size, right.size)
+  pairs_around(drafts, try find_place(drafts, pair => pair.is_identical(drafts)))
+}
+
+// Returns the lowest place in the shorter file where a block could be put, so that each line above
+// and below it matches the line that it would then be beside.
+pub inline fn find_place(drafts: Drafts, is_match: fn(Pair) -> Bool) -> Size? {
+  (left, right) = (drafts.left.size, drafts.right.size)
+  count = min(left, right)
   var place: Size = 0
-  while place < count and left[place].text == right[place].text { place += 1 }
-  for back in 1..=count - place {
-    if left[left.size - back].text != right[right.size - back].text { return none }
+  while place < count and is_match(Pair { left: place, right: place }) { place += 1 }
+  for back in reverse 1..=count - place {
+    if not is_match(Pair { left: left - back, right: right - back }) { return none }
   }
 
+  place
+}
+
+// Matches every line of the shorter file, with the other's block at this place.
+pub fn pairs_around(drafts: Drafts, place: Size) -> List<Pair> {
+  (left, right) = (drafts.left.size, drafts.right.size)
+  count = min(left, right)
   List.filled_by(count, line => {
     back = count - line
     if line < place {
       Pair { left: line, right: line }
     } else {
-      Pair { left: left.size - back, right: right.size - back }
+      Pair { left: left - back, right: right - back }
     }
   })
 }

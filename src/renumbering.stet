@@ -1,6 +1,7 @@
 // Recognizes two versions that differ only by one clause, and by the renumbering that it caused.
 // The general search trusts identical lines, but here "3.1 General" may have become a copy of the
 // "2.1 General" that was cut.
+import ./block { find_place, pairs_around }
 import ./digits { differs_only_in_digits, has_formula }
 import ./pairs { Pair }
 import ./wording { Drafts }
@@ -9,20 +10,9 @@ const other_than_digits = ascii_set_where(byte => not byte.is_digit())
 
 // Matches every line of the shorter file, with the clause in the lowest place that it could be.
 pub fn match_around_clause(drafts: Drafts) -> List<Pair>? {
-  (left, right) = (drafts.left.size, drafts.right.size)
-  if left == right { return none }
-  count = min(left, right)
-  var pairs = List<Pair>(), place: Size = 0
-  while place < count and is_renumbering(drafts, Pair { left: place, right: place }) {
-    pairs.push(Pair { left: place, right: place })
-    place += 1
-  }
-
-  for back in reverse 1..=count - place {
-    pair = Pair { left: left - back, right: right - back }
-    if not is_renumbering(drafts, pair) { return none }
-    pairs.push(pair)
-  }
+  if drafts.left.size == drafts.right.size { return none }
+  place = try find_place(drafts, pair => is_renumbering(drafts, pair))
+  pairs = pairs_around(drafts, place)
 
   // Lines that have only their numbers to tell them apart would fit just as well after two cuts.
   below = pairs[place..]
