@@ -12,14 +12,17 @@ const max_sure_size = 500
 // With more than this many, there may be several cuts. The texts are then split at long runs of
 // words that they share, and the pieces at shorter ones.
 const max_size_without_anchors = 40
-const run_sizes: [Size] = [32, 8]
+const anchor_sizes: [Size] = [32, 8]
+
+// A renumbered list is split at runs of this many words, so that each piece has few changes.
+const renumbered_anchor_size = 8
 
 // One more change is as bad as one more word and its space on each side.
 const cost_of_a_change = 4
 
 // The answer is like that of `diff.words`.
 pub fn compare_words(before: Str, after: Str) -> List<Segment> {
-  joined(before, after, plainest(before, after, run_sizes).segments)
+  joined(before, after, plainest(before, after, anchor_sizes).segments)
 }
 
 data Answer {
@@ -55,15 +58,24 @@ fn Answer.of_library(before: Str, after: Str) -> Answer {
   Answer { segments, changes, size, numbers, longest }
 }
 
-// An answer that's the shortest only gives way to one that has fewer changes, or that's as short
-// and alters numbers in place of words, or else keeps more of a cut in one piece.
+fn Answer.cost(self) -> Int { @size + cost_of_a_change * @changes }
+
 fn Answer.is_plainer_than(self, other: Answer) -> Bool {
-  saved = other.changes - @changes
-  margin = other.size + cost_of_a_change * saved - @size
-  if other.size > max_sure_size and margin > 0 { return true }
-  margin >= 0 and (saved > 0 or (@numbers, @longest) > (other.numbers, other.longest))
+  if @cost() > other.cost() { return false }
+  if @changes < other.changes { return true }
+
+  // An answer that may not be the shortest gives way to any that costs less.
+  if other.size > max_sure_size and @cost() < other.cost() { return true }
+
+  // Otherwise it's plainer to alter numbers than words, and then to keep a cut in one piece.
+  (@numbers, @longest) > (other.numbers, other.longest)
 }
 
+fn Answer.give_way_to(edit self, take rival: Answer?) {
+  if take rival is some(found) and found.is_plainer_than(self) { self = found }
+}
+
+// Starts from the library's answer, and lets three searches each offer a plainer one.
 fn plainest(before: Str, after: Str, sizes: [Size]) -> Answer {
   var best = Answer.of_library(before, after)
   if best.changes < 2 and best.size <= max_sure_size { return best }
@@ -71,35 +83,48 @@ fn plainest(before: Str, after: Str, sizes: [Size]) -> Answer {
   (left, right) = (Words.new(before), Words.new(after))
   if left.hashes.is_empty() or right.hashes.is_empty() { return best }
 
-  if find_block(left.hashes, right.hashes) is some(block) {
-    around = in_pieces(left, right, block, (one, other) => Answer.of_library(one, other))
-
-    // A block that touches an edit may be two insertions, and the unchanged words between them.
-    is_credible = around.size <= best.size or has_unchanged_edges(left.hashes, right.hashes, block)
-    if is_credible and around.is_plainer_than(best) { best = around }
+  best.give_way_to(around_a_cut(left, right, best.size))
+  if best.numbers > 0 {
+    best.give_way_to(around_a_renumbered_cut(left, right, best.size))
   }
 
-  // All the items below a cut may have been renumbered, which can be too many changes for one
-  // piece.
-  if best.numbers > 0 and find_block(left.shapes, right.shapes) is some([start, end]) {
-    anchors = find_anchors(left.shapes, right.shapes, run_sizes[1])
-    splits = anchors.filter(at => at.is_before(start))
-      + [start, end]
-      + anchors.filter(at => end.is_before(at))
-    around = in_pieces(left, right, splits, (one, other) => Answer.of_library(one, other))
-    if around.size <= best.size and around.is_plainer_than(best) { best = around }
-  }
+  if best.size > max_size_without_anchors { best.give_way_to(between_anchors(left, right, sizes)) }
+  best
+}
 
-  if best.size <= max_size_without_anchors { return best }
+// Gives one cut a piece to itself. A block that touches an edit may be two insertions and the
+// unchanged words between them, so then it mustn't alter more than `best_size`.
+fn around_a_cut(left: Words, right: Words, best_size: Int) -> Answer? {
+  block = try find_block(left.hashes, right.hashes)
+  found = in_pieces(left, right, block, (one, other) => Answer.of_library(one, other))
+  is_credible = found.size <= best_size or has_unchanged_edges(left.hashes, right.hashes, block)
+  if is_credible { found } else { none }
+}
+
+// Does the same with all numbers taken as equal. That can find a cut where there's none, so it may
+// never alter more than `best_size`.
+fn around_a_renumbered_cut(left: Words, right: Words, best_size: Int) -> Answer? {
+  [start, end] = try find_block(left.shapes, right.shapes)
+
+  // All the items below the cut may have been renumbered, which is too many changes for one piece.
+  anchors = find_anchors(left.shapes, right.shapes, renumbered_anchor_size)
+  splits = anchors.filter(at => at.is_before(start))
+    + [start, end]
+    + anchors.filter(at => end.is_before(at))
+  found = in_pieces(left, right, splits, (one, other) => Answer.of_library(one, other))
+  if found.size <= best_size { found } else { none }
+}
+
+// Separates several cuts, at runs of the first of these sizes that has any. Each piece is searched
+// again, with the sizes that are left.
+fn between_anchors(left: Words, right: Words, sizes: [Size]) -> Answer? {
   for nth, size in sizes {
     anchors = find_anchors(left.hashes, right.hashes, size)
     if anchors.is_empty() { continue }
-    between =
-      in_pieces(left, right, anchors, (one, other) => plainest(one, other, sizes[nth + 1..]))
-    return if between.is_plainer_than(best) { between } else { best }
+    return in_pieces(left, right, anchors, (one, other) => plainest(one, other, sizes[nth + 1..]))
   }
 
-  best
+  none
 }
 
 fn has_unchanged_edges(left: [u64], right: [u64], block: [Split; 2]) -> Bool {
