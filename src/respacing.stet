@@ -1,7 +1,7 @@
 // A paragraph's filling isn't highlighted alone, and a line break can't be. So where words were
 // joined or split, this has the words themselves picked out.
 import diff { Segment }
-import unicode
+import ./words { first_word_end, last_word_start }
 
 // Takes the word diff of two paragraphs without their filling. Wherever only one has a space, the
 // words on both sides of it become removed and added.
@@ -34,24 +34,4 @@ fn is_respacing(change: [Segment]) -> Bool {
 
 fn replaced(text: Str) -> [Segment; 2] {
   [Segment { kind: :removed, text }, Segment { kind: :added, text }]
-}
-
-// Chinese and Japanese have no spaces, so here and below, a word also stops at a wide character.
-fn first_word_end(text: Str) -> Size {
-  for (at, char) in unicode.char_indices(text) {
-    if char == ' ' { return at }
-    if unicode.char_width(char) == 2 { return at + char.utf8_size() }
-  }
-
-  text.size
-}
-
-fn last_word_start(text: Str) -> Size {
-  var start: Size = 0
-  for (at, char) in unicode.char_indices(text) {
-    if char == ' ' { start = at + 1 }
-    if unicode.char_width(char) == 2 { start = at }
-  }
-
-  start
 }

@@ -5,6 +5,7 @@ import diff { Segment }
 import fnv
 import unicode
 import ./cuts { Split, find_anchors, find_block }
+import ./words { each_word }
 
 // Up to this many altered words and spaces, the library's diff is sure to be the shortest.
 const max_sure_size = 500
@@ -186,26 +187,4 @@ fn Words.new(text: Str) -> Words {
 
 fn Words.between(self, first: Size, end: Size) -> Str { @text[@starts[first]..@starts[end]] }
 
-// Gives the bytes of each word. A punctuation mark is a word too, and so is each wide character.
-fn each_word(text: Str, visit: fn(Size, Size)) {
-  var start: Size = 0, at: Size = 0
-  for grapheme in unicode.graphemes(text) {
-    end = at + grapheme.size
-    if not is_in_word(grapheme.chars.first() else panic("a grapheme is never empty")) {
-      if start < at { visit(start, at) }
-      if grapheme != " " { visit(at, end) }
-      start = end
-    }
-
-    at = end
-  }
-
-  if start < at { visit(start, at) }
-}
-
 fn is_number(word: Str) -> Bool { word.chars.all(char => unicode.is_digit(char)) }
-
-fn is_in_word(char: Char) -> Bool {
-  (unicode.is_letter(char) or unicode.is_digit(char) or char == '_')
-    and unicode.char_width(char) != 2
-}

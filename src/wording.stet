@@ -5,6 +5,7 @@
 import fnv
 import unicode
 import ./units { Units }
+import ./words { wording_of }
 
 // A line that either file has this many times is very common.
 const very_common_count = 4
@@ -205,39 +206,6 @@ fn without_spaces(text: Str) -> List<u8> {
   var bytes = copy text.bytes
   bytes.retain(byte => byte != ' ')
   bytes
-}
-
-// Chinese and Japanese have no spaces, so each wide letter counts as a word.
-fn wording_of(text: Str) -> Text {
-  var wording = "", is_in_word = false
-  for char in unicode.nfc(text).chars {
-    if is_mark(char) and not wording.is_empty() {
-      wording.push_char(char)
-
-      // These have no spaces either, and a mark is the nearest thing to the end of a word.
-      if unicode.script(char) is :thai | :lao | :khmer | :myanmar { is_in_word = false }
-      continue
-    }
-
-    if not unicode.is_letter(char) and not unicode.is_digit(char) {
-      is_in_word = false
-      continue
-    }
-
-    is_wide = unicode.char_width(char) == 2
-    if (is_wide or not is_in_word) and not wording.is_empty() { wording.push(' ') }
-    wording.push_char(unicode.lower_char(char))
-    is_in_word = not is_wide
-  }
-
-  wording
-}
-
-// An accent or a vowel sign, which belongs to the letter before it.
-fn is_mark(char: Char) -> Bool {
-  char >= '\u{300}'
-    and unicode.category(char) is :nonspacing_mark | :spacing_mark
-    and not unicode.is_default_ignorable(char)
 }
 
 // Returns a hash of each word, and of each two words in a row, in sorted order. The two ends of the

@@ -6,14 +6,6 @@ fn likeness_of(left: Str, right: Str) -> Int {
   likeness(lines[0].phrases(), lines[1].phrases())
 }
 
-test "a wording ignores case, spacing and punctuation" {
-  expect wording_of("  The ÉLAN,\tof 2 cats!") == "the élan of 2 cats"
-  expect wording_of("* * *") == ""
-  expect wording_of("किराया देना।") == "किराया देना"
-  expect wording_of("ค่าเช่า") == "ค่ าเช่ า"
-  expect wording_of("第3条abc。") == "第 3 条 abc"
-}
-
 test "a light edit leaves a line alike, and shuffling its words doesn't" {
   line = "The tenant pays the rent on the first day"
   expect likeness_of(line, "the tenant pays the rent, on the first day.") == 100
