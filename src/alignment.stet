@@ -10,14 +10,14 @@ import ./backbone { split_backbone }
 import ./edits { match_edited }
 import ./evidence { follow_clues }
 import ./gaps { fill_gaps, fill_with_same, match_same }
-import ./pairs { Lines, Pair, line_numbers }
+import ./pairs { Lines, Pair, positions }
 import ./repeats { lower_gaps, make_room_for_edits }
 import ./wording { Drafts }
 
 // Returns the unchanged lines of the whole files, and any edits that had to be matched to tell
 // which those are. Blank lines are left out, since they say nothing about what moved.
 pub fn sketch(drafts: Drafts) -> List<Pair> {
-  (left, right) = (line_numbers(0, drafts.left.size), line_numbers(0, drafts.right.size))
+  (left, right) = (positions(0, drafts.left.size), positions(0, drafts.right.size))
   lines = Lines { left, right }
 
   // No edit is matched yet, so nothing would stop lowering from taking back the room that was made

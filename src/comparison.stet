@@ -40,9 +40,9 @@ pub type Comparison {
   claim every row in @rows {
     if row.link is some(link) {
       row_of_unit = if row.left is none { @row_of_left_unit[..] } else { @row_of_right_unit[..] }
-      link.line < row_of_unit.size
-        and row_of_unit[link.line] < @rows.size
-        and leads_to(row, @rows[row_of_unit[link.line]])
+      link.unit < row_of_unit.size
+        and row_of_unit[link.unit] < @rows.size
+        and leads_to(row, @rows[row_of_unit[link.unit]])
     }
   }
   // Blank or very common lines never establish a move alone, and nor do very common paragraphs.
@@ -99,8 +99,8 @@ pub fn Comparison.other_end(self, row: Size) -> Size? {
 
   link = try @rows[row].link
   match @rows[row].moved_side() {
-    :left => @row_of_right_unit[link.line]
-    :right => @row_of_left_unit[link.line]
+    :left => @row_of_right_unit[link.unit]
+    :right => @row_of_left_unit[link.unit]
   }
 }
 
@@ -161,9 +161,9 @@ spec fn agrees_with_moves(row: Row, moves: Moves) -> Bool {
   is_in_move(row.left, row.link, moves.left) and is_in_move(row.right, row.link, moves.right)
 }
 
-spec fn is_in_move(line: Size?, link: Link?, ends: Ends) -> Bool {
-  if line is some(at) {
-    at < ends.move_of_line.size and ends.move_of_line[at] == link?.move
+spec fn is_in_move(unit: Size?, link: Link?, ends: Ends) -> Bool {
+  if unit is some(at) {
+    at < ends.move_of_unit.size and ends.move_of_unit[at] == link?.move
   } else {
     true
   }
@@ -177,6 +177,6 @@ pub spec fn leads_to(from: Row, to: Row) -> Bool {
   back.move == link.move
     and from.unit(side.other()) is none
     and to.unit(side) is none
-    and to.unit(side.other()) == link.line
-    and (not link.is_partner or (back.is_partner and from.unit(side) == back.line))
+    and to.unit(side.other()) == link.unit
+    and (not link.is_partner or (back.is_partner and from.unit(side) == back.unit))
 }

@@ -18,7 +18,7 @@ test "a line links to its partner, or else the nearest above, or else the passag
     Pair { left: 4, right: 7 },
     Pair { left: 6, right: 0 },
   ])
-  expect links.left.map(link => link?.line) == [none, 5, 6, 6, 7, none, 0, none]
-  expect links.right.map(link => link?.line) == [6, none, none, none, none, 1, 2, 4]
+  expect links.left.map(link => link?.unit) == [none, 5, 6, 6, 7, none, 0, none]
+  expect links.right.map(link => link?.unit) == [6, none, none, none, none, 1, 2, 4]
   expect links.left[1..5].map(link => link?.is_partner) == [false, true, false, true]
 }

@@ -12,7 +12,7 @@ import ./digits { differs_only_in_digits }
 import ./evidence { supported_pairs }
 import ./moves { Edge, Ends, Moves }
 import ./neighbors { Reach, renumbered_neighbors, take_along }
-import ./pairs { Lines, Pair, Taken, line_numbers, match_each_with_itself }
+import ./pairs { Lines, Pair, Taken, positions, match_each_with_itself }
 import ./partners { find_partners }
 import ./renumbering { match_around_clause }
 import ./wording { Drafts }
@@ -27,7 +27,7 @@ const max_unmatched_in_move = 3
 pub data Matching {
   in_place: List<Pair>,
   moves: Moves,
-  // The matched lines of all the moves.
+  // The matched units of all the moves.
   moved: List<Pair>,
 }
 
@@ -45,7 +45,7 @@ pub fn match_lines(drafts: Drafts) -> Matching {
   anchors = level.filter(pair => pair.is_distinctive(drafts))
   strays = crossing.filter(pair => pair.is_distinctive(drafts))
   var found = find_moves(drafts, anchors, strays)
-  var traveled = strays.filter(pair => found.left.move_of_line[pair.left] is not none)
+  var traveled = strays.filter(pair => found.left.move_of_unit[pair.left] is not none)
   var in_place = match_unmoved(found, drafts, anchors)
   absorb_neighbors(edit found, drafts, Taken.new(drafts, in_place))
 
@@ -133,8 +133,8 @@ fn traveled_together(drafts: Drafts, taken: Taken, upper: Pair, lower: Pair) -> 
   if taken.left[upper.left + 1..lower.left].has(true) { return false }
   if taken.right[upper.right + 1..lower.right].has(true) { return false }
 
-  left = line_numbers(upper.left + 1, lower.left).filter(at => not drafts.left[at].is_blank())
-  right = line_numbers(upper.right + 1, lower.right).filter(at => not drafts.right[at].is_blank())
+  left = positions(upper.left + 1, lower.left).filter(at => not drafts.left[at].is_blank())
+  right = positions(upper.right + 1, lower.right).filter(at => not drafts.right[at].is_blank())
   matched = align(drafts, Lines { left, right }, [])
   max(left.size, right.size) - matched.size <= max_unmatched_in_move
 }
@@ -146,7 +146,7 @@ fn match_unmoved(found: Moves, drafts: Drafts, anchors: [Pair]) -> List<Pair> {
 // Drops the pairs that have lost a line to a move, and matches the lines that they leave behind.
 fn match_afresh(found: Moves, drafts: Drafts, in_place: [Pair]) -> List<Pair> {
   kept = in_place.filter(pair => {
-    found.left.move_of_line[pair.left] is none and found.right.move_of_line[pair.right] is none
+    found.left.move_of_unit[pair.left] is none and found.right.move_of_unit[pair.right] is none
   })
 
   if kept.size == in_place.size { return kept }
@@ -154,7 +154,7 @@ fn match_afresh(found: Moves, drafts: Drafts, in_place: [Pair]) -> List<Pair> {
 }
 
 fn unmoved(ends: Ends) -> List<Size> {
-  line_numbers(0, ends.move_of_line.size).filter(line => ends.move_of_line[line] is none)
+  positions(0, ends.move_of_unit.size).filter(unit => ends.move_of_unit[unit] is none)
 }
 
 // Gives each move the blank and common lines that went with it. This comes after the matching in
@@ -174,9 +174,9 @@ fn absorb_neighbors(edit found: Moves, drafts: Drafts, in_place: Taken) {
 
 fn match_within(found: Moves, drafts: Drafts, traveled: [Pair]) -> List<Pair> {
   var pairs = List<Pair>()
-  for anchors in traveled.chunks_by(pair => found.left.move_of_line[pair.left]) {
-    move = found.left.move_of_line[anchors[0].left] else panic("a line that traveled is in no move")
-    (left, right) = (found.left.passages[move].lines(), found.right.passages[move].lines())
+  for anchors in traveled.chunks_by(pair => found.left.move_of_unit[pair.left]) {
+    move = found.left.move_of_unit[anchors[0].left] else panic("a line that traveled is in no move")
+    (left, right) = (found.left.passages[move].units(), found.right.passages[move].units())
     pairs.append(align(drafts, Lines { left, right }, anchors))
   }
 

@@ -122,7 +122,7 @@ test "every move has a rare line with words at each end, and no line is matched 
   matched = match_lines(Drafts.new(left, right))
   for (lines, ends) in [(left, matched.moves.left), (right, matched.moves.right)] {
     for passage in ends.passages {
-      expect passage.lines().any(at => is_rare_sample(lines[at], left, right))
+      expect passage.units().any(at => is_rare_sample(lines[at], left, right))
     }
   }
 
@@ -186,8 +186,8 @@ test "lines are a move just if one of them is rare, in whatever disguise the oth
     )
   ).moves
   for move, from in found.left.passages {
-    expect from.lines().any(line => rare.has(left[line].0))
-    expect found.right.passages[move].lines().any(line => rare.has(right[line - stays.size].0))
+    expect from.units().any(line => rare.has(left[line].0))
+    expect found.right.passages[move].units().any(line => rare.has(right[line - stays.size].0))
   }
 
   if passage.any(each => rare.has(each.0)) { expect found.seeds.size > 0 }
@@ -275,9 +275,9 @@ test "however sections are reordered and renumbered, each heading is matched wit
     }
 
     text = heading.left + 1 + blanks
-    move_of_line = matched.moves.left.move_of_line
+    move_of_unit = matched.moves.left.move_of_unit
     expect (matched.in_place + matched.moved).has(heading)
-    expect move_of_line[heading.left] == move_of_line[text]
+    expect move_of_unit[heading.left] == move_of_unit[text]
   }
 }
 
@@ -463,8 +463,8 @@ test "when one record is cut and another added, the others stay beside their own
   var viewer = Viewer.new(original, revised, (80, 24))
   expect viewer.status_after("") == "2 changes, 0 moves"
   compared = compare_both_ways(original, revised)
-  expect changed_lines(compared, :left) == line_numbers(6, 11)
-  expect changed_lines(compared, :right) == line_numbers(16, 21)
+  expect changed_lines(compared, :left) == positions(6, 11)
+  expect changed_lines(compared, :right) == positions(16, 21)
 }
 
 type Stay = stays | cut | new
@@ -555,7 +555,7 @@ test "a long cut in a text that has its content twice, or three times, is shown 
   for at in [0, revised.size - 1] { revised[at] = revised[at].replace("shall", "may") }
   compared = compare_both_ways(original, revised)
   expect compared.changes.size == 3 and compared.moves.seeds == []
-  expect changed_lines(compared, :left) == [1] + line_numbers(11, 561) + [original.size]
+  expect changed_lines(compared, :left) == [1] + positions(11, 561) + [original.size]
   expect highlighted(compared, :right) == ["may", "may"]
 }
 

@@ -9,8 +9,8 @@ test "a move can't start on another's line, or grow over one" {
   expect moved.start(drafts, Pair { left: 1, right: 0 }) is none
   expect moved.start(drafts, Pair { left: 6, right: 2 }) == 1
   expect not moved.grow(1, Pair { left: 8, right: 6 })
-  expect moved.left.move_of_line == [0, 0, 0, none, none, none, 1, none, none]
-  expect moved.right.move_of_line == [none, none, 1, none, 0, 0, none, none, none]
+  expect moved.left.move_of_unit == [0, 0, 0, none, none, none, 1, none, none]
+  expect moved.right.move_of_unit == [none, none, 1, none, 0, 0, none, none, none]
 }
 
 test "a blank or very common line can't start a move" {

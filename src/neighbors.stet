@@ -16,9 +16,9 @@ pub fn take_along(edit found: Moves, drafts: Drafts, in_place: [Pair], reach: Re
   // It never takes a line that's unchanged in place, unless that's blank.
   claim every pair in in_place {
     if is_unchanged_text(drafts, pair) {
-      found.left.move_of_line.get(pair.left) == (old found).left.move_of_line.get(pair.left)
-        and found.right.move_of_line.get(pair.right)
-          == (old found).right.move_of_line.get(pair.right)
+      found.left.move_of_unit.get(pair.left) == (old found).left.move_of_unit.get(pair.left)
+        and found.right.move_of_unit.get(pair.right)
+          == (old found).right.move_of_unit.get(pair.right)
     }
   }
 
@@ -81,7 +81,7 @@ fn Holds.new(line_count: Size) -> Holds {
 spec fn keeps_firm_text(ends: Ends, before: Ends, holds: Holds, lines: [Line]) -> Bool {
   every at, line in lines {
     if holds.is_firm.get(at) == true and not line.is_blank() {
-      ends.move_of_line.get(at) == before.move_of_line.get(at)
+      ends.move_of_unit.get(at) == before.move_of_unit.get(at)
     }
   }
 }
@@ -105,7 +105,7 @@ fn find_holds(drafts: Drafts, in_place: [Pair]) -> (Holds, Holds) {
 }
 
 fn is_unmoved(line: Size?, ends: Ends) -> Bool {
-  line is some(at) and ends.move_of_line[at] is none
+  line is some(at) and ends.move_of_unit[at] is none
 }
 
 fn nearest_pair(drafts: Drafts, start: Pair, step: Step) -> Pair? {
@@ -140,6 +140,6 @@ fn Waiting.add(edit self, edge: Edge) {
 fn Waiting.add_around(edit self, line: Size, lines: [Line], ends: Ends) {
   for step in [-1, 1] {
     neighbor = nearest_text(lines, line, -step) else continue
-    if ends.move_of_line[neighbor] is some(move) { @add(Edge { move, step }) }
+    if ends.move_of_unit[neighbor] is some(move) { @add(Edge { move, step }) }
   }
 }

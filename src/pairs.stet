@@ -1,10 +1,13 @@
-// Two lines that are matched, and what the searches ask about them.
+// Two units that are matched, and what the searches ask about them.
+//
+// A unit is a line, or by paragraphs a whole paragraph. The searches only see `Drafts`, where each
+// unit is written out as one `Line`, and so they speak of lines. What they hand on counts units.
 import ./wording { Drafts, likeness }
 
 // Two lines in the same place count as one edited line if they're at least this alike, in percent.
 pub const min_likeness_in_place = 25
 
-// A line of the left file, and the line of the right file that it became.
+// A unit of the left file, and the unit of the right file that it became.
 pub data Pair { left: Size, right: Size }
 
 // Some of each file's lines, in order.
@@ -26,7 +29,8 @@ pub fn Taken.new(drafts: Drafts, pairs: [Pair]) -> Taken {
   Taken { left, right }
 }
 
-pub fn line_numbers(start: Size, end: Size) -> List<Size> {
+// Returns the numbers `start..end`.
+pub fn positions(start: Size, end: Size) -> List<Size> {
   List.filled_by(end - start, at => start + at)
 }
 

@@ -2,7 +2,7 @@
 import fnv
 import ./alignment { sketch }
 import ./digits { Placed, VersionsInPlace }
-import ./pairs { Pair, line_numbers }
+import ./pairs { Pair, positions }
 import ./phrase_index { PhraseIndex }
 import ./wording { Drafts, Line, likeness_of_at_least }
 
@@ -46,7 +46,7 @@ pub fn find_partners(drafts: Drafts) -> List<Pair> {
     if pairing.is_free(pair) { pairing.add(pair) }
   }
 
-  line_numbers(0, drafts.left.size)
+  positions(0, drafts.left.size)
     .filter_map(at => Pair { left: at, right: try pairing.partner_of_left[at] })
 }
 

@@ -1,6 +1,6 @@
 import ./gaps { match_same }
 import ./helpers { report }
-import ./pairs { line_numbers }
+import ./pairs { positions }
 
 type Sample = Size where it < 6
 
@@ -18,7 +18,7 @@ test "choosing among copies keeps every pair, in order" (
 ) {
   (left, right) = (texts_of(before), texts_of(after))
   drafts = Drafts.new(left, right)
-  lines = Lines { left: line_numbers(0, left.size), right: line_numbers(0, right.size) }
+  lines = Lines { left: positions(0, left.size), right: positions(0, right.size) }
   same = match_same(drafts, lines, with_blanks: false)
   chosen = each(make_room_for_edits(drafts, lines, same), lower_gaps(drafts, lines, same))
   expect texts_in(drafts, chosen) == texts_in(drafts, same)

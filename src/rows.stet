@@ -32,7 +32,7 @@ pub fn Row.moved_side(self) -> Side {
 // Returns an edited row's unit and its partner, which is on another row if it moved.
 pub fn Row.edited_pair(self) -> Pair? {
   if @kind is not :edited { return none }
-  Pair { left: try (@left else @link?.line), right: try (@right else @link?.line) }
+  Pair { left: try (@left else @link?.unit), right: try (@right else @link?.unit) }
 }
 
 pub fn arrange(left_units: Units, right_units: Units, pairs: [Pair], moved: Links) -> List<Row> {
@@ -127,7 +127,7 @@ fn kind_of_match(here: Units, unit: Size, there: Units, partner: Size) -> Kind {
 fn kind_of_link(here: Units, unit: Size, there: Units, link: Link) -> Kind {
   proved require here.mode == there.mode
 
-  if link.is_partner { kind_of_match(here, unit, there, link.line) } else { :unmatched }
+  if link.is_partner { kind_of_match(here, unit, there, link.unit) } else { :unmatched }
 }
 
 pub spec fn has_each_unit_in_order(rows: [Row], left_count: Int, right_count: Int) -> Bool {
@@ -145,7 +145,7 @@ pub spec fn is_truthful(row: Row, left_units: Units, right_units: Units) -> Bool
   }
 
   (some(left), some(right)) =
-    (row.left else row.link?.line, row.right else row.link?.line) else return row.kind is :unmatched
+    (row.left else row.link?.unit, row.right else row.link?.unit) else return row.kind is :unmatched
   left < left_units.size()
     and right < right_units.size()
     and (row.kind is :same) == (left_units.lines_of(left) == right_units.lines_of(right))

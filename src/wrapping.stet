@@ -6,6 +6,7 @@ import ./units { Mode }
 pub type Width = Size where it >= max_glyph_width
 
 // The bytes `start..end` of a line, which hold `content_start..content_end` of its unit's content.
+// `line` counts the file's own lines, even by paragraphs.
 pub data Piece { line: Size, start: Size, end: Size, content_start: Size, content_end: Size }
 
 // Nothing is dropped at a cut, not even a space. An empty line has one piece. The line begins at
