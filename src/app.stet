@@ -1,4 +1,6 @@
 // The viewer's state, and what the user can do to it. This module knows nothing about the terminal.
+part stepping, following
+
 import ./comparison { Comparison }
 import ./document { Side }
 import ./layout { Layout, ScreenRow, clause_at_is_nearest, the_last_piece_begun_holds }
@@ -239,151 +241,6 @@ fn App.changes_begun(self, edge: Size) -> Size {
   @compared.changes.partition_point(change => @layout.tops[change.start] < edge)
 }
 
-// Shows the selected change's next altered text, or else goes to the next change. If no change is
-// selected, it goes on from the last one that began above the screen.
-pub fn App.next_change(edit self) {
-  // Wherever the user has scrolled to, it doesn't go back further than to show a change's lead-in.
-  claim if old @selected is none {
-    @top >= old @top - @height / 4 or @bottom() == @layout.screen_rows.size
-  }
-
-  // From the top of the text, this visits each change in turn.
-  claim if old @selected is none and old @top == 0 and @compared.changes.size > 0 {
-    @notice is none and @is_showing(0)
-  }
-
-  // It moves on, and never passes altered text that it hasn't shown.
-  claim if old @selected is some(last) {
-    if @is_unaltered(old @bottom(), @end_of(last)) {
-      if last + 1 < @compared.changes.size {
-        @notice is none and @is_showing(last + 1)
-      } else {
-        @notice == :no_change_below
-      }
-    } else {
-      @notice is none
-        and @selected == last
-        and @top > old @top
-        and @is_unaltered(old @bottom(), @clear_top())
-        and not @is_unaltered(old @bottom(), @bottom())
-    }
-  }
-
-  // It arrives at a change with the first of its altered text on the screen, apart from any that
-  // the user has scrolled through by hand.
-  claim if @selected != old @selected and @selected is some(next) {
-    is_midway = old @selected is none and @start_of(next) < old @top
-    @is_unaltered(if is_midway { old @bottom() } else { @start_of(next) }, @clear_top())
-      and (@shows_altered_text_of(next) or @is_unaltered(@start_of(next), @end_of(next)))
-  }
-
-  current: Int = if @selected is some(change) { change } else { @changes_begun(@top) - 1 }
-  if current >= 0 and @first_altered(@bottom(), @end_of(current)) is some(below) {
-    return @show_near_top(current, below)
-  }
-
-  next = current + 1
-  if next >= @compared.changes.size {
-    @notice = :no_change_below
-    return
-  }
-
-  @jump_to(next)
-  if @first_altered(@start_of(next), @end_of(next)) is some(first) and first >= @bottom() {
-    @show_near_top(next, first)
-  }
-}
-
-// Does the same as `next_change`, upward.
-pub fn App.previous_change(edit self) {
-  // Wherever the user has scrolled to, it doesn't leave that screen by going down.
-  claim if old @selected is none { @top < old @top + @height }
-
-  // From the end of the text, this visits each change in turn.
-  claim if old @selected is none
-      and old @bottom() == @layout.screen_rows.size
-      and @compared.changes.size > 0 {
-    @notice is none and @is_showing(@compared.changes.size - 1)
-  }
-
-  // It moves on, and never passes altered text that it hasn't shown.
-  claim if old @selected is some(last) {
-    if @is_unaltered(@start_of(last), old @clear_top()) {
-      if last > 0 { @notice is none and @is_showing(last - 1) } else { @notice == :no_change_above }
-    } else {
-      @notice is none
-        and @selected == last
-        and @top < old @top
-        and @is_unaltered(@bottom(), old @clear_top())
-        and not @is_unaltered(@clear_top(), old @clear_top())
-    }
-  }
-
-  // It arrives at a change with the last of its altered text on the screen, apart from any that
-  // the user has scrolled through by hand.
-  claim if @selected != old @selected and @selected is some(previous) {
-    is_midway = old @selected is none and @end_of(previous) > old @bottom()
-    @is_unaltered(@bottom(), if is_midway { old @clear_top() } else { @end_of(previous) })
-      and (@shows_altered_text_of(previous)
-        or @is_unaltered(@start_of(previous), @end_of(previous)))
-  }
-
-  current = @selected else @changes_ended(@bottom())
-  if current < @compared.changes.size
-      and @last_altered(@start_of(current), @clear_top()) is some(above) {
-    return @show_near_bottom(current, above)
-  }
-
-  previous = current - 1
-  if previous < 0 {
-    @notice = :no_change_above
-    return
-  }
-
-  @jump_to(previous)
-  if @last_altered(@bottom(), @end_of(previous)) is some(below) {
-    @show_near_bottom(previous, below)
-  }
-}
-
-// Returns the first of the screen rows `start..end` that has altered text.
-fn App.first_altered(self, start: Size, end: Size) -> Size? {
-  for at in start..end {
-    if @layout.screen_rows[at].has_altered_text(@compared.value) { return at }
-  }
-
-  none
-}
-
-fn App.last_altered(self, start: Size, end: Size) -> Size? {
-  for at in reverse start..end {
-    if @layout.screen_rows[at].has_altered_text(@compared.value) { return at }
-  }
-
-  none
-}
-
-fn App.jump_to(edit self, change: Size) { @show_near_top(change, @start_of(change)) }
-
-// Selects a change, and puts one of its screen rows a quarter of the way down, so that what leads
-// up to it can be read.
-fn App.show_near_top(edit self, change: Size, screen_row: Size) {
-  require change < @compared.changes.size
-
-  @scroll_to(screen_row - @height / 4)
-  @selected = change
-  @is_reading_upward = false
-}
-
-// The same, a quarter of the way up, which leaves room for what's still to be read above it.
-fn App.show_near_bottom(edit self, change: Size, screen_row: Size) {
-  require change < @compared.changes.size
-
-  @scroll_to(screen_row + 1 + @height / 4 - @height)
-  @selected = change
-  @is_reading_upward = true
-}
-
 // Goes to the first change that begins in this cell of the overview, or else to the cell's start.
 pub fn App.go_to_cell(edit self, cell: Size) {
   start = first_screen_row_of(cell, @layout.screen_rows.size, @height)
@@ -397,143 +254,9 @@ pub fn App.is_cell_in_view(self, cell: Size) -> Bool {
   total > 0 and cell_of(@top, total, @height) <= cell <= cell_of(@bottom() - 1, total, @height)
 }
 
-// Goes back along the link that led here. If none did, it follows the selected change's link, or
-// else the first link on the screen.
-pub fn App.follow_link(edit self) {
-  claim if old @way_back is some(back) {
-    @place() == back
-  } else if old @shows_link() {
-    any at in old @clear_top()..old @bottom() {
-      from = @layout.screen_rows[at]
-      @shows_other_end_of(from, at - old @top)
-        and (old self).is_first_choice(from.row)
-        and (old self).is_starting_point(at)
-    }
-  } else {
-    @notice == :no_move and @place() == old @place()
-  }
-
-  if @way_back is some(back) {
-    @way_back = @place()
-    (@top, @selected, @notice) = (back.top, back.selected, none)
-    return
-  }
-
-  shown = @layout.screen_rows[@clear_top()..@bottom()]
-  chosen = shown.find_where(each => @is_moved(each.row) and @is_selected(each.row))
-    else shown.find_where(each => @is_moved(each.row))
-  first = chosen else {
-    @notice = :no_move
-    return
-  }
-
-  row = shown[first].row
-  altered = shown.find_where(each => each.row == row and each.has_altered_text(@compared.value))
-  offset = @clear_top() - @top + (altered else first)
-  prove @layout.screen_rows[@top + offset].row == row and @is_first_choice(row)
-  @follow_link_at(offset)
-}
-
-// Follows the link that's `offset` rows down the panes, if there is one. The same words at its
-// other end come to the same height, so that the two can be compared by flipping between them.
-pub fn App.follow_link_at(edit self, offset: Size) {
-  claim if old @clear_top() - old @top <= offset < @height
-      and @layout.screen_rows.get(old @top + offset) is some(clicked)
-      and @compared.rows[clicked.row].link is not none {
-    @shows_other_end_of(clicked, offset) and @way_back == old @place()
-  } else {
-    @place() == old @place() and @way_back == old @way_back
-  }
-
-  if @top + offset < @clear_top() { return }
-  from = @visible_rows().get(offset) else return
-  target = @compared.other_end(from.row) else return
-  here = @place()
-  landing = @landing(from, target)
-  @scroll_to(min(landing - offset, @top_showing(landing)))
-  prove @clear_top() <= landing < @bottom() and @has_same_words(from, target, landing)
-  @selected = @compared.change_at(target)
-  @way_back = here
-}
-
-// Returns the screen row of `target` that has the same words as `from`, or else its first.
-fn App.landing(self, from: ScreenRow, target: Size) -> Size {
-  proved require from.row < @compared.rows.size and @compared.other_end(from.row) == target
-  claim @layout.tops[target] <= result < @layout.tops[target + 1]
-  claim @has_same_words(from, target, result)
-
-  row = @compared.rows[from.row]
-  if row.kind is :unmatched { return @layout.tops[target] }
-  piece = from.piece(row.moved_side()) else panic("a screen row is never all padding")
-  (side, byte) = (row.moved_side().other(), @compared.linked_byte(row, piece))
-  found = @layout.find_byte(target, side, byte)
-  proof the_last_piece_begun_holds(@layout.value, @compared.value, target, side, byte, found)
-  found
-}
-
-fn App.place(self) -> Place { Place { top: @top, selected: @selected } }
-
-fn App.is_moved(self, row: Size) -> Bool { @compared.rows[row].link is not none }
-
 pub fn App.is_selected(self, row: Size) -> Bool {
   change = @compared.changes[@selected else return false]
   change.start <= row < change.end
-}
-
-// Wherever the user is, a second Enter brings back the same rows and the same selection. This is
-// only here to be proved, since a claim can't make calls that edit the state.
-pub fn second_enter_comes_back(before: App) -> Bool {
-  claim result
-
-  var after = copy before
-  after.follow_link()
-  after.follow_link()
-  after.top == before.top and after.selected == before.selected
-}
-
-// The change that `from` links to is selected, and the same words there are on the screen. They're
-// `offset` rows down the panes, as far as the ends of the text and a pin allow.
-spec fn App.shows_other_end_of(self, from: ScreenRow, offset: Int) -> Bool {
-  @compared.other_end(from.row) is some(there)
-    and @selects(there)
-    and any at in @clear_top()..@bottom() {
-      @has_same_words(from, there, at)
-        and (at >= @top + offset or @top == 0)
-        and (at <= @top + offset
-          or (at == @top + 1 and @would_cover(at))
-          or @bottom() == @layout.screen_rows.size)
-    }
-}
-
-// Screen row `at` is the part of row `there` that `from` leads to. A unit with no partner leads to
-// the start.
-spec fn App.has_same_words(self, from: ScreenRow, there: Size, at: Int) -> Bool {
-  row = @compared.rows[from.row]
-  if row.kind is :unmatched { return at == @layout.tops[there] }
-  side = row.moved_side()
-  @layout.tops[there] <= at < @layout.tops[there + 1]
-    and from.piece(side) is some(source)
-    and @layout.screen_rows[at].piece(side.other()) is some(piece)
-    and @compared.rows[there].unit(side.other()) is some(unit)
-    and piece.holds(
-      @compared.linked_byte(row, source),
-      @compared.units(side.other()).content_of(unit).size,
-    )
-}
-
-// Of its unit's rows on the screen, this is the first with altered text, or else the first.
-spec fn App.is_starting_point(self, at: Int) -> Bool {
-  chosen = @layout.screen_rows[at]
-  every other in @clear_top()..@bottom() {
-    rival = @layout.screen_rows[other]
-    if rival.row == chosen.row {
-      if rival.has_altered_text(@compared.value) {
-        chosen.has_altered_text(@compared.value) and at <= other
-      } else {
-        chosen.has_altered_text(@compared.value) or at <= other
-      }
-    }
-  }
 }
 
 spec fn App.starts_clause(self, side: Side, at: Int) -> Bool {
@@ -553,39 +276,5 @@ spec fn keeps_the_words(before: ScreenRow, after: ScreenRow) -> Bool {
     before.right is some(piece)
       and after.right?.line == piece.line
       and after.right?.start == piece.start
-  }
-}
-
-spec fn App.selects(self, row: Size) -> Bool {
-  @selected is some(number)
-    and @compared.changes.get(number) is some(change)
-    and change.start <= row < change.end
-}
-
-spec fn App.shows_link(self) -> Bool {
-  any at in @clear_top()..@bottom() { @is_moved(@layout.screen_rows[at].row) }
-}
-
-// The row is selected, unless no link on the screen is.
-spec fn App.is_first_choice(self, row: Size) -> Bool {
-  @selects(row) or every at in @clear_top()..@bottom() {
-    other = @layout.screen_rows[at].row
-    not (@is_moved(other) and @selects(other))
-  }
-}
-
-// The change is selected, and some of it is on the screen.
-spec fn App.is_showing(self, change: Size) -> Bool {
-  @selected == change and @start_of(change) < @bottom() and @clear_top() < @end_of(change)
-}
-
-spec fn App.shows_altered_text_of(self, change: Size) -> Bool {
-  not @is_unaltered(max(@clear_top(), @start_of(change)), min(@bottom(), @end_of(change)))
-}
-
-// None of the screen rows `start..end` has altered text.
-spec fn App.is_unaltered(self, start: Int, end: Int) -> Bool {
-  every at, screen_row in @layout.screen_rows {
-    if start <= at < end { not screen_row.has_altered_text(@compared.value) }
   }
 }
