@@ -6,7 +6,7 @@ import ./app { App }
 import ./comparison { Comparison }
 import ./document { Document, Side }
 import ./geometry { Geometry, heading_rows }
-import ./glyphs { first_glyph }
+import ./glyphs { Glyph, first_glyph }
 import ./links { Link }
 import ./rows { Kind, Row }
 import ./wrapping { Piece }
@@ -42,7 +42,6 @@ pub fn draw(edit frame: Frame, state: App, shape: Geometry) {
     title = heading(state.compared.document(side), shape.pane_width())
     frame.put(column, 0, title, Style { reverse: true })
     draw_pane(edit frame, state, shape, side)
-    draw_pinned(edit frame, state, shape, side)
   }
 }
 
@@ -50,13 +49,15 @@ fn draw_pane(edit frame: Frame, state: App, shape: Geometry, side: Side) {
   column = shape.pane_column(side)
   var labeled_move: Size? = none
   for at, screen_row in state.visible_rows() {
+    cover = state.cover(side, at)
+    if cover is :pin(clause) {
+      draw_pinned(edit frame, state.compared.document(side), shape, column, clause)
+      continue
+    }
+
     row = state.compared.rows[screen_row.row]
     is_selected = state.is_selected(screen_row.row)
-
-    // Beside a pin that covers this row's text, the bar or a label would seem to be about the
-    // clause.
-    is_clear = state.top + at >= state.clear_top()
-    if is_selected and is_clear {
+    if is_selected and cover is :clear {
       frame.put(shape.pane_width(), heading_rows + at, "█", selected)
     }
 
@@ -67,9 +68,8 @@ fn draw_pane(edit frame: Frame, state: App, shape: Geometry, side: Side) {
       frame.append(if row.link is none { " " } else { "║" }, Style { color: move_color })
       frame.append("{mark(row.kind, side)} ", mark_style(row.kind, side))
       append_piece(edit frame, state.compared.value, side, piece, row)
-    } else if row.link is some(link) and labeled_move != link.move and is_clear {
+    } else if row.link is some(link) and labeled_move != link.move and cover is :clear {
       // The label is on the passage's first visible row, so it stays in view during a long move.
-      if at == 0 and state.pinned(side) is not none { continue }
       label = unicode.truncate(
         link_label(state.compared.value, screen_row.row, link, side),
         shape.pane_width(),
@@ -80,21 +80,12 @@ fn draw_pane(edit frame: Frame, state: App, shape: Geometry, side: Side) {
   }
 }
 
-fn draw_pinned(edit frame: Frame, state: App, shape: Geometry, side: Side) {
-  piece = state.pinned(side) else return
-  line = state.compared.document(side).lines[piece.line]
+fn draw_pinned(edit frame: Frame, file: Document, shape: Geometry, column: Size, piece: Piece) {
+  // The underline runs across the whole pane, however short the text is.
+  frame.put(column, heading_rows, " ".repeat(shape.pane_width()), pinned)
   number = "{piece.line + 1}".pad_start(shape.number_width)
-
-  // The margin is padded to the pane's width, so that nothing shows of the row underneath.
-  frame.put(shape.pane_column(side), heading_rows, number.pad_end(shape.pane_width()), pinned)
-  text_column = shape.pane_column(side) + shape.pane_width() - shape.text_width
-  var at = piece.start, column: Size = 0
-  while at < piece.end {
-    glyph = first_glyph(line[at..], column)
-    frame.put(text_column + column, heading_rows, glyph.shown(line[at..]), pinned)
-    at += glyph.size
-    column += glyph.width
-  }
+  frame.put(column, heading_rows, number.pad_end(shape.pane_width() - shape.text_width), pinned)
+  append_glyphs(edit frame, file.lines[piece.line], piece, (_, _) => pinned)
 }
 
 // Says where a move's other end is, which is on `side`.
@@ -118,11 +109,9 @@ fn heading(file: Document, width: Size) -> Text {
 }
 
 fn append_piece(edit frame: Frame, compared: Comparison, side: Side, piece: Piece, row: Row) {
-  line = compared.document(side).lines[piece.line]
-  var at = piece.start, place = piece.content_start, column: Size = 0
-  while at < piece.end {
-    glyph = first_glyph(line[at..], column)
-    size = compared.mode().content_size(line.bytes[at..at + glyph.size])
+  var place = piece.content_start
+  append_glyphs(edit frame, compared.document(side).lines[piece.line], piece, (glyph, bytes) => {
+    size = compared.mode().content_size(bytes)
     is_altered = if size > 0 {
       compared.is_highlighted(row, side, place, place + size)
     } else {
@@ -132,10 +121,18 @@ fn append_piece(edit frame: Frame, compared: Comparison, side: Side, piece: Piec
         and compared.is_highlighted(row, side, place, place + 1)
     }
 
-    style = Style { ..text_style(row, side, is_altered), underline: glyph.form is :code }
-    frame.append(glyph.shown(line[at..]), style)
-    at += glyph.size
     place += size
+    Style { ..text_style(row, side, is_altered), underline: glyph.form is :code }
+  })
+}
+
+// Draws a piece of a line. `style_of` is given each glyph in turn, with its bytes.
+fn append_glyphs(edit frame: Frame, line: Str, piece: Piece, style_of: fn(Glyph, [u8]) -> Style) {
+  var at = piece.start, column: Size = 0
+  while at < piece.end {
+    glyph = first_glyph(line[at..], column)
+    frame.append(glyph.shown(line[at..]), style_of(glyph, line.bytes[at..at + glyph.size]))
+    at += glyph.size
     column += glyph.width
   }
 }

@@ -4,6 +4,14 @@ part of app
 // The panes of a window of 8 rows, without its headings and status line.
 const min_height_to_pin = 6
 
+// What's over one pane's part of a row.
+pub type Cover =
+  | clear
+  | pin(Piece)
+  // The other pane's pin hides this row's text, so a mark or a link here would seem to be the
+  // pin's.
+  | beside_hidden_text
+
 // Returns the first row of the clause that's pinned over this pane's top row.
 pub fn App.pinned(self, side: Side) -> Piece? {
   // It's the nearest clause above, from this pane's own file.
@@ -43,6 +51,13 @@ pub fn App.clear_top(self) -> Size {
   claim result == if @hides_text(:left) or @hides_text(:right) { @top + 1 } else { @top }
 
   if @would_cover(@top) { @top + 1 } else { @top }
+}
+
+// Says what covers the row that's `offset` rows down this pane. Drawing and clicks both go by this.
+pub fn App.cover(self, side: Side, offset: Size) -> Cover {
+  if offset > 0 { return :clear }
+  if @pinned(side) is some(piece) { return :pin(piece) }
+  if @top < @clear_top() { :beside_hidden_text } else { :clear }
 }
 
 // Returns the `top` that puts this screen row as high as it can go without being covered.

@@ -57,7 +57,7 @@ fn click(edit state: App, shape: Geometry, mouse: MouseEvent) {
   if not 0 <= offset < state.height { return }
   if mouse.column >= shape.strip_column() {
     state.go_to_cell(offset)
-  } else if offset > 0 or state.pinned(shape.side_at(mouse.column)) is none {
+  } else if state.cover(shape.side_at(mouse.column), offset) is :clear {
     state.follow_link_at(offset)
   }
 }
