@@ -1,4 +1,5 @@
-import ./helpers { report, reworded }
+import ./helpers { report }
+import ./samples { reworded }
 
 fn matches(left: [Text], right: [Text], anchors: [Pair] = []) -> List<(Int, Int)> {
   left_numbers: List<Size> = List.filled_by(left.size, at => at)

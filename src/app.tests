@@ -1,10 +1,10 @@
 import ./changes { Change }
-import ./document { Side }
-import ./helpers {
-  Revision, Viewer, as_paragraphs, click_at, compare, drafts_from, filled, numbered,
-}
+import ./generators { Revision, as_paragraphs, drafts_from }
+import ./helpers { compare }
+import ./samples { filled, numbered }
 import ./screens { PaneRow, drawn_rows, read_page }
 import ./units { Mode }
+import ./viewer { Viewer, click_at }
 
 type SmallWidth = Width where it <= 40
 type SmallHeight = Height where it <= 12

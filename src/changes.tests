@@ -1,4 +1,5 @@
-import ./helpers { compare, numbered }
+import ./helpers { compare }
+import ./samples { numbered }
 
 fn changes_of(left: [Text], right: [Text]) -> List<(Int, Int)> {
   compare(left, right).changes.map(change => (change.start, change.end))

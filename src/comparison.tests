@@ -1,8 +1,8 @@
 import random
-import ./helpers {
-  Revision, Viewer, as_paragraphs, closing, compare, drafts_from, is_rare_sample, narrow_clause,
-  spaced_body, wide_clause,
-}
+import ./generators { Revision, as_paragraphs, drafts_from, is_rare_sample }
+import ./helpers { compare }
+import ./samples { closing, narrow_clause, spaced_body, wide_clause }
+import ./viewer { Viewer }
 
 test "matched lines share a row, and so do a line and its replacement" {
   compared = compare(

@@ -1,4 +1,5 @@
-import ./helpers { numbered, report }
+import ./helpers { report }
+import ./samples { numbered }
 
 const note: Text = "See the note."
 

@@ -1,7 +1,8 @@
 import random
 import ./comparison { Comparison }
 import ./document { Document }
-import ./helpers { compare, filled, highlighted }
+import ./helpers { compare, highlighted }
+import ./samples { filled }
 
 // Returns the content of both lines, with each altered byte replaced by `mask`.
 fn masked(left: Str, right: Str, mask: Str, mode: Mode = :lines) -> List<Text> {

@@ -1,4 +1,4 @@
-import ./helpers { numbered }
+import ./samples { numbered }
 import ./wording { Drafts }
 
 // Lines 1 to 4 on the left became lines 5 to 7 on the right, and line 6 became line 0.

@@ -2,11 +2,11 @@ import random
 import unicode
 import ./comparison { Comparison }
 import ./document { Side }
-import ./helpers {
-  Revision, Viewer, compare, compare_both_ways, fates, double_spaced, drafts_from, entries_of,
-  highlighted, is_rare_sample, lease_body, numbered, report, reworded,
-}
+import ./generators { Revision, drafts_from, is_rare_sample }
+import ./helpers { compare, compare_both_ways, entries_of, fates, highlighted, report }
+import ./samples { double_spaced, lease_body, numbered, reworded }
 import ./units { Mode }
+import ./viewer { Viewer }
 
 const rent: Text = "The tenant pays the rent on the first day of each month."
 const rent_edited: Text = "The tenant pays the full rent on the last day of each month."

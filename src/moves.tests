@@ -1,4 +1,4 @@
-import ./helpers { numbered }
+import ./samples { numbered }
 
 test "a move can't start on another's line, or grow over one" {
   lines = numbered("a", 9)

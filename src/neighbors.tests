@@ -1,4 +1,5 @@
-import ./helpers { numbered, report }
+import ./helpers { report }
+import ./samples { numbered }
 
 const pets: Text = "No animal may be kept without consent."
 const keys: Text = "Two keys are handed over at signing."

@@ -1,6 +1,7 @@
-import ./helpers { Revision, Viewer, as_paragraphs, click_at, drafts_from, is_rare_sample }
+import ./generators { Revision, as_paragraphs, drafts_from, is_rare_sample }
 import ./screens { Cell, Page, PaneRow, SeenLine, drawn_rows, read_page }
 import ./units { Mode }
+import ./viewer { Viewer, click_at }
 
 test "a heading names the file, and what its lines don't show" {
   expect heading(Document.new("a.txt", "one\n"), 10) == " a.txt    "

@@ -1,4 +1,4 @@
-import ./helpers { numbered }
+import ./samples { numbered }
 
 fn partners_of(left: [Text], right: [Text]) -> List<(Int, Int)> {
   find_partners(Drafts.new(left, right)).map(pair => (pair.left, pair.right))

@@ -3,8 +3,8 @@
 import unicode
 import extra/tui { Run, Style }
 import ./document { Side }
-import ./helpers { Viewer }
 import ./units { Mode }
+import ./viewer { Viewer }
 
 // The second column of a wide character has no text.
 pub data Cell { text: Text, is_reversed: Bool = false, is_pinned: Bool = false }

@@ -1,5 +1,7 @@
-import ./helpers { Revision, Viewer, click_at, drafts_from, numbered }
+import ./generators { Revision, drafts_from }
+import ./samples { numbered }
 import ./screens { DrawnRow, drawn_rows, read_page }
+import ./viewer { Viewer, click_at }
 
 fn strip_after(edit viewer: Viewer, keys: Str) -> List<Text> {
   viewer.session.send_keys(keys)

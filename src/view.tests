@@ -1,9 +1,8 @@
 import ./document { Side }
-import ./helpers {
-  Revision, Viewer, click_at, drafts_from, filled, lease_body, numbered, closing, narrow_clause,
-  spaced_body, wide_clause,
-}
+import ./generators { Revision, drafts_from }
+import ./samples { closing, filled, lease_body, narrow_clause, numbered, spaced_body, wide_clause }
 import ./screens { drawn_rows, pins }
+import ./viewer { Viewer, click_at }
 
 test "matched lines begin on the same row, however they wrap" {
   var viewer = Viewer.new(
