@@ -1,5 +1,5 @@
 import ./helpers { report }
-import ./samples { numbered }
+import ./samples { body, numbered }
 
 const note: Text = "See the note."
 
@@ -32,16 +32,15 @@ test "a repeated line belongs to a name for 100 lines, and no further" {
 
 test "an edit in place gives way to a closer version of its line in a move" {
   (line, closer) = ("Notice is due by the first working day", "Notice is due by the first Monday")
-  body = numbered("a_clause_that_stays_", 20)
   expect report(
-    ["Rent: 500", "---", "Gone", "---", "End", line] + body,
-    ["New", "---", "Rent: 600", "---", "End", "The next working day"] + body + [closer],
+    ["Rent: 500", "---", "Gone", "---", "End", line] + body(),
+    ["New", "---", "Rent: 600", "---", "End", "The next working day"] + body() + [closer],
   ).has("{line} > {closer}")
 }
 
 test "an edited line with no clue still outweighs a separator, and stays level" {
   (line, edited) = ("The rent is 500 a month", "The rent is 600 a month")
-  body = numbered("a_clause_that_stays_", 20) + [line.replace("500", "900")]
-  expect report([note, line, "---"] + body, ["---", edited] + body + [note])
+  rest = body() + [line.replace("500", "900")]
+  expect report([note, line, "---"] + rest, ["---", edited] + rest + [note])
     == ["moved 1-1 to 24-24", "+ ---", "{line} ~ {edited}", "- ---"]
 }

@@ -99,3 +99,39 @@ pub fn as_paragraphs(lines: [Text], seed: u64) -> List<Text> {
 
   file
 }
+
+// One of ten bits of text, which each test chooses to be awkward for it.
+pub type Scrap = Size where it < 10
+
+pub fn joined(scraps: [Scrap], texts: [Str; 10]) -> Text {
+  scraps.map(scrap => texts[scrap]).join("")
+}
+
+pub type SectionCount = Size where 2 <= it <= 12
+pub type Numbering = plain | dotted | worded | deep
+pub type Titling = short | nearly_identical | growing
+
+// How each clause of a contract begins.
+pub data Outline {
+  numbering: Numbering,
+  titling: Titling,
+  is_underlined: Bool,
+  has_subheading: Bool,
+}
+
+// Returns the lines of the clause `id`, which has this number and this text.
+pub fn Outline.clause(self, id: Int, number: Int, text: [Text]) -> List<Text> {
+  label = ["#.", "4.#", "Clause #.", "Article 7.2.1.#"][Int(@numbering)].replace("#", "{number}")
+  title = match @titling {
+    :short => title_of(id)
+    :nearly_identical => "Duties of the tenant as to the {title_of(id)} and its upkeep"
+    :growing => List.filled_by(id + 1, at => title_of(at)).join(" ")
+  }
+
+  var lines: List<Text> = ["{label} {title}"]
+  if @is_underlined { lines.push("-----") }
+  if @has_subheading { lines.push("{number}.1 General") }
+  lines + text
+}
+
+pub fn title_of(id: Int) -> Text { "Topic{"abcdefghijkl"[id..id + 1]}" }

@@ -47,12 +47,7 @@ pub fn report(left: [Text], right: [Text]) -> List<Text> { entries_of(compare(le
 
 pub fn entries_of(compared: Comparison) -> List<Text> {
   (left, right) = (compared.left.texts(), compared.right.texts())
-  var entries = List<Text>()
-  for move, from in compared.moves.left.passages {
-    to = compared.moves.right.passages[move]
-    entries.push("moved {from.first + 1}-{from.last + 1} to {to.first + 1}-{to.last + 1}")
-  }
-
+  var entries = move_entries(compared)
   for row in compared.rows {
     if row.edited_pair() is some(pair) and row.left is not none {
       entries.push(
@@ -65,4 +60,14 @@ pub fn entries_of(compared: Comparison) -> List<Text> {
   }
 
   entries
+}
+
+// Returns just the moves of `report`.
+pub fn moves_of(left: [Text], right: [Text]) -> List<Text> { move_entries(compare(left, right)) }
+
+fn move_entries(compared: Comparison) -> List<Text> {
+  List.filled_by(compared.moves.seeds.size, move => {
+    (from, to) = (compared.moves.left.passages[move], compared.moves.right.passages[move])
+    "moved {from.first + 1}-{from.last + 1} to {to.first + 1}-{to.last + 1}"
+  })
 }

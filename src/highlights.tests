@@ -1,8 +1,9 @@
 import random
 import ./comparison { Comparison }
 import ./document { Document }
+import ./generators { Scrap, joined }
 import ./helpers { compare, highlighted }
-import ./samples { filled }
+import ./samples { filled, payment, payments }
 
 // Returns the content of both lines, with each altered byte replaced by `mask`.
 fn masked(left: Str, right: Str, mask: Str, mode: Mode = :lines) -> List<Text> {
@@ -52,12 +53,18 @@ test "by paragraphs, words that were joined or split are picked out, and no othe
   expect masked(left, right, "#", :paragraphs) == expected.map(text => copy text)
 }
 
-type Scrap = Size where it < 10
-
-fn paragraph_of(scraps: [Scrap]) -> Text {
-  texts = [" ", " \t", "-", "a", "rent", "春", "\u{301}", "\u{a0}", "\u{200d}", "\u{6dd}"]
-  "<{scraps.map(scrap => texts[scrap]).join("")}>"
-}
+const odd_in_words = [
+  " ",
+  " \t",
+  "-",
+  "a",
+  "rent",
+  "春",
+  "\u{301}",
+  "\u{a0}",
+  "\u{200d}",
+  "\u{6dd}",
+]
 
 test "by paragraphs, something other than filling is picked out, just if more than that differs" (
   start: List<Scrap>,
@@ -65,23 +72,21 @@ test "by paragraphs, something other than filling is picked out, just if more th
   added: List<Scrap>,
   end: List<Scrap>,
 ) {
-  (left, right) = (paragraph_of(start + removed + end), paragraph_of(start + added + end))
+  (left, right) = (
+    "<{joined(start + removed + end, odd_in_words)}>",
+    "<{joined(start + added + end, odd_in_words)}>",
+  )
   rest = masked(left, right, "", :paragraphs)
   expect rest[0] == rest[1]
   is_marked = masked(left, right, "#", :paragraphs).any(text => text.has('#'))
   expect is_marked == (left.words().list() != right.words().list())
 }
 
-fn payment(number: Int) -> Text {
-  (amount, unit, day) = (100 + 37 * number % 900, 7 * number % 50, 1 + number % 28)
-  "Item {number}: the tenant shall pay {amount} pounds for unit {unit} by day {day}."
-}
-
 fn unspaced(text: Str) -> Text { text.replace(" ", "") }
 
 test "after a cut in a long list, only the cut and the edited words are highlighted" {
   (mode, side) = (each(Mode.all), each(Side.all))
-  var longer = List.filled_by(1000, at => payment(at + 1))
+  var longer = payments(1000, has_terms: true)
   var shorter = longer[..100] + longer[120..]
   for at in [0, 979] { shorter[at] = shorter[at].replace("shall", "may") }
   cut = unspaced(longer[100..120].join(""))
@@ -107,7 +112,7 @@ type FewCount = Size where it <= 4
 // The items all differ. Each has the word "shall", and no more in common than its style gives it.
 fn item(style: ListStyle, number: Int) -> Text {
   match style {
-    :payments => payment(number)
+    :payments => payment(number, has_terms: true)
     :rows => "{number % 7},{number % 11},shall,{number % 13}"
     :one_number => "Flat {number} shall keep the stairs and the hall clean at all times."
     :chinese => "第{number}条房客 shall 付{number % 9}元。"
@@ -160,7 +165,7 @@ fn words_of(text: Str) -> List<Text> { text.words().map(word => copy word) }
 
 test "several long cuts in a list are each highlighted where they were made" (seed: u64) {
   var rng = random.new(seed)
-  items = List.filled_by(1000, at => payment(at + 1))
+  items = payments(1000, has_terms: true)
   var kept = copy items
   for start in [700, 400, 100] {
     kept[start] = kept[start].replace("shall", "may")
@@ -174,7 +179,7 @@ test "several long cuts in a list are each highlighted where they were made" (se
 }
 
 test "a word that's edited next to a cut is picked out, though the cut has what it became" {
-  items = List.filled_by(30, at => payment(at + 1))
+  items = payments(30, has_terms: true)
   kept = items[..9] + [items[9].replace("unit 20", "unit 34")] + items[20..]
   compared = compare(items, kept, :paragraphs)
   expect highlighted(compared, :right) == ["34"]
@@ -200,7 +205,7 @@ test "a long text of odd scraps can be compared in pieces" (seed: u64, mode: Mod
     if rng.below(2) == 0 { revised.insert(at, rng.below(10)) }
   }
 
-  rest = masked(paragraph_of(original), paragraph_of(revised), "", mode)
+  rest = masked("<{joined(original, odd_in_words)}>", "<{joined(revised, odd_in_words)}>", "", mode)
   expect rest[0] == rest[1]
 }
 

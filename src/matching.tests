@@ -2,27 +2,16 @@ import random
 import unicode
 import ./comparison { Comparison }
 import ./document { Side }
-import ./generators { Revision, drafts_from, is_rare_sample }
-import ./helpers { compare, compare_both_ways, entries_of, fates, highlighted, report }
-import ./samples { double_spaced, lease_body, numbered, reworded }
+import ./generators {
+  Numbering, Outline, Revision, SectionCount, drafts_from, is_rare_sample, title_of,
+}
+import ./helpers { compare, compare_both_ways, entries_of, fates, highlighted, moves_of, report }
+import ./samples { body, double_spaced, keys, lease_body, numbered, payments, pets, reworded }
 import ./units { Mode }
 import ./viewer { Viewer }
 
 const rent: Text = "The tenant pays the rent on the first day of each month."
 const rent_edited: Text = "The tenant pays the full rent on the last day of each month."
-const pets: Text = "No animal may be kept without written consent."
-const keys: Text = "Two keys are handed over at signing."
-
-fn body() -> List<Text> { numbered("clause", 40) }
-
-// Returns the lines of each move, as "first-last>first-last".
-fn moves_of(left: [Text], right: [Text]) -> List<Text> {
-  found = match_lines(Drafts.new(left, right)).moves
-  List.filled_by(found.seeds.size, move => {
-    (from, to) = (found.left.passages[move], found.right.passages[move])
-    "{from.first}-{from.last}>{to.first}-{to.last}"
-  })
-}
 
 // Returns the moves when `before` is at the top of one file, and `after` at the end of the other.
 fn sent_to_end(before: [Text], after: [Text]) -> List<Text> {
@@ -31,15 +20,16 @@ fn sent_to_end(before: [Text], after: [Text]) -> List<Text> {
 
 test "a passage is one move, with its blank lines, whichever way it went" {
   passage: List<Text> = [rent, "", pets, ""]
-  expect sent_to_end(passage, passage) == ["0-3>40-43"]
-  expect moves_of(body() + passage, passage + body()) == ["40-43>0-3"]
+  expect sent_to_end(passage, passage) == ["moved 1-4 to 21-24"]
+  expect moves_of(body() + passage, passage + body()) == ["moved 21-24 to 1-4"]
 }
 
 test "a passage that was lightly edited on the way is still one move" {
-  expect sent_to_end([rent], [rent_edited]) == ["0-0>40-40"]
-  expect sent_to_end([pets, rent, keys], [pets, rent_edited, keys]) == ["0-2>40-42"]
-  expect sent_to_end([pets, rent, keys], [pets, keys]) == ["0-2>40-41"]
-  expect sent_to_end(["4. Rent and fees", rent], ["9. Rent and fees", rent]) == ["0-1>40-41"]
+  expect sent_to_end([rent], [rent_edited]) == ["moved 1-1 to 21-21"]
+  expect sent_to_end([pets, rent, keys], [pets, rent_edited, keys]) == ["moved 1-3 to 21-23"]
+  expect sent_to_end([pets, rent, keys], [pets, keys]) == ["moved 1-3 to 21-22"]
+  expect sent_to_end(["4. Rent and fees", rent], ["9. Rent and fees", rent])
+    == ["moved 1-2 to 21-22"]
 }
 
 fn expect_moved(before: Text, after: Text, is_moved: Bool) {
@@ -75,14 +65,14 @@ test "a passage that lost or gained three lines is one move, and with four it's 
     == ["moved 1-5 to 101-102", "- alpha", "- beta", "- gamma"]
   expect report(four + lease_body(), lease_body() + short)
     == ["moved 1-1 to 101-101", "moved 6-6 to 102-102", "- alpha", "- beta", "- gamma", "- delta"]
-  expect sent_to_end(short, three) == ["0-1>40-44"]
-  expect sent_to_end(short, four) == ["0-0>40-40", "1-1>45-45"]
+  expect sent_to_end(short, three) == ["moved 1-2 to 21-25"]
+  expect sent_to_end(short, four) == ["moved 1-1 to 21-21", "moved 2-2 to 26-26"]
 }
 
 test "blank and very common lines are no move alone, but can be part of one" {
   common: List<Text> = ["", "* * *", rent, rent, " ", rent, rent]
   expect sent_to_end(common, common).is_empty()
-  expect sent_to_end(common + [pets], common + [pets]) == ["0-7>40-47"]
+  expect sent_to_end(common + [pets], common + [pets]) == ["moved 1-8 to 21-28"]
 }
 
 test "lines that are only alike by chance are no move" {
@@ -93,25 +83,27 @@ test "lines that are only alike by chance are no move" {
 
 test "a move doesn't take a common line that stayed where it was" {
   expect moves_of([pets, "---"] + body() + ["---"], ["---"] + body() + [pets, "---"])
-    == ["0-0>41-41"]
+    == ["moved 1-1 to 22-22"]
 }
 
 test "neighbors that went different ways are different moves" {
-  expect sent_to_end([rent, pets], [pets, rent]) == ["0-0>41-41", "1-1>40-40"]
+  expect sent_to_end([rent, pets], [pets, rent]) == ["moved 1-1 to 22-22", "moved 2-2 to 21-21"]
 }
 
 test "a passage that was pasted twice moves only once" {
-  expect sent_to_end([rent, pets], [rent, pets, rent, pets]) == ["0-1>40-41"]
+  expect sent_to_end([rent, pets], [rent, pets, rent, pets]) == ["moved 1-2 to 21-22"]
 }
 
 test "two passages that swapped places aren't cut up by a line that both have" {
   (one, other) = ([rent, "---", pets], [keys, "---", "Signed"])
-  expect moves_of(one + body() + other, other + body() + one) == ["0-2>43-45", "43-45>0-2"]
+  expect moves_of(one + body() + other, other + body() + one)
+    == ["moved 1-3 to 24-26", "moved 24-26 to 1-3"]
 }
 
 test "one unchanged line moves past a long edited text, and not the other way round" {
-  edited = body().map(line => "{line}!")
-  expect moves_of([pets] + body(), edited + [pets]) == ["0-0>40-40"]
+  short_lines = numbered("clause", 40)
+  edited = short_lines.map(line => "{line}!")
+  expect moves_of([pets] + short_lines, edited + [pets]) == ["moved 1-1 to 41-41"]
 }
 
 test "every move has a rare line with words at each end, and no line is matched twice" (
@@ -142,7 +134,7 @@ test "a line is very common however its copies are spaced, punctuated or capital
   )
   copies: List<Text> = [usual, usual, variant, variant]
   expect sent_to_end(copies, copies) == []
-  expect sent_to_end(copies[..3], copies[..3]) == ["0-2>40-42"]
+  expect sent_to_end(copies[..3], copies[..3]) == ["moved 1-3 to 21-23"]
 }
 
 test "a vowel sign or an accent is part of its word" {
@@ -193,8 +185,6 @@ test "lines are a move just if one of them is rare, in whatever disguise the oth
   if passage.any(each => rare.has(each.0)) { expect found.seeds.size > 0 }
 }
 
-const animals: Text = "No animal may be kept without consent."
-
 const repairs: List<Text> = [
   "The landlord keeps the roof in repair.",
   "The tenant reports damage in a week.",
@@ -202,8 +192,8 @@ const repairs: List<Text> = [
 
 test "a renumbered heading goes with its clause, and the next one is matched in its place" {
   word = each("", "Clause ")
-  original: List<Text> = ["{word}1. Pets", animals, "{word}2. Repairs"] + repairs
-  revised: List<Text> = ["{word}1. Repairs"] + repairs + ["{word}2. Pets", animals]
+  original: List<Text> = ["{word}1. Pets", pets, "{word}2. Repairs"] + repairs
+  revised: List<Text> = ["{word}1. Repairs"] + repairs + ["{word}2. Pets", pets]
   expect report(original, revised)
     == ["moved 1-2 to 4-5", "{word}1. Pets > {word}2. Pets", "{word}2. Repairs ~ {word}1. Repairs"]
   var viewer = Viewer.new(original, revised, (120, 24))
@@ -212,51 +202,44 @@ test "a renumbered heading goes with its clause, and the next one is matched in 
 
 test "the blank lines between a heading and its clause go too" {
   expect report(
-    ["1. Pets", "", animals, "", "2. Repairs", ""] + repairs + [""],
-    ["1. Repairs", ""] + repairs + ["", "2. Pets", "", animals, ""],
+    ["1. Pets", "", pets, "", "2. Repairs", ""] + repairs + [""],
+    ["1. Repairs", ""] + repairs + ["", "2. Pets", "", pets, ""],
   ) == ["moved 1-4 to 6-9", "1. Pets > 2. Pets", "2. Repairs ~ 1. Repairs"]
 }
 
 test "a move takes along the line below it, if that's alike at both ends" {
-  original: List<Text> = [animals, "Fee: 50"] + repairs
-  revised = repairs + [animals, "Fee: 75"]
+  original: List<Text> = [pets, "Fee: 50"] + repairs
+  revised = repairs + [pets, "Fee: 75"]
   expect report(original, revised) == ["moved 1-2 to 3-4", "Fee: 50 > Fee: 75"]
   var viewer = Viewer.new(original, revised, (120, 24))
   expect viewer.highlighted_words() == ["50", "75"]
-  expect report(original, repairs + [animals, "Schedule B"])
+  expect report(original, repairs + [pets, "Schedule B"])
     == ["moved 1-1 to 3-3", "- Fee: 50", "+ Schedule B"]
 }
 
 test "a line stays in place if it's unchanged there, or only renumbered" {
-  original: List<Text> = ["Page 1", animals] + repairs + ["Page 2"]
-  expect report(original, ["Page 3"] + repairs + ["Page 4", animals])
+  original: List<Text> = ["Page 1", pets] + repairs + ["Page 2"]
+  expect report(original, ["Page 3"] + repairs + ["Page 4", pets])
     == ["moved 2-2 to 5-5", "Page 1 ~ Page 3", "Page 2 ~ Page 4"]
-  expect report(original, ["Page 1"] + repairs + ["Page 2", animals]) == ["moved 2-2 to 5-5"]
+  expect report(original, ["Page 1"] + repairs + ["Page 2", pets]) == ["moved 2-2 to 5-5"]
 }
 
-type SectionCount = Size where 2 <= it <= 12
 type BlankCount = Size where it <= 2
-type HeadingStyle = bare | clause
 
 // Returns a contract with these sections, numbered in this order.
-fn contract(sections: [Int], style: HeadingStyle, blanks: BlankCount) -> List<Text> {
-  var lines = List<Text>()
-  for at, id in sections {
-    lines.push("{if style is :clause { "Clause " } else { "" }}{at + 1}. {title_of(id)}")
-    lines.grow_by(blanks, "")
-    for nth in 0..=id % 3 { lines.push(numbered("s{id}line{nth}word", 6).join(" ")) }
-    lines.grow_by(blanks, "")
-  }
-
-  lines
+fn contract(outline: Outline, sections: [Int], blanks: BlankCount) -> List<Text> {
+  gap: List<Text> = List.filled(blanks, "")
+  positions(0, sections.size).flat_map(at => {
+    id = sections[at]
+    text = List.filled_by(1 + id % 3, nth => numbered("s{id}line{nth}word", 6).join(" "))
+    outline.clause(id, at + 1, gap + text + gap)
+  })
 }
-
-fn title_of(id: Int) -> Text { "Topic{"abcdefghijkl"[id..id + 1]}" }
 
 test "however sections are reordered and renumbered, each heading is matched with its own" (
   count: SectionCount,
   seed: u64,
-  style: HeadingStyle,
+  is_worded: Bool,
   blanks: BlankCount,
 ) {
   before = List.filled_by(count, id => id)
@@ -266,7 +249,9 @@ test "however sections are reordered and renumbered, each heading is matched wit
     after.insert(rng.below(count), id)
   }
 
-  (left, right) = (contract(before, style, blanks), contract(after, style, blanks))
+  numbering: Numbering = if is_worded { :worded } else { :plain }
+  outline = Outline { numbering, titling: :short, is_underlined: false, has_subheading: false }
+  (left, right) = (contract(outline, before, blanks), contract(outline, after, blanks))
   matched = match_lines(Drafts.new(left, right))
   for id in before {
     heading = Pair {
@@ -336,35 +321,11 @@ test "a heading that was renamed is an edit" {
   expect highlighted(compared, :right) == ["Security"]
 }
 
-type Numbering = plain | dotted | worded | deep
-type Titling = short | nearly_identical | growing
 type BodySize = Size where it <= 2
-
-data Outline {
-  numbering: Numbering,
-  titling: Titling,
-  is_underlined: Bool,
-  has_subheading: Bool,
-  body_size: BodySize,
-}
-
-// Returns the lines of the clause `id`, which has this number.
-fn Outline.clause(self, id: Int, number: Int) -> List<Text> {
-  label = ["#.", "4.#", "Clause #.", "Article 7.2.1.#"][Int(@numbering)].replace("#", "{number}")
-  title = match @titling {
-    :short => title_of(id)
-    :nearly_identical => "Duties of the tenant as to the {title_of(id)} and its upkeep"
-    :growing => List.filled_by(id + 1, at => title_of(at)).join(" ")
-  }
-
-  var lines: List<Text> = ["{label} {title}"]
-  if @is_underlined { lines.push("-----") }
-  if @has_subheading { lines.push("{number}.1 General") }
-  lines + numbered("text{id}x", @body_size)
-}
 
 test "whichever clause is cut or added, every other keeps its own heading" (
   outline: Outline,
+  body_size: BodySize,
   count: SectionCount,
   place: u8,
   is_spaced: Bool,
@@ -373,14 +334,15 @@ test "whichever clause is cut or added, every other keeps its own heading" (
   cut = place % count
   var longer = List<Text>(), shorter = List<Text>(), expected = List<Text>()
   for id in 0..count {
-    lines = outline.clause(id, id + 1)
+    text = numbered("text{id}x", body_size)
+    lines = outline.clause(id, id + 1, text)
     longer.extend(lines)
     if id == cut {
       expected.append(lines.map(line => "- {line}"))
       continue
     }
 
-    kept = outline.clause(id, if id < cut { id + 1 } else { id })
+    kept = outline.clause(id, if id < cut { id + 1 } else { id }, text)
     shorter.extend(kept)
     for at, line in lines {
       if line != kept[at] { expected.push("{line} ~ {kept[at]}") }
@@ -538,13 +500,6 @@ test "no removed or added lines could be shown lower down, unless they adjoin a 
   }
 }
 
-fn payments(count: Size) -> List<Text> {
-  List.filled_by(
-    count,
-    at => "Item {at + 1}: the tenant shall pay {100 + 37 * (at + 1) % 900} pounds.",
-  )
-}
-
 fn repeated(lines: [Text], times: Size) -> List<Text> {
   List.filled_by(times * lines.size, at => copy lines[at % lines.size])
 }
@@ -594,8 +549,8 @@ test "in up to three copies of a text, cuts of any length and a few edits show n
 
 test "a subheading that took the number of one that was cut doesn't take its place" {
   expect report(
-    ["2. Deposit", "2.1 General", "One month is held.", "3. Pets", "3.1 General", animals],
-    ["2. Pets", "2.1 General", animals],
+    ["2. Deposit", "2.1 General", "One month is held.", "3. Pets", "3.1 General", pets],
+    ["2. Pets", "2.1 General", pets],
   )
     == [
       "- 2. Deposit",

@@ -1,10 +1,5 @@
 import ./helpers { report }
-import ./samples { numbered }
-
-const pets: Text = "No animal may be kept without consent."
-const keys: Text = "Two keys are handed over at signing."
-
-fn body() -> List<Text> { numbered("a_clause_that_stays_", 20) }
+import ./samples { body, keys, pets }
 
 test "a move goes on outward, over blank lines, until two lines aren't alike" {
   expect report(

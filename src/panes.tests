@@ -1,4 +1,4 @@
-import ./generators { Revision, as_paragraphs, drafts_from, is_rare_sample }
+import ./generators { Revision, Scrap, as_paragraphs, drafts_from, is_rare_sample, joined }
 import ./screens { Cell, Page, PaneRow, SeenLine, drawn_rows, read_page }
 import ./units { Mode }
 import ./viewer { Viewer, click_at }
@@ -107,13 +107,20 @@ test "as drawn by paragraphs, each pane is its file, and matches are level and t
   }
 }
 
-type Scrap = Size where it < 10
 type Scraps = List<Scrap> where it.size <= 24
 
-fn joined(scraps: [Scrap]) -> Text {
-  texts = [" ", "     ", "\t", "a", "rent", "unbreakable", "春眠", "e\u{301}", "\x1b", "\u{200b}"]
-  scraps.map(scrap => texts[scrap]).join("")
-}
+const odd_to_draw = [
+  " ",
+  "     ",
+  "\t",
+  "a",
+  "rent",
+  "unbreakable",
+  "春眠",
+  "e\u{301}",
+  "\x1b",
+  "\u{200b}",
+]
 
 test "every space, tab and hidden character is drawn, wherever a line wraps" (
   start: Scraps,
@@ -122,8 +129,8 @@ test "every space, tab and hidden character is drawn, wherever a line wraps" (
   end: Scraps,
   columns: Columns,
 ) {
-  original: List<Text> = [joined(start + removed + end), joined(end)]
-  revised: List<Text> = [joined(start + added + end), joined(end)]
+  original: List<Text> = [joined(start + removed + end, odd_to_draw), joined(end, odd_to_draw)]
+  revised: List<Text> = [joined(start + added + end, odd_to_draw), joined(end, odd_to_draw)]
   read_page(original, revised, columns).expect_matches_level()
 }
 

@@ -43,3 +43,19 @@ pub fn double_spaced(lines: [Text]) -> List<Text> { lines.flat_map(line => [copy
 pub fn filled(words: [Text], words_to_a_line: Int) -> List<Text> {
   words.chunks(words_to_a_line).map(line => line.join(" "))
 }
+
+pub const pets: Text = "No animal may be kept without consent."
+pub const keys: Text = "Two keys are handed over at signing."
+
+// Enough text to stay level when a few lines move past it.
+pub fn body() -> List<Text> { numbered("a_clause_that_stays_", 20) }
+
+// The items of a list that's written to a formula. With `has_terms`, each has two more numbers.
+pub fn payments(count: Size, has_terms: Bool = false) -> List<Text> {
+  List.filled_by(count, at => payment(at + 1, has_terms))
+}
+
+pub fn payment(number: Int, has_terms: Bool) -> Text {
+  terms = if has_terms { " for unit {7 * number % 50} by day {1 + number % 28}" } else { "" }
+  "Item {number}: the tenant shall pay {100 + 37 * number % 900} pounds{terms}."
+}
