@@ -59,3 +59,9 @@ pub fn payment(number: Int, has_terms: Bool) -> Text {
   terms = if has_terms { " for unit {7 * number % 50} by day {1 + number % 28}" } else { "" }
   "Item {number}: the tenant shall pay {100 + 37 * number % 900} pounds{terms}."
 }
+
+pub fn paragraph(word_count: Size) -> Text { numbered("word", word_count).join(" ") }
+
+pub fn clauses(count: Size) -> List<Text> {
+  List.filled_by(count, at => "clause number {at + 1} of the body text")
+}

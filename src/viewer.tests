@@ -4,6 +4,7 @@ import extra/tui { Frame, Run }
 import ./app { App }
 import ./geometry { Geometry }
 import ./helpers { compare }
+import ./samples { clauses, numbered, paragraph }
 import ./units { Mode }
 import ./view
 
@@ -67,3 +68,37 @@ pub fn Viewer.status_after(edit self, keys: Str) -> Text {
 
 // The column and the row count from 0.
 pub fn click_at(column: Int, row: Int) -> Text { "\x1b[<0;{column + 1};{row + 1}M" }
+
+// Presses the key until there are no more changes, and returns all that it brought onto the screen.
+pub fn shown_by_repeating(edit viewer: Viewer, key: Str) -> Text {
+  var shown = ""
+  for _ in 0..100 {
+    if viewer.status_after(key).starts_with("No more changes") { return shown }
+    shown.add(viewer.press("").join("\n"))
+  }
+
+  panic("the key never said that there are no more")
+}
+
+pub fn by_paragraphs(left: [Text], right: [Text], size: (Int, Int) = (120, 24)) -> Viewer {
+  Viewer.new(left, right, size, :paragraphs)
+}
+
+// Lines 1, 31, 34 and 100 are edited.
+pub fn viewer_with_four_edits() -> Viewer {
+  var revised = numbered("a", 100)
+  for line in [0, 30, 33, 99] { revised[line].add("!") }
+  Viewer.new(numbered("a", 100), revised, (80, 14))
+}
+
+// Three lines went from after line 30 to after line 90.
+pub fn viewer_with_a_move() -> Viewer {
+  (start, middle, end) = (numbered("a", 30), numbered("b", 60), numbered("c", 30))
+  passage = numbered("moved", 3)
+  Viewer.new(start + passage + middle + end, start + middle + passage + end, (80, 14))
+}
+
+pub fn viewer_with_a_moved_paragraph() -> Viewer {
+  revised = paragraph(200).replace("word180", "never")
+  Viewer.new([paragraph(200)] + clauses(100), clauses(100) + [revised], (80, 24))
+}
