@@ -1,5 +1,7 @@
-import ./helpers { report }
-import ./samples { reworded }
+import random
+import ./document { Side }
+import ./helpers { changed_lines, compare, compare_both_ways, fates, highlighted, report }
+import ./samples { payments, reworded }
 
 fn matches(left: [Text], right: [Text], anchors: [Pair] = []) -> List<(Int, Int)> {
   left_numbers: List<Size> = List.filled_by(left.size, at => at)
@@ -91,4 +93,51 @@ test "and one that's no more alike isn't" {
   others = List.filled_by(3, at => "Clause {at + 7}. General")
   expect report(["Clause 2. Deposit", "Clause 3. General"] + others, ["Clause 2. General"] + others)
     == ["- Clause 2. Deposit", "Clause 3. General ~ Clause 2. General"]
+}
+
+fn repeated(lines: [Text], times: Size) -> List<Text> {
+  List.filled_by(times * lines.size, at => copy lines[at % lines.size])
+}
+
+test "a long cut in a text that has its content twice, or three times, is shown where it was made" {
+  original = repeated(payments(2000), each(2, 3))
+  var revised = original[..10] + original[560..]
+  for at in [0, revised.size - 1] { revised[at] = revised[at].replace("shall", "may") }
+  compared = compare_both_ways(original, revised)
+  expect compared.changes.size == 3 and compared.moves.seeds == []
+  expect changed_lines(compared, :left) == [1] + positions(11, 561) + [original.size]
+  expect highlighted(compared, :right) == ["may", "may"]
+}
+
+type CopyCount = Size where 1 <= it <= 3
+type CutCount = Size where 1 <= it <= 3
+type EditCount = Size where it <= 3
+
+test "in up to three copies of a text, cuts of any length and a few edits show nothing else" (
+  copies: CopyCount,
+  cut_count: CutCount,
+  edit_count: EditCount,
+  side: Side,
+  seed: u64,
+) {
+  var rng = random.new(seed)
+  original = repeated(payments(1000 + rng.below(1500)), copies)
+  var revised = copy original
+  for _ in 0..cut_count {
+    size = 1 + rng.below(revised.size * [1, 3][rng.below(2)] / 4)
+    start = rng.below(revised.size - size + 1)
+    revised.remove_range(start, start + size)
+  }
+
+  for _ in 0..edit_count {
+    at = [0, revised.size - 1, rng.below(revised.size)][rng.below(3)]
+    revised[at] = revised[at].replace("shall", "may")
+  }
+
+  compared = if side is :left { compare(original, revised) } else { compare(revised, original) }
+  expect compared.moves.seeds == []
+  expect fates(compared, side.other()).all(((partner, _)) => partner is not none)
+  edits: List<Text> = List.filled(revised.count(line => line.contains("may")), "may")
+  expect highlighted(compared, side.other()) == edits
+  if cut_count == 1 { expect compared.changes.size <= 1 + edits.size }
 }

@@ -1,6 +1,7 @@
 // Compares two lists of lines, and describes the answer in a form that tests can spell out.
 import ./comparison { Comparison }
 import ./document { Document, Side }
+import ./samples { body }
 import ./units { Mode }
 
 pub fn compare(left: [Text], right: [Text], mode: Mode = :lines) -> Comparison {
@@ -70,4 +71,14 @@ fn move_entries(compared: Comparison) -> List<Text> {
     (from, to) = (compared.moves.left.passages[move], compared.moves.right.passages[move])
     "moved {from.first + 1}-{from.last + 1} to {to.first + 1}-{to.last + 1}"
   })
+}
+
+// Returns the moves when `before` is at the top of one file, and `after` at the end of the other.
+pub fn sent_to_end(before: [Text], after: [Text]) -> List<Text> {
+  moves_of(before + body(), body() + after)
+}
+
+// Returns the lines on this side that are in a change, counting from 1.
+pub fn changed_lines(compared: Comparison, side: Side) -> List<Size> {
+  compared.rows.filter(row => row.is_changed()).filter_map(row => (try row.unit(side)) + 1)
 }

@@ -1,5 +1,10 @@
+import random
+import ./generators { Numbering, Outline, SectionCount, title_of }
 import ./helpers { report }
-import ./samples { body, keys, pets }
+import ./matching { match_lines }
+import ./pairs { positions }
+import ./samples { body, keys, numbered, pets }
+import ./viewer { Viewer }
 
 test "a move goes on outward, over blank lines, until two lines aren't alike" {
   expect report(
@@ -133,4 +138,85 @@ test "a heading that gives way doesn't join two moves over a line that's unchang
       "Clause 2. Keys > Clause 7. Keys",
       "+ Clause 2. Rent",
     ]
+}
+
+const repairs: List<Text> = [
+  "The landlord keeps the roof in repair.",
+  "The tenant reports damage in a week.",
+]
+
+test "a renumbered heading goes with its clause, and the next one is matched in its place" {
+  word = each("", "Clause ")
+  original: List<Text> = ["{word}1. Pets", pets, "{word}2. Repairs"] + repairs
+  revised: List<Text> = ["{word}1. Repairs"] + repairs + ["{word}2. Pets", pets]
+  expect report(original, revised)
+    == ["moved 1-2 to 4-5", "{word}1. Pets > {word}2. Pets", "{word}2. Repairs ~ {word}1. Repairs"]
+  var viewer = Viewer.new(original, revised, (120, 24))
+  expect viewer.highlighted_words() == ["1", "2", "1", "2"]
+}
+
+test "the blank lines between a heading and its clause go too" {
+  expect report(
+    ["1. Pets", "", pets, "", "2. Repairs", ""] + repairs + [""],
+    ["1. Repairs", ""] + repairs + ["", "2. Pets", "", pets, ""],
+  ) == ["moved 1-4 to 6-9", "1. Pets > 2. Pets", "2. Repairs ~ 1. Repairs"]
+}
+
+test "a move takes along the line below it, if that's alike at both ends" {
+  original: List<Text> = [pets, "Fee: 50"] + repairs
+  revised = repairs + [pets, "Fee: 75"]
+  expect report(original, revised) == ["moved 1-2 to 3-4", "Fee: 50 > Fee: 75"]
+  var viewer = Viewer.new(original, revised, (120, 24))
+  expect viewer.highlighted_words() == ["50", "75"]
+  expect report(original, repairs + [pets, "Schedule B"])
+    == ["moved 1-1 to 3-3", "- Fee: 50", "+ Schedule B"]
+}
+
+test "a line stays in place if it's unchanged there, or only renumbered" {
+  original: List<Text> = ["Page 1", pets] + repairs + ["Page 2"]
+  expect report(original, ["Page 3"] + repairs + ["Page 4", pets])
+    == ["moved 2-2 to 5-5", "Page 1 ~ Page 3", "Page 2 ~ Page 4"]
+  expect report(original, ["Page 1"] + repairs + ["Page 2", pets]) == ["moved 2-2 to 5-5"]
+}
+
+type BlankCount = Size where it <= 2
+
+// Returns a contract with these sections, numbered in this order.
+fn contract(outline: Outline, sections: [Int], blanks: BlankCount) -> List<Text> {
+  gap: List<Text> = List.filled(blanks, "")
+  positions(0, sections.size).flat_map(at => {
+    id = sections[at]
+    text = List.filled_by(1 + id % 3, nth => numbered("s{id}line{nth}word", 6).join(" "))
+    outline.clause(id, at + 1, gap + text + gap)
+  })
+}
+
+test "however sections are reordered and renumbered, each heading is matched with its own" (
+  count: SectionCount,
+  seed: u64,
+  is_worded: Bool,
+  blanks: BlankCount,
+) {
+  before = List.filled_by(count, id => id)
+  var after = copy before, rng = random.new(seed)
+  for _ in 0..=rng.below(3) {
+    id = after.remove(rng.below(count))
+    after.insert(rng.below(count), id)
+  }
+
+  numbering: Numbering = if is_worded { :worded } else { :plain }
+  outline = Outline { numbering, titling: :short, is_underlined: false, has_subheading: false }
+  (left, right) = (contract(outline, before, blanks), contract(outline, after, blanks))
+  matched = match_lines(Drafts.new(left, right))
+  for id in before {
+    heading = Pair {
+      left: left.find_where(line => line.ends_with(title_of(id))) else panic("it has a heading"),
+      right: right.find_where(line => line.ends_with(title_of(id))) else panic("it has a heading"),
+    }
+
+    text = heading.left + 1 + blanks
+    move_of_unit = matched.moves.left.move_of_unit
+    expect (matched.in_place + matched.moved).has(heading)
+    expect move_of_unit[heading.left] == move_of_unit[text]
+  }
 }

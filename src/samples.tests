@@ -44,6 +44,7 @@ pub fn filled(words: [Text], words_to_a_line: Int) -> List<Text> {
   words.chunks(words_to_a_line).map(line => line.join(" "))
 }
 
+pub const rent: Text = "The tenant pays the rent on the first day of each month."
 pub const pets: Text = "No animal may be kept without consent."
 pub const keys: Text = "Two keys are handed over at signing."
 
