@@ -28,9 +28,10 @@ pub fn wording_of(text: Str) -> Text {
       continue
     }
 
-    if (is_wide(char) or not is_in_word) and not wording.is_empty() { wording.push(' ') }
+    stands_alone = is_wide(char)
+    if (stands_alone or not is_in_word) and not wording.is_empty() { wording.push(' ') }
     wording.push_char(unicode.lower_char(char))
-    is_in_word = not is_wide(char)
+    is_in_word = not stands_alone
   }
 
   wording
